@@ -1,0 +1,131 @@
+"""Counts the uses of a rulebook's defined terms, and puts the most cited sections first.
+
+Sections are known by their indexes in the order that they were written.
+"""
+
+import re
+import unicodedata
+from collections import Counter, defaultdict
+from typing import NamedTuple
+
+# Bold text may wrap onto another line, but not into another paragraph.
+BOLD = re.compile(r"\*\*(?=[^\s*])((?:[^*\n]|\n(?![^\S\n]*\n))+)(?<=\S)\*\*")
+
+# A word, a paragraph break or a punctuation mark. The last two keep a term of several words from
+# matching across sentences. Emphasis marks and the hyphens inside words are passed over.
+TOKEN = re.compile(r"[^\W_]+|\n\s*\n|(?<!\w)-|-(?!\w)|(?<!\S)\*(?!\S)|[^\w\s*-]")
+
+TAKES_ES = ("s", "x", "z", "ch", "sh", "o")
+
+
+class Term(NamedTuple):
+    name: str
+    defined_in: int
+
+
+class Use(NamedTuple):
+    """One section's uses of a term that another section defines."""
+
+    section: int
+    term: str
+    defined_in: int
+    count: int
+
+
+def tokenize(text):
+    return TOKEN.findall(unicodedata.normalize("NFC", text.casefold()).replace("’", "'"))
+
+
+def inflections(word):
+    """Guesses a word's regular English plurals and singulars. Some of them won't be words."""
+    yield word + "s"
+    if word.endswith(TAKES_ES):
+        yield word + "es"
+    if word.endswith("y"):
+        yield word[:-1] + "ies"
+    if word.endswith("ies"):
+        yield word[:-3] + "y"
+    # A stem of two letters is likelier to be another word, as "us" is to "uses".
+    if word.endswith("es") and word[:-2].endswith(TAKES_ES) and len(word) > 4:
+        yield word[:-2]
+    if word.endswith("s") and not word.endswith("ss") and len(word) > 3:
+        yield word[:-1]
+
+
+class Glossary:
+    """The terms of a rulebook, each defined by the first section that has it in bold."""
+
+    def __init__(self, texts):
+        self.terms = {}  # by each spelling, which is a tuple of tokens
+        self.lengths = defaultdict(set)  # of the spellings that begin with each token
+        for section, text in enumerate(texts):
+            for bold in BOLD.findall(text):
+                self.define(Term(" ".join(bold.split()).strip(" .,:;!?\"“”`_"), section))
+
+    def define(self, term):
+        tokens = tuple(tokenize(term.name))
+        if tokens in self.terms or not any(token.isalnum() for token in tokens):
+            return
+        for last in [tokens[-1], *inflections(tokens[-1])]:
+            spelling = (*tokens[:-1], last)
+            self.terms.setdefault(spelling, term)
+            self.lengths[spelling[0]].add(len(spelling))
+
+    def terms_in(self, text):
+        """Yields a term for each use. Where several begin at one word, the longest wins."""
+        tokens = tuple(tokenize(text))
+        at = 0
+        while at < len(tokens):
+            for length in sorted(self.lengths.get(tokens[at], ()), reverse=True):
+                if term := self.terms.get(tokens[at : at + length]):
+                    yield term
+                    at += length
+                    break
+            else:
+                at += 1
+
+
+def count_uses(texts):
+    """Counts how often each section's text uses each term that another section defines."""
+    glossary = Glossary(texts)
+    return [
+        Use(section, term.name, term.defined_in, count)
+        for section, text in enumerate(texts)
+        for term, count in Counter(glossary.terms_in(text)).items()
+        if term.defined_in != section
+    ]
+
+
+def count_citations(parents, uses):
+    """Counts how often each section, with its subsections, is cited from outside itself."""
+    enclosing = []
+    for section, parent in enumerate(parents):
+        enclosing.append({section} if parent is None else {section} | enclosing[parent])
+
+    citations = Counter()
+    for use in uses:
+        for section in enclosing[use.defined_in] - enclosing[use.section]:
+            citations[section] += use.count
+    return citations
+
+
+def order_by_citations(parents, pinned, uses):
+    """Returns the sections in reading order, with the most cited first within each chapter.
+
+    `parents` has each section's parent, or None for a chapter. `pinned` says of each whether it
+    keeps its place among its siblings. Ties stay as they were written.
+    """
+    citations = count_citations(parents, uses)
+    children = defaultdict(list)
+    for section, parent in enumerate(parents):
+        children[parent].append(section)
+
+    def below(parent):
+        movable = [child for child in children[parent] if not pinned[child]]
+        most_cited = iter(sorted(movable, key=lambda child: -citations[child]))
+        for child in children[parent]:
+            section = child if pinned[child] else next(most_cited)
+            yield section
+            yield from below(section)
+
+    return list(below(None))

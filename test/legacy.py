@@ -1,0 +1,74 @@
+#!/usr/bin/env python3
+"""Tests the old Python module by itself."""
+
+import sys
+import unittest
+from pathlib import Path
+
+sys.dont_write_bytecode = True
+sys.path.insert(0, str(Path(__file__).resolve().parent.parent / "legacy"))
+
+from rulebook_order import Use, count_uses, order_by_citations
+
+
+def counts(definitions, text):
+    return {use.term: use.count for use in count_uses([definitions, text]) if use.section == 1}
+
+
+class Counting(unittest.TestCase):
+    def test_a_section_does_not_cite_itself(self):
+        texts = ["A **ship** sails to a port. Ships sink.", "A **port** holds a ship, or two ships."]
+        self.assertEqual(count_uses(texts), [Use(0, "port", 1, 1), Use(1, "ship", 0, 2)])
+
+    def test_whole_words_match_in_any_case(self):
+        self.assertEqual(counts("**port**", "PORT, _port_, port's, report, portal"), {"port": 3})
+        self.assertEqual(counts("**Café**", "CAFE\u0301"), {"Café": 1})
+        self.assertEqual(counts("**king's road**", "King’s Road"), {"king's road": 1})
+
+    def test_plurals_and_singulars_match(self):
+        pairs = ["ship ships", "city cities", "box boxes", "base bases", "pass passes", "hero heroes"]
+        for one, many in map(str.split, pairs):
+            self.assertEqual(counts(f"**{one}**", many), {one: 1})
+            self.assertEqual(counts(f"**{many}**", one), {many: 1})
+        self.assertEqual(counts("**uses** **planes**", "us plan"), {})
+
+    def test_the_longest_term_wins(self):
+        self.assertEqual(
+            counts("**trade** **trade route**", "Trade\nroutes, a trade-route, and trade"),
+            {"trade route": 2, "trade": 1},
+        )
+
+    def test_a_term_does_not_span_sentences_or_list_items(self):
+        for gap in [". ", "\n\n", "\n- ", "\n* "]:
+            self.assertEqual(counts("**trade route**", f"trade{gap}route"), {})
+
+    def test_the_first_definition_wins(self):
+        self.assertEqual(count_uses(["**Ship:**", "**ships**"]), [Use(1, "Ship", 0, 1)])
+
+    def test_bold_may_wrap_or_be_italic(self):
+        self.assertEqual(counts("***sea\nlane***", "sea lanes"), {"sea lane": 1})
+
+    def test_stray_stars_define_nothing(self):
+        for text in ["2 ** ship ** 3", "**ship\n\nship**", "****", "**+**", "**ship"]:
+            self.assertEqual(counts(text, "ship ship +"), {})
+
+
+class Ordering(unittest.TestCase):
+    uses = [Use(0, "ship", 1, 1), Use(0, "port", 2, 5)]
+
+    def test_the_most_cited_come_first(self):
+        self.assertEqual(order_by_citations([None] * 4, [False] * 4, self.uses), [2, 1, 0, 3])
+
+    def test_a_pinned_section_stays(self):
+        self.assertEqual(order_by_citations([None] * 3, [True, False, False], self.uses), [0, 2, 1])
+
+    def test_a_chapter_moves_with_its_subsections(self):
+        uses = [Use(0, "port", 3, 1)]
+        self.assertEqual(order_by_citations([None, None, 1, 1], [False] * 4, uses), [1, 3, 2, 0])
+
+    def test_a_chapter_gains_nothing_by_citing_itself(self):
+        uses = [Use(1, "port", 2, 9)]
+        self.assertEqual(order_by_citations([None, None, 1], [False] * 3, uses), [0, 1, 2])
+
+
+unittest.main()
