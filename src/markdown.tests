@@ -1,0 +1,69 @@
+fn titles(source: Str) -> List<Text> {
+  parse(source).sections.map(section => section.title else "(opening)")
+}
+
+fn pins(source: Str) -> List<Bool> { parse(source).sections.map(section => section.is_pinned) }
+
+test "a section runs up to the next heading" {
+  expect parse("# Sea\nWet.\n## Ships\nFast.\nBig.").sections == [
+    Section { title: "Sea", body: "Wet.\n" },
+    Section { title: "Ships", parent: 0, body: "Fast.\nBig.\n" },
+  ]
+}
+
+test "a section belongs to the nearest heading of a higher level" {
+  book = parse("## a\n# b\n### c\n## d\n### e\n# f")
+  expect book.sections.map(section => section.parent) == [none, none, 1, 1, 3, none]
+}
+
+test "only Markdown's headings begin a section" {
+  expect titles("# a\n#1 rule\n####### b\n    # c\n\t# d\n   ###### e") == ["a", "e"]
+  expect titles("## Ships ##\n# C#\n#") == ["Ships", "C#", ""]
+  expect titles("\u{feff}# a\r\n# b\r\n") == ["a", "b"]
+}
+
+test "the opening text is a pinned section with no subsections" {
+  expect parse("Welcome.\n## a").sections
+    == [Section { title: none, is_pinned: true, body: "Welcome.\n" }, Section { title: "a" }]
+  expect titles("\n<!-- draft -->\n# a") == ["a"]
+  expect titles("").is_empty()
+}
+
+test "a pin may be anywhere in its section" {
+  source = "# a <!-- pinned -->\n## b\n# c\n\n<!--PINNED-->\n# d <!-- not pinned -->"
+  expect pins(source) == [true, false, true, false]
+  expect titles(source) == ["a", "b", "c", "d"]
+}
+
+test "comments are left out" {
+  expect parse("# a\nx<!-- 1 -->y<!-- 2\n# b\n-->z").sections
+    == [Section { title: "a", body: "xyz\n" }]
+}
+
+test "code holds no headings, comments or pins" {
+  expect titles("# a\n````text\n```\n# b\n<!--\n````\n# c\n~~~\n# d\n~~~~") == ["a", "c"]
+  expect pins("# a\nWrite `<!-- pinned -->`.\n```x```\n# b") == [false, false]
+}
+
+test "what's never closed is refused" {
+  expect parse("# a\n<!-- b\n# c") fails :comment(2)
+  expect parse("# a\n\n```\n# b") fails :code_block(3)
+}
+
+table Piece | text: Str {
+  hash      | "#"
+  space     | " "
+  line_end  | "\n"
+  word      | "é"
+  backtick  | "`"
+  fence     | "```"
+  opener    | "<!--"
+  closer    | "-->"
+  angle     | ">"
+}
+
+test "any mix of markup is read or refused, without a panic" (pieces: List<Piece>) {
+  source = pieces.map(piece => piece.text).join("")
+  book = parse(source) catch Unclosed(_) { return }
+  expect book.size() <= source.lines().size
+}

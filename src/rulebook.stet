@@ -1,0 +1,19 @@
+// A rulebook's sections. Everywhere else, a section is known by its index in this list.
+
+pub data Section {
+  // This is none for the text before the first heading.
+  title: Text?,
+  // This is none for a chapter.
+  parent: Size? = none,
+  is_pinned: Bool = false,
+  // The text up to the next heading, so without the subsections.
+  body: Text = "",
+}
+
+// The sections are in the order that they were written.
+pub data Rulebook { sections: List<Section> }
+  where every index, section in sections {
+    if section.parent is some(parent) { parent < index }
+  }
+
+pub fn Rulebook.size(self) -> Size { @sections.size }
