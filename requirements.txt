@@ -1,0 +1,1 @@
+# files: legacy/rulebook_order.py

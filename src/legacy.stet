@@ -1,0 +1,16 @@
+// The authors' old Python module, legacy/rulebook_order.py. legacy.py answers the port.
+import glue
+
+pub type Count = Int where it >= 1
+
+// One section's uses of a term that another section defines.
+pub data Use { section: Size, term: Text, defined_in: Size, count: Count }
+
+pub port Legacy {
+  // Takes each section's text.
+  count_uses(texts: [Text]) readonly -> List<Use> fails glue.LibraryError
+
+  // Returns the sections in reading order, with the most cited first within each chapter.
+  order_by_citations(parents: [Size?], pinned: [Bool], uses: [Use]) readonly -> List<Size>
+    fails glue.LibraryError
+}
