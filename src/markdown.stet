@@ -63,8 +63,8 @@ data VisibleLine { text: Text = "", has_pin: Bool = false }
 
 type Reader { lines: List<Str>, line_number: Size = 0 }
 
-fn Reader.next_line(edit self) -> Text? {
-  line: Text = try @lines.get(@line_number)
+fn Reader.next_line(edit self) -> Str? {
+  line = try @lines.get(@line_number)
   @line_number += 1
   line
 }
@@ -81,8 +81,8 @@ fn Reader.read_code_block(edit self, fence: Str) -> Text {
 }
 
 // Removes the comments from the line just read, and reads on if one of them continues past it.
-fn Reader.strip_comments(edit self, take line: Text) -> VisibleLine {
-  var visible = VisibleLine {}, rest = line
+fn Reader.strip_comments(edit self, line: Str) -> VisibleLine {
+  var visible = VisibleLine {}, rest: Str = line
   while find_comment(rest) is some(start) {
     opened_at = @line_number
     visible.text.add(rest[..start])
