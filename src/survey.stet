@@ -1,17 +1,24 @@
 // What the old Python module says about a rulebook. Nothing can be proved about that module, so its
 // answers are checked here, where they come in.
 import ./legacy { Legacy, Use }
+import ./order { Order, is_allowed }
 import ./rulebook { Rulebook, Section }
 
-pub type Survey { pub readonly book: Rulebook, pub readonly uses: List<Use> }
+pub type Survey {
+  pub readonly book: Rulebook,
+  pub readonly uses: List<Use>,
+  pub readonly old_order: Order,
+}
   claim every use in @uses { joins_two_sections(@book, use) }
+  claim is_allowed(@book, @old_order)
 
-pub type WrongAnswer = counts
+pub type WrongAnswer = counts | order
 
 pub WrongAnswer is Shown {
   fn text(self) -> LogLine {
     match self {
       :counts => "the old module counted a use that isn't between two sections"
+      :order => "the old module's order loses a section, splits a chapter or moves a pin"
     }
   }
 }
@@ -31,5 +38,10 @@ pub fn Survey.of(take book: Rulebook) -> Survey {
   uses = Legacy.count_uses(book.sections.map(full_text))
   if not uses.all(use => joins_two_sections(book, use)) { fail WrongAnswer.counts }
 
-  Survey { book, uses }
+  parents = book.sections.map(section => section.parent)
+  pinned = book.sections.map(section => section.is_pinned)
+  proposed = Legacy.order_by_citations(parents, pinned, uses)
+  old_order = Order.checked(book, proposed) else fail WrongAnswer.order
+
+  Survey { book, uses, old_order }
 }

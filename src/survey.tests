@@ -12,3 +12,12 @@ test "a use that isn't between two sections is refused" {
   Legacy.count_uses.answer_next([Use { section, term: "port", defined_in, count: 1 }])
   expect Survey.of(markdown.parse(source)) fails WrongAnswer.counts
 }
+
+test "the old order puts the most cited section first" {
+  expect Survey.of(markdown.parse(source)).old_order.sections == [1, 0]
+}
+
+test "an old order that breaks a rule is refused" {
+  Legacy.order_by_citations.answer_next([1, 1])
+  expect Survey.of(markdown.parse(source)) fails WrongAnswer.order
+}
