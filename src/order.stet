@@ -117,7 +117,7 @@ fn has_pins_in_place(book: Rulebook, order: Order) -> Bool {
   require order.sections.size == book.size()
   claim result == keeps_pins(book, order)
 
-  written = sibling_ranks(book, List.filled_by(book.size(), section => section))
+  written = sibling_ranks(book, book.written_order())
   ranks = sibling_ranks(book, order.sections)
   every section, place in order.places {
     not book.sections[section].is_pinned or ranks[place] == written[section]

@@ -17,3 +17,5 @@ pub data Rulebook { sections: List<Section> }
   }
 
 pub fn Rulebook.size(self) -> Size { @sections.size }
+
+pub fn Rulebook.written_order(self) -> List<Size> { List.filled_by(@size(), section => section) }

@@ -17,8 +17,8 @@ pub type WrongAnswer = counts | order
 pub WrongAnswer is Shown {
   fn text(self) -> LogLine {
     match self {
-      :counts => "the old module counted a use that isn't between two sections"
-      :order => "the old module's order loses a section, splits a chapter or moves a pin"
+      :counts => "it counted a use that isn't between two sections"
+      :order => "its order loses a section, splits a chapter or moves a pin"
     }
   }
 }
