@@ -1,5 +1,6 @@
 // Slow and obvious versions for the tests to compare with, and random rulebooks to try them on.
 import random
+import ./lineup { Lineup, Need }
 import ./rulebook { Rulebook, Section }
 
 pub fn permutations(items: [Size]) -> List<List<Size>> {
@@ -53,4 +54,21 @@ pub fn random_book(edit rng: random.Rng, size: Size) -> Rulebook {
   }
 
   Rulebook { sections }
+}
+
+pub fn random_lineup(edit rng: random.Rng, members: Size, pins: Size) -> Lineup {
+  var is_pinned = List.filled(members, false) + List.filled(pins, true)
+  rng.shuffle(edit is_pinned)
+
+  density = rng.float()
+  var needs = List<Need>()
+  for user in 0..is_pinned.size {
+    for definer in 0..is_pinned.size {
+      if user != definer and rng.chance(density) {
+        needs.push(Need { user, definer, weight: rng.between(1, 9) })
+      }
+    }
+  }
+
+  Lineup(is_pinned, needs)
 }
