@@ -64,3 +64,29 @@ pub fn Lineup.cost(self, order: [Size]) -> Int {
 
   total
 }
+
+// Returns the first of the cheapest.
+pub fn Lineup.cheapest(self, orders: [List<Size>]) -> List<Size> {
+  orders.min_by(order => @cost(order)) else panic("there's at least one order to choose from")
+}
+
+// Whether some member has reason to prefer one side of a pin, and could be on either.
+pub fn Lineup.is_divided_by_pin(self) -> Bool {
+  @members.any(member => {
+    (member.needs_pins + member.needed_by_pins).any(pin => 0 < pin.slots_before_pin < @size())
+  })
+}
+
+// The lineup of just these members, with no pins. They're numbered by their places in `group`.
+pub fn Lineup.isolate(self, group: [Size]) -> Lineup {
+  var numbers = Map<Size, Size>(), needs = List<Need>()
+  for number, member in group { numbers[member] = number }
+  for user, member in group {
+    for link in @members[member].needs {
+      definer = numbers.get(link.other) else continue
+      needs.push(Need { user, definer, weight: link.weight })
+    }
+  }
+
+  Lineup(List.filled(group.size, false), needs)
+}

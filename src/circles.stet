@@ -1,0 +1,48 @@
+// Orders a lineup one circular group at a time.
+//
+// No needs run in a circle between the groups, so each group can follow all those that it needs,
+// at no cost. The best orders of the groups then add up to a best order of the whole, unless a pin
+// stands in the middle of it.
+import graph
+import ./exact
+import ./lineup { Lineup }
+import ./reinsertion
+
+// The members of a group all need each other, perhaps indirectly, and are in written order. Each
+// group comes after those that it needs. A member that's in no circle is a group by itself.
+fn circular_groups(lineup: Lineup) -> List<List<Size>> {
+  needs = graph.Graph.of(lineup.members, (edges, member) => {
+    edges.add_all(member.needs.map(need => Int(need.other)).sorted())
+  })
+
+  groups = needs.strongly_connected_components().to_lists()
+  groups.map(group => group.map(member => Size(member)).sorted())
+}
+
+// Returns an order that costs no more than the written one, or any of `starts`.
+fn search(lineup: Lineup, starts: [List<Size>]) -> List<Size> {
+  if lineup.size() <= exact.max_members { return exact.best_order(lineup) }
+
+  lineup.cheapest(
+    ([lineup.written_order()] + starts).map(start => reinsertion.improve(lineup, start))
+  )
+}
+
+// `old_places` ranks the members as the old order does. The result costs no more than that order,
+// and is the written order unless it costs less than that one.
+pub fn arrange(lineup: Lineup, old_places: [Size]) -> List<Size> {
+  require old_places.size == lineup.size()
+
+  var by_groups = List<Size>()
+  for group in circular_groups(lineup) {
+    circle = lineup.isolate(group)
+    old_order = circle.written_order().sorted_by(number => old_places[group[number]])
+    for number in search(circle, [old_order]) { by_groups.push(group[number]) }
+  }
+
+  written = lineup.written_order()
+  if not lineup.is_divided_by_pin() { return lineup.cheapest([written, by_groups]) }
+
+  // The groups compete for the slots on each side of the pin, so they're searched together too.
+  search(lineup, [by_groups, written.sorted_by(member => old_places[member])])
+}
