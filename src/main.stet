@@ -8,6 +8,7 @@ import system
 import ./markdown
 import ./plan { Plan }
 import ./report
+import ./search
 import ./survey { Survey }
 
 // Orders a Markdown rulebook's sections so that fewer terms are used before they're defined.
@@ -43,7 +44,9 @@ fn main() -> u8 {
     return complain(:old_module_failed, "the old module failed: {e}")
   }
 
-  plan = Plan.checked(survey, survey.old_order.sections) else panic("the old order was checked")
+  plan = Plan.checked(survey, search.propose(survey))
+    else panic("the search proposes an allowed order that's no worse than the old one")
+
   io.with_stdout(add => add(report.render(plan))) catch e {
     return complain(:output_lost, "the output is incomplete: {e}")
   }

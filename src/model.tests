@@ -43,17 +43,36 @@ pub fn allowed_orders(book: Rulebook, parent: Size? = none) -> List<List<Size>> 
   all
 }
 
-// About one section in four is pinned.
+// Section n defines the term tn, and uses a few others. About one section in four is pinned.
 pub fn random_book(edit rng: random.Rng, size: Size) -> Rulebook {
   max_depth = rng.between(0, 3)
   var sections = List<Section>(), open = List<Size>()
   for index in 0..size {
     open.truncate(rng.between(0, max_depth))
-    sections.push(Section { title: "S{index}", parent: open.last(), is_pinned: rng.chance(0.25) })
+    var body = "**t{index}**"
+    for _ in 0..rng.between(0, 6) { body.add(" t{rng.below(size)}") }
+    is_pinned = rng.chance(0.25)
+    sections.push(Section { title: "S{index}", parent: open.last(), is_pinned, body })
     open.push(index)
   }
 
   Rulebook { sections }
+}
+
+// Reads a random book in this order, and counts the terms that haven't been defined yet.
+pub fn early_uses(book: Rulebook, order: [Size]) -> Int {
+  var total = 0, known = Set<Text>()
+  for section in order {
+    for word in book.sections[section].body.words() {
+      if word.starts_with("**") {
+        known.add(word.replace("**", ""))
+      } else if not known.has(word) {
+        total += 1
+      }
+    }
+  }
+
+  total
 }
 
 pub fn random_lineup(edit rng: random.Rng, members: Size, pins: Size) -> Lineup {
