@@ -8,24 +8,32 @@ import ./exact
 import ./lineup { Lineup }
 import ./reinsertion
 
+fn graph_of_needs(lineup: Lineup) -> graph.Graph {
+  graph.Graph.of(lineup.members, (edges, member) => {
+    edges.add_all(member.needs.map(need => Int(need.other)).sorted())
+  })
+}
+
 // The members of a group all need each other, perhaps indirectly, and are in written order. Each
 // group comes after those that it needs. A member that's in no circle is a group by itself.
 fn circular_groups(lineup: Lineup) -> List<List<Size>> {
-  needs = graph.Graph.of(lineup.members, (edges, member) => {
-    edges.add_all(member.needs.map(need => Int(need.other)).sorted())
-  })
-
-  groups = needs.strongly_connected_components().to_lists()
+  groups = graph_of_needs(lineup).strongly_connected_components().to_lists()
   groups.map(group => group.map(member => Size(member)).sorted())
 }
 
-// Returns an order that costs no more than the written one, or any of `starts`.
-fn search(lineup: Lineup, starts: [List<Size>]) -> List<Size> {
+// Puts each member after those that it needs, except where that closes a circle. This breaks a long
+// circle just once, which moving one member at a time seldom achieves.
+fn depth_first_order(lineup: Lineup) -> List<Size> {
+  roots = lineup.written_order().map(member => Int(member))
+  graph_of_needs(lineup).postorder(roots).map(member => Size(member))
+}
+
+// Returns an order that costs no more than the written one, or any of `to_beat`.
+fn search(lineup: Lineup, to_beat: [List<Size>]) -> List<Size> {
   if lineup.size() <= exact.max_members { return exact.best_order(lineup) }
 
-  lineup.cheapest(
-    ([lineup.written_order()] + starts).map(start => reinsertion.improve(lineup, start))
-  )
+  starts = [lineup.written_order(), depth_first_order(lineup)] + to_beat
+  lineup.cheapest(starts.map(start => reinsertion.improve(lineup, start)))
 }
 
 // `old_places` ranks the members as the old order does. The result costs no more than that order,

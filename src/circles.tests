@@ -28,6 +28,12 @@ test "many small circles are each broken at their weakest link" {
   expect lineup.cost(arrange(lineup, model.numbers_below(90))) == 30
 }
 
+test "a long circle is broken just once" {
+  needs = List.filled_by(100, user => Need { user, definer: (user + 37) % 100, weight: 1 })
+  lineup = Lineup(List.filled(100, false), needs)
+  expect lineup.cost(arrange(lineup, model.numbers_below(100))) == 1
+}
+
 test "a pin at either end doesn't divide a lineup" {
   needs = chained_trios(1)
   expect not Lineup([true, false, false], needs).is_divided_by_pin()
