@@ -8,8 +8,8 @@ import unicodedata
 from collections import Counter, defaultdict
 from typing import NamedTuple
 
-# Bold text may wrap onto another line, but not into another paragraph.
-BOLD = re.compile(r"\*\*(?=[^\s*])((?:[^*\n]|\n(?![^\S\n]*\n))+)(?<=\S)\*\*")
+# Bold text may hold italics and wrap onto another line, but not into another paragraph.
+BOLD = re.compile(r"\*\*(?=[^\s*])((?:[^*\n]|\*(?!\*)|\n(?![^\S\n]*\n))+)(?<=\S)\*\*")
 
 # A word, a paragraph break or a punctuation mark. The last two keep a term of several words from
 # matching across sentences. Emphasis marks and the hyphens inside words are passed over.
@@ -60,7 +60,8 @@ class Glossary:
         self.lengths = defaultdict(set)  # of the spellings that begin with each token
         for section, text in enumerate(texts):
             for bold in BOLD.findall(text):
-                self.define(Term(" ".join(bold.split()).strip(" .,:;!?\"“”`_"), section))
+                words = bold.replace("*", "").split()
+                self.define(Term(" ".join(words).strip(" .,:;!?\"“”`_"), section))
 
     def define(self, term):
         tokens = tuple(tokenize(term.name))

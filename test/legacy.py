@@ -47,9 +47,10 @@ class Counting(unittest.TestCase):
 
     def test_bold_may_wrap_or_be_italic(self):
         self.assertEqual(counts("***sea\nlane***", "sea lanes"), {"sea lane": 1})
+        self.assertEqual(counts("**sea *lane***", "sea lanes"), {"sea lane": 1})
 
-    def test_stray_stars_define_nothing(self):
-        for text in ["2 ** ship ** 3", "**ship\n\nship**", "****", "**+**", "**ship"]:
+    def test_other_marks_define_nothing(self):
+        for text in ["2 ** ship ** 3", "**ship\n\nship**", "****", "**+**", "**ship", "__ship__"]:
             self.assertEqual(counts(text, "ship ship +"), {})
 
 
