@@ -1,5 +1,6 @@
 // These tests run the real main, with the real Python, on a simulated machine.
 import server/scenarios { CommandResult, run_command, start_command, write_file }
+import ./legacy { Legacy }
 
 const circle = """
   Fetch the **dice**, and a ship each.
@@ -82,5 +83,15 @@ test "a reader that goes away ends the tool with 141" with scenarios {
     process = start_command("circle.md")
     process.close_output()
     expect process.wait_for_exit(1m) == 141
+  })
+}
+
+test "nothing is printed if the old module's answer is wrong" with scenarios {
+  with_tool(() => {
+    Legacy.order_by_citations.answer_next([])
+    expect run_command("circle.md") == refusal(
+      4,
+      "the old module failed: its order loses a section, splits a chapter or moves a pin",
+    )
   })
 }

@@ -1,0 +1,43 @@
+#!/usr/bin/env python3
+"""Runs the built program on rulebooks far larger than a real one, and recounts what it prints."""
+
+import os
+import random
+import re
+import subprocess
+from collections import Counter
+
+
+def check(size, chapter_size):
+    rng = random.Random(size)
+    pins = set(rng.sample(range(size), 20))
+    uses = [rng.choices(range(size), k=10) for _ in range(size)]
+    book = "".join(
+        f"{'##' if n % chapter_size else '#'} S{n} {'<!-- pinned -->' * (n in pins)}\n"
+        f"**t{n}** {' '.join(f't{term}' for term in uses[n])}\n"
+        for n in range(size)
+    )
+    report = subprocess.check_output([os.environ["PROGRAM"]], input=book, text=True)
+    contents, scores, reminders = report.split("\n\n")
+
+    numbers = {int(n): number.split(".") for number, n in re.findall(r"(\S+) S(\d+)", contents)}
+    assert sorted(numbers) == list(range(size)) and len(contents.splitlines()) == size + 1
+    for n, number in numbers.items():
+        chapter, subsection = divmod(n, chapter_size)
+        assert number[0] == numbers[n - subsection][0]
+        assert n not in pins or int(number[-1]) == (subsection or chapter + 1)
+
+    place = {n: at for at, n in enumerate(numbers)}
+    early = Counter((n, term) for n in range(size) for term in uses[n] if place[n] < place[term])
+    listed = Counter()
+    for n, lines in re.findall(r"^  \S+ S(\d+)\n((?:    .*\n)+)", reminders, re.MULTILINE):
+        for term, count in re.findall(r"t(\d+) \((\d+) use", lines):
+            listed[int(n), int(term)] += int(count)
+    assert listed == early
+
+    old_score, new_score = map(int, re.findall(r"\d+", scores))
+    assert early.total() == new_score < old_score
+
+
+check(size=2_000, chapter_size=1)
+check(size=20_000, chapter_size=100)
