@@ -25,6 +25,8 @@ fn circular_groups(lineup: Lineup) -> List<List<Size>> {
 // circle just once, which moving one member at a time seldom achieves.
 fn depth_first_order(lineup: Lineup) -> List<Size> {
   roots = lineup.written_order().map(member => Int(member))
+
+  // allow(slow-guard): checking the roots takes one pass, which is less than the walk itself.
   graph_of_needs(lineup).postorder(roots).map(member => Size(member))
 }
 
