@@ -10,8 +10,8 @@
   terms weigh the same, however far away they're defined.
 - **Is a use early if it's in the defining section, above the definition?** Here it isn't, or
   every heading that names its own subject would need a reminder.
-- **What does a rulebook look like?** Here it's Markdown, and bold text defines a term. So bold
-  that's only meant as emphasis defines one too.
+- **What does a rulebook look like?** Here it's Markdown, and `**bold**` text defines a term, even
+  if it was only meant as emphasis.
 
 ## Rules that must always hold
 1. Every section of my rulebook appears exactly once.
@@ -19,4 +19,19 @@
 3. A section that I pinned keeps its position.
 4. Each use of a term before its definition is listed, and nothing else is.
 5. The weighted total of those uses never exceeds the old order's.
-6. Where the circular groups are small, no order of them has a lower total.
+6. If all the circular groups are small, no allowed order has a lower total. Siblings that have a
+   pin in their midst count as one group.
+
+## Other rules
+- Siblings stay as they were written unless the search finds a lower total for them. So the new
+  order is never worse than the written one either.
+- A term that's in bold more than once is defined where it was first written so. The rest are uses.
+- A term matches whole words in any case, with spaces or hyphens between them, and in its regular
+  English plural or singular. So "good" and "goods" are one term, but "trading" isn't "trade".
+- Where terms begin at the same word the longest wins, so "trade route" isn't also a use of "trade".
+- Headings and code count as text. Comments don't.
+- A heading that's underlined, or is in a fenced code block or a comment, doesn't begin a section.
+- Text before the first heading is section 0, and always stays first.
+- A chapter's own text stays ahead of its subsections, so using their terms there needs a reminder.
+- A rulebook is refused if it has no headings, or has a comment or code block that's never closed.
+- Control characters in titles and terms are printed as U+FFFD.
