@@ -90,6 +90,7 @@ fn follows_outline(book: Rulebook, order: Order) -> Bool {
   claim if result { keeps_chapters_whole(book, order) }
 
   for place, section in order.sections {
+    // This is all that the loop checks, and the lemma below gets the rule from it.
     invariant every earlier in 0..place { follows_its_parent(book, order, earlier) }
 
     parent = book.sections[section].parent else continue

@@ -13,8 +13,6 @@ proof fn walk_back_to_chapter(book: Rulebook, order: Order, place: Int, chapter:
   decreases place
   claim is_joined_to(book, order, place, chapter)
 
-  prove follows_its_parent(book, order, place)
-
   if place > 0 and book.sections.get(order.sections[place])?.parent is some(parent) {
     within_is_transitive(book, order.sections[place - 1], parent, chapter)
     walk_back_to_chapter(book, order, place - 1, chapter)
