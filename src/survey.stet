@@ -35,6 +35,15 @@ fn full_text(section: Section) -> Text {
 pub fn Survey.of(take book: Rulebook) -> Survey {
   claim if succeeds { result.book == old book }
 
+  // The old module's counts and its order are kept just as it gave them.
+  claim if succeeds {
+    any Legacy.count_uses returned counted { result.uses == counted }
+  }
+
+  claim if succeeds {
+    any Legacy.order_by_citations returned sections { result.old_order.sections == sections }
+  }
+
   uses = Legacy.count_uses(book.sections.map(full_text))
   if not uses.all(use => joins_two_sections(book, use)) { fail WrongAnswer.counts }
 
