@@ -21,3 +21,94 @@ test "an old order that breaks a rule is refused" {
   Legacy.order_by_citations.answer_next([1, 1])
   expect Survey.of(markdown.parse(source)) fails WrongAnswer.order
 }
+
+type Word = trade | route | ship | sail
+
+// Any run of these is an address.
+table AddressPart | text: Str {
+  file            | "art/ship.png"
+  anchor          | "#trade-route"
+  spaces          | " ship "
+  bold            | "**sail**"
+  pairs           | "(a(ship)b)"
+  escaped         | "\\)ship"
+  apostrophe      | "ship's"
+  square          | "]ship["
+  backtick        | "`"
+  pin             | "<!-- pinned -->"
+  comment_start   | "<!--"
+}
+
+table Tooltip | text: Str {
+  absent      | ""
+  plain       | " \"A ship\""
+  closing     | " \"1) ship\""
+  opening     | " ':( ship' "
+}
+
+data Address { parts: List<AddressPart>, tooltip: Tooltip }
+
+Address is Shown {
+  fn text(self) -> Text { "({@parts.map(part => part.text).join("")}{@tooltip.text})" }
+}
+
+type Phrase =
+  | plain(Word)
+  | link(Word, Address)
+  | wrapped_link(Word, Word, Address)
+  | image(Word, Address)
+  | linked_image(Word, Address)
+  | comment(Word)
+  | lookalike(Lookalike, Word)
+
+// These aren't links, so the reader sees the word in their round brackets.
+table Lookalike | before: Str      | after: Str {
+  spaced        | "[a] ("          | ")"
+  parted        | "[a]<!-- b -->(" | ")"
+  unopened      | "a]("            | ")"
+  unclosed      | "[a]("           | "\n)"
+  escaped       | "\\[a]("         | ")"
+  two_blocks    | "[a\n\nb]("      | ")"
+  code          | "`[a]("          | ")`"
+  wrapped_code  | "``a\n[b]("      | ")``"
+  fenced        | "\n~~~\n[a]("    | ")\n~~~\n"
+  indented      | "\n\n    [a]("   | ")\n"
+}
+
+fn Phrase.written(self) -> Text {
+  match self {
+    :plain(word) => word.name
+    :link(word, address) => "[{word.name}]{address}"
+    :wrapped_link(first, second, address) => "[{first.name}\n{second.name}]{address}"
+    :image(word, address) => "![{word.name}]{address}"
+    :linked_image(word, address) => "[![{word.name}]{address}]{address}"
+    :comment(word) => "<!-- `{word.name}` -->"
+    :lookalike(kind, word) => "{kind.before}{word.name}{kind.after}"
+  }
+}
+
+// Returns the words that a reader meets, with none wherever something sets them apart.
+fn Phrase.seen(self) -> List<Word?> {
+  match self {
+    :plain(word) | :link(word, _) => [word]
+    :wrapped_link(first, second, _) => [first, second]
+    :image(word, _) | :linked_image(word, _) | :lookalike(_, word) => [none, word, none]
+    :comment(_) => []
+  }
+}
+
+test "the uses are just those that a reader sees" (phrases: List<Phrase>) {
+  seen = phrases.flat_map(phrase => phrase.seen())
+  var expected = Map<Text, Int>()
+  for at, word in seen {
+    if word is some(:ship) { expected.increment("ship") }
+    if word is some(:trade) {
+      expected.increment(if seen[at + 1..] is [some(:route), ..] { "trade route" } else { "trade" })
+    }
+  }
+
+  text = phrases.map(phrase => phrase.written()).join(" ")
+  book = markdown.parse("# A\n{text}\n# B\n**ship**, **trade**, **trade route**, sail")
+  expect Map.of(Survey.of(book).uses, use => (use.term, Int(use.count))) == expected
+  expect book.sections.map(section => section.is_pinned) == [false, false]
+}
