@@ -30,6 +30,14 @@
   English plural or singular. So "good" and "goods" are one term, but "trading" isn't "trade".
 - Where terms begin at the same word the longest wins, so "trade route" isn't also a use of "trade".
 - Headings and code count as text. Comments don't.
+- A link's address runs to the round bracket that closes it, past any pairs, escaped brackets and
+  quoted title. Nothing in it is a comment or a pin.
+- It's ordinary text if the round bracket doesn't follow the square one directly, or isn't closed on
+  its line, or if the link is in code or a square bracket is escaped. A comment between `]` and `(`
+  reads as a space.
+- A link's text, and code in backticks around a link, may wrap within a paragraph or a list item.
+- A link in a block that's indented by four spaces or a tab is in code, unless that's in a list.
+- In bold, an image's description and the words on each side of it are separate terms.
 - A heading that's underlined, or is in a fenced code block or a comment, doesn't begin a section.
 - Text before the first heading is section 0, and always stays first.
 - A chapter's own text stays ahead of its subsections, so using their terms there needs a reminder.

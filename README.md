@@ -44,6 +44,11 @@ A rulebook is Markdown, in UTF-8. NOTES.md has the finer points.
 - A heading, from `#` to `######`, begins a section. Subsections move within their parent.
 - `**Bold**` text defines a term. For emphasis alone, write `__this__`.
 - `<!-- pinned -->`, in a section's heading or text, keeps it in its place among its siblings.
+- A link, `[text](address)`, reads as its text alone. An image, `![description](address)`, reads as
+  its description, apart from the words around it. The address neither uses nor defines a term.
+  Titles are still printed as written.
+- Other addresses are read as ordinary text, so their words can count as uses. That goes for bare
+  addresses, reference links and HTML tags.
 
 ## How it works
 The old Python module, legacy/rulebook_order.py, still counts the uses, and gives the old order,

@@ -15,6 +15,9 @@ BOLD = re.compile(r"\*\*(?=[^\s*])((?:[^*\n]|\*(?!\*)|\n(?![^\S\n]*\n))+)(?<=\S)
 # matching across sentences. Emphasis marks and the hyphens inside words are passed over.
 TOKEN = re.compile(r"[^\W_]+|\n\s*\n|(?<!\w)-|-(?!\w)|(?<!\S)\*(?!\S)|[^\w\s*-]")
 
+# The command puts this on each side of an image's description. See src/links.stet.
+IMAGE_EDGE = "![]()"
+
 TAKES_ES = ("s", "x", "z", "ch", "sh", "o")
 
 
@@ -52,6 +55,13 @@ def inflections(word):
         yield word[:-1]
 
 
+def names_in(bold):
+    """Yields what bold text defines. An image's description stands apart from the words around it."""
+    text = " ".join(bold.replace("*", "").split())
+    for part in text.split(IMAGE_EDGE):
+        yield part.strip(" .,:;!?\"“”`_")
+
+
 class Glossary:
     """The terms of a rulebook, each defined by the first section that has it in bold."""
 
@@ -60,8 +70,8 @@ class Glossary:
         self.lengths = defaultdict(set)  # of the spellings that begin with each token
         for section, text in enumerate(texts):
             for bold in BOLD.findall(text):
-                words = bold.replace("*", "").split()
-                self.define(Term(" ".join(words).strip(" .,:;!?\"“”`_"), section))
+                for name in names_in(bold):
+                    self.define(Term(name, section))
 
     def define(self, term):
         tokens = tuple(tokenize(term.name))

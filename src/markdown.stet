@@ -1,9 +1,12 @@
 // Splits a rulebook in Markdown into its sections.
+import ./links
 import ./rulebook { Rulebook, Section }
 
 const max_heading_level = 6
 const max_heading_indent = 3
 const min_fence_size = 3
+const min_code_indent = 4
+const digits = ascii_set("0123456789")
 
 // Either of these would hide all the headings after it, and so lose their sections.
 pub type Unclosed = comment(line_number: Int) | code_block(line_number: Int)
@@ -46,22 +49,21 @@ fn closes_fence(line: Str, fence: Str) -> Bool {
   text.starts_with(fence) and text.bytes.all(byte => byte == fence[0])
 }
 
-// Returns where the first comment begins, passing over any that's quoted in backticks.
-fn find_comment(line: Str) -> Size? {
-  var at = 0
-  while at < line.size {
-    if line.bytes[at..].starts_with("<!--") { return at }
-    if line[at] == '`' and line.bytes[at + 1..].find('`') is some(quoted) { at += quoted + 1 }
-    at += 1
-  }
+fn has_code_indent(line: Str) -> Bool {
+  spaces = line.skip(0, " ")
+  spaces >= min_code_indent or line.get(spaces) == '\t'
+}
 
-  none
+fn begins_list_item(line: Str) -> Bool {
+  marker = line.words().first() else return false
+  number_size = marker.skip(0, digits)
+  if number_size > 0 { marker[number_size..] is "." | ")" } else { marker is "-" | "*" | "+" }
 }
 
 // A line without its comments, and whether one of those was a pin.
 data VisibleLine { text: Text = "", has_pin: Bool = false }
 
-type Reader { lines: List<Str>, line_number: Size = 0 }
+type Reader { lines: List<Str>, line_number: Size = 0, open_brackets: Size = 0 }
 
 fn Reader.next_line(edit self) -> Str? {
   line = try @lines.get(@line_number)
@@ -80,10 +82,34 @@ fn Reader.read_code_block(edit self, fence: Str) -> Text {
   }
 }
 
+// Returns where the first comment begins, passing over any that's quoted in backticks or is part of
+// a link's address. It counts the square brackets on the way, since a link's text may wrap.
+fn Reader.find_comment(edit self, line: Str, address_sizes: [Size?]) -> Size? {
+  var at = 0
+  while at < line.size {
+    match line[at] {
+      '<' if line.bytes[at..].starts_with("<!--") => return at
+      '`' if line.bytes[at + 1..].find('`') is some(quoted) => at += quoted + 1
+      '\\' if line.get(at + 1) is some('\\' | '[' | ']') => at += 1
+      '[' => @open_brackets += 1
+      ']' if @open_brackets > 0 => {
+        @open_brackets -= 1
+        if address_sizes.get(at + 1) is some(some(size)) { at += size }
+      }
+      else => {}
+    }
+
+    at += 1
+  }
+
+  none
+}
+
 // Removes the comments from the line just read, and reads on if one of them continues past it.
 fn Reader.strip_comments(edit self, line: Str) -> VisibleLine {
   var visible = VisibleLine {}, rest: Str = line
-  while find_comment(rest) is some(start) {
+  var address_sizes = links.address_sizes(line)
+  while @find_comment(rest, address_sizes.last_items(rest.size)) is some(start) {
     opened_at = @line_number
     visible.text.add(rest[..start])
     rest = rest[start..]
@@ -91,12 +117,16 @@ fn Reader.strip_comments(edit self, line: Str) -> VisibleLine {
     while not rest.contains("-->") {
       comment.add("{rest}\n")
       rest = @next_line() else fail Unclosed.comment(opened_at)
+      address_sizes = links.address_sizes(rest)
     }
 
     (inside, after) = rest.cut_text("-->")
     comment.add(inside)
     if comment.trim_prefix("<!--").trim().equals_no_case_ascii("pinned") { visible.has_pin = true }
     rest = after else panic("the loop above found the comment's end")
+
+    // Brackets that a comment had kept apart mustn't become a link.
+    if visible.text.ends_with("]") and rest.starts_with("(") { visible.text.add(" ") }
   }
 
   visible.text.add(rest)
@@ -106,9 +136,28 @@ fn Reader.strip_comments(edit self, line: Str) -> VisibleLine {
 // A section that the next heading may belong to.
 data OpenSection { level: Size, index: Size }
 
-type Outline { sections: List<Section> = [], open: List<OpenSection> = [] }
+type Outline {
+  sections: List<Section> = [],
+  open: List<OpenSection> = [],
+  // This many bytes at the end of the last section are a paragraph whose links are yet to be read.
+  paragraph_size: Size = 0,
+  // In a list, an indented paragraph continues an item, and isn't code.
+  is_in_list: Bool = false,
+}
+
+// Links are read a paragraph at a time, because their text may wrap, and so may code.
+fn Outline.end_paragraph(edit self) {
+  edit section = @sections.last() else return
+  start = section.body.size - @paragraph_size
+  text = links.visible_text(section.body[start..])
+  section.body.truncate(start)
+  section.body.add(text)
+  @paragraph_size = 0
+}
 
 fn Outline.add_heading(edit self, heading: Heading) {
+  @end_paragraph()
+  @is_in_list = false
   @open.retain(section => section.level < heading.level)
   parent = @open.last()?.index
   @open.push(OpenSection { level: heading.level, index: @sections.size })
@@ -124,6 +173,26 @@ fn Outline.add_text(edit self, text: Str) {
   }
 }
 
+// Adds a line that's neither a heading nor fenced code.
+fn Outline.add_line(edit self, text: Str, is_indented: Bool) {
+  is_code = is_indented and @paragraph_size == 0 and not @is_in_list
+  if is_code or text.is_blank() {
+    @end_paragraph()
+    @add_text(text)
+    return
+  }
+
+  if begins_list_item(text) {
+    @end_paragraph()
+    @is_in_list = true
+  } else if @paragraph_size == 0 and not text[0].is_space() {
+    @is_in_list = false
+  }
+
+  @add_text(text)
+  @paragraph_size += text.size + "\n".size
+}
+
 fn Outline.pin_current_section(edit self) {
   if edit @sections.last() is some(section) { section.is_pinned = true }
 }
@@ -132,18 +201,21 @@ pub fn parse(source: Str) -> Rulebook {
   var reader = Reader { lines: source.trim_prefix("\u{feff}").lines() }, outline = Outline {}
   while reader.next_line() is some(line) {
     if opening_fence(line) is some(fence) {
+      outline.end_paragraph()
       outline.add_text(reader.read_code_block(fence))
       continue
     }
 
+    if outline.paragraph_size == 0 { reader.open_brackets = 0 }
     visible = reader.strip_comments(line)
     match parse_heading(visible.text) {
       some(heading) => outline.add_heading(heading)
-      none => outline.add_text(visible.text)
+      none => outline.add_line(visible.text, has_code_indent(line))
     }
 
     if visible.has_pin { outline.pin_current_section() }
   }
 
+  outline.end_paragraph()
   Rulebook { sections: outline.sections }
 }

@@ -45,6 +45,34 @@ test "code holds no headings, comments or pins" {
   expect pins("# a\nWrite `<!-- pinned -->`.\n```x```\n# b") == [false, false]
 }
 
+fn body(text: Str) -> Text { parse("# a\n{text}").sections[0].body }
+
+test "a link's text may wrap, but not into another block" {
+  expect body("[b\nc](x)\n# d") == "b\nc\n"
+  expect body("- [b\n- c](x)") == "- [b\n- c](x)\n"
+  expect body("[b](x) [c\n```\nd](x)\n```") == "b [c\nd](x)\n\n"
+}
+
+test "a stray backtick hides no link in another block" {
+  gap = each("\n\n", "\n- ", "\n12. ")
+  expect body("`{gap}[b](x) `c`") == "`{gap}b `c`\n"
+}
+
+test "an indented line is code, unless it continues a paragraph or a list" {
+  expect body("\t[b](x)\n    - [c](x)") == "\t[b](x)\n    - [c](x)\n"
+  expect body("b\n    [c](x)") == "b\n    c\n"
+  expect body("1. b\n\n    [c](x)\n\nd\n\n    [e](x)") == "1. b\n\n    c\n\nd\n\n    [e](x)\n"
+}
+
+test "a link neither makes nor loses a section" {
+  expect titles("[](x)\n# [a](x)\n[# b](x)\n[~~~](x)") == ["(opening)", "[a](x)"]
+}
+
+test "a comment counts in round brackets that aren't an address" {
+  before = each("b]", "\\[b]", "[b] ", "[b]]", "[b\n\nc]")
+  expect pins("# a\n{before}(<!-- pinned -->)") == [true]
+}
+
 test "what's never closed is refused" {
   expect parse("# a\n<!-- b\n# c") fails :comment(2)
   expect parse("# a\n\n```\n# b") fails :code_block(3)
@@ -60,6 +88,12 @@ table Piece | text: Str {
   opener    | "<!--"
   closer    | "-->"
   angle     | ">"
+  bang      | "!"
+  square    | "["
+  address   | "]("
+  round     | ")"
+  quote     | "\""
+  backslash | "\\"
 }
 
 test "any mix of markup is read or refused, without a panic" (pieces: List<Piece>) {

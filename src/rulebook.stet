@@ -1,12 +1,12 @@
 // A rulebook's sections. Everywhere else, a section is known by its index in this list.
 
 pub data Section {
-  // This is none for the text before the first heading.
+  // This is as it was written, or none for the text before the first heading.
   title: Text?,
   // This is none for a chapter.
   parent: Size? = none,
   is_pinned: Bool = false,
-  // The text up to the next heading, so without the subsections.
+  // The text up to the next heading, so without the subsections, and without links' addresses.
   body: Text = "",
 }
 

@@ -22,6 +22,19 @@ test "an old order that breaks a rule is refused" {
   expect Survey.of(markdown.parse(source)) fails WrongAnswer.order
 }
 
+test "bold text defines the words of a link or an image, and never its address" {
+  definition = each(
+    "**[ship](port)**",
+    "[**ship**](**port**)",
+    "**![ship](port)**",
+    "![**ship**](port)",
+    "**![icon](port) ship:**",
+  )
+
+  expect Survey.of(markdown.parse("# A\nship port\n# B\n{definition}")).uses
+    == [Use { section: 0, term: "ship", defined_in: 1, count: 1 }]
+}
+
 type Word = trade | route | ship | sail
 
 // Any run of these is an address.
