@@ -213,3 +213,87 @@ test "what only looks like a link is ordinary text" with scenarios {
 
   expect_report(rules, expected)
 }
+
+test "a short form in brackets doesn't hide a term" with scenarios {
+  rules = """
+    # Overview <!-- pinned -->
+    The most victory points wins.
+    # Scoring
+    Count your **victory points (VP)**.
+    """
+
+  expected = """
+    Contents
+      1 Overview  [pinned]
+      2 Scoring
+
+    Uses before definition
+      old order: 1
+      new order: 1
+
+    Reminders
+      1 Overview
+        victory points (1 use): see 2 Scoring
+
+    """
+
+  expect_report(rules, expected)
+}
+
+test "a part in brackets defines nothing, but may use a term" with scenarios {
+  rules = """
+    # Overview <!-- pinned -->
+    Attack ships for VP, and lose HP.
+    # Combat
+    **Attack (2 actions):** hit **ship(s)** for **victory points (VP)**. They lose **hit points** (**HP**).
+    # Turns
+    Take three **actions**.
+    """
+
+  expected = """
+    Contents
+      1 Overview  [pinned]
+      2 Turns  [written as 3]
+      3 Combat  [written as 2]
+
+    Uses before definition
+      old order: 4
+      new order: 3
+
+    Reminders
+      1 Overview
+        Attack (1 use): see 3 Combat
+        ship (1 use): see 3 Combat
+        HP (1 use): see 3 Combat
+
+    """
+
+  expect_report(rules, expected)
+}
+
+test "terms that differ only in brackets are one term" with scenarios {
+  rules = """
+    # Setup
+    You move first.
+    # Land
+    **Move (land)**: one space.
+    # Sea
+    **Move (sea)**: two spaces.
+    """
+
+  expected = """
+    Contents
+      1 Land  [written as 2]
+      2 Setup  [written as 1]
+      3 Sea
+
+    Uses before definition
+      old order: 0
+      new order: 0
+
+    No reminders are needed.
+
+    """
+
+  expect_report(rules, expected)
+}
