@@ -125,3 +125,48 @@ test "the uses are just those that a reader sees" (phrases: List<Phrase>) {
   expect Map.of(Survey.of(book).uses, use => (use.term, Int(use.count))) == expected
   expect book.sections.map(section => section.is_pinned) == [false, false]
 }
+
+table Name | written: Str      | term: Str {
+  word     | "Attack"          | "Attack"
+  words    | "victory\npoints" | "victory points"
+  italic   | "sea *lane*"      | "sea lane"
+  quoted   | "“café”:"         | "café"
+  linked   | "[port](#ship)"   | "port"
+  bracket  | "card(s) in hand" | "card(s) in hand"
+}
+
+table Remark | written: Str                  | ship_count: Int {
+  absent     | ""                            | 0
+  empty      | "()"                          | 0
+  plural     | "(s)"                         | 0
+  short_form | " (VP)"                       | 0
+  cost       | " (2 ships)"                  | 1
+  nested     | " (a ship (or 2) or ship(s))" | 2
+  wrapped    | "\n(one\nship.)"              | 1
+  italic     | " _(ship)_"                   | 1
+  linked     | " ([ship](#ship))"            | 1
+  pictured   | " (2 ![ship](ship.png))"      | 1
+}
+
+table Ending | written: Str {
+  absent     | ""
+  colon      | ":"
+  several    | " !?”."
+}
+
+test "a term is found by its words, whatever follows them in bold" (
+  name: Name,
+  remark: Remark,
+  ending: Ending,
+) {
+  bold = "**{name.written}{remark.written}{ending.written}**"
+  book = markdown.parse("# A\n{name.term}, VP\n# B\n{bold}\n# C\n**{name.term} (sea)**, **ship**")
+
+  var expected: List<Use> = [Use { section: 0, term: name.term, defined_in: 1, count: 1 }]
+  if remark.ship_count > 0 {
+    expected.push(Use { section: 1, term: "ship", defined_in: 2, count: remark.ship_count })
+  }
+
+  expected.push(Use { section: 2, term: name.term, defined_in: 1, count: 1 })
+  expect Survey.of(book).uses == expected
+}
