@@ -26,6 +26,9 @@
 - Siblings stay as they were written unless the search finds a lower total for them. So the new
   order is never worse than the written one either.
 - A term that's in bold more than once is defined where it was first written so. The rest are uses.
+  So after `**Move (land)**`, `**Move (sea)**` is a use of "Move".
+- Only the last bracketed part of bold text is left out of its term, with any pairs inside it. So
+  `**Move (sea) (2 actions)**` defines "Move (sea)". With no words before it, `**(VP)**` is "(VP)".
 - A term matches whole words in any case, with spaces or hyphens between them, and in its regular
   English plural or singular. So "good" and "goods" are one term, but "trading" isn't "trade".
 - Where terms begin at the same word the longest wins, so "trade route" isn't also a use of "trade".

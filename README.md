@@ -43,6 +43,10 @@ It exits with 1 if the rulebook can't be used, 2 for a wrong argument or a file 
 A rulebook is Markdown, in UTF-8. NOTES.md has the finer points.
 - A heading, from `#` to `######`, begins a section. Subsections move within their parent.
 - `**Bold**` text defines a term. For emphasis alone, write `__this__`.
+- When bold text has words and then ends with a part in round brackets, the term is the words before
+  that part. Punctuation at the end is passed over. So `**Attack (2 actions):**` defines "Attack",
+  and `**ship(s)**` defines "ship". The bracketed part defines nothing, but may use other terms. To
+  define a short form too, write `**victory points** (**VP**)`.
 - `<!-- pinned -->`, in a section's heading or text, keeps it in its place among its siblings.
 - A link, `[text](address)`, reads as its text alone. An image, `![description](address)`, reads as
   its description, apart from the words around it. The address neither uses nor defines a term.

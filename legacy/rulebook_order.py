@@ -18,6 +18,9 @@ TOKEN = re.compile(r"[^\W_]+|\n\s*\n|(?<!\w)-|-(?!\w)|(?<!\S)\*(?!\S)|[^\w\s*-]"
 # The command puts this on each side of an image's description. See src/links.stet.
 IMAGE_EDGE = "![]()"
 
+# These are no part of a term's name, at either end of it.
+PUNCTUATION = " .,:;!?\"“”`_"
+
 TAKES_ES = ("s", "x", "z", "ch", "sh", "o")
 
 
@@ -55,11 +58,25 @@ def inflections(word):
         yield word[:-1]
 
 
+def without_remark(text):
+    """Drops a part in round brackets from the end of the text, if there are words before it."""
+    text = text.rstrip(PUNCTUATION)
+    if not text.endswith(")"):
+        return text
+    depth = 0
+    for at in reversed(range(len(text))):
+        depth += (text[at] == ")") - (text[at] == "(")
+        if depth == 0:
+            return text[:at] if any(map(str.isalnum, text[:at])) else text
+    return text
+
+
 def names_in(bold):
-    """Yields what bold text defines. An image's description stands apart from the words around it."""
-    text = " ".join(bold.replace("*", "").split())
-    for part in text.split(IMAGE_EDGE):
-        yield part.strip(" .,:;!?\"“”`_")
+    """Lists what bold text defines. An image's description stands apart from the words around it."""
+    text = " ".join(bold.replace("*", "").split()).replace(IMAGE_EDGE, "\n")
+    # The last remark goes before the text is split, since it may hold an image.
+    *others, last = without_remark(text).split("\n")
+    return [name.strip(PUNCTUATION) for name in [*map(without_remark, others), last]]
 
 
 class Glossary:

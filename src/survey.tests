@@ -29,6 +29,7 @@ test "bold text defines the words of a link or an image, and never its address" 
     "**![ship](port)**",
     "![**ship**](port)",
     "**![icon](port) ship:**",
+    "**ship (S) ![icon](port)**",
   )
 
   expect Survey.of(markdown.parse("# A\nship port\n# B\n{definition}")).uses

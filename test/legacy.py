@@ -49,6 +49,15 @@ class Counting(unittest.TestCase):
         self.assertEqual(counts("***sea\nlane***", "sea lanes"), {"sea lane": 1})
         self.assertEqual(counts("**sea *lane***", "sea lanes"), {"sea lane": 1})
 
+    def test_a_short_form_is_a_term_only_in_its_own_bold(self):
+        self.assertEqual(counts("**points (VP)**", "points VP"), {"points": 1})
+        self.assertEqual(counts("**points** (**VP**)", "points VP"), {"points": 1, "VP": 1})
+
+    def test_only_a_last_pair_of_brackets_after_words_is_dropped(self):
+        for name in ["(VP)", "+ (VP)", "(re)roll", "step a)", "roll (twice"]:
+            self.assertEqual(counts(f"**{name}**", name), {name: 1})
+        self.assertEqual(counts("**Move (sea) (2 actions)**", "move (sea)"), {"Move (sea)": 1})
+
     def test_other_marks_define_nothing(self):
         for text in ["2 ** ship ** 3", "**ship\n\nship**", "****", "**+**", "**ship", "__ship__"]:
             self.assertEqual(counts(text, "ship ship +"), {})
