@@ -36,8 +36,7 @@
 - A link's address runs to the round bracket that closes it, past any pairs, escaped brackets and
   quoted title. Nothing in it is a comment or a pin.
 - It's ordinary text if the round bracket doesn't follow the square one directly, or isn't closed on
-  its line, or if the link is in code or a square bracket is escaped. A comment between `]` and `(`
-  reads as a space.
+  its line, or if the link is in code or a square bracket is escaped.
 - A link's text, and code in backticks around a link, may wrap within a paragraph or a list item.
 - A link in a block that's indented by four spaces or a tab is in code, unless that's in a list.
 - In bold, an image's description and the words on each side of it are separate terms.

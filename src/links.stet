@@ -4,6 +4,10 @@
 // an empty image, which can't be mistaken for an author's prose. The old module has it too.
 const image_edge = "![]()"
 
+// A mask puts these in place of markup. UTF-8 never has either byte.
+const hidden: u8 = 0xff
+const hidden_image_edge: u8 = 0xfe
+
 const blank = ascii_set(" \t")
 
 // If a quoted title follows a space at `at`, and ends an address, returns where that ends.
@@ -28,7 +32,7 @@ fn is_escape(text: Str, at: Size) -> Bool {
 
 // Returns, for each byte, the size of the address that could begin there, with its round brackets.
 // It works backward, so that a line full of unclosed brackets isn't read again for each of them.
-pub fn address_sizes(text: Str) -> List<Size?> {
+fn address_sizes(text: Str) -> List<Size?> {
   // Where an address ends, if it's open as each byte is reached.
   var ends: List<Size?> = List.filled(text.size + 1, none)
   var sizes: List<Size?> = List.filled(text.size, none)
@@ -48,56 +52,72 @@ pub fn address_sizes(text: Str) -> List<Size?> {
   sizes
 }
 
-// Code runs from the backticks at `start` to the next run of as many. If there's no such run, this
-// returns the end of the backticks themselves.
-fn code_end(text: Str, start: Size) -> Size {
-  opener_end = text.skip(start, "`")
-  var at = opener_end
-  while text.bytes[at..].find('`') is some(gap) {
-    closer = at + gap
-    at = text.skip(closer, "`")
-    if at - closer == opener_end - start { return at }
+// Returns the end of the next run of just `size` backticks, which would close code.
+fn code_end(text: Str, from: Size, size: Size) -> Size? {
+  var at = from
+  loop {
+    start = at + (try text.bytes[at..].find('`'))
+    at = text.skip(start, "`")
+    if at - start == size { return at }
   }
-
-  opener_end
 }
 
 // A "[" or a "![" that hasn't been closed yet.
-data Opener { piece: Size, is_image: Bool }
+data Opener { at: Size, is_image: Bool }
 
-// Returns a paragraph or a title with just the text of each link, and the description of each
-// image.
-pub fn visible_text(text: Str) -> Text {
-  if not text.contains("](") { return text }
+// Hides all of each link in a paragraph or a heading, except for its text. Every other byte stays
+// where it is, so comments can be found in the result, and no address can affect them.
+pub fn mask(text: Str) -> List<u8> {
+  var masked = copy text.bytes
+  if not text.contains("](") { return masked }
 
   addresses = address_sizes(text)
-  var pieces = List<Str>(), openers = List<Opener>(), copied = 0, at = 0
+  var openers = List<Opener>(), unclosed_code_sizes = Set<Size>(), at = 0
   while at < text.size {
-    is_image = text.bytes[at..].starts_with("![")
+    rest = text.bytes[at..]
     if is_escape(text, at) {
       at += 2
-    } else if text[at] == '`' {
-      at = code_end(text, at)
-    } else if text[at] == '[' or is_image {
-      mark: Str = if is_image { "![" } else { "[" }
-      pieces.extend([text[copied..at], mark])
-      openers.push(Opener { piece: pieces.size - 1, is_image })
-      at += mark.size
-      copied = at
-    } else if text[at] == ']' {
+    } else if rest.starts_with("<!--") {
+      at += rest.find_bytes("-->") else break
+    } else if rest[0] == '`' {
+      size = rest.skip(0, "`")
+      at += size
+      if unclosed_code_sizes.has(size) { continue }
+      if code_end(text, at, size) is some(end) { at = end } else { unclosed_code_sizes.add(size) }
+    } else if rest[0] == '[' or rest.starts_with("![") {
+      is_image = rest[0] == '!'
+      openers.push(Opener { at, is_image })
+      at += if is_image { 2 } else { 1 }
+    } else if rest[0] == ']' {
+      closer = at
       at += 1
       opener = openers.pop() else continue
       some(some(size)) = addresses.get(at) else continue
-      edge: Str = if opener.is_image { image_edge } else { "" }
-      pieces[opener.piece] = edge
-      pieces.extend([text[copied..at - 1], edge])
       at += size
-      copied = at
+      masked[opener.at] = hidden
+      for edit byte in masked[closer..at] { byte = hidden }
+      if opener.is_image {
+        masked[opener.at + 1] = hidden_image_edge
+        masked[closer] = hidden_image_edge
+      }
     } else {
       at += 1
     }
   }
 
-  pieces.push(text[copied..])
-  pieces.join("")
+  masked
+}
+
+// Returns what a reader sees of masked text.
+pub fn shown(masked: [u8]) -> Text {
+  var bytes = List<u8>()
+  for byte in masked {
+    if byte == hidden_image_edge {
+      bytes.extend(image_edge)
+    } else if byte != hidden {
+      bytes.push(byte)
+    }
+  }
+
+  bytes.into_text() else panic("a mask hides only whole characters")
 }

@@ -1,3 +1,5 @@
+fn visible_text(text: Str) -> Text { shown(mask(text)) }
+
 test "a link reads as its text alone" {
   expect visible_text("**[ship](#fleet)**, [é](é)s, []()") == "**ship**, és, "
   expect visible_text("[a [b] c](x) [d [e](x)") == "a [b] c [d e"

@@ -60,10 +60,34 @@ fn begins_list_item(line: Str) -> Bool {
   if number_size > 0 { marker[number_size..] is "." | ")" } else { marker is "-" | "*" | "+" }
 }
 
-// A line without its comments, and whether one of those was a pin.
-data VisibleLine { text: Text = "", has_pin: Bool = false }
+fn is_prose(line: Str) -> Bool {
+  not line.is_blank() and parse_heading(line) is none and opening_fence(line) is none
+}
 
-type Reader { lines: List<Str>, line_number: Size = 0, open_brackets: Size = 0 }
+// Returns where the first comment begins, passing over any that's quoted in backticks.
+fn find_comment(line: [u8]) -> Size? {
+  var at = 0
+  while at < line.size {
+    if line[at..].starts_with("<!--") { return at }
+    if line[at] == '`' and line[at + 1..].find('`') is some(quoted) { at += quoted + 1 }
+    at += 1
+  }
+
+  none
+}
+
+// A line without its comments, and whether one of those was a pin. `text` has its links as they
+// were written, and `shown` has them as a reader sees them.
+data VisibleLine { text: Text = "", shown: Text = "", has_pin: Bool = false }
+
+type Reader {
+  lines: List<Str>,
+  line_number: Size = 0,
+  // The lines of the current paragraph by their numbers, with their links masked.
+  masked_lines: Map<Size, List<u8>> = Map(),
+  // In a list, an indented paragraph continues an item, and isn't code.
+  is_in_list: Bool = false,
+}
 
 fn Reader.next_line(edit self) -> Str? {
   line = try @lines.get(@line_number)
@@ -82,115 +106,84 @@ fn Reader.read_code_block(edit self, fence: Str) -> Text {
   }
 }
 
-// Returns where the first comment begins, passing over any that's quoted in backticks or is part of
-// a link's address. It counts the square brackets on the way, since a link's text may wrap.
-fn Reader.find_comment(edit self, line: Str, address_sizes: [Size?]) -> Size? {
-  var at = 0
-  while at < line.size {
-    match line[at] {
-      '<' if line.bytes[at..].starts_with("<!--") => return at
-      '`' if line.bytes[at + 1..].find('`') is some(quoted) => at += quoted + 1
-      '\\' if line.get(at + 1) is some('\\' | '[' | ']') => at += 1
-      '[' => @open_brackets += 1
-      ']' if @open_brackets > 0 => {
-        @open_brackets -= 1
-        if address_sizes.get(at + 1) is some(some(size)) { at += size }
-      }
-      else => {}
-    }
+// Returns `rest`, which ends the line just read, and the rest of its paragraph, with links masked.
+// One line wouldn't do, because a link's text may wrap, and so may code.
+fn Reader.begin_paragraph(edit self, rest: Str) -> List<u8> {
+  line = @lines[@line_number - 1]
+  is_code = rest.size == line.size and has_code_indent(line) and not @is_in_list
+  if is_code or line.is_blank() { return copy rest.bytes }
 
-    at += 1
+  @is_in_list = begins_list_item(line) or (@is_in_list and line[0].is_space())
+  var paragraph: Text = rest
+  if is_prose(line) {
+    for next in @lines[@line_number..] {
+      if not is_prose(next) or begins_list_item(next) { break }
+      paragraph.add("\n{next}")
+    }
   }
 
-  none
+  links.mask(paragraph)
 }
+
+// Masks the links in `rest`, which ends the line just read, unless that was done with its
+// paragraph.
+fn Reader.mask_links(edit self, rest: Str) {
+  if @masked_lines.has(@line_number) { return }
+
+  @masked_lines = Map()
+  paragraph = @begin_paragraph(rest)
+  for below, line in paragraph.split('\n').list() { @masked_lines[@line_number + below] = line }
+}
+
+fn Reader.masked(self, rest: Str) -> [u8] { @masked_lines[@line_number].last_items(rest.size) }
 
 // Removes the comments from the line just read, and reads on if one of them continues past it.
 fn Reader.strip_comments(edit self, line: Str) -> VisibleLine {
   var visible = VisibleLine {}, rest: Str = line
-  var address_sizes = links.address_sizes(line)
-  while @find_comment(rest, address_sizes.last_items(rest.size)) is some(start) {
+  @mask_links(rest)
+  while find_comment(@masked(rest)) is some(start) {
     opened_at = @line_number
     visible.text.add(rest[..start])
+    visible.shown.add(links.shown(@masked(rest)[..start]))
     rest = rest[start..]
     var comment = ""
     while not rest.contains("-->") {
       comment.add("{rest}\n")
       rest = @next_line() else fail Unclosed.comment(opened_at)
-      address_sizes = links.address_sizes(rest)
     }
 
     (inside, after) = rest.cut_text("-->")
     comment.add(inside)
     if comment.trim_prefix("<!--").trim().equals_no_case_ascii("pinned") { visible.has_pin = true }
     rest = after else panic("the loop above found the comment's end")
-
-    // Brackets that a comment had kept apart mustn't become a link.
-    if visible.text.ends_with("]") and rest.starts_with("(") { visible.text.add(" ") }
+    @mask_links(rest)
   }
 
   visible.text.add(rest)
+  visible.shown.add(links.shown(@masked(rest)))
   visible
 }
 
 // A section that the next heading may belong to.
 data OpenSection { level: Size, index: Size }
 
-type Outline {
-  sections: List<Section> = [],
-  open: List<OpenSection> = [],
-  // This many bytes at the end of the last section are a paragraph whose links are yet to be read.
-  paragraph_size: Size = 0,
-  // In a list, an indented paragraph continues an item, and isn't code.
-  is_in_list: Bool = false,
-}
+type Outline { sections: List<Section> = [], open: List<OpenSection> = [] }
 
-// Links are read a paragraph at a time, because their text may wrap, and so may code.
-fn Outline.end_paragraph(edit self) {
-  edit section = @sections.last() else return
-  start = section.body.size - @paragraph_size
-  text = links.visible_text(section.body[start..])
-  section.body.truncate(start)
-  section.body.add(text)
-  @paragraph_size = 0
-}
-
-fn Outline.add_heading(edit self, heading: Heading) {
-  @end_paragraph()
-  @is_in_list = false
+fn Outline.add_heading(edit self, heading: Heading, line: VisibleLine) {
   @open.retain(section => section.level < heading.level)
   parent = @open.last()?.index
   @open.push(OpenSection { level: heading.level, index: @sections.size })
-  @sections.push(Section { title: heading.title, parent })
+  shown_title = if line.shown == line.text { none } else { parse_heading(line.shown)?.title }
+  @sections.push(Section { title: heading.title, shown_title, parent })
 }
 
-fn Outline.add_text(edit self, text: Str) {
+fn Outline.add_text(edit self, text: Str, shown: Str) {
   if edit @sections.last() is some(section) {
-    section.body.add("{text}\n")
+    section.body.add("{shown}\n")
   } else if not text.is_blank() {
     // With no heading of its own, the opening text would join any section that was put before it.
-    @sections.push(Section { title: none, is_pinned: true, body: "{text}\n" })
+    @sections.push(Section { title: none, is_pinned: true, body: "{shown}\n" })
   }
-}
-
-// Adds a line that's neither a heading nor fenced code.
-fn Outline.add_line(edit self, text: Str, is_indented: Bool) {
-  is_code = is_indented and @paragraph_size == 0 and not @is_in_list
-  if is_code or text.is_blank() {
-    @end_paragraph()
-    @add_text(text)
-    return
-  }
-
-  if begins_list_item(text) {
-    @end_paragraph()
-    @is_in_list = true
-  } else if @paragraph_size == 0 and not text[0].is_space() {
-    @is_in_list = false
-  }
-
-  @add_text(text)
-  @paragraph_size += text.size + "\n".size
 }
 
 fn Outline.pin_current_section(edit self) {
@@ -201,21 +194,19 @@ pub fn parse(source: Str) -> Rulebook {
   var reader = Reader { lines: source.trim_prefix("\u{feff}").lines() }, outline = Outline {}
   while reader.next_line() is some(line) {
     if opening_fence(line) is some(fence) {
-      outline.end_paragraph()
-      outline.add_text(reader.read_code_block(fence))
+      code = reader.read_code_block(fence)
+      outline.add_text(code, shown: code)
       continue
     }
 
-    if outline.paragraph_size == 0 { reader.open_brackets = 0 }
     visible = reader.strip_comments(line)
     match parse_heading(visible.text) {
-      some(heading) => outline.add_heading(heading)
-      none => outline.add_line(visible.text, has_code_indent(line))
+      some(heading) => outline.add_heading(heading, visible)
+      none => outline.add_text(visible.text, visible.shown)
     }
 
     if visible.has_pin { outline.pin_current_section() }
   }
 
-  outline.end_paragraph()
   Rulebook { sections: outline.sections }
 }

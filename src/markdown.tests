@@ -73,6 +73,22 @@ test "a comment counts in round brackets that aren't an address" {
   expect pins("# a\n{before}(<!-- pinned -->)") == [true]
 }
 
+test "an address affects no comment, whatever code comes before it" {
+  code = each("`b\nc`", "``b`c``")
+  address = each("x", "<!--", "`", "`<!--`")
+  expect body("{code} <!-- d -->[e]({address})") == "{code} e\n"
+  expect body("{code} [e]({address}) `f`") == "{code} e `f`\n"
+}
+
+test "a comment between brackets makes no link, and leaves nothing in a title" {
+  expect parse("# [a]<!-- b -->(c)").sections == [Section { title: "[a](c)" }]
+}
+
+test "links are read on both sides of a comment" {
+  expect body("[b<!-- ] ` -->c](x) `d`") == "bc `d`\n"
+  expect body("[b](x)<!--\n\n# c\n    --> [d\ne](x)") == "b d\ne\n"
+}
+
 test "what's never closed is refused" {
   expect parse("# a\n<!-- b\n# c") fails :comment(2)
   expect parse("# a\n\n```\n# b") fails :code_block(3)

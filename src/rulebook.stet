@@ -3,6 +3,8 @@
 pub data Section {
   // This is as it was written, or none for the text before the first heading.
   title: Text?,
+  // The title as a reader sees it, if it has links or images.
+  shown_title: Text? = none,
   // This is none for a chapter.
   parent: Size? = none,
   is_pinned: Bool = false,

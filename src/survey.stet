@@ -1,7 +1,6 @@
 // What the old Python module says about a rulebook. Nothing can be proved about that module, so its
 // answers are checked here, where they come in.
 import ./legacy { Legacy, Use }
-import ./links
 import ./order { Order, is_allowed }
 import ./rulebook { Rulebook, Section }
 
@@ -30,8 +29,8 @@ fn joins_two_sections(book: Rulebook, use: Use) -> Bool {
 
 // A reader meets the terms in a heading too.
 fn full_text(section: Section) -> Text {
-  title = section.title else return section.body
-  "{links.visible_text(title)}\n\n{section.body}"
+  title = (section.shown_title else section.title) else return section.body
+  "{title}\n\n{section.body}"
 }
 
 pub fn Survey.of(take book: Rulebook) -> Survey {

@@ -39,5 +39,14 @@ def check(size, chapter_size):
     assert early.total() == new_score < old_score
 
 
+def check_long_line(piece, uses_in_piece):
+    """It would take many minutes to read the rest of this line again at each piece."""
+    book = f"# A <!-- pinned -->\n{piece * 200_000}\n# B\n**ship**"
+    report = subprocess.check_output([os.environ["PROGRAM"]], input=book, text=True, timeout=60)
+    assert f"new order: {uses_in_piece * 200_000}\n" in report
+
+
+check_long_line("[ship](#ship)<!-- ship --> \\`` ", uses_in_piece=1)
+check_long_line('[ship](ship "', uses_in_piece=2)
 check(size=2_000, chapter_size=1)
 check(size=20_000, chapter_size=100)
