@@ -1,17 +1,8 @@
 # Notes
 
 ## Open questions about the spec
-- **Is there an old Python module to match?** None was given, so legacy/rulebook_order.py was
-  written first, from the spec's description. It respects chapters and pins. If it didn't, no
-  allowed order could be sure to match its score.
-- **What is a pinned section's position?** Here it's its place within its chapter, or among the
-  chapters. A pinned 2.3 may become 4.3, unless its chapter is pinned too.
-- **How are uses weighted?** Here a section that uses a term three times too early adds three. All
-  terms weigh the same, however far away they're defined.
-- **Is a use early if it's in the defining section, above the definition?** Here it isn't, or
-  every heading that names its own subject would need a reminder.
-- **What does a rulebook look like?** Here it's Markdown, and `**bold**` text defines a term, even
-  if it was only meant as emphasis.
+- **What does bold text define if it has both words and an image?** A description is read apart from
+  the words around it, so here `**![sword](s.png) Attack**` defines both "sword" and "Attack".
 
 ## Rules that must always hold
 1. Every section of my rulebook appears exactly once.
@@ -21,8 +12,17 @@
 5. The weighted total of those uses never exceeds the old order's.
 6. If all the circular groups are small, no allowed order has a lower total. Siblings that have a
    pin in their midst count as one group.
+7. Changing only the address of a `[text](address)` link or image, in a section's text, never
+   changes the report.
+8. The rules for links, images and round brackets in bold don't affect a rulebook that has none.
 
 ## Other rules
+- The order to beat is that of legacy/rulebook_order.py, which respects chapters and pins.
+- A pin holds a section's place among its siblings. A pinned 2.3 may become 4.3, unless its chapter
+  is pinned too.
+- Each early use weighs one, however far away its term is defined.
+- A use inside the defining section is never early, even above the definition.
+- Bold text defines a term, even if it was only meant as emphasis.
 - Siblings stay as they were written unless the search finds a lower total for them. So the new
   order is never worse than the written one either.
 - A term that's in bold more than once is defined where it was first written so. The rest are uses.
@@ -39,7 +39,6 @@
   its line, or if the link is in code or a square bracket is escaped.
 - A link's text, and code in backticks around a link, may wrap within a paragraph or a list item.
 - A link in a block that's indented by four spaces or a tab is in code, unless that's in a list.
-- In bold, an image's description and the words on each side of it are separate terms.
 - A heading that's underlined, or is in a fenced code block or a comment, doesn't begin a section.
 - Text before the first heading is section 0, and always stays first.
 - A chapter's own text stays ahead of its subsections, so using their terms there needs a reminder.

@@ -80,5 +80,7 @@ their orders are checked, and the command stops without a report if one breaks a
 
 **Only tested:**
 - Reading the Markdown, finding and counting the terms, and writing out the report.
+- That addresses don't count, and that brackets in bold hide no term. Both are tried on generated
+  rulebooks whose uses are known.
 - That the search's order always passes the check.
 - That small groups get the best order possible. It's compared with trying every allowed order.
