@@ -64,6 +64,11 @@ pub spec fn siblings_among(book: Rulebook, section: Int, others: [Int]) -> Int {
 pub fn Order.checked(book: Rulebook, sections: [Size]) -> Order? {
   claim if result is some(order) { order.sections == sections and is_allowed(book, order) }
 
+  // No allowed order is refused.
+  claim every order: Order {
+    if order.sections == sections and is_allowed(book, order) { result == order }
+  }
+
   if sections.size != book.size() { return none }
   order = Order { sections, places: try invert(sections) }
   if not follows_outline(book, order) or not has_pins_in_place(book, order) { return none }
@@ -71,10 +76,26 @@ pub fn Order.checked(book: Rulebook, sections: [Size]) -> Order? {
   order
 }
 
+spec fn are_inverses(sections: [Size], places: [Size]) -> Bool {
+  places.size == sections.size
+    and (every place, section in sections { places.get(section) == place })
+    and (every section, place in places { sections.get(place) == section })
+}
+
 // Returns where each of the numbers below `sections.size` is, unless one is missing.
 fn invert(sections: [Size]) -> List<Size>? {
+  claim if result is some(places) { are_inverses(sections, places) }
+  claim every places: List<Size> {
+    if are_inverses(sections, places) { result == places }
+  }
+
   var places: List<Size> = List.filled(sections.size, 0)
   for place, section in sections {
+    invariant places.size == sections.size
+    invariant every earlier in sections[..place] {
+      earlier < places.size and sections.get(places[earlier]) == earlier
+    }
+
     if section >= places.size { return none }
     places[section] = place
   }
@@ -87,14 +108,17 @@ fn invert(sections: [Size]) -> List<Size>? {
 // Whether each subsection comes right after its parent, or after another part of its parent.
 fn follows_outline(book: Rulebook, order: Order) -> Bool {
   require order.sections.size == book.size()
-  claim if result { keeps_chapters_whole(book, order) }
+  claim result == keeps_chapters_whole(book, order)
 
   for place, section in order.sections {
     // This is all that the loop checks, and the lemma below gets the rule from it.
     invariant every earlier in 0..place { follows_its_parent(book, order, earlier) }
 
     parent = book.sections[section].parent else continue
-    if place == 0 or not encloses(book, parent, order.sections[place - 1]) { return false }
+    if place == 0 or not encloses(book, parent, order.sections[place - 1]) {
+      prove not is_joined_to(book, order, place, parent)
+      return false
+    }
   }
 
   prove every chapter in 0..book.size() {

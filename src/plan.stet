@@ -28,6 +28,11 @@ pub spec fn weighted_total(order: Order, uses: [Use]) -> Int {
   uses.filter(use => is_early(order, use)).sum(use => use.count)
 }
 
+pub spec fn is_acceptable(survey: Survey, order: Order) -> Bool {
+  is_allowed(survey.book, order)
+    and weighted_total(order, survey.uses) <= weighted_total(survey.old_order, survey.uses)
+}
+
 // Someone who reads from the start never meets a term without its definition or a reminder.
 pub proof fn no_reader_is_left_guessing(plan: Plan, use: Use, place: Size) {
   require plan.survey.uses.has(use), plan.order.sections.get(place) == use.section
@@ -44,6 +49,11 @@ fn early_uses(order: Order, uses: [Use]) -> List<Use> {
 pub fn Plan.checked(take survey: Survey, proposed: [Size]) -> Plan? {
   claim if result is some(plan) {
     plan.survey == old survey and plan.order.sections == proposed
+  }
+
+  // Nothing else is refused.
+  claim every order: Order {
+    if order.sections == proposed and is_acceptable(old survey, order) { result is not none }
   }
 
   order = try Order.checked(survey.book, proposed)
