@@ -75,6 +75,72 @@ pub fn early_uses(book: Rulebook, order: [Size]) -> Int {
   total
 }
 
+// Returns the sections of a random book that may be read next, after those with a bit in `seen`.
+fn allowed_next(book: Rulebook, children: Map<Size?, List<Size>>, seen: Int) -> List<Size> {
+  // The reader has to finish the innermost section that has been begun.
+  var unfinished: Size? = none
+  for parent, sections in children {
+    if parent is some(begun) and has_bit(seen, begun) and not sections.all(s => has_bit(seen, s)) {
+      unfinished = begun
+    }
+  }
+
+  siblings = children[unfinished]
+  written_here = siblings[siblings.count(section => has_bit(seen, section))]
+  if book.sections[written_here].is_pinned { return [written_here] }
+  siblings.filter(section => not has_bit(seen, section) and not book.sections[section].is_pinned)
+}
+
+fn has_bit(bits: Int, at: Int) -> Bool { ((bits >> at) & 1) == 1 }
+
+// The least `early_uses` of any allowed order. It follows them all from the first page, and keeps
+// only the best of those that have read the same sections. It knows nothing of circles or lineups.
+pub fn least_early_uses(book: Rulebook) -> Int {
+  children = numbers_below(book.size()).group_by(section => book.sections[section].parent)
+  used = book.sections.map(section => {
+    section.body.words().filter_map(word => word.trim_prefix("t").to_int())
+  })
+
+  var totals = Map.of_pairs([(0, 0)])
+  for _ in book.sections {
+    var longer = Map<Int, Int>()
+    for seen, total in totals {
+      for section in allowed_next(book, children, seen) {
+        now_seen = seen | (1 << section)
+        new_total = total + used[section].count(term => not has_bit(now_seen, term))
+        edit least = longer.get_or_insert(now_seen, new_total)
+        least = min(least, new_total)
+      }
+    }
+
+    totals = longer
+  }
+
+  totals.values()[0]
+}
+
+// A random book whose chapters use each other's terms so heavily that reinsertion often misses the
+// best order. `movable` of them aren't pinned, and one has two subsections.
+pub fn tangled_book(edit rng: random.Rng, movable: Size, pins: Size) -> Rulebook {
+  var are_pinned = List.filled(movable, false) + List.filled(pins, true)
+  rng.shuffle(edit are_pinned)
+
+  divided = rng.below(are_pinned.size)
+  var sections = List<Section>()
+  for chapter, is_pinned in are_pinned {
+    sections.push(Section { title: "S", is_pinned })
+    if chapter == divided { sections.grow_by(2, Section { title: "S", parent: chapter }) }
+  }
+
+  size = sections.size
+  for index, edit section in sections {
+    section.body = "**t{index}**"
+    for _ in 0..30 { section.body.add(" t{rng.below(size)}") }
+  }
+
+  Rulebook { sections }
+}
+
 pub fn random_lineup(edit rng: random.Rng, members: Size, pins: Size) -> Lineup {
   var is_pinned = List.filled(members, false) + List.filled(pins, true)
   rng.shuffle(edit is_pinned)

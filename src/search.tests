@@ -2,6 +2,7 @@ import random
 import ./markdown
 import ./model
 import ./plan { Plan }
+import ./rulebook { Section }
 
 fn plan_for(book: Rulebook) -> Plan {
   survey = Survey.of(book)
@@ -30,6 +31,7 @@ test "no allowed order of a small book scores better" (seed: u64) {
 
   plan = plan_for(book)
   expect plan.score == best
+  expect model.least_early_uses(book) == best
   if model.early_uses(book, book.written_order()) == best {
     expect plan.order.sections == book.written_order()
   }
@@ -44,4 +46,49 @@ test "a larger book's scores are what a reader would count" (seed: u64) {
   expect plan.score == model.early_uses(book, plan.order.sections)
   expect plan.old_score == model.early_uses(book, plan.survey.old_order.sections)
   expect plan.score <= model.early_uses(book, book.written_order())
+}
+
+test "no allowed order of a book with many levels and pins scores better" (seed: u64) {
+  var rng = random.new(seed)
+  size = rng.between(8, 14)
+  book = model.random_book(edit rng, size)
+  expect plan_for(book).score == model.least_early_uses(book)
+}
+
+// README.md promises 16, so this doesn't take the number from the code.
+test "no allowed order of 16 tangled siblings scores better, with or without pins" {
+  set_time_limit(120s)
+  var rng = random.new(each(1, 2))
+  book = model.tangled_book(edit rng, movable: 16, pins: each(0, 1, 4))
+  expect plan_for(book).score == model.least_early_uses(book)
+}
+
+// Chapter n defines tn, and uses these terms.
+fn flat_book(used: [List<Size>]) -> Rulebook {
+  Rulebook {
+    sections: List.filled_by(used.size, index => {
+      Section { title: "S", body: "**t{index}** {used[index].map(term => "t{term}").join(" ")}" }
+    }),
+  }
+}
+
+test "each of several circles of 16 gets its best order, between a pin at each end" {
+  set_time_limit(120s)
+  var rng = random.new(3)
+  circle = List.filled_by(16, _ => List.filled_by(30, _ => Size(rng.below(16))))
+
+  // Three copies of the circle are shuffled together, and each also uses the one before it.
+  var chapters = List.filled_by(48, at => Size(at + 1))
+  rng.shuffle(edit chapters)
+  var used = List.filled(50, List<Size>())
+  for at, chapter in chapters {
+    used[chapter] = circle[at % 16].map(term => chapters[at - at % 16 + term]) + [0, 49]
+    if at >= 16 { used[chapter].push(chapters[at - 16]) }
+  }
+
+  var sections = flat_book(used).sections
+  for end in [0, 49] { sections[end].is_pinned = true }
+
+  // In any order, all 48 use the last chapter's term too early.
+  expect plan_for(Rulebook { sections }).score == 3 * model.least_early_uses(flat_book(circle)) + 48
 }
