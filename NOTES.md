@@ -43,4 +43,9 @@
 - Text before the first heading is section 0, and always stays first.
 - A chapter's own text stays ahead of its subsections, so using their terms there needs a reminder.
 - A rulebook is refused if it has no headings, or has a comment or code block that's never closed.
+- A code block may open on a list item's first line. A fence that's indented four spaces more than
+  the opening one doesn't close it.
+- A comment or code block that opens on a line indented by four spaces or a tab, and a code block
+  that opens a list item, count as never closed if an unindented heading comes before their end.
+- Code in any number of backticks, on one line, holds no comment or pin.
 - Control characters in titles and terms are printed as U+FFFD.

@@ -4,9 +4,10 @@
 // an empty image, which can't be mistaken for an author's prose. The old module has it too.
 const image_edge = "![]()"
 
-// A mask puts these in place of markup. UTF-8 never has either byte.
+// A mask puts these in place of markup. UTF-8 never has these bytes.
 const hidden: u8 = 0xff
 const hidden_image_edge: u8 = 0xfe
+const quoted_angle: u8 = 0xfd
 
 const blank = ascii_set(" \t")
 
@@ -62,16 +63,26 @@ fn code_end(text: Str, from: Size, size: Size) -> Size? {
   }
 }
 
+// Code that wraps is left alone, so that a stray backtick can't hide a pin on a later line.
+fn quote_angles(edit code: [u8]) {
+  if code.has('\n') { return }
+  for edit byte in code {
+    if byte == '<' { byte = quoted_angle }
+  }
+}
+
 // A "[" or a "![" that hasn't been closed yet.
 data Opener { at: Size, is_image: Bool }
 
 // Hides all of each link in a paragraph or a heading, except for its text. Every other byte stays
-// where it is, so comments can be found in the result, and no address can affect them.
-pub fn mask(text: Str) -> List<u8> {
+// where it is, so comments can be found in the result, and no address can affect them. Nor can code
+// that's on one line, since each "<" in it is masked.
+pub fn mask(text: Str, may_have_links: Bool = true) -> List<u8> {
   var masked = copy text.bytes
-  if not text.contains("](") { return masked }
+  has_links = may_have_links and text.contains("](")
+  if not has_links and not text.contains("<!--") { return masked }
 
-  addresses = address_sizes(text)
+  addresses: List<Size?> = if has_links { address_sizes(text) } else { [] }
   var openers = List<Opener>(), unclosed_code_sizes = Set<Size>(), at = 0
   while at < text.size {
     rest = text.bytes[at..]
@@ -83,7 +94,12 @@ pub fn mask(text: Str) -> List<u8> {
       size = rest.skip(0, "`")
       at += size
       if unclosed_code_sizes.has(size) { continue }
-      if code_end(text, at, size) is some(end) { at = end } else { unclosed_code_sizes.add(size) }
+      if code_end(text, at, size) is some(end) {
+        quote_angles(edit masked[at..end])
+        at = end
+      } else {
+        unclosed_code_sizes.add(size)
+      }
     } else if rest[0] == '[' or rest.starts_with("![") {
       is_image = rest[0] == '!'
       openers.push(Opener { at, is_image })
@@ -114,6 +130,8 @@ pub fn shown(masked: [u8]) -> Text {
   for byte in masked {
     if byte == hidden_image_edge {
       bytes.extend(image_edge)
+    } else if byte == quoted_angle {
+      bytes.push('<')
     } else if byte != hidden {
       bytes.push(byte)
     }

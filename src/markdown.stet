@@ -37,16 +37,30 @@ fn parse_heading(line: Str) -> Heading? {
   Heading { level, title: if has_closing_hashes { start.trim() } else { title } }
 }
 
-// Returns the run of backticks or tildes with which this line opens a code block.
-fn opening_fence(line: Str) -> Str? {
-  text = line.trim_start()
+// `marks` is a run of backticks or tildes, and `indent` counts the bytes before it.
+data Fence { marks: Str, indent: Size }
+
+// Returns the fence with which this line opens a code block, perhaps as a list item.
+fn opening_fence(line: Str) -> Fence? {
+  var text = line.trim_start()
+  while begins_list_item(text) { text = text[text.skip(0, digits) + 1..].trim_start() }
+
   size = max(text.skip(0, "`"), text.skip(0, "~"))
-  if size >= min_fence_size and not text[size..].has('`') { text[..size] } else { none }
+  if size < min_fence_size or (text[0] == '`' and text[size..].has('`')) { return none }
+  Fence { marks: text[..size], indent: line.size - text.size }
 }
 
-fn closes_fence(line: Str, fence: Str) -> Bool {
+fn closes_fence(line: Str, fence: Fence) -> Bool {
   text = line.trim()
-  text.starts_with(fence) and text.bytes.all(byte => byte == fence[0])
+  shared_indent = min(fence.indent, line.size - line.trim_start().size)
+  text.starts_with(fence.marks)
+    and text.bytes.all(byte => byte == fence.marks[0])
+    and not has_code_indent(line[shared_indent..])
+}
+
+// A heading at the margin ends an indented block or a list item, with all that's open there.
+fn is_margin_heading(line: Str) -> Bool {
+  line.starts_with("#") and parse_heading(line) is not none
 }
 
 fn has_code_indent(line: Str) -> Bool {
@@ -62,18 +76,6 @@ fn begins_list_item(line: Str) -> Bool {
 
 fn is_prose(line: Str) -> Bool {
   not line.is_blank() and parse_heading(line) is none and opening_fence(line) is none
-}
-
-// Returns where the first comment begins, passing over any that's quoted in backticks.
-fn find_comment(line: [u8]) -> Size? {
-  var at = 0
-  while at < line.size {
-    if line[at..].starts_with("<!--") { return at }
-    if line[at] == '`' and line[at + 1..].find('`') is some(quoted) { at += quoted + 1 }
-    at += 1
-  }
-
-  none
 }
 
 // A line without its comments, and whether one of those was a pin. `text` has its links as they
@@ -95,13 +97,16 @@ fn Reader.next_line(edit self) -> Str? {
   line
 }
 
-// Reads on to the closing fence, and returns what's before it.
-fn Reader.read_code_block(edit self, fence: Str) -> Text {
+// Reads on from `opener`, the line just read, to the closing fence, and returns what's between.
+fn Reader.read_code_block(edit self, opener: Str, fence: Fence) -> Text {
   opened_at = @line_number
+  if begins_list_item(opener) { @is_in_list = true }
+  is_nested = begins_list_item(opener) or has_code_indent(opener)
   var code = ""
   loop {
     line = @next_line() else fail Unclosed.code_block(opened_at)
     if closes_fence(line, fence) { return code }
+    if is_nested and is_margin_heading(line) { fail Unclosed.code_block(opened_at) }
     code.add("{line}\n")
   }
 }
@@ -111,7 +116,7 @@ fn Reader.read_code_block(edit self, fence: Str) -> Text {
 fn Reader.begin_paragraph(edit self, rest: Str) -> List<u8> {
   line = @lines[@line_number - 1]
   is_code = rest.size == line.size and has_code_indent(line) and not @is_in_list
-  if is_code or line.is_blank() { return copy rest.bytes }
+  if is_code or line.is_blank() { return links.mask(rest, may_have_links: false) }
 
   @is_in_list = begins_list_item(line) or (@is_in_list and line[0].is_space())
   var paragraph: Text = rest
@@ -140,8 +145,9 @@ fn Reader.masked(self, rest: Str) -> [u8] { @masked_lines[@line_number].last_ite
 // Removes the comments from the line just read, and reads on if one of them continues past it.
 fn Reader.strip_comments(edit self, line: Str) -> VisibleLine {
   var visible = VisibleLine {}, rest: Str = line
+  is_indented = has_code_indent(line)
   @mask_links(rest)
-  while find_comment(@masked(rest)) is some(start) {
+  while @masked(rest).find_bytes("<!--") is some(start) {
     opened_at = @line_number
     visible.text.add(rest[..start])
     visible.shown.add(links.shown(@masked(rest)[..start]))
@@ -150,6 +156,7 @@ fn Reader.strip_comments(edit self, line: Str) -> VisibleLine {
     while not rest.contains("-->") {
       comment.add("{rest}\n")
       rest = @next_line() else fail Unclosed.comment(opened_at)
+      if is_indented and is_margin_heading(rest) { fail Unclosed.comment(opened_at) }
     }
 
     (inside, after) = rest.cut_text("-->")
@@ -194,7 +201,7 @@ pub fn parse(source: Str) -> Rulebook {
   var reader = Reader { lines: source.trim_prefix("\u{feff}").lines() }, outline = Outline {}
   while reader.next_line() is some(line) {
     if opening_fence(line) is some(fence) {
-      code = reader.read_code_block(fence)
+      code = reader.read_code_block(line, fence)
       outline.add_text(code, shown: code)
       continue
     }

@@ -45,6 +45,41 @@ test "code holds no headings, comments or pins" {
   expect pins("# a\nWrite `<!-- pinned -->`.\n```x```\n# b") == [false, false]
 }
 
+test "a fence that's easily mistaken neither hides a heading nor makes one" {
+  code = each(
+    "- ```\n  # x\n  ```",
+    "1. - ~~~\n     x\n     ~~~",
+    "~~~ `x`\n# x\n~~~",
+    "```\n    ```\n# x\n```",
+    "- x\n\n\t```\n\t# x\n    ```",
+  )
+
+  expect titles("# a\n{code}\n# b\n{code}\n# c") == ["a", "b", "c"]
+}
+
+test "what opens in an indented block can't hide the headings after that block" {
+  expect parse("# a\n\n    ```\n\n# b\n\n    ```") fails :code_block(3)
+  expect parse("# a\n- ```\n# b\n```") fails :code_block(2)
+  expect parse("# a\n\n    <!--\n\n# b <!-- pinned -->") fails :comment(3)
+}
+
+test "code in several backticks opens no comment, and an escaped backtick opens no code" {
+  expect pins("# a\nType ``<!--`` here.\n# b <!-- pinned -->") == [false, true]
+  expect pins("# a\n``b`c`` <!-- pinned --> `d`") == [true]
+  expect pins("# a\n\\` <!-- pinned --> `b`\n# c\n\\\\`<!-- pinned -->`") == [true, false]
+}
+
+test "a backtick on an earlier line hides no pin" {
+  expect pins("# a\n`b\nc` <!-- pinned --> `d`") == [true]
+  expect pins("# a\n``b\nc`` <!-- pinned --> ``d\ne``") == [true]
+  expect pins("# a\n`\n<!-- pinned -->\n`b`") == [true]
+}
+
+test "a comment in backticks is kept as text, even in an indented block" {
+  indent = each("", "    ")
+  expect body("{indent}`<!-- b -->`") == "{indent}`<!-- b -->`\n"
+}
+
 fn body(text: Str) -> Text { parse("# a\n{text}").sections[0].body }
 
 test "a link's text may wrap, but not into another block" {
@@ -60,6 +95,7 @@ test "a stray backtick hides no link in another block" {
 
 test "an indented line is code, unless it continues a paragraph or a list" {
   expect body("\t[b](x)\n    - [c](x)") == "\t[b](x)\n    - [c](x)\n"
+  expect body("- ```\n  ```\n\n    [c](x)") == "\n\n    c\n"
   expect body("b\n    [c](x)") == "b\n    c\n"
   expect body("1. b\n\n    [c](x)\n\nd\n\n    [e](x)") == "1. b\n\n    c\n\nd\n\n    [e](x)\n"
 }
