@@ -1,8 +1,8 @@
 // Splits a rulebook in Markdown into its sections.
 import ./links
-import ./rulebook { Rulebook, Section }
+import ./outline { Block, Heading, Level }
+import ./rulebook { Rulebook }
 
-const max_heading_level = 6
 const max_heading_indent = 3
 const min_fence_size = 3
 const min_code_indent = 4
@@ -20,14 +20,11 @@ pub Unclosed is Shown {
   }
 }
 
-data Heading { level: Size, title: Str }
-
 fn parse_heading(line: Str) -> Heading? {
   text = line.trim_start()
   indent = line[..line.size - text.size]
-  level = text.skip(0, "#")
+  level = try Level.of(text.skip(0, "#"))
   if indent.size > max_heading_indent or indent.has('\t') { return none }
-  if not 1 <= level <= max_heading_level { return none }
   if text.get(level) is some(next) and not next.is_space() { return none }
 
   // A heading may end in hashes too, as "## Ships ##" does.
@@ -171,49 +168,28 @@ fn Reader.strip_comments(edit self, line: Str) -> VisibleLine {
   visible
 }
 
-// A section that the next heading may belong to.
-data OpenSection { level: Size, index: Size }
-
-type Outline { sections: List<Section> = [], open: List<OpenSection> = [] }
-
-fn Outline.add_heading(edit self, heading: Heading, line: VisibleLine) {
-  @open.retain(section => section.level < heading.level)
-  parent = @open.last()?.index
-  @open.push(OpenSection { level: heading.level, index: @sections.size })
-  shown_title = if line.shown == line.text { none } else { parse_heading(line.shown)?.title }
-  @sections.push(Section { title: heading.title, shown_title, parent })
-}
-
-fn Outline.add_text(edit self, text: Str, shown: Str) {
-  if edit @sections.last() is some(section) {
-    section.body.add("{shown}\n")
-  } else if not text.is_blank() {
-    // With no heading of its own, the opening text would join any section that was put before it.
-    @sections.push(Section { title: none, is_pinned: true, body: "{shown}\n" })
+// Reads the block that begins with `line`, which is the line just read.
+fn Reader.read_block(edit self, line: Str) -> Block {
+  if opening_fence(line) is some(fence) {
+    code = @read_code_block(line, fence)
+    return Block { text: "{code}\n", is_blank: code.is_blank() }
   }
+
+  VisibleLine { text, shown, has_pin } = @strip_comments(line)
+  heading = parse_heading(text)
+    else return Block { text: "{shown}\n", is_blank: text.is_blank(), has_pin }
+  shown_title = if shown == text { none } else { parse_heading(shown)?.title }
+  Block { heading, shown_title, has_pin }
 }
 
-fn Outline.pin_current_section(edit self) {
-  if edit @sections.last() is some(section) { section.is_pinned = true }
+fn read_blocks(source: Str) -> List<Block> {
+  var reader = Reader { lines: source.trim_prefix("\u{feff}").lines() }, blocks = List<Block>()
+  while reader.next_line() is some(line) { blocks.push(reader.read_block(line)) }
+  blocks
 }
 
 pub fn parse(source: Str) -> Rulebook {
-  var reader = Reader { lines: source.trim_prefix("\u{feff}").lines() }, outline = Outline {}
-  while reader.next_line() is some(line) {
-    if opening_fence(line) is some(fence) {
-      code = reader.read_code_block(line, fence)
-      outline.add_text(code, shown: code)
-      continue
-    }
+  claim if succeeds { outline.is_outline_of(result, read_blocks(source)) }
 
-    visible = reader.strip_comments(line)
-    match parse_heading(visible.text) {
-      some(heading) => outline.add_heading(heading, visible)
-      none => outline.add_text(visible.text, visible.shown)
-    }
-
-    if visible.has_pin { outline.pin_current_section() }
-  }
-
-  Rulebook { sections: outline.sections }
+  outline.gather(read_blocks(source))
 }

@@ -1,3 +1,5 @@
+import ./rulebook { Section }
+
 fn titles(source: Str) -> List<Text> {
   parse(source).sections.map(section => section.title else "(opening)")
 }
@@ -152,4 +154,39 @@ test "any mix of markup is read or refused, without a panic" (pieces: List<Piece
   source = pieces.map(piece => piece.text).join("")
   book = parse(source) catch Unclosed(_) { return }
   expect book.size() <= source.lines().size
+}
+
+// Each of these may follow a heading, and only those that say so pin its section.
+table Filler     | text: Str                             | is_pin: Bool {
+  prose          | "words"                               | false
+  pin            | "<!-- pinned -->"                     | true
+  wrapped_pin    | "words <!--\nPinned\n--> words"       | true
+  second_comment | "<!-- a --><!-- pinned -->"           | true
+  indented_pin   | "    <!-- pinned -->"                 | true
+  quoted_pin     | "``<!-- pinned -->``"                 | false
+  pin_in_address | "[a](<!-- pinned -->)"                | false
+  hidden_heading | "<!--\n# a\n-->"                      | false
+  fenced         | "```\n# a <!-- pinned -->\n```"       | false
+  fenced_item    | "- ~~~\n  # a <!-- pinned -->\n  ~~~" | false
+  fence_in_fence | "````\n```\n    ````\n# a\n````"      | false
+  not_headings   | "#a\n####### a\n    # a\n\na\n==="    | false
+}
+
+data Draft { level: Level, has_pin_in_heading: Bool, fillers: List<Filler> }
+
+test "each heading becomes one section, with its parent and its pin" (drafts: List<Draft>) {
+  var source = "", expected = List<(Text?, Size?, Bool)>()
+  for index, draft in drafts {
+    pin = if draft.has_pin_in_heading { " <!-- pinned -->" } else { "" }
+    source.add("{"#".repeat(draft.level)} S{index}{pin}\n")
+    for filler in draft.fillers { source.add("{filler.text}\n") }
+
+    parent = drafts[..index].find_last_where(above => above.level < draft.level)
+    is_pinned = draft.has_pin_in_heading or draft.fillers.any(filler => filler.is_pin)
+    expected.push(("S{index}", parent, is_pinned))
+  }
+
+  book = parse(source.replace("\n", each("\n", "\r\n")))
+  expect book.sections.map(section => (section.title, section.parent, section.is_pinned))
+    == expected
 }

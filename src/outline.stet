@@ -1,0 +1,119 @@
+// Gathers the blocks of a Markdown file into sections.
+import ./rulebook { Rulebook, Section }
+
+pub type Level = Int where 1 <= it <= 6
+pub data Heading { level: Level, title: Text }
+
+// A line without its comments, or a whole code block.
+pub data Block {
+  heading: Heading? = none,
+  shown_title: Text? = none,
+  // What it adds to its section's body.
+  text: Text = "",
+  is_blank: Bool = false,
+  has_pin: Bool = false,
+}
+
+// Each heading begins a section, and so does any text that comes before them all.
+pub spec fn begins_section(blocks: [Block], at: Int) -> Bool {
+  blocks.get(at)?.heading is not none or blocks.find_where(block => not block.is_blank) == at
+}
+
+// Whether the book has just one section for each block that begins one, in the same order, and each
+// is made of the blocks from there up to the next.
+pub spec fn is_outline_of(book: Rulebook, blocks: [Block]) -> Bool {
+  starts = range_list(0, blocks.size).filter(at => begins_section(blocks, at))
+  levels = starts.map(start => blocks.get(start)?.heading?.level)
+  book.size() == starts.size and every index, section in book.sections {
+    is_made_of(section, blocks, starts[index], starts.get(index + 1) else blocks.size)
+      and is_parent(levels, section.parent, index)
+  }
+}
+
+pub spec fn is_made_of(section: Section, blocks: [Block], start: Int, end: Int) -> Bool {
+  0 <= start < end <= blocks.size
+    and section.title == blocks[start].heading?.title
+    and section.shown_title == blocks[start].shown_title
+    and section.body == blocks[start..end].flat_map(block => block.text.bytes)
+    and section.is_pinned
+      == (section.title is none or any block in blocks[start..end] { block.has_pin })
+}
+
+// A section's parent is the nearest heading above it that has fewer hashes, if there is one.
+pub spec fn is_parent(levels: [Level?], parent: Size?, section: Int) -> Bool {
+  match parent {
+    some(above) => above < section
+      and outranks(levels, above, section)
+      and every between in above + 1..section { not outranks(levels, between, section) }
+    none => every above in 0..section { not outranks(levels, above, section) }
+  }
+}
+
+pub spec fn outranks(levels: [Level?], first: Int, second: Int) -> Bool {
+  levels.get(first) is some(some(fewer)) and levels.get(second) is some(some(more)) and fewer < more
+}
+
+// The opening text has no level, and so no parent and no subsections.
+fn find_parents(levels: [Level?]) -> List<Size?> {
+  claim result.size == levels.size
+  claim every section, parent in result { is_parent(levels, parent, section) }
+
+  var parents = List<Size?>()
+  for section, level in levels {
+    invariant parents.size == section
+    invariant every earlier, parent in parents { is_parent(levels, parent, earlier) }
+
+    var parent = Size.of(section - 1)
+    while parent is some(above) {
+      invariant if parent is some(next) { next < section }
+      invariant every passed in 0..section {
+        (parent is some(next) and passed <= next) or not outranks(levels, passed, section)
+      }
+
+      if levels[above] is some(fewer) and level is some(more) and fewer < more { break }
+      parent = if levels[above] is none { Size.of(above - 1) } else { parents[above] }
+    }
+
+    parents.push(parent)
+  }
+
+  parents
+}
+
+fn make_section(blocks: [Block], start: Int, end: Int, parent: Size?) -> Section {
+  require 0 <= start < end <= blocks.size
+  claim is_made_of(result, blocks, start, end) and result.parent == parent
+
+  own = blocks[start..end]
+  var body = ""
+  for block in own { body.add(block.text) }
+
+  // With no heading of its own, the opening text would join any section that was put before it.
+  first = own[0]
+  is_pinned = first.heading is none or own.any(block => block.has_pin)
+  Section { title: first.heading?.title, shown_title: first.shown_title, parent, is_pinned, body }
+}
+
+fn find_starts(blocks: [Block]) -> List<Int> {
+  claim result == range_list(0, blocks.size).filter(at => begins_section(blocks, at))
+
+  first = blocks.find_where(block => not block.is_blank)
+  var starts = List<Int>()
+  for at, block in blocks {
+    if block.heading is not none or first == at { starts.push(at) }
+  }
+
+  starts
+}
+
+pub fn gather(blocks: [Block]) -> Rulebook {
+  claim is_outline_of(result, blocks)
+
+  starts = find_starts(blocks)
+  parents = find_parents(starts.map(start => blocks.get(start)?.heading?.level))
+  sections = List.filled_by(starts.size, index => {
+    make_section(blocks, starts[index], starts.get(index + 1) else blocks.size, parents[index])
+  })
+
+  Rulebook { sections }
+}
