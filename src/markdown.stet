@@ -20,7 +20,18 @@ pub Unclosed is Shown {
   }
 }
 
+// Whether the line begins with just this many hashes and a space, as nearly every heading does.
+spec fn has_hashes(line: [u8], level: Int) -> Bool {
+  line.get(level) == ' ' and every at in 0..level { line.get(at) == '#' }
+}
+
 fn parse_heading(line: Str) -> Heading? {
+  claim every level in 1..=6 {
+    if has_hashes(line, level) { result?.level == level }
+  }
+
+  claim if result is not none { line.trim_start().starts_with("#") }
+
   text = line.trim_start()
   indent = line[..line.size - text.size]
   level = try Level.of(text.skip(0, "#"))
@@ -39,8 +50,15 @@ data Fence { marks: Str, indent: Size }
 
 // Returns the fence with which this line opens a code block, perhaps as a list item.
 fn opening_fence(line: Str) -> Fence? {
+  claim if result is not none { line.has('`') or line.has('~') }
+  claim if line.starts_with("#") { result is none }
+
   var text = line.trim_start()
-  while begins_list_item(text) { text = text[text.skip(0, digits) + 1..].trim_start() }
+  while begins_list_item(text) {
+    invariant not line.starts_with("#") or text.starts_with("#")
+
+    text = text[text.skip(0, digits) + 1..].trim_start()
+  }
 
   size = max(text.skip(0, "`"), text.skip(0, "~"))
   if size < min_fence_size or (text[0] == '`' and text[size..].has('`')) { return none }
@@ -55,6 +73,12 @@ fn closes_fence(line: Str, fence: Fence) -> Bool {
     and not has_code_indent(line[shared_indent..])
 }
 
+spec fn is_first_closer(lines: [Str], fence: Fence, from: Int, at: Int) -> Bool {
+  0 <= from <= at < lines.size
+    and closes_fence(lines[at], fence)
+    and every earlier in from..at { not closes_fence(lines[earlier], fence) }
+}
+
 // A heading at the margin ends an indented block or a list item, with all that's open there.
 fn is_margin_heading(line: Str) -> Bool {
   line.starts_with("#") and parse_heading(line) is not none
@@ -66,6 +90,8 @@ fn has_code_indent(line: Str) -> Bool {
 }
 
 fn begins_list_item(line: Str) -> Bool {
+  claim if line.starts_with("#") { not result }
+
   marker = line.words().first() else return false
   number_size = marker.skip(0, digits)
   if number_size > 0 { marker[number_size..] is "." | ")" } else { marker is "-" | "*" | "+" }
@@ -96,6 +122,11 @@ fn Reader.next_line(edit self) -> Str? {
 
 // Reads on from `opener`, the line just read, to the closing fence, and returns what's between.
 fn Reader.read_code_block(edit self, opener: Str, fence: Fence) -> Text {
+  claim @lines == old @lines
+  claim if succeeds {
+    is_first_closer(@lines, fence, old @line_number, @line_number - 1)
+  }
+
   opened_at = @line_number
   if begins_list_item(opener) { @is_in_list = true }
   is_nested = begins_list_item(opener) or has_code_indent(opener)
@@ -139,27 +170,87 @@ fn Reader.mask_links(edit self, rest: Str) {
 
 fn Reader.masked(self, rest: Str) -> [u8] { @masked_lines[@line_number].last_items(rest.size) }
 
+// Whether a comment that's open before these lines stays open until the last of them. If one closes
+// sooner, another opens on that line.
+spec fn is_held_open(lines: [Str], from: Int, end: Int) -> Bool {
+  end == from
+    or (lines.get(end - 1) is some(last)
+      and last.contains("-->")
+      and every at in from..end - 1 { may_leave_comment_open(lines, at) })
+}
+
+spec fn may_leave_comment_open(lines: [Str], at: Int) -> Bool {
+  lines.get(at) is some(line) and (line.contains("<!--") or not line.contains("-->"))
+}
+
+// Reads on to the line where a comment ends, and returns the lines before that one.
+fn Reader.read_comment_lines(edit self, is_indented: Bool) -> Text {
+  claim @lines == old @lines and @line_number >= old @line_number
+  claim if succeeds {
+    @line_number > old @line_number and is_held_open(@lines, old @line_number, @line_number)
+  }
+
+  opened_at = @line_number
+  var comment = ""
+  loop {
+    invariant @lines == old @lines and @line_number >= opened_at
+    invariant every at in opened_at..@line_number { may_leave_comment_open(@lines, at) }
+
+    line = @next_line() else fail Unclosed.comment(opened_at)
+    if is_indented and is_margin_heading(line) { fail Unclosed.comment(opened_at) }
+    if line.contains("-->") { return comment }
+    comment.add("{line}\n")
+  }
+}
+
 // Removes the comments from the line just read, and reads on if one of them continues past it.
 fn Reader.strip_comments(edit self, line: Str) -> VisibleLine {
+  claim @lines == old @lines and @line_number >= old @line_number
+  claim if succeeds and not line.contains("<!--") {
+    result.text == line and not result.has_pin and @line_number == old @line_number
+  }
+
+  claim if succeeds { is_held_open(@lines, old @line_number, @line_number) }
+  claim every level in 1..=6 {
+    if succeeds and has_hashes(line, level) { has_hashes(result.text, level) }
+  }
+
   var visible = VisibleLine {}, rest: Str = line
   is_indented = has_code_indent(line)
   @mask_links(rest)
   while @masked(rest).find_bytes("<!--") is some(start) {
-    opened_at = @line_number
+    invariant @lines == old @lines and @line_number >= old @line_number
+    invariant line.contains("<!--")
+      or (rest == line
+        and visible.text == ""
+        and not visible.has_pin
+        and @line_number == old @line_number)
+    invariant every level in 1..=6 {
+      if has_hashes(line, level) {
+        has_hashes(visible.text, level) or (rest == line and visible.text == "")
+      }
+    }
+
+    invariant is_held_open(@lines, old @line_number, @line_number)
+    invariant @line_number == old @line_number
+      or (@lines.get(@line_number - 1) is some(last) and last.ends_with(rest))
+
     visible.text.add(rest[..start])
     visible.shown.add(links.shown(@masked(rest)[..start]))
     rest = rest[start..]
+    if not rest.starts_with("<!--") { panic("a mask leaves each byte in its place") }
+
+    prove @line_number == old @line_number or may_leave_comment_open(@lines, @line_number - 1)
     var comment = ""
-    while not rest.contains("-->") {
-      comment.add("{rest}\n")
-      rest = @next_line() else fail Unclosed.comment(opened_at)
-      if is_indented and is_margin_heading(rest) { fail Unclosed.comment(opened_at) }
+    if not rest.contains("-->") {
+      comment = "{rest}\n{@read_comment_lines(is_indented)}"
+      rest = @lines[@line_number - 1]
     }
 
     (inside, after) = rest.cut_text("-->")
     comment.add(inside)
     if comment.trim_prefix("<!--").trim().equals_no_case_ascii("pinned") { visible.has_pin = true }
-    rest = after else panic("the loop above found the comment's end")
+    rest = after else panic("the comment ends on this line")
     @mask_links(rest)
   }
 
@@ -168,8 +259,33 @@ fn Reader.strip_comments(edit self, line: Str) -> VisibleLine {
   visible
 }
 
+// Whether a block may stand for the lines in `start..end`. It takes several lines only to reach the
+// end of its code block or its comment.
+spec fn is_reading_of(block: Block, lines: [Str], start: Int, end: Int) -> Bool {
+  if not 0 <= start < end <= lines.size { return false }
+
+  line = lines[start]
+  if opening_fence(line) is some(fence) {
+    block.heading is none
+      and not block.has_pin
+      and is_first_closer(lines, fence, start + 1, end - 1)
+  } else if line.contains("<!--") {
+    is_held_open(lines, start + 1, end) and every level in 1..=6 {
+      if has_hashes(line, level) { block.heading?.level == level }
+    }
+  } else {
+    end == start + 1 and block.heading == parse_heading(line) and not block.has_pin
+  }
+}
+
 // Reads the block that begins with `line`, which is the line just read.
 fn Reader.read_block(edit self, line: Str) -> Block {
+  proved require @lines.get(@line_number - 1) == line
+  claim @lines == old @lines
+  claim if succeeds {
+    is_reading_of(result, @lines, old @line_number - 1, @line_number)
+  }
+
   if opening_fence(line) is some(fence) {
     code = @read_code_block(line, fence)
     return Block { text: "{code}\n", is_blank: code.is_blank() }
@@ -182,14 +298,40 @@ fn Reader.read_block(edit self, line: Str) -> Block {
   Block { heading, shown_title, has_pin }
 }
 
-fn read_blocks(source: Str) -> List<Block> {
-  var reader = Reader { lines: source.trim_prefix("\u{feff}").lines() }, blocks = List<Block>()
-  while reader.next_line() is some(line) { blocks.push(reader.read_block(line)) }
-  blocks
+// `edges` has the line at which each block begins, and then the line after the last.
+data Reading { blocks: List<Block>, edges: ProofOnly<List<Size>> }
+
+// No line is passed over, or read twice.
+spec fn covers(reading: Reading, lines: [Str], end: Int) -> Bool {
+  reading.edges.size == reading.blocks.size + 1
+    and reading.edges.first() == 0
+    and reading.edges.last() == end
+    and every at, block in reading.blocks {
+      is_reading_of(block, lines, reading.edges[at], reading.edges[at + 1])
+    }
 }
 
-pub fn parse(source: Str) -> Rulebook {
-  claim if succeeds { outline.is_outline_of(result, read_blocks(source)) }
+fn read_blocks(lines: [Str]) -> Reading {
+  claim if succeeds { covers(result, lines, lines.size) }
 
-  outline.gather(read_blocks(source))
+  var reader = Reader { lines }, reading = Reading { blocks: [], edges: proof_only([0]) }
+  while reader.next_line() is some(line) {
+    invariant reader.lines == lines and reader.line_number <= lines.size
+    invariant covers(reading, lines, reader.line_number)
+
+    reading.blocks.push(reader.read_block(line))
+    reading.edges = proof_only(reading.edges + [reader.line_number])
+  }
+
+  reading
+}
+
+fn lines_of(source: Str) -> List<Str> { source.trim_prefix("\u{feff}").lines() }
+
+pub fn parse(source: Str) -> Rulebook {
+  claim if succeeds {
+    outline.is_outline_of(result, read_blocks(lines_of(source)).blocks)
+  }
+
+  outline.gather(read_blocks(lines_of(source)).blocks)
 }
