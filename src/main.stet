@@ -29,6 +29,21 @@ fn complain(failure: Failure, message: Str) -> u8 {
 }
 
 fn main() -> u8 {
+  // Unless it's asked for help, exit code 0 means that it printed a checked plan's report, and
+  // nothing else.
+  claim if result == 0 and not cli.report called {
+    any Plan.checked returned checked {
+      checked is some(plan) and io.printed() == report.render(plan).bytes
+    }
+  }
+
+  // That plan is for the rulebook that it read.
+  claim before Plan.checked(surveyed, _) {
+    any io.Reader.read_all returned input {
+      input.utf8() is some(text) and surveyed.book == markdown.parse(text)
+    }
+  }
+
   options = cli.read<Options>("fewer-forward-references") catch e { return cli.report(e) }
   bytes = io.reader_or_stdin(options.rulebook?.path()).read_all() catch e {
     return complain(:unreadable, "{e}")

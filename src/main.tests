@@ -74,6 +74,9 @@ test "a rulebook that can't be used is refused" with scenarios {
     expect run_command("", input: "")
       == refusal(1, "the rulebook has no headings that begin with #")
     expect run_command("", input: "# a\n<!--") == refusal(1, "line 2: this comment is never closed")
+    expect run_command("", input: "# a\n```")
+      == refusal(1, "line 2: this code block is never closed")
+    expect run_command("--nonsense") is CommandResult { exit_code: 2, stdout: "", .. }
     expect run_command("x") == refusal(2, "\"x\": no such file or folder")
   })
 }
@@ -93,6 +96,10 @@ test "nothing is printed if the old module's answer is wrong" with scenarios {
       4,
       "the old module failed: its order loses a section, splits a chapter or moves a pin",
     )
+
+    Legacy.count_uses.answer_next([legacy.Use { section: 1, term: "x", defined_in: 1, count: 1 }])
+    expect run_command("circle.md")
+      == refusal(4, "the old module failed: it counted a use that isn't between two sections")
   })
 }
 

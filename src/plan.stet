@@ -7,13 +7,14 @@ import ./survey { Survey }
 pub type Plan {
   pub readonly survey: Survey,
   pub readonly order: Order,
-  // These are in reading order.
   pub readonly reminders: List<Use>,
   pub readonly score: Int,
   pub readonly old_score: Int,
 }
   claim is_allowed(@survey.book, @order)
   claim is_permutation(@reminders, @survey.uses.filter(use => is_early(@order, use)))
+  // The reminders are in reading order.
+  claim @reminders.map(use => @order.places.get(use.section) else 0).is_sorted()
   claim @score == @reminders.sum(use => use.count)
   claim @old_score == weighted_total(@survey.old_order, @survey.uses)
   claim @score <= @old_score

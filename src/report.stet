@@ -1,7 +1,8 @@
 // Writes a plan out for the rulebook's authors.
 import printf
+import ./legacy { Use }
 import ./order { sibling_ranks }
-import ./plan { Plan }
+import ./plan { Plan, is_early }
 import ./rulebook { Rulebook, Section }
 
 // A section's number, which is [2, 1] for 2.1.
@@ -29,52 +30,135 @@ fn number_sections(book: Rulebook, reading_order: [Size]) -> List<Number> {
   numbers
 }
 
-fn heading(section: Section, number: Number) -> Text {
-  title = section.title else "(opening text)"
-  "{number} {printf.replace_control_chars(title)}"
+// What one line of the report says.
+pub type Line =
+  | fixed(Wording)
+  | entry(section: Size)  // in the table of contents
+  | old_score
+  | new_score
+  | label(section: Size)  // above that section's reminders
+  | reminder(Use)
+
+pub table Wording | text: Str {
+  contents        | "Contents"
+  scores          | "Uses before definition"
+  reminders       | "Reminders"
+  no_reminders    | "No reminders are needed."
+  blank           | ""
 }
 
-fn contents(plan: Plan, numbers: [Number]) -> Text {
+// Whether the line above a reminder is its own section's label, or another of its reminders.
+spec fn is_under_its_label(lines: [Line], at: Int) -> Bool {
+  if lines.get(at) is some(:reminder(use)) {
+    match lines.get(at - 1) {
+      some(:label(section)) => section == use.section
+      some(:reminder(above)) => above.section == use.section
+      else => false
+    }
+  }
+}
+
+fn reminder_lines(reminders: [Use]) -> List<Line> {
+  claim every use: Use { result.count_of(:reminder(use)) == reminders.count_of(use) }
+  claim every at, line in result {
+    line is :label(_) | :reminder(_) and is_under_its_label(result, at)
+  }
+
+  var lines = List<Line>()
+  for index, use in reminders {
+    invariant every other: Use {
+      lines.count_of(:reminder(other)) == reminders[..index].count_of(other)
+    }
+
+    invariant every at, line in lines {
+      line is :label(_) | :reminder(_) and is_under_its_label(lines, at)
+    }
+
+    invariant index == 0 or lines.last() == Line.reminder(reminders[index - 1])
+
+    if reminders.get(index - 1)?.section != use.section { lines.push(:label(use.section)) }
+    lines.push(:reminder(use))
+  }
+
+  lines
+}
+
+pub fn lay_out(plan: Plan) -> List<Line> {
+  // The contents list the sections in the new order, and each section is listed once.
+  claim every place, section in plan.order.sections { result.get(place + 1) == Line.entry(section) }
+  claim every section: Size {
+    result.count_of(:entry(section)) == if section < plan.survey.book.size() { 1 } else { 0 }
+  }
+
+  // Each early use that the old module counted gets one reminder, and no other use gets any.
+  claim every use: Use {
+    result.count_of(:reminder(use))
+      == if is_early(plan.order, use) { plan.survey.uses.count_of(use) } else { 0 }
+  }
+
+  claim every at in 0..result.size { is_under_its_label(result, at) }
+  claim result.count_of(:old_score) == 1 and result.count_of(:new_score) == 1
+
+  entries = plan.order.sections.map(section => Line.entry(section))
+  middle: List<Line> = [
+    :fixed(:blank),
+    :fixed(:scores),
+    :old_score,
+    :new_score,
+    :fixed(:blank),
+    :fixed(if plan.reminders.is_empty() { :no_reminders } else { :reminders }),
+  ]
+
+  [Line.fixed(:contents)] + entries + middle + reminder_lines(plan.reminders)
+}
+
+// Each section's number in the new order, and as it was written.
+data Numbering { now: List<Number>, written: List<Number> }
+
+fn Numbering.of(plan: Plan) -> Numbering {
   book = plan.survey.book
-  written_numbers = number_sections(book, book.written_order())
-  var text = "Contents\n"
-  for index in plan.order.sections {
-    section = book.sections[index]
-    text.add("  ".repeat(numbers[index].parts.size))
-    text.add(heading(section, numbers[index]))
-    if section.is_pinned { text.add("  [pinned]") }
-    if written_numbers[index] != numbers[index] {
-      text.add("  [written as {written_numbers[index]}]")
-    }
-
-    text.add("\n")
+  Numbering {
+    now: number_sections(book, plan.order.sections),
+    written: number_sections(book, book.written_order()),
   }
+}
 
+fn heading(plan: Plan, numbering: Numbering, section: Size) -> Text {
+  title = plan.survey.book.sections[section].title else "(opening text)"
+  "{numbering.now[section]} {printf.replace_control_chars(title)}"
+}
+
+fn entry(plan: Plan, numbering: Numbering, section: Size) -> Text {
+  (number, written) = (numbering.now[section], numbering.written[section])
+  var text = "  ".repeat(number.parts.size) + heading(plan, numbering, section)
+  if plan.survey.book.sections[section].is_pinned { text.add("  [pinned]") }
+  if written != number { text.add("  [written as {written}]") }
   text
 }
 
-fn scores(plan: Plan) -> Text {
-  "Uses before definition\n  old order: {plan.old_score}\n  new order: {plan.score}\n"
-}
+fn Line.text(self, plan: Plan, numbering: Numbering) -> Text {
+  // No title or term can add a line of its own to the report.
+  claim not result.has('\n')
 
-fn reminders(plan: Plan, numbers: [Number]) -> Text {
-  if plan.reminders.is_empty() { return "No reminders are needed.\n" }
-
-  sections = plan.survey.book.sections
-  var text = "Reminders\n"
-  for uses in plan.reminders.chunks_by(use => use.section) {
-    text.add("  {heading(sections[uses[0].section], numbers[uses[0].section])}\n")
-    for use in uses {
+  match self {
+    :fixed(wording) => wording.text
+    :entry(section) => entry(plan, numbering, section)
+    :old_score => "  old order: {plan.old_score}"
+    :new_score => "  new order: {plan.score}"
+    :label(section) => "  {heading(plan, numbering, section)}"
+    :reminder(use) => {
       term = printf.replace_control_chars(use.term)
-      definition = heading(sections[use.defined_in], numbers[use.defined_in])
-      text.add("    {term} ({use.count.with_noun("use", "uses")}): see {definition}\n")
+      definition = heading(plan, numbering, use.defined_in)
+      "    {term} ({use.count.with_noun("use", "uses")}): see {definition}"
     }
   }
-
-  text
 }
 
 pub fn render(plan: Plan) -> Text {
-  numbers = number_sections(plan.survey.book, plan.order.sections)
-  [contents(plan, numbers), scores(plan), reminders(plan, numbers)].join("\n")
+  claim result == lay_out(plan).flat_map(line => line.text(plan, Numbering.of(plan)).bytes + "\n")
+
+  numbering = Numbering.of(plan)
+  var text = ""
+  for line in lay_out(plan) { text.add("{line.text(plan, numbering)}\n") }
+  text
 }
