@@ -1,5 +1,6 @@
 // The problem of ordering one set of siblings. Those that aren't pinned are its *members*, and are
 // numbered as they were written. An order lists the members, one for each *slot* between the pins.
+import ./ordering { is_ordering, ordering_has_each_once, position }
 
 // How often one sibling uses terms that another defines. Both are counted among all the siblings,
 // pinned or not.
@@ -46,8 +47,33 @@ pub fn Lineup.size(self) -> Size { @members.size }
 
 pub fn Lineup.written_order(self) -> List<Size> { List.filled_by(@size(), member => member) }
 
+pub spec fn Member.pin_total(self, slot: Int) -> Int {
+  @needs_pins.sum(pin => if slot < pin.slots_before_pin { pin.weight } else { 0 })
+    + @needed_by_pins.sum(pin => if slot >= pin.slots_before_pin { pin.weight } else { 0 })
+}
+
+// The part of an order's cost that's put down to one member.
+pub spec fn Lineup.share(self, order: [Int], index: Int) -> Int {
+  opaque
+
+  member = @members.get(index) else return 0
+  slot = position(order, index)
+  member.pin_total(slot)
+    + member.needs.sum(need => if position(order, need.other) < slot { 0 } else { need.weight })
+}
+
+pub spec fn Lineup.total(self, order: [Int]) -> Int { order.sum(member => @share(order, member)) }
+
+pub spec fn Lineup.is_best(self, order: [Int]) -> Bool {
+  every other: List<Size> {
+    if is_ordering(other, @size()) { @total(order) <= @total(other) }
+  }
+}
+
 // The weight of the early uses between the pins and this member, if it takes this slot.
 pub fn Member.pin_cost(self, slot: Size) -> Int {
+  claim result == @pin_total(slot)
+
   @needs_pins.sum(pin => if slot < pin.slots_before_pin { pin.weight } else { 0 })
     + @needed_by_pins.sum(pin => if slot >= pin.slots_before_pin { pin.weight } else { 0 })
 }
