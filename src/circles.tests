@@ -64,3 +64,26 @@ test "at any size, it's no worse than the old order or the written one" (seed: u
   expect lineup.cost(order) <= lineup.cost(old_order)
   expect lineup.cost(order) < lineup.cost(written) or order == written
 }
+
+fn reaches(lineup: Lineup, from: Size, to: Size) -> Bool {
+  var reached = Set.of([from])
+  for _ in lineup.members {
+    for member in reached.keys() {
+      for need in lineup.members[member].needs { reached.add(need.other) }
+    }
+  }
+
+  reached.has(to)
+}
+
+// The proofs would still hold if groups were merged, but fewer books would get their best order.
+test "two members share a group only if each needs the other, perhaps indirectly" (seed: u64) {
+  var rng = random.new(seed)
+  needs = List.filled_by(30, _ => Need { user: rng.below(20), definer: rng.below(20), weight: 1 })
+  lineup = Lineup(List.filled(20, false), needs)
+  for group in circular_groups(lineup) {
+    expect group == model.numbers_below(20).filter(member => {
+      reaches(lineup, group[0], member) and reaches(lineup, member, group[0])
+    })
+  }
+}

@@ -1,4 +1,4 @@
-// Lists that have each number below some size once. Only claims and proofs use this.
+// Lists that have each number below some size once.
 
 pub spec fn is_ordering(items: [Int], size: Int) -> Bool {
   size >= 0 and is_permutation(items, range_list(0, size))
@@ -40,7 +40,89 @@ pub proof fn distinct_items_are_an_ordering(items: [Int], size: Int) {
   }
 }
 
-pub proof fn distinct_items_count_once(items: [Int], item: Int) {
+pub proof fn counted_once_is_an_ordering(items: [Size], size: Size) {
+  require every item: Size {
+    items.count_of(item) == if item < size { 1 } else { 0 }
+  }
+
+  claim is_ordering(items, size)
+
+  prove every item: Size {
+    range_list(0, size).count_of(item) == if item < size { 1 } else { 0 }
+  } by {
+    prove item >= size or range_list(0, size)[item] == item
+    distinct_items_count_once(range_list(0, size), item)
+  }
+}
+
+proof fn distinct_items_count_once(items: [Int], item: Int) {
   require items.all_distinct(each => each)
   claim items.count_of(item) == if items.has(item) { 1 } else { 0 }
+}
+
+// Some of the numbers below `size`, none of them twice.
+pub spec fn is_selection(items: [Int], size: Int) -> Bool {
+  items.all_distinct(item => item) and every item in items { 0 <= item < size }
+}
+
+pub proof fn position_in_joined(first: [Int], second: [Int], item: Int) {
+  claim position(first + second, item)
+    == if first.has(item) { position(first, item) } else { first.size + position(second, item) }
+}
+
+// Whether `order` lists the indexes of `keys`, from the least key to the greatest, with no ties.
+pub spec fn is_ranked_by(order: [Int], keys: [Int]) -> Bool {
+  is_ordering(order, keys.size) and every a in 0..keys.size {
+    every b in 0..keys.size {
+      (position(order, a) < position(order, b)) == (keys[a] < keys[b])
+    }
+  }
+}
+
+pub fn rank_by(keys: [Size]) -> List<Size> {
+  claim is_ordering(result, keys.size)
+  claim if keys.all_distinct(key => key) { is_ranked_by(result, keys) }
+  claim every other: List<Size> {
+    if is_ranked_by(other, keys) { other == result }
+  }
+
+  indexes: List<Size> = List.filled_by(keys.size, index => index)
+  prove indexes == range_list(0, keys.size)
+  order = indexes.sorted_by(index => keys[index])
+  proof ordering_has_each_once(order, keys.size)
+  prove every other: List<Size> {
+    if is_ranked_by(other, keys) { other == order }
+  } by {
+    ordering_has_each_once(other, keys.size)
+    prove keys.all_distinct(key => key)
+    rankings_agree(other, order, keys, keys.size)
+  }
+
+  order
+}
+
+proof fn rankings_agree(first: [Int], second: [Int], keys: [Int], count: Int) {
+  require is_ranked_by(first, keys), is_ranked_by(second, keys), 0 <= count <= keys.size
+  decreases count
+  claim every at in 0..count { first.get(at) == second.get(at) }
+
+  ordering_has_each_once(first, keys.size)
+  ordering_has_each_once(second, keys.size)
+  if count > 0 {
+    rankings_agree(first, second, keys, count - 1)
+    prove position(second, first[count - 1]) >= count - 1
+    prove position(first, second[count - 1]) >= count - 1
+  }
+}
+
+// As `rank_by`, for a proof's own keys.
+pub spec fn ranking(keys: [Int]) -> [Int] {
+  opaque
+
+  require every key in keys { 0 <= key <= Int.max_value() }
+  claim if keys.all_distinct(key => key) { is_ranked_by(result, keys) }
+
+  order = range_list(0, keys.size).sorted_by(index => keys.get(index) else 0)
+  proof ordering_has_each_once(order, keys.size)
+  order
 }

@@ -35,10 +35,16 @@ fn best_slot(lineup: Lineup, order: [Size], from: Size) -> Size {
 
 // Moves members until no single move helps. Each move lowers the cost, so this ends.
 pub fn improve(lineup: Lineup, start: [Size]) -> List<Size> {
+  claim is_permutation(result, start)
+
   var order = copy start, has_moved = true
   while has_moved {
+    invariant is_permutation(order, start)
+
     has_moved = false
     for member in start {
+      invariant is_permutation(order, start)
+
       from = order.find(member) else panic("a move keeps every member")
       to = best_slot(lineup, order, from)
       if to == from { continue }

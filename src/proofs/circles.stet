@@ -1,0 +1,219 @@
+// Why the best orders of the groups add up to a best order of the whole lineup.
+part of circles
+
+// Whether each of these members needs only others of them.
+spec fn is_self_sufficient(lineup: Lineup, members: [Int]) -> Bool {
+  every member in members {
+    every need in lineup.needs_of(member) { members.has(need.other) }
+  }
+}
+
+// Whether these members cost no more at the start of an order than they do in `rival`.
+spec fn starts_as_well(lineup: Lineup, start: [Int], rival: [Int]) -> Bool {
+  opaque
+
+  lineup.total(start) <= start.sum(member => lineup.share(rival, member))
+}
+
+proof fn adding_a_group(lineup: Lineup, start: [Int], group: [Int], found: [Int], rival: [Int]) {
+  require lineup.ignores_pins(), is_ordering(rival, lineup.size())
+  require is_permutation(found, group), is_selection(start + found, lineup.size())
+  require is_self_sufficient(lineup, start + found), starts_as_well(lineup, start, rival)
+  require lineup.total_within(group, found) <= lineup.total_within(group, rival)
+  claim starts_as_well(lineup, start + found, rival)
+
+  spec longer = start + found
+  prove every member in start { lineup.share(longer, member) == lineup.share(start, member) } by {
+    later_members_change_nothing(lineup, start, found, member)
+  }
+
+  prove every member in found {
+    lineup.share(longer, member) - lineup.share_within(group, found, member)
+      <= lineup.share(rival, member) - lineup.share_within(group, rival, member)
+  } by {
+    earlier_groups_cost_nothing(lineup, start, group, found, rival, member)
+  }
+
+  permutation_sum(found, group, member => lineup.share_within(group, found, member))
+  permutation_sum(found, group, member => lineup.share_within(group, rival, member))
+  prove found.sum(member => lineup.share(longer, member))
+      - found.sum(member => lineup.share_within(group, found, member))
+    <= found.sum(member => lineup.share(rival, member))
+      - found.sum(member => lineup.share_within(group, rival, member))
+  prove start.sum(member => lineup.share(longer, member)) == lineup.total(start)
+}
+
+proof fn later_members_change_nothing(lineup: Lineup, start: [Int], rest: [Int], member: Int) {
+  require start.has(member)
+  claim lineup.share(start + rest, member) == lineup.share(start, member)
+
+  position_in_joined(start, rest, member)
+  prove every need in lineup.needs_of(member) {
+    (position(start + rest, need.other) < position(start, member))
+      == (position(start, need.other) < position(start, member))
+  } by {
+    position_in_joined(start, rest, need.other)
+  }
+}
+
+proof fn earlier_groups_cost_nothing(
+  lineup: Lineup,
+  start: [Int],
+  group: [Int],
+  found: [Int],
+  rival: [Int],
+  member: Int,
+) {
+  require lineup.ignores_pins(), is_ordering(rival, lineup.size())
+  require is_permutation(found, group), is_selection(start + found, lineup.size())
+  require is_self_sufficient(lineup, start + found), found.has(member)
+  claim lineup.share(start + found, member) - lineup.share_within(group, found, member)
+    <= lineup.share(rival, member) - lineup.share_within(group, rival, member)
+
+  spec longer = start + found
+  prove longer[start.size + position(found, member)] == member
+  prove not start.has(member)
+  ordering_has_each_once(rival, lineup.size())
+  pigeonhole_in_range(longer, each => each, 0, lineup.size())
+  position_in_joined(start, found, member)
+  prove every need in lineup.needs_of(member) {
+    (position(longer, member) <= position(longer, need.other))
+      == (group.has(need.other) and position(found, member) <= position(found, need.other))
+  } by {
+    position_in_joined(start, found, need.other)
+    prove group.has(need.other) == found.has(need.other)
+    prove longer.has(need.other)
+    prove if found.has(need.other) {
+      longer[start.size + position(found, need.other)] == need.other and not start.has(need.other)
+    }
+  }
+
+  spec pins = lineup.members[member].pin_total(0)
+  prove lineup.share(longer, member) == pins + lineup.share_within(group, found, member)
+  prove lineup.share(rival, member) >= pins + lineup.share_within(group, rival, member)
+}
+
+// Whether ordering each group by itself is sure to do as well as `rival`.
+spec fn is_beatable(
+  lineup: Lineup,
+  groups: [List<Size>],
+  old_places: [Size],
+  rival: [Size],
+) -> Bool {
+  opaque
+
+  lineup.ignores_pins()
+    and is_ordering(rival, lineup.size())
+    and (is_ranked_by(rival, old_places) or every group in groups { group.size <= 16 })
+}
+
+proof fn groups_are_apart(groups: [List<Size>], at: Int, size: Int) {
+  require is_ordering(joined(groups), size), 0 <= at < groups.size
+  claim joined(groups[..at + 1]) == joined(groups[..at]) + groups[at]
+  claim is_selection(joined(groups[..at + 1]), size) and is_selection(groups[at], size)
+
+  ordering_has_each_once(joined(groups), size)
+  flat_map_join(groups[..at + 1], groups[at + 1..], group => group)
+  prove groups[..at + 1] + groups[at + 1..] == groups
+  parts_of_a_selection(joined(groups[..at + 1]), joined(groups[at + 1..]), size)
+  parts_of_a_selection(joined(groups[..at]), groups[at], size)
+}
+
+proof fn parts_of_a_selection(first: [Int], second: [Int], size: Int) {
+  require is_selection(first + second, size)
+  claim is_selection(first, size) and is_selection(second, size)
+
+  prove every at, item in second { (first + second)[first.size + at] == item }
+}
+
+proof fn the_next_group(
+  lineup: Lineup,
+  groups: [List<Size>],
+  at: Int,
+  start: [Size],
+  found: [Size],
+) {
+  require is_ordering(joined(groups), lineup.size()), 0 <= at < groups.size
+  require is_self_sufficient(lineup, joined(groups[..at + 1]))
+  require is_permutation(start, joined(groups[..at])), is_permutation(found, groups[at])
+  claim is_permutation(start + found, joined(groups[..at + 1]))
+  claim is_selection(start + found, lineup.size()) and is_self_sufficient(lineup, start + found)
+
+  groups_are_apart(groups, at, lineup.size())
+  prove is_permutation(start + found, joined(groups[..at + 1]))
+  permutation_has_same_items(start + found, joined(groups[..at + 1]))
+  permutation_distinct(start + found, joined(groups[..at + 1]), member => member)
+}
+
+proof fn renumbering(inner: [Int], group: [Int], found: [Int], size: Int) {
+  require is_ordering(inner, group.size), is_selection(group, size)
+  require found.size == inner.size, every at, number in inner { group.get(number) == found[at] }
+  claim is_permutation(found, group) and agree(inner, group, found)
+
+  ordering_has_each_once(inner, group.size)
+  permutation_map(inner, range_list(0, group.size), number => group.get(number) else 0)
+  prove found == inner.map(number => group.get(number) else 0)
+  prove group == range_list(0, group.size).map(number => group.get(number) else 0)
+  prove every number, member in group { position(found, member) == position(inner, number) } by {
+    prove found[position(inner, number)] == member
+  }
+}
+
+// The order that `outer` gives to the places in `group`.
+spec fn restricted(outer: [Size], group: [Size], size: Size) -> [Size] {
+  opaque
+
+  require is_ordering(outer, size), is_selection(group, size)
+  claim agree(result, group, outer) and is_ordering(result, group.size)
+
+  proof ordering_has_each_once(outer, size)
+  proof pigeonhole_in_range(group, member => member, 0, size)
+
+  inner = ranking(group.map(member => position(outer, member)))
+  proof ordering_has_each_once(inner, group.size)
+  inner
+}
+
+spec fn are_grouped(groups: [List<Size>], labels: [u32]) -> Bool {
+  every label, group in groups {
+    every member: Size {
+      group.count_of(member) == if labels.get(member) is some(own) and own == label { 1 } else { 0 }
+    }
+  }
+}
+
+proof fn first_groups_have_lowest_labels(groups: [List<Size>], labels: [u32], count: Int) {
+  require are_grouped(groups, labels), 0 <= count <= groups.size
+  decreases count
+  claim every member: Size {
+    joined(groups[..count]).count_of(member)
+      == if labels.get(member) is some(own) and own < count { 1 } else { 0 }
+  }
+
+  if count > 0 {
+    first_groups_have_lowest_labels(groups, labels, count - 1)
+    prove joined(groups[..count]) == joined(groups[..count - 1]) + groups[count - 1]
+  }
+}
+
+proof fn labels_put_needs_first(lineup: Lineup, groups: [List<Size>], labels: [u32]) {
+  require are_grouped(groups, labels), labels.size == lineup.size()
+  require every member, label in labels {
+    label < groups.size and every need in lineup.needs_of(member) {
+      labels.get(need.other) is some(other) and other <= label
+    }
+  }
+
+  claim is_ordering(joined(groups), lineup.size())
+  claim every count in 0..=groups.size { is_self_sufficient(lineup, joined(groups[..count])) } by {
+    first_groups_have_lowest_labels(groups, labels, count)
+    prove every member: Size {
+      joined(groups[..count]).has(member) == (labels.get(member) is some(own) and own < count)
+    } by {
+      count_of_positive(joined(groups[..count]), member)
+    }
+  }
+
+  first_groups_have_lowest_labels(groups, labels, groups.size)
+  counted_once_is_an_ordering(joined(groups), lineup.size())
+}
