@@ -27,20 +27,22 @@ pub spec fn count_slots_before(is_pinned: [Bool], sibling: Int) -> Int {
   if 0 <= sibling <= is_pinned.size { is_pinned[..sibling].count(pinned => not pinned) } else { 0 }
 }
 
-// A need's weight if this order meets it too late, unless it's between two pins.
-pub spec fn Need.cost(self, is_pinned: [Bool], order: [Int]) -> Int {
-  opaque
-
-  user = count_slots_before(is_pinned, @user)
-  definer = count_slots_before(is_pinned, @definer)
-  is_early = match (is_pinned.get(@user) == true, is_pinned.get(@definer) == true) {
+// Whether this order of the members puts one sibling before another, unless both are pinned.
+pub spec fn is_met_late(is_pinned: [Bool], order: [Int], first: Size, second: Size) -> Bool {
+  user = count_slots_before(is_pinned, first)
+  definer = count_slots_before(is_pinned, second)
+  match (is_pinned.get(first) == true, is_pinned.get(second) == true) {
     (false, false) => position(order, user) <= position(order, definer)
     (false, true) => position(order, user) < definer
     (true, false) => user <= position(order, definer)
     (true, true) => false
   }
+}
 
-  if is_early { @weight } else { 0 }
+pub spec fn Need.cost(self, is_pinned: [Bool], order: [Int]) -> Int {
+  opaque
+
+  if is_met_late(is_pinned, order, @user, @definer) { @weight } else { 0 }
 }
 
 fn add_need(edit members: [Member], is_pinned: [Bool], slots_before: [Size], need: Need) {

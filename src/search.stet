@@ -3,15 +3,12 @@
 // Since a chapter moves as one piece, a use is early or not by the order of just two siblings: the
 // one that holds the use, and the one that holds the definition. So each set of siblings can be
 // ordered by itself.
-import ./circles
 import ./legacy { Use }
-import ./lineup { Lineup, Need }
+import ./lineup { Need }
 import ./order { sibling_ranks }
 import ./rulebook { Rulebook }
+import ./siblings
 import ./survey { Survey }
-
-// The sections that have one parent, in written order, and how often each uses another's terms.
-type Siblings { sections: List<Size> = [], weights: Map<(Size, Size), Int> = Map() }
 
 // The section's chapter, and each level below that down to the section itself.
 fn path_to(book: Rulebook, section: Size) -> List<Size> {
@@ -33,19 +30,12 @@ fn deciding_siblings(book: Rulebook, use: Use) -> (Size, Size)? {
   none
 }
 
-fn siblings_by_parent(book: Rulebook, uses: [Use]) -> Map<Size?, Siblings> {
-  var by_parent = Map<Size?, Siblings>()
-  for index, section in book.sections {
-    by_parent.get_or_insert(section.parent, Siblings {}).sections.push(index)
-  }
-
-  for use in uses {
-    (user, definer) = deciding_siblings(book, use) else continue
-    edit siblings = by_parent.get(book.sections[user].parent) else panic("every parent was added")
-    siblings.weights.get_or_insert((user, definer), 0) += use.count
-  }
-
-  by_parent
+// Each use as a need between the two sections whose order decides it.
+fn find_needs(book: Rulebook, uses: [Use]) -> List<Need> {
+  uses.filter_map(use => {
+    (user, definer) = try deciding_siblings(book, use)
+    Need { user, definer, weight: use.count }
+  })
 }
 
 fn reading_order(children: Map<Size?, List<Size>>, parent: Size?) -> List<Size> {
@@ -57,23 +47,21 @@ fn reading_order(children: Map<Size?, List<Size>>, parent: Size?) -> List<Size> 
 pub fn propose(survey: Survey) -> List<Size> {
   book = survey.book
   ranks = sibling_ranks(book, book.written_order())
+  needs = find_needs(book, survey.uses).group_by(need => book.sections[need.user].parent)
 
   var children = Map<Size?, List<Size>>()
-  for parent, siblings in siblings_by_parent(book, survey.uses) {
-    sections = siblings.sections
-    is_pinned = sections.map(section => book.sections[section].is_pinned)
-    movable = sections.filter(section => not book.sections[section].is_pinned)
-    needs = siblings.weights.map(((user, definer), weight) => {
-      Need { user: ranks[user], definer: ranks[definer], weight }
-    })
+  for parent, written in book.written_order().group_by(section => book.sections[section].parent) {
+    order = siblings.arrange(
+      written.map(section => book.sections[section].is_pinned),
+      (needs.get(parent) else []).map(need => Need {
+        ..need,
+        user: ranks[need.user],
+        definer: ranks[need.definer],
+      }),
+      written.map(section => survey.old_order.places[section]),
+    )
 
-    old_places: List<Size> = movable.map(section => survey.old_order.places[section])
-    var arranged = copy sections
-    for slot, member in circles.arrange(Lineup(is_pinned, needs), old_places) {
-      arranged[ranks[movable[slot]]] = movable[member]
-    }
-
-    children[parent] = arranged
+    children[parent] = order.map(sibling => written[sibling])
   }
 
   reading_order(children, none)
