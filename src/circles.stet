@@ -5,11 +5,8 @@
 // stands in the middle of it.
 import graph
 import ./exact
-import ./lineup { Lineup, agree }
-import ./ordering {
-  is_ordering, is_ranked_by, counted_once_is_an_ordering, is_selection, ordering_has_each_once,
-  position, position_in_joined, rank_by, ranking,
-}
+import ./lineup { Lineup }
+import ./ordering { agree, is_ordering, is_ranked_by, is_selection, position, rank_by }
 import ./reinsertion
 
 part proofs/circles
@@ -94,19 +91,19 @@ fn arrange_group(lineup: Lineup, group: [Size], old_places: [Size]) -> List<Size
   prove every rival: List<Size> {
     if is_ranked_by(rival, old_places) { agree(old_order, group, rival) }
   } by {
-    ordering_has_each_once(rival, lineup.size())
+    ordering.ordering_has_each_once(rival, lineup.size())
   }
 
   order = search(circle, [old_order])
   found: List<Size> = order.map(number => group[number])
-  proof renumbering(order, group, found, lineup.size())
+  proof ordering.renumbering(order, group, found, lineup.size())
   prove every rival: List<Size> {
     if is_ordering(rival, lineup.size()) and group.size <= 16 {
       circle.total(order) <= lineup.total_within(group, rival)
     }
   } by {
-    spec inner = restricted(rival, group, lineup.size())
-    ordering_has_each_once(inner, group.size)
+    spec inner = ordering.restricted(rival, group, lineup.size())
+    ordering.ordering_has_each_once(inner, group.size)
     prove circle.total(inner) == lineup.total_within(group, rival)
   }
 

@@ -1,6 +1,6 @@
 // The problem of ordering one set of siblings. Those that aren't pinned are its *members*, and are
 // numbered as they were written. An order lists the members, one for each *slot* between the pins.
-import ./ordering { is_ordering, is_selection, ordering_has_each_once, position }
+import ./ordering { agree, is_ordering, is_selection, ordering_has_each_once, position }
 
 part proofs/lineup
 
@@ -215,18 +215,6 @@ pub spec fn link_cost_within(group: [Int], order: [Int], member: Int, link: Link
 
 pub spec fn Lineup.total_within(self, group: [Int], order: [Int]) -> Int {
   group.sum(member => @share_within(group, order, member))
-}
-
-// Whether `inner` puts the places in `group` in the order that `outer` has their members.
-pub spec fn agree(inner: [Int], group: [Int], outer: [Int]) -> Bool {
-  opaque
-
-  is_ordering(inner, group.size) and every a in 0..group.size {
-    every b in 0..group.size {
-      (position(inner, a) < position(inner, b))
-        == (position(outer, group[a]) < position(outer, group[b]))
-    }
-  }
 }
 
 // The lineup of just these members, with no pins. They're numbered by their places in `group`.

@@ -59,7 +59,7 @@ fn main() -> u8 {
     return complain(:old_module_failed, "the old module failed: {e}")
   }
 
-  plan = Plan.checked(survey, search.propose(survey))
+  plan = Plan.checked(survey, search.propose(survey).sections)
     else panic("the search proposes an allowed order that's no worse than the old one")
 
   io.with_stdout(add => add(report.render(plan))) catch e {

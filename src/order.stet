@@ -1,7 +1,8 @@
 // An order of a rulebook's sections, and the rules on which orders are allowed.
+import ./ordering { distinct_items_count_once, is_ordering, is_selection, ordering_has_each_once }
 import ./rulebook { Rulebook }
 
-part proofs/order
+part assembly, proofs/assembly, proofs/order
 
 // `sections` is in reading order, and `places` says where each section is in that list.
 pub type Order { pub readonly sections: List<Size>, pub readonly places: List<Size> }
@@ -24,6 +25,7 @@ pub spec fn has_every_section_once(book: Rulebook, sections: [Size]) -> Bool {
 // Whether `section` is `chapter` itself, or a subsection of it at any depth.
 pub spec fn is_within(book: Rulebook, section: Int, chapter: Int) -> Bool {
   decreases section
+  claim if result { chapter <= section }
 
   section == chapter
     or (book.sections.get(section)?.parent is some(parent) and is_within(book, parent, chapter))

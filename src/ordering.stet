@@ -55,7 +55,7 @@ pub proof fn counted_once_is_an_ordering(items: [Size], size: Size) {
   }
 }
 
-proof fn distinct_items_count_once(items: [Int], item: Int) {
+pub proof fn distinct_items_count_once(items: [Int], item: Int) {
   require items.all_distinct(each => each)
   claim items.count_of(item) == if items.has(item) { 1 } else { 0 }
 }
@@ -125,4 +125,45 @@ pub spec fn ranking(keys: [Int]) -> [Int] {
   order = range_list(0, keys.size).sorted_by(index => keys.get(index) else 0)
   proof ordering_has_each_once(order, keys.size)
   order
+}
+
+// Whether `inner` puts the places in `group` in the order that `outer` has their members.
+pub spec fn agree(inner: [Int], group: [Int], outer: [Int]) -> Bool {
+  opaque
+
+  is_ordering(inner, group.size) and every a in 0..group.size {
+    every b in 0..group.size {
+      (position(inner, a) < position(inner, b))
+        == (position(outer, group[a]) < position(outer, group[b]))
+    }
+  }
+}
+
+pub proof fn renumbering(inner: [Int], group: [Int], found: [Int], size: Int) {
+  require is_ordering(inner, group.size), is_selection(group, size)
+  require found.size == inner.size, every at, number in inner { group.get(number) == found[at] }
+  claim is_permutation(found, group) and agree(inner, group, found)
+
+  ordering_has_each_once(inner, group.size)
+  permutation_map(inner, range_list(0, group.size), number => group.get(number) else 0)
+  prove found == inner.map(number => group.get(number) else 0)
+  prove group == range_list(0, group.size).map(number => group.get(number) else 0)
+  prove every number, member in group { position(found, member) == position(inner, number) } by {
+    prove found[position(inner, number)] == member
+  }
+}
+
+// The order that `outer` gives to the places in `group`.
+pub spec fn restricted(outer: [Size], group: [Size], size: Size) -> [Size] {
+  opaque
+
+  require is_ordering(outer, size), is_selection(group, size)
+  claim agree(result, group, outer) and is_ordering(result, group.size)
+
+  proof ordering_has_each_once(outer, size)
+  proof pigeonhole_in_range(group, member => member, 0, size)
+
+  inner = ranking(group.map(member => position(outer, member)))
+  proof ordering_has_each_once(inner, group.size)
+  inner
 }

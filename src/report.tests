@@ -8,7 +8,7 @@ test "the report has each section once and in order, and every early use" (seed:
   size = rng.between(1, 30)
   book = model.random_book(edit rng, size)
   survey = Survey.of(book)
-  order = search.propose(survey)
+  order = search.propose(survey).sections
   report = render(Plan.checked(survey, order) else panic("the proposal broke a rule"))
   [contents_part, _, reminders_part] = report.split_text("\n\n").list() else panic("three parts")
 
@@ -61,6 +61,7 @@ test "the whole report is what a plain writer gives" (seed: u64) {
   size = rng.between(1, 30)
   book = model.random_book(edit rng, size)
   survey = Survey.of(book)
-  plan = Plan.checked(survey, search.propose(survey)) else panic("the proposal broke a rule")
+  plan =
+    Plan.checked(survey, search.propose(survey).sections) else panic("the proposal broke a rule")
   expect render(plan) == plain_report(book, plan.order.sections, survey.old_order.sections)
 }

@@ -20,4 +20,8 @@ pub data Rulebook { sections: List<Section> }
 
 pub fn Rulebook.size(self) -> Size { @sections.size }
 
-pub fn Rulebook.written_order(self) -> List<Size> { List.filled_by(@size(), section => section) }
+pub fn Rulebook.written_order(self) -> List<Size> {
+  claim result == range_list(0, @size())
+
+  List.filled_by(@size(), section => section)
+}

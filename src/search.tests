@@ -6,7 +6,7 @@ import ./rulebook { Section }
 
 fn plan_for(book: Rulebook) -> Plan {
   survey = Survey.of(book)
-  Plan.checked(survey, propose(survey)) else panic("the proposal broke a rule")
+  Plan.checked(survey, propose(survey).sections) else panic("the proposal broke a rule")
 }
 
 test "the most cited section waits for one that it needs" {

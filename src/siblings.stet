@@ -91,7 +91,7 @@ fn seat(is_pinned: [Bool], movable: [Size], members: [Size]) -> List<Size> {
 // `old_places` ranks the siblings as the old order does.
 pub fn arrange(is_pinned: [Bool], needs: [Need], old_places: [Size]) -> List<Size> {
   proved require old_places.size == is_pinned.size
-  require every need in needs { joins_two_siblings(need, is_pinned.size) }
+  proved require every need in needs { joins_two_siblings(need, is_pinned.size) }
   claim is_seating(result, is_pinned)
   claim every rival: List<Size> {
     if is_seating(rival, is_pinned)
@@ -126,6 +126,6 @@ pub fn arrange(is_pinned: [Bool], needs: [Need], old_places: [Size]) -> List<Siz
   order
 }
 
-pub fn joins_two_siblings(need: Need, count: Int) -> Bool {
+pub spec fn joins_two_siblings(need: Need, count: Int) -> Bool {
   need.user < count and need.definer < count and need.user != need.definer
 }

@@ -47,12 +47,12 @@ proof fn later_members_change_nothing(lineup: Lineup, start: [Int], rest: [Int],
   require start.has(member)
   claim lineup.share(start + rest, member) == lineup.share(start, member)
 
-  position_in_joined(start, rest, member)
+  ordering.position_in_joined(start, rest, member)
   prove every need in lineup.needs_of(member) {
     (position(start + rest, need.other) < position(start, member))
       == (position(start, need.other) < position(start, member))
   } by {
-    position_in_joined(start, rest, need.other)
+    ordering.position_in_joined(start, rest, need.other)
   }
 }
 
@@ -73,14 +73,14 @@ proof fn earlier_groups_cost_nothing(
   spec longer = start + found
   prove longer[start.size + position(found, member)] == member
   prove not start.has(member)
-  ordering_has_each_once(rival, lineup.size())
+  ordering.ordering_has_each_once(rival, lineup.size())
   pigeonhole_in_range(longer, each => each, 0, lineup.size())
-  position_in_joined(start, found, member)
+  ordering.position_in_joined(start, found, member)
   prove every need in lineup.needs_of(member) {
     (position(longer, member) <= position(longer, need.other))
       == (group.has(need.other) and position(found, member) <= position(found, need.other))
   } by {
-    position_in_joined(start, found, need.other)
+    ordering.position_in_joined(start, found, need.other)
     prove group.has(need.other) == found.has(need.other)
     prove longer.has(need.other)
     prove if found.has(need.other) {
@@ -112,7 +112,7 @@ proof fn groups_are_apart(groups: [List<Size>], at: Int, size: Int) {
   claim joined(groups[..at + 1]) == joined(groups[..at]) + groups[at]
   claim is_selection(joined(groups[..at + 1]), size) and is_selection(groups[at], size)
 
-  ordering_has_each_once(joined(groups), size)
+  ordering.ordering_has_each_once(joined(groups), size)
   flat_map_join(groups[..at + 1], groups[at + 1..], group => group)
   prove groups[..at + 1] + groups[at + 1..] == groups
   parts_of_a_selection(joined(groups[..at + 1]), joined(groups[at + 1..]), size)
@@ -143,35 +143,6 @@ proof fn the_next_group(
   prove is_permutation(start + found, joined(groups[..at + 1]))
   permutation_has_same_items(start + found, joined(groups[..at + 1]))
   permutation_distinct(start + found, joined(groups[..at + 1]), member => member)
-}
-
-proof fn renumbering(inner: [Int], group: [Int], found: [Int], size: Int) {
-  require is_ordering(inner, group.size), is_selection(group, size)
-  require found.size == inner.size, every at, number in inner { group.get(number) == found[at] }
-  claim is_permutation(found, group) and agree(inner, group, found)
-
-  ordering_has_each_once(inner, group.size)
-  permutation_map(inner, range_list(0, group.size), number => group.get(number) else 0)
-  prove found == inner.map(number => group.get(number) else 0)
-  prove group == range_list(0, group.size).map(number => group.get(number) else 0)
-  prove every number, member in group { position(found, member) == position(inner, number) } by {
-    prove found[position(inner, number)] == member
-  }
-}
-
-// The order that `outer` gives to the places in `group`.
-spec fn restricted(outer: [Size], group: [Size], size: Size) -> [Size] {
-  opaque
-
-  require is_ordering(outer, size), is_selection(group, size)
-  claim agree(result, group, outer) and is_ordering(result, group.size)
-
-  proof ordering_has_each_once(outer, size)
-  proof pigeonhole_in_range(group, member => member, 0, size)
-
-  inner = ranking(group.map(member => position(outer, member)))
-  proof ordering_has_each_once(inner, group.size)
-  inner
 }
 
 spec fn are_grouped(groups: [List<Size>], labels: [u32]) -> Bool {
@@ -215,5 +186,5 @@ proof fn labels_put_needs_first(lineup: Lineup, groups: [List<Size>], labels: [u
   }
 
   first_groups_have_lowest_labels(groups, labels, groups.size)
-  counted_once_is_an_ordering(joined(groups), lineup.size())
+  ordering.counted_once_is_an_ordering(joined(groups), lineup.size())
 }
