@@ -44,6 +44,9 @@ fn main() -> u8 {
     }
   }
 
+  // The panic below is never reached.
+  claim every Plan.checked returned checked { checked is not none }
+
   options = cli.read<Options>("fewer-forward-references") catch e { return cli.report(e) }
   bytes = io.reader_or_stdin(options.rulebook?.path()).read_all() catch e {
     return complain(:unreadable, "{e}")

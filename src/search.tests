@@ -60,6 +60,7 @@ test "no allowed order of 16 tangled siblings scores better, with or without pin
   set_time_limit(120s)
   var rng = random.new(each(1, 2))
   book = model.tangled_book(edit rng, movable: 16, pins: each(0, 1, 4))
+  expect has_only_small_groups(Survey.of(book))
   expect plan_for(book).score == model.least_early_uses(book)
 }
 
@@ -89,6 +90,15 @@ test "each of several circles of 16 gets its best order, between a pin at each e
   var sections = flat_book(used).sections
   for end in [0, 49] { sections[end].is_pinned = true }
 
+  expect has_only_small_groups(Survey.of(Rulebook { sections }))
+
   // In any order, all 48 use the last chapter's term too early.
   expect plan_for(Rulebook { sections }).score == 3 * model.least_early_uses(flat_book(circle)) + 48
+}
+
+test "17 tangled siblings aren't a small group, and still get an order that passes the check" {
+  var rng = random.new(1)
+  book = model.tangled_book(edit rng, movable: 17, pins: each(0, 4))
+  expect not has_only_small_groups(Survey.of(book))
+  expect plan_for(book).score < model.early_uses(book, book.written_order())
 }
