@@ -190,3 +190,21 @@ test "each heading becomes one section, with its parent and its pin" (drafts: Li
   expect book.sections.map(section => (section.title, section.parent, section.is_pinned))
     == expected
 }
+
+// Rule 7.
+test "an address changes nothing, whatever markup is on the lines after it" (
+  pieces: List<Piece>,
+  filler: Filler,
+) {
+  address = each("<!--", "-->", "`", "```", "**b**", "(#)", "x \"<!-- pinned -->)\"", "]", "[")
+  before = "# a\n{filler.text}\n\n{each("", "- ", "!", "<!-- b --> ")}[c]"
+  after = "\n{pieces.map(piece => piece.text).join("")}"
+  book = parse("{before}(x){after}") catch Unclosed(_) { return }
+  expect parse("{before}({address}){after}") == book
+}
+
+// Rule 8.
+test "text with no links is shown as it was written" (pieces: List<Piece>) {
+  text = pieces.filter(piece => piece != :address).map(piece => piece.text).join("")
+  expect links.shown(links.mask(text)) == text
+}
