@@ -46,7 +46,6 @@ pub fn Order.assembled(book: Rulebook, children: Map<Size?, List<Size>>) -> Orde
     sections.push(section)
     _ = waiting.pop()
     waiting.append((children.get(section) else []).reversed())
-    prove waiting.reversed() == listed(children, section) + ahead[1..]
     proof the_walk_goes_on(book, children, done, ahead)
   }
 

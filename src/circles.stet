@@ -67,8 +67,9 @@ fn search(lineup: Lineup, to_beat: [List<Size>]) -> List<Size> {
 
   starts = [lineup.written_order(), depth_first_order(lineup)] + to_beat
   improved = starts.map(start => reinsertion.improve(lineup, start))
-  prove every start in starts { is_ordering(start, lineup.size()) }
   prove every at, order in improved { is_ordering(order, lineup.size()) } by {
+    prove is_permutation(order, starts[at])
+    prove is_ordering(starts[at], lineup.size())
     permutation_transitive(order, starts[at], range_list(0, lineup.size()))
   }
 
@@ -131,6 +132,7 @@ fn arrange_by_groups(lineup: Lineup, groups: [List<Size>], old_places: [Size]) -
 
   var order = List<Size>()
   for done, group in groups {
+    // The groups so far are all placed, and cost no more here than they do anywhere in a rival.
     invariant is_permutation(order, joined(groups[..done]))
     invariant every rival: List<Size> {
       if is_beatable(lineup, groups, old_places, rival) { starts_as_well(lineup, order, rival) }
@@ -154,8 +156,6 @@ fn arrange_by_groups(lineup: Lineup, groups: [List<Size>], old_places: [Size]) -
     if is_ordering(rival, lineup.size()) {
       order.sum(member => lineup.share(rival, member)) == lineup.total(rival)
     }
-  } by {
-    permutation_sum(order, rival, member => lineup.share(rival, member))
   }
 
   order

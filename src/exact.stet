@@ -62,6 +62,7 @@ pub fn best_order(lineup: Lineup) -> List<Size> {
   everyone = (1 << lineup.size()) - 1
   var cost_after = List.filled(everyone + 1, 0)
   for set in reverse 0..everyone {
+    // Adding a member makes a larger number, so each set's successors are filled in before it.
     invariant is_filled_from(lineup, cost_after, set)
 
     cost = best_next(lineup, set, cost_after).cost

@@ -193,9 +193,6 @@ fn Reader.read_comment_lines(edit self, is_indented: Bool) -> Text {
   opened_at = @line_number
   var comment = ""
   loop {
-    invariant @lines == old @lines and @line_number >= opened_at
-    invariant every at in opened_at..@line_number { may_leave_comment_open(@lines, at) }
-
     line = @next_line() else fail Unclosed.comment(opened_at)
     if is_indented and is_margin_heading(line) { fail Unclosed.comment(opened_at) }
     if line.contains("-->") { return comment }
@@ -219,19 +216,12 @@ fn Reader.strip_comments(edit self, line: Str) -> VisibleLine {
   is_indented = has_code_indent(line)
   @mask_links(rest)
   while @masked(rest).find_bytes("<!--") is some(start) {
-    invariant @lines == old @lines and @line_number >= old @line_number
     invariant line.contains("<!--")
       or (rest == line
         and visible.text == ""
         and not visible.has_pin
         and @line_number == old @line_number)
-    invariant every level in 1..=6 {
-      if has_hashes(line, level) {
-        has_hashes(visible.text, level) or (rest == line and visible.text == "")
-      }
-    }
 
-    invariant is_held_open(@lines, old @line_number, @line_number)
     invariant @line_number == old @line_number
       or (@lines.get(@line_number - 1) is some(last) and last.ends_with(rest))
 
@@ -316,7 +306,6 @@ fn read_blocks(lines: [Str]) -> Reading {
 
   var reader = Reader { lines }, reading = Reading { blocks: [], edges: proof_only([0]) }
   while reader.next_line() is some(line) {
-    invariant reader.lines == lines and reader.line_number <= lines.size
     invariant covers(reading, lines, reader.line_number)
 
     reading.blocks.push(reader.read_block(line))

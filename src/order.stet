@@ -1,5 +1,5 @@
 // An order of a rulebook's sections, and the rules on which orders are allowed.
-import ./ordering { distinct_items_count_once, is_ordering, is_selection, ordering_has_each_once }
+import ./ordering { is_ordering, is_selection, ordering_has_each_once }
 import ./rulebook { Rulebook }
 
 part assembly, proofs/assembly, proofs/order
@@ -93,7 +93,6 @@ fn invert(sections: [Size]) -> List<Size>? {
 
   var places: List<Size> = List.filled(sections.size, 0)
   for place, section in sections {
-    invariant places.size == sections.size
     invariant every earlier in sections[..place] {
       earlier < places.size and sections.get(places[earlier]) == earlier
     }

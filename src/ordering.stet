@@ -20,11 +20,6 @@ pub proof fn ordering_has_each_once(items: [Int], size: Int) {
   claim items.size == size
   claim every at, item in items { 0 <= item < size and position(items, item) == at }
   claim every item in 0..size { position(items, item) < size }
-
-  permutation_size(items, range_list(0, size))
-  permutation_has_same_items(items, range_list(0, size))
-  permutation_distinct(items, range_list(0, size), item => item)
-  prove every item in 0..size { items.has(item) } by { prove range_list(0, size)[item] == item }
 }
 
 pub proof fn distinct_items_are_an_ordering(items: [Int], size: Int) {
@@ -35,8 +30,6 @@ pub proof fn distinct_items_are_an_ordering(items: [Int], size: Int) {
   pigeonhole_in_range(items, item => item, 0, size)
   prove every item in 0..size { items.count_of(item) == range_list(0, size).count_of(item) } by {
     prove range_list(0, size)[item] == item
-    distinct_items_count_once(items, item)
-    distinct_items_count_once(range_list(0, size), item)
   }
 }
 
@@ -55,7 +48,7 @@ pub proof fn counted_once_is_an_ordering(items: [Size], size: Size) {
   }
 }
 
-pub proof fn distinct_items_count_once(items: [Int], item: Int) {
+proof fn distinct_items_count_once(items: [Int], item: Int) {
   require items.all_distinct(each => each)
   claim items.count_of(item) == if items.has(item) { 1 } else { 0 }
 }
@@ -63,11 +56,6 @@ pub proof fn distinct_items_count_once(items: [Int], item: Int) {
 // Some of the numbers below `size`, none of them twice.
 pub spec fn is_selection(items: [Int], size: Int) -> Bool {
   items.all_distinct(item => item) and every item in items { 0 <= item < size }
-}
-
-pub proof fn position_in_joined(first: [Int], second: [Int], item: Int) {
-  claim position(first + second, item)
-    == if first.has(item) { position(first, item) } else { first.size + position(second, item) }
 }
 
 // Whether `order` lists the indexes of `keys`, from the least key to the greatest, with no ties.
@@ -94,25 +82,9 @@ pub fn rank_by(keys: [Size]) -> List<Size> {
     if is_ranked_by(other, keys) { other == order }
   } by {
     ordering_has_each_once(other, keys.size)
-    prove keys.all_distinct(key => key)
-    rankings_agree(other, order, keys, keys.size)
   }
 
   order
-}
-
-proof fn rankings_agree(first: [Int], second: [Int], keys: [Int], count: Int) {
-  require is_ranked_by(first, keys), is_ranked_by(second, keys), 0 <= count <= keys.size
-  decreases count
-  claim every at in 0..count { first.get(at) == second.get(at) }
-
-  ordering_has_each_once(first, keys.size)
-  ordering_has_each_once(second, keys.size)
-  if count > 0 {
-    rankings_agree(first, second, keys, count - 1)
-    prove position(second, first[count - 1]) >= count - 1
-    prove position(first, second[count - 1]) >= count - 1
-  }
 }
 
 // As `rank_by`, for a proof's own keys.
@@ -144,13 +116,8 @@ pub proof fn renumbering(inner: [Int], group: [Int], found: [Int], size: Int) {
   require found.size == inner.size, every at, number in inner { group.get(number) == found[at] }
   claim is_permutation(found, group) and agree(inner, group, found)
 
-  ordering_has_each_once(inner, group.size)
-  permutation_map(inner, range_list(0, group.size), number => group.get(number) else 0)
   prove found == inner.map(number => group.get(number) else 0)
   prove group == range_list(0, group.size).map(number => group.get(number) else 0)
-  prove every number, member in group { position(found, member) == position(inner, number) } by {
-    prove found[position(inner, number)] == member
-  }
 }
 
 // The order that `outer` gives to the places in `group`.

@@ -61,11 +61,10 @@ fn find_parents(levels: [Level?]) -> List<Size?> {
   var parents = List<Size?>()
   for section, level in levels {
     invariant parents.size == section
-    invariant every earlier, parent in parents { is_parent(levels, parent, earlier) }
 
     var parent = Size.of(section - 1)
     while parent is some(above) {
-      invariant if parent is some(next) { next < section }
+      // Going straight to a section's parent passes over no heading that has fewer hashes.
       invariant every passed in 0..section {
         (parent is some(next) and passed <= next) or not outranks(levels, passed, section)
       }

@@ -39,12 +39,8 @@ pub fn improve(lineup: Lineup, start: [Size]) -> List<Size> {
 
   var order = copy start, has_moved = true
   while has_moved {
-    invariant is_permutation(order, start)
-
     has_moved = false
     for member in start {
-      invariant is_permutation(order, start)
-
       from = order.find(member) else panic("a move keeps every member")
       to = best_slot(lineup, order, from)
       if to == from { continue }

@@ -66,14 +66,6 @@ fn reminder_lines(reminders: [Use]) -> List<Line> {
 
   var lines = List<Line>()
   for index, use in reminders {
-    invariant every other: Use {
-      lines.count_of(:reminder(other)) == reminders[..index].count_of(other)
-    }
-
-    invariant every at, line in lines {
-      line is :label(_) | :reminder(_) and is_under_its_label(lines, at)
-    }
-
     invariant index == 0 or lines.last() == Line.reminder(reminders[index - 1])
 
     if reminders.get(index - 1)?.section != use.section { lines.push(:label(use.section)) }

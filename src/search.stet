@@ -49,10 +49,6 @@ fn find_needs(survey: Survey) -> List<Need> {
 
   var needs = List<Need>()
   for done, use in survey.uses {
-    invariant every need in needs {
-      joins_children(survey.book, need, parent_of(survey.book, need.user))
-    }
-
     invariant every order: Order { accounts_for(survey, survey.uses[..done], needs, order) }
 
     proof one_more_use(survey, done, needs)
@@ -144,7 +140,6 @@ fn arrange_children(survey: Survey, ranks: [Int], written: [Size], needs: [Need]
     }
   } by {
     spec other = seating_of(survey.book, rival, written, pins_of(survey.book, written))
-    ordering.ordering_has_each_once(other, written.size)
     places_are_positions(survey.old_order)
     prove if are_alike(written, rival, survey.old_order.sections) {
       is_ranked_by(other, old_places)

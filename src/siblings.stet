@@ -1,6 +1,6 @@
 // Orders one set of siblings, pins included. They're numbered as they were written.
 import ./circles
-import ./lineup { Lineup, Need, Weight, count_slots_before, is_met_late }
+import ./lineup { Lineup, Need, count_slots_before, is_met_late }
 import ./ordering {
   distinct_items_are_an_ordering, is_ordering, is_ranked_by, ordering_has_each_once, position,
 }
@@ -61,8 +61,6 @@ fn find_movable(is_pinned: [Bool]) -> List<Size> {
 
   var movable = List<Size>()
   for sibling, pinned in is_pinned {
-    invariant are_movable_before(movable, is_pinned, sibling)
-
     if not pinned { movable.push(sibling) }
   }
 
@@ -74,11 +72,9 @@ fn seat(is_pinned: [Bool], movable: [Size], members: [Size]) -> List<Size> {
   proved require are_movable(movable, is_pinned) and is_ordering(members, movable.size)
   claim is_seating(result, is_pinned) and fills_slots(result, is_pinned, members)
 
-  proof ordering_has_each_once(members, movable.size)
   var order = List<Size>(), slot = 0
   for place, pinned in is_pinned {
     invariant order.size == place and slot == count_slots_before(is_pinned, place)
-    invariant fills_slots(order, is_pinned, members)
 
     order.push(if pinned { place } else { movable[members[slot]] })
     if not pinned { slot += 1 }
@@ -113,14 +109,11 @@ pub fn arrange(is_pinned: [Bool], needs: [Need], old_places: [Size]) -> List<Siz
     }
   } by {
     spec rivals = members_in(rival, is_pinned, movable)
-    ordering_has_each_once(rivals, movable.size)
     prove if is_ranked_by(rival, old_places) { is_ranked_by(rivals, member_places) } by {
       members_keep_their_ranks(rival, is_pinned, rivals, movable, old_places, member_places)
     }
 
-    prove lineup.total(members) <= lineup.total(rivals)
     seating_adds_only_the_pins(order, is_pinned, members, needs)
-    seating_adds_only_the_pins(rival, is_pinned, rivals, needs)
   }
 
   order

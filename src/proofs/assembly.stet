@@ -34,12 +34,8 @@ pub proof fn children_are_a_selection(book: Rulebook, arranged: [Int], parent: S
   claim every section in arranged { parent_of(book, section) == parent }
   claim every section in 0..book.size() {
     parent_of(book, section) != parent or arranged.has(section)
-  } by {
-    prove range_list(0, book.size())[section] == section
   }
 
-  filter_is(range_list(0, book.size()), section => parent_of(book, section) == parent)
-  permutation_has_same_items(arranged, written_children(book, parent))
   permutation_distinct(arranged, written_children(book, parent), section => section)
 }
 
@@ -55,7 +51,6 @@ proof fn the_walk_begins(book: Rulebook, children: Map<Size?, List<Size>>, ahead
   claim is_walk(book, children, [], ahead)
 
   children_are_a_selection(book, ahead, none)
-  children_have_one_parent(book, ahead, none)
 }
 
 proof fn the_next_section_is_new(
@@ -69,10 +64,7 @@ proof fn the_next_section_is_new(
 
   spec parent = parent_of(book, ahead[0])
   children_are_a_selection(book, listed(children, parent), parent)
-  distinct_items_count_once(listed(children, parent), ahead[0])
   counting_among_siblings(book, done + ahead, ahead[0])
-  count_of_positive(done, ahead[0])
-  count_of_positive(ahead, ahead[0])
 }
 
 proof fn counting_among_siblings(book: Rulebook, sections: [Int], section: Int) {
@@ -84,8 +76,6 @@ proof fn subsections_keep_the_thread(book: Rulebook, before: [Int], inserted: [I
   require before.size > 0, is_threaded(book, before + after)
   require every section in inserted { parent_of(book, section) == before[before.size - 1] }
   claim is_threaded(book, before + inserted + after)
-
-  prove every at, section in after { (before + after)[before.size + at] == section }
 }
 
 proof fn the_walk_goes_on(
@@ -99,22 +89,10 @@ proof fn the_walk_goes_on(
 
   spec (before, inserted, after) = (done + [ahead[0]], listed(children, ahead[0]), ahead[1..])
   prove done + ahead == before + after
-  prove before + (inserted + after) == before + inserted + after
   the_next_section_is_new(book, children, done, ahead)
   children_are_a_selection(book, inserted, ahead[0])
   children_have_one_parent(book, inserted, ahead[0])
   subsections_keep_the_thread(book, before, inserted, after)
-  prove every parent: Size? {
-    children_in(book, before + inserted + after, parent)
-      == if is_opened(before, parent) { listed(children, parent) } else { [] }
-  } by {
-    prove children_in(book, before + after, parent)
-      == children_in(book, before, parent) + children_in(book, after, parent)
-    prove children_in(book, before + inserted + after, parent)
-      == children_in(book, before, parent)
-        + children_in(book, inserted, parent)
-        + children_in(book, after, parent)
-  }
 }
 
 proof fn every_section_is_reached(
@@ -132,7 +110,6 @@ proof fn every_section_is_reached(
   spec parent = parent_of(book, section)
   if parent is some(above) { every_section_is_reached(book, children, sections, above) }
   children_are_a_selection(book, listed(children, parent), parent)
-  prove children_in(book, sections, parent) == listed(children, parent)
 }
 
 proof fn the_walk_ends(book: Rulebook, children: Map<Size?, List<Size>>, sections: [Size]) {
@@ -168,13 +145,6 @@ pub proof fn place_among_siblings(book: Rulebook, sections: [Int], place: Int) {
   claim children_in(book, sections, parent_of(book, sections[place]))
       .get(siblings_among(book, sections[place], sections[..place]))
     == sections[place]
-
-  spec parent = parent_of(book, sections[place])
-  prove sections == sections[..place] + [sections[place]] + sections[place + 1..]
-  prove children_in(book, sections, parent)
-    == children_in(book, sections[..place], parent)
-      + [sections[place]]
-      + children_in(book, sections[place + 1..], parent)
 }
 
 pub proof fn written_place_among_siblings(book: Rulebook, section: Int) {
@@ -184,7 +154,6 @@ pub proof fn written_place_among_siblings(book: Rulebook, section: Int) {
     == section
 
   place_among_siblings(book, range_list(0, book.size()), section)
-  prove range_list(0, book.size())[..section] == range_list(0, section)
 }
 
 proof fn arranged_children_are_allowed(book: Rulebook, order: Order) {

@@ -23,9 +23,7 @@ proof fn adding_a_group(lineup: Lineup, start: [Int], group: [Int], found: [Int]
   claim starts_as_well(lineup, start + found, rival)
 
   spec longer = start + found
-  prove every member in start { lineup.share(longer, member) == lineup.share(start, member) } by {
-    later_members_change_nothing(lineup, start, found, member)
-  }
+  prove every member in start { lineup.share(longer, member) == lineup.share(start, member) }
 
   prove every member in found {
     lineup.share(longer, member) - lineup.share_within(group, found, member)
@@ -34,26 +32,11 @@ proof fn adding_a_group(lineup: Lineup, start: [Int], group: [Int], found: [Int]
     earlier_groups_cost_nothing(lineup, start, group, found, rival, member)
   }
 
-  permutation_sum(found, group, member => lineup.share_within(group, found, member))
-  permutation_sum(found, group, member => lineup.share_within(group, rival, member))
   prove found.sum(member => lineup.share(longer, member))
       - found.sum(member => lineup.share_within(group, found, member))
     <= found.sum(member => lineup.share(rival, member))
       - found.sum(member => lineup.share_within(group, rival, member))
   prove start.sum(member => lineup.share(longer, member)) == lineup.total(start)
-}
-
-proof fn later_members_change_nothing(lineup: Lineup, start: [Int], rest: [Int], member: Int) {
-  require start.has(member)
-  claim lineup.share(start + rest, member) == lineup.share(start, member)
-
-  ordering.position_in_joined(start, rest, member)
-  prove every need in lineup.needs_of(member) {
-    (position(start + rest, need.other) < position(start, member))
-      == (position(start, need.other) < position(start, member))
-  } by {
-    ordering.position_in_joined(start, rest, need.other)
-  }
 }
 
 proof fn earlier_groups_cost_nothing(
@@ -71,25 +54,14 @@ proof fn earlier_groups_cost_nothing(
     <= lineup.share(rival, member) - lineup.share_within(group, rival, member)
 
   spec longer = start + found
-  prove longer[start.size + position(found, member)] == member
-  prove not start.has(member)
   ordering.ordering_has_each_once(rival, lineup.size())
   pigeonhole_in_range(longer, each => each, 0, lineup.size())
-  ordering.position_in_joined(start, found, member)
   prove every need in lineup.needs_of(member) {
     (position(longer, member) <= position(longer, need.other))
       == (group.has(need.other) and position(found, member) <= position(found, need.other))
-  } by {
-    ordering.position_in_joined(start, found, need.other)
-    prove group.has(need.other) == found.has(need.other)
-    prove longer.has(need.other)
-    prove if found.has(need.other) {
-      longer[start.size + position(found, need.other)] == need.other and not start.has(need.other)
-    }
   }
 
   spec pins = lineup.members[member].pin_total(0)
-  prove lineup.share(longer, member) == pins + lineup.share_within(group, found, member)
   prove lineup.share(rival, member) >= pins + lineup.share_within(group, rival, member)
 }
 
@@ -112,18 +84,7 @@ proof fn groups_are_apart(groups: [List<Size>], at: Int, size: Int) {
   claim joined(groups[..at + 1]) == joined(groups[..at]) + groups[at]
   claim is_selection(joined(groups[..at + 1]), size) and is_selection(groups[at], size)
 
-  ordering.ordering_has_each_once(joined(groups), size)
-  flat_map_join(groups[..at + 1], groups[at + 1..], group => group)
   prove groups[..at + 1] + groups[at + 1..] == groups
-  parts_of_a_selection(joined(groups[..at + 1]), joined(groups[at + 1..]), size)
-  parts_of_a_selection(joined(groups[..at]), groups[at], size)
-}
-
-proof fn parts_of_a_selection(first: [Int], second: [Int], size: Int) {
-  require is_selection(first + second, size)
-  claim is_selection(first, size) and is_selection(second, size)
-
-  prove every at, item in second { (first + second)[first.size + at] == item }
 }
 
 proof fn the_next_group(
@@ -140,9 +101,7 @@ proof fn the_next_group(
   claim is_selection(start + found, lineup.size()) and is_self_sufficient(lineup, start + found)
 
   groups_are_apart(groups, at, lineup.size())
-  prove is_permutation(start + found, joined(groups[..at + 1]))
   permutation_has_same_items(start + found, joined(groups[..at + 1]))
-  permutation_distinct(start + found, joined(groups[..at + 1]), member => member)
 }
 
 spec fn are_grouped(groups: [List<Size>], labels: [u32]) -> Bool {
@@ -161,10 +120,7 @@ proof fn first_groups_have_lowest_labels(groups: [List<Size>], labels: [u32], co
       == if labels.get(member) is some(own) and own < count { 1 } else { 0 }
   }
 
-  if count > 0 {
-    first_groups_have_lowest_labels(groups, labels, count - 1)
-    prove joined(groups[..count]) == joined(groups[..count - 1]) + groups[count - 1]
-  }
+  if count > 0 { first_groups_have_lowest_labels(groups, labels, count - 1) }
 }
 
 proof fn labels_put_needs_first(lineup: Lineup, groups: [List<Size>], labels: [u32]) {

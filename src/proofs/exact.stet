@@ -103,7 +103,6 @@ proof fn set_of_a_start(order: [Int], size: Int, count: Int) {
   ordering_has_each_once(order, size)
   if count > 0 {
     set_of_a_start(order, size, count - 1)
-    prove set_of(order[..count]) == with_member(set_of(order[..count - 1]), order[count - 1])
     adding_a_member(set_of(order[..count - 1]), order[count - 1], size)
   }
 }
@@ -158,7 +157,6 @@ proof fn no_order_beats_the_table(lineup: Lineup, cost_after: [Int]) {
   claim every order: List<Size> {
     if is_ordering(order, lineup.size()) { cost_after[0] <= lineup.total(order) }
   } by {
-    ordering_has_each_once(order, lineup.size())
     no_start_beats_the_table(lineup, cost_after, order, order.size)
     steps_add_up(lineup, order, order.size)
     set_of_a_start(order, lineup.size(), order.size)

@@ -12,8 +12,6 @@ proof fn shares_add_up_in_any_order(lineup: Lineup) {
     if is_ordering(order, lineup.size()) {
       lineup.total(order) == all_shares(lineup.members, order)
     }
-  } by {
-    permutation_sum(order, range_list(0, lineup.size()), index => lineup.share(order, index))
   }
 }
 

@@ -61,11 +61,10 @@ proof fn holders_decide(book: Rulebook, order: Order, first: Size, second: Size,
   claim (order.places[first] < order.places[second])
     == (position(order.sections, a) < position(order.sections, b))
 
-  places_are_positions(order)
+  // Each holder is in one piece, and the other can't be inside it.
   prove not is_within(book, a, b) and not is_within(book, b, a)
   prove is_joined_to(book, order, order.places[first], a)
   prove is_joined_to(book, order, order.places[second], b)
-  prove order.sections[order.places[a]] == a and order.sections[order.places[b]] == b
 }
 
 proof fn a_chapter_comes_first(book: Rulebook, order: Order, use: Use) {
@@ -73,9 +72,6 @@ proof fn a_chapter_comes_first(book: Rulebook, order: Order, use: Use) {
   require use.section != use.defined_in
   claim if is_within(book, use.defined_in, use.section) { is_early(order, use) }
   claim if is_within(book, use.section, use.defined_in) { not is_early(order, use) }
-
-  prove is_joined_to(book, order, order.places[use.section], use.defined_in)
-  prove is_joined_to(book, order, order.places[use.defined_in], use.section)
 }
 
 // Whether these needs explain all the difference between an order's score and the old one's.
@@ -227,20 +223,6 @@ proof fn children_keep_their_order(book: Rulebook, sections: [Int], parent: Size
   if sections.size > 0 {
     spec (first, rest) = (sections[..1], sections[1..])
     children_keep_their_order(book, rest, parent, a, b)
-    prove sections == first + rest
-    prove children == children_in(book, first, parent) + children_in(book, rest, parent)
-    ordering.position_in_joined(first, rest, a)
-    ordering.position_in_joined(first, rest, b)
-    ordering.position_in_joined(
-      children_in(book, first, parent),
-      children_in(book, rest, parent),
-      a,
-    )
-    ordering.position_in_joined(
-      children_in(book, first, parent),
-      children_in(book, rest, parent),
-      b,
-    )
   }
 }
 
@@ -252,11 +234,6 @@ proof fn an_order_arranges_each_family(book: Rulebook, order: Order, parent: Siz
   claim is_arrangement(book, children, written) and are_alike(written, children, order.sections)
 
   places_are_positions(order)
-  permutation_filter(
-    order.sections,
-    range_list(0, book.size()),
-    section => parent_of(book, section) == parent,
-  )
   children_are_a_selection(book, written, parent)
   prove every at, section in written {
     book.sections.get(section)?.is_pinned != true or children.get(at) == section

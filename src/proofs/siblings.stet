@@ -40,13 +40,6 @@ proof fn filled_slots_are_a_seating(order: [Size], is_pinned: [Bool], members: [
   require is_ordering(members, members.size)
   claim is_seating(order, is_pinned)
 
-  ordering_has_each_once(members, members.size)
-  prove every later in 0..order.size {
-    every earlier in 0..later { order[earlier] != order[later] }
-  } by {
-    if not is_pinned[earlier] { slots_follow_places(is_pinned, earlier, later) }
-  }
-
   distinct_items_are_an_ordering(order, order.size)
 }
 
@@ -79,8 +72,6 @@ proof fn movable_siblings_take_slots(order: [Size], is_pinned: [Bool]) {
   claim every place, sibling in order {
     is_pinned.get(sibling) == is_pinned[place] and position(order, sibling) == place
   }
-
-  ordering_has_each_once(order, is_pinned.size)
 }
 
 proof fn a_need_is_late_in_both(
@@ -105,17 +96,11 @@ proof fn a_need_is_late_in_both(
   movable_siblings_take_slots(order, is_pinned)
   spec used_at = position(order, user)
   spec defined_at = position(order, definer)
-  prove order[used_at] == user and order[defined_at] == definer
-  if not is_pinned[user] {
-    prove position(members, count_slots_before(is_pinned, user))
-      == count_slots_before(is_pinned, used_at)
-    slots_follow_places(is_pinned, used_at, defined_at)
-  }
+  if not is_pinned[user] { slots_follow_places(is_pinned, used_at, defined_at) }
 
   if not is_pinned[definer] {
     prove position(members, count_slots_before(is_pinned, definer))
       == count_slots_before(is_pinned, defined_at)
-    slots_follow_places(is_pinned, defined_at, used_at)
   }
 }
 
@@ -158,7 +143,6 @@ proof fn members_keep_their_ranks(
   require every member, sibling in movable { places.get(sibling) == member_places[member] }
   claim is_ranked_by(members, member_places)
 
-  ordering_has_each_once(members, movable.size)
   prove every a in 0..movable.size {
     every b in 0..movable.size {
       (position(members, a) < position(members, b)) == (member_places[a] < member_places[b])
