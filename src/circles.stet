@@ -11,6 +11,9 @@ import ./reinsertion
 
 part proofs/circles
 
+// README.md promises this. The claims don't use exact.max_members, so lowering that breaks them.
+const max_small_group = 16
+
 fn graph_of_needs(lineup: Lineup) -> graph.Graph {
   graph.Graph.of(lineup.members, (edges, member) => {
     edges.add_all(member.needs.map(need => Int(need.other)).sorted())
@@ -61,7 +64,7 @@ fn search(lineup: Lineup, to_beat: [List<Size>]) -> List<Size> {
   proved require every order in to_beat { is_ordering(order, lineup.size()) }
   claim is_ordering(result, lineup.size())
   claim every order in to_beat { lineup.total(result) <= lineup.total(order) }
-  claim if lineup.size() <= 16 { lineup.is_best(result) }
+  claim if lineup.size() <= max_small_group { lineup.is_best(result) }
 
   if lineup.size() <= exact.max_members { return exact.best_order(lineup) }
 
@@ -82,7 +85,8 @@ fn arrange_group(lineup: Lineup, group: [Size], old_places: [Size]) -> List<Size
   proved require is_selection(group, lineup.size()) and old_places.size == lineup.size()
   claim is_permutation(result, group)
   claim every rival: List<Size> {
-    if is_ordering(rival, lineup.size()) and (group.size <= 16 or is_ranked_by(rival, old_places)) {
+    if is_ordering(rival, lineup.size())
+        and (group.size <= max_small_group or is_ranked_by(rival, old_places)) {
       lineup.total_within(group, result) <= lineup.total_within(group, rival)
     }
   }
@@ -99,7 +103,7 @@ fn arrange_group(lineup: Lineup, group: [Size], old_places: [Size]) -> List<Size
   found: List<Size> = order.map(number => group[number])
   proof ordering.renumbering(order, group, found, lineup.size())
   prove every rival: List<Size> {
-    if is_ordering(rival, lineup.size()) and group.size <= 16 {
+    if is_ordering(rival, lineup.size()) and group.size <= max_small_group {
       circle.total(order) <= lineup.total_within(group, rival)
     }
   } by {
@@ -113,8 +117,8 @@ fn arrange_group(lineup: Lineup, group: [Size], old_places: [Size]) -> List<Size
 
 // Rule 6's condition. Siblings with a pin in their midst count as one group.
 pub fn has_only_small_groups(lineup: Lineup) -> Bool {
-  if lineup.is_divided_by_pin() { return lineup.size() <= 16 }
-  circular_groups(lineup).all(group => group.size <= 16)
+  if lineup.is_divided_by_pin() { return lineup.size() <= max_small_group }
+  circular_groups(lineup).all(group => group.size <= max_small_group)
 }
 
 fn arrange_by_groups(lineup: Lineup, groups: [List<Size>], old_places: [Size]) -> List<Size> {

@@ -76,7 +76,7 @@ spec fn is_beatable(
 
   lineup.ignores_pins()
     and is_ordering(rival, lineup.size())
-    and (is_ranked_by(rival, old_places) or every group in groups { group.size <= 16 })
+    and (is_ranked_by(rival, old_places) or every group in groups { group.size <= max_small_group })
 }
 
 proof fn groups_are_apart(groups: [List<Size>], at: Int, size: Int) {
