@@ -3,6 +3,9 @@
 ## Open questions about the spec
 - **What does bold text define if it has both words and an image?** A description is read apart from
   the words around it, so here `**![sword](s.png) Attack**` defines both "sword" and "Attack".
+- **Is a comment or a fence in an indented code block only text?** Markdown shows it as text. Here it
+  still counts, so that an indented `<!-- pinned -->` pins. If it would hide an unindented heading,
+  the rulebook is refused.
 
 ## Rules that must always hold
 1. Every section of my rulebook appears exactly once.
@@ -10,8 +13,8 @@
 3. A section that I pinned keeps its position.
 4. Each use of a term before its definition is listed, and nothing else is.
 5. The weighted total of those uses never exceeds the old order's.
-6. If all the circular groups are small, no allowed order has a lower total. Siblings that have a
-   pin in their midst count as one group.
+6. If no circular group has more than 16 siblings, no allowed order has a lower total. Siblings that
+   have a pin in their midst count as one group.
 7. Changing only the address of a `[text](address)` link or image, in a section's text, never
    changes the report.
 8. The rules for links, images and round brackets in bold don't affect a rulebook that has none.

@@ -67,20 +67,47 @@ unpinned siblings count as one group.
 A circle of 1,000 siblings takes under a second. One of 10,000, with 100 pins, takes over a minute.
 
 ## What's proved
-**Checked on every run, by a check that's proved.** The search and the Python aren't proved, so
-their orders are checked, and the command stops without a report if one breaks a rule.
+The proofs are about runs that finish. They don't rule out every panic, or limit the time taken.
+
+**The order,** given the uses that the old module counted (src/search.stet, src/plan.stet):
 - Every section appears exactly once.
 - A subsection comes after its chapter's heading, with nothing from another chapter in between.
 - A pinned section keeps its place among its siblings.
 - The new score doesn't exceed the old order's.
+- If no circular group that the command finds has more than 16 siblings, no allowed order scores
+  lower. That it makes no group larger than it has to is only tested.
+- The reminders are exactly the uses in sections that come before the term's defining section, in
+  reading order. Each score is the weighted total of such uses in its order.
+- The command's last check accepts an order if it keeps the first four rules, and only then. So the
+  search's order always passes it.
 
-**Proved,** of the uses that the old module counted:
-- The reminders are exactly the uses in sections that come before the term's defining section.
-- Each score is the weighted total of such uses in its order.
+**Reading the rulebook** (src/markdown.stet, src/outline.stet):
+- Every line is read once. A line that begins with one to six hashes and a space is a heading,
+  unless it's in what was taken for a code block or a comment.
+- Each heading that's read becomes one section, in the order written, with the text that's read up
+  to the next. Its parent is the nearest heading above it that has fewer hashes.
+- A section is pinned just if a pin was found in it, or it's the opening text. Recognizing pins,
+  comments, fences and titles is only tested.
+
+**The report** (src/report.stet, src/main.stet):
+- It has one line for each section, in the new order, one for each score, and one for each reminder,
+  under its section. No title or term can add a line. The words and numbers within a line are only
+  tested.
+- If the command exits with 0, and wasn't asked for help, its output is that report, for the
+  rulebook that it read, and nothing else.
+
+**Checked on every run.** The command stops without a report if one of these fails:
+- The old module's order has every section once, and keeps the chapters and the pins. Each use that
+  it counts is between two sections of the book.
+- The graph library puts each circular group after those that it needs.
+- A comment that's found once the links are masked is at the same place in the line as written.
 
 **Only tested:**
-- Reading the Markdown, finding and counting the terms, and writing out the report.
+- Finding and counting the terms, and the old order's ranking. Those are in Python.
 - That addresses don't count, and that brackets in bold hide no term. Both are tried on generated
-  rulebooks whose uses are known.
-- That the search's order always passes the check.
-- That small groups get the best order possible. It's compared with trying every allowed order.
+  rulebooks whose uses are known. Pins, comments and fences are tried on ones whose outline is known.
+- The report's wording and section numbers, against a plain writer's.
+- The circular groups, against a plain search. Whole books are also compared with the best of all
+  allowed orders, up to 16 tangled siblings with pins among them.
+- That reinsertion stops only when no move helps, and that the new order is the written one unless
+  it scores lower.
