@@ -44,6 +44,9 @@ fn main() -> u8 {
     }
   }
 
+  // Its order is the search's, and so keeps rule 6 too.
+  claim before Plan.checked(surveyed, proposed) { proposed == search.propose(surveyed).sections }
+
   // The panic below is never reached.
   claim every Plan.checked returned checked { checked is not none }
 
