@@ -132,6 +132,16 @@ test "what's never closed is refused" {
   expect parse("# a\n\n```\n# b") fails :code_block(3)
 }
 
+test "a mistyped comment doesn't borrow the end of a later one" {
+  expect parse("# a <!-- pinned ->\n# b\n# c <!-- pinned -->") fails :comment(1)
+  expect parse("# a <!-- pinned ->\n# b\nDraw --> play") fails :comment(1)
+  expect parse("# a\nb <!-- to do\n\n<!-- pinned -->") fails :comment(2)
+}
+
+test "a code block that's left open in a list doesn't borrow a later fence" {
+  expect parse("# a\n- b\n  ```\n# c\n```text\nd\n```") fails :code_block(3)
+}
+
 table Piece | text: Str {
   hash      | "#"
   space     | " "
