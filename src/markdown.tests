@@ -201,6 +201,26 @@ test "each heading becomes one section, with its parent and its pin" (drafts: Li
     == expected
 }
 
+// In Markdown, what opens in one of these places ends before the next heading.
+table Place      | before: Str   | may_open_code: Bool {
+  heading        | "## b "       | false
+  sentence       | "b "          | false
+  item           | "- "          | true
+  below_item     | "- b\n  "     | true
+  later_in_item  | "1. b\n\n   " | true
+  indented_block | "    "        | true
+}
+
+test "what's left open is refused, whatever the later sections hold" (
+  place: Place,
+  fillers: List<Filler>,
+) {
+  opener = if place.may_open_code { each("<!--", "```", "~~~") } else { "<!--" }
+  indent = each("", " ")
+  later = fillers.map(filler => "{indent}# c\n{filler.text}\n").join("")
+  expect parse("# a\n{place.before}{opener}\n{later}") fails Unclosed(_)
+}
+
 // Rule 7.
 test "an address changes nothing, whatever markup is on the lines after it" (
   pieces: List<Piece>,
