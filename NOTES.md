@@ -49,6 +49,8 @@
 - A code block may open on a list item's first line. A fence that's indented four spaces more than
   the opening one doesn't close it.
 - A comment or code block that opens on a line indented by four spaces or a tab, and a code block
-  that opens a list item, count as never closed if an unindented heading comes before their end.
+  in a list item, count as never closed if a heading outside that block or item comes first.
+- A comment of several lines counts as never closed if another opens on a later line of it, unless
+  its first line begins with `<!--`. So does one that opens in a heading and reaches the next.
 - Code in any number of backticks, on one line, holds no comment or pin.
 - Control characters in titles and terms are printed as U+FFFD.

@@ -5,6 +5,7 @@ import ./rulebook { Rulebook }
 
 const max_heading_indent = 3
 const min_fence_size = 3
+const min_item_indent = 2
 const min_code_indent = 4
 const digits = ascii_set("0123456789")
 
@@ -79,15 +80,17 @@ spec fn is_first_closer(lines: [Str], fence: Fence, from: Int, at: Int) -> Bool 
     and every earlier in from..at { not closes_fence(lines[earlier], fence) }
 }
 
-// A heading at the margin ends an indented block or a list item, with all that's open there.
-fn is_margin_heading(line: Str) -> Bool {
-  line.starts_with("#") and parse_heading(line) is not none
+// Such a heading ends the block that has this margin, with all that's open there.
+fn is_heading_outside(line: Str, margin: Size) -> Bool {
+  not has_indent(line, margin) and parse_heading(line) is not none
 }
 
-fn has_code_indent(line: Str) -> Bool {
+fn has_indent(line: Str, width: Size) -> Bool {
   spaces = line.skip(0, " ")
-  spaces >= min_code_indent or line.get(spaces) == '\t'
+  spaces >= width or line.get(spaces) == '\t'
 }
+
+fn has_code_indent(line: Str) -> Bool { has_indent(line, min_code_indent) }
 
 fn begins_list_item(line: Str) -> Bool {
   claim if line.starts_with("#") { not result }
@@ -120,6 +123,16 @@ fn Reader.next_line(edit self) -> Str? {
   line
 }
 
+fn Reader.track_list(edit self, line: Str) {
+  @is_in_list = begins_list_item(line) or (@is_in_list and line[0].is_space())
+}
+
+// The least indent of the list item or indented block that this line is in, or 0 outside them.
+fn Reader.margin(self, line: Str) -> Size {
+  is_in_item = begins_list_item(line) or (@is_in_list and has_indent(line, min_item_indent))
+  if is_in_item { min_item_indent } else if has_code_indent(line) { min_code_indent } else { 0 }
+}
+
 // Reads on from `opener`, the line just read, to the closing fence, and returns what's between.
 fn Reader.read_code_block(edit self, opener: Str, fence: Fence) -> Text {
   claim @lines == old @lines
@@ -128,13 +141,13 @@ fn Reader.read_code_block(edit self, opener: Str, fence: Fence) -> Text {
   }
 
   opened_at = @line_number
-  if begins_list_item(opener) { @is_in_list = true }
-  is_nested = begins_list_item(opener) or has_code_indent(opener)
+  @track_list(opener)
+  margin = @margin(opener)
   var code = ""
   loop {
     line = @next_line() else fail Unclosed.code_block(opened_at)
     if closes_fence(line, fence) { return code }
-    if is_nested and is_margin_heading(line) { fail Unclosed.code_block(opened_at) }
+    if is_heading_outside(line, margin) { fail Unclosed.code_block(opened_at) }
     code.add("{line}\n")
   }
 }
@@ -146,7 +159,7 @@ fn Reader.begin_paragraph(edit self, rest: Str) -> List<u8> {
   is_code = rest.size == line.size and has_code_indent(line) and not @is_in_list
   if is_code or line.is_blank() { return links.mask(rest, may_have_links: false) }
 
-  @is_in_list = begins_list_item(line) or (@is_in_list and line[0].is_space())
+  @track_list(line)
   var paragraph: Text = rest
   if is_prose(line) {
     for next in @lines[@line_number..] {
@@ -183,8 +196,19 @@ spec fn may_leave_comment_open(lines: [Str], at: Int) -> Bool {
   lines.get(at) is some(line) and (line.contains("<!--") or not line.contains("-->"))
 }
 
+// Whether `line` shows that a comment on the line `opener` was left open by mistake, so that the
+// next "-->" isn't its own. A comment at the margin may hold anything, as in Markdown.
+fn Reader.cuts_off_comment(self, opener: Str, line: Str) -> Bool {
+  if opener.starts_with("<!--") { return false }
+
+  (inside, _) = line.cut_text("-->")
+  inside.contains("<!--")
+    or (parse_heading(line) is not none and parse_heading(opener) is not none)
+    or (has_code_indent(opener) and is_heading_outside(line, @margin(opener)))
+}
+
 // Reads on to the line where a comment ends, and returns the lines before that one.
-fn Reader.read_comment_lines(edit self, is_indented: Bool) -> Text {
+fn Reader.read_comment_lines(edit self, opener: Str) -> Text {
   claim @lines == old @lines and @line_number >= old @line_number
   claim if succeeds {
     @line_number > old @line_number and is_held_open(@lines, old @line_number, @line_number)
@@ -194,7 +218,7 @@ fn Reader.read_comment_lines(edit self, is_indented: Bool) -> Text {
   var comment = ""
   loop {
     line = @next_line() else fail Unclosed.comment(opened_at)
-    if is_indented and is_margin_heading(line) { fail Unclosed.comment(opened_at) }
+    if @cuts_off_comment(opener, line) { fail Unclosed.comment(opened_at) }
     if line.contains("-->") { return comment }
     comment.add("{line}\n")
   }
@@ -213,7 +237,6 @@ fn Reader.strip_comments(edit self, line: Str) -> VisibleLine {
   }
 
   var visible = VisibleLine {}, rest: Str = line
-  is_indented = has_code_indent(line)
   @mask_links(rest)
   while @masked(rest).find_bytes("<!--") is some(start) {
     invariant line.contains("<!--")
@@ -233,7 +256,7 @@ fn Reader.strip_comments(edit self, line: Str) -> VisibleLine {
     prove @line_number == old @line_number or may_leave_comment_open(@lines, @line_number - 1)
     var comment = ""
     if not rest.contains("-->") {
-      comment = "{rest}\n{@read_comment_lines(is_indented)}"
+      comment = "{rest}\n{@read_comment_lines(line)}"
       rest = @lines[@line_number - 1]
     }
 
