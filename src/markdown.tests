@@ -142,6 +142,12 @@ test "a code block that's left open in a list doesn't borrow a later fence" {
   expect parse("# a\n- b\n  ```\n# c\n```text\nd\n```") fails :code_block(3)
 }
 
+test "a code block in a block quote holds no pin, and has to close there" {
+  expect pins("# a\n> ```\n> <!-- pinned -->\n> ```") == [false]
+  expect parse("# a\n> ```\n# b\n> ```") fails :code_block(2)
+  expect titles("# a\n```\n> ```\n# b\n```") == ["a"]
+}
+
 table Piece | text: Str {
   hash      | "#"
   space     | " "

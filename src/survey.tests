@@ -36,6 +36,19 @@ test "bold text defines the words of a link or an image, and never its address" 
     == [Use { section: 0, term: "ship", defined_in: 1, count: 1 }]
 }
 
+test "a term may wrap in a block quote, where it's used or where it's defined" {
+  (use, definition) =
+    each(("> a trade\n> route", "**trade route**"), ("a trade route", "> **trade\n> route**"))
+
+  expect Survey.of(markdown.parse("# A\n{use}\n# B\n{definition}")).uses
+    == [Use { section: 0, term: "trade route", defined_in: 1, count: 1 }]
+}
+
+test "a term doesn't run on into a code block" {
+  book = markdown.parse("# A\ntrade\n```\nroute\n```\n# B\n**trade route**")
+  expect Survey.of(book).uses.is_empty()
+}
+
 type Word = trade | route | ship | sail
 
 // Any run of these is an address.
