@@ -140,6 +140,35 @@ test "the uses are just those that a reader sees" (phrases: List<Phrase>) {
   expect book.sections.map(section => section.is_pinned) == [false, false]
 }
 
+test "putting text in a block quote changes none of its uses" (phrases: List<Phrase>) {
+  text = phrases.map(phrase => phrase.written()).join(each(" ", "\n"))
+  marks = each("> ", " > > ")
+  quoted = text.lines().map(line => "{marks}{line}").join("\n")
+  terms = "# B\n**ship**, **trade**, **trade route**, **sail**"
+  expect Survey.of(markdown.parse("# A\n{quoted}\n{terms}")).uses
+    == Survey.of(markdown.parse("# A\n{text}\n{terms}")).uses
+}
+
+table Gap      | before: Str | between: Str | after: Str | is_one_paragraph: Bool {
+  wrap         | ""          | "\n"         | ""         | true
+  wrapped_item | "- "        | "\n  "       | ""         | true
+  unmarked     | "> "        | "\n"         | ""         | true
+  paragraphs   | ""          | "\n\n"       | ""         | false
+  items        | "- "        | "\n- "       | ""         | false
+  from_heading | "## "       | "\n"         | ""         | false
+  into_quote   | ""          | "\n> "       | ""         | false
+  into_code    | ""          | "\n~~~\n"    | "\n~~~"    | false
+  out_of_code  | "```\n"     | "\n```\n"    | ""         | false
+}
+
+test "a term's words join just if they're in one paragraph, at any depth of quoting" {
+  (gap, marks) = (each(Gap.all), each("", ">", "> ", ">> ", "  > > "))
+  text = "{gap.before}trade{gap.between}route{gap.after}".replace("\n", "\n{marks}")
+  book = markdown.parse("# A\n{marks}{text}\n# B\n**trade**, **trade route**")
+  expect Survey.of(book).uses.map(use => use.term)
+    == [if gap.is_one_paragraph { "trade route" } else { "trade" }]
+}
+
 table Name | written: Str      | term: Str {
   word     | "Attack"          | "Attack"
   words    | "victory\npoints" | "victory points"
