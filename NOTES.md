@@ -35,6 +35,7 @@
 - A term matches whole words in any case, with spaces or hyphens between them, and in its regular
   English plural or singular. So "good" and "goods" are one term, but "trading" isn't "trade".
 - Where terms begin at the same word the longest wins, so "trade route" isn't also a use of "trade".
+- A term may wrap within a paragraph, even in a block quote, but not into another block.
 - Headings and code count as text. Comments don't.
 - A link's address runs to the round bracket that closes it, past any pairs, escaped brackets and
   quoted title. Nothing in it is a comment or a pin.
@@ -46,8 +47,8 @@
 - Text before the first heading is section 0, and always stays first.
 - A chapter's own text stays ahead of its subsections, so using their terms there needs a reminder.
 - A rulebook is refused if it has no headings, or has a comment or code block that's never closed.
-- A code block may open on a list item's first line. A fence that's indented four spaces more than
-  the opening one doesn't close it.
+- A code block may open on a list item's first line, or in a block quote, where it has to close too.
+  A fence that's indented four spaces more than the opening one doesn't close it.
 - A comment or code block that opens on a line indented by four spaces or a tab, and a code block
   in a list item, count as never closed if a heading outside that block or item comes first.
 - A comment of several lines counts as never closed if another opens on a later line of it, unless

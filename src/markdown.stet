@@ -46,32 +46,54 @@ fn parse_heading(line: Str) -> Heading? {
   Heading { level, title: if has_closing_hashes { start.trim() } else { title } }
 }
 
-// `marks` is a run of backticks or tildes, and `indent` counts the bytes before it.
-data Fence { marks: Str, indent: Size }
+fn without_list_markers(line: Str) -> Str {
+  claim line.ends_with(result)
+  claim if line.starts_with("#") { result == line }
 
-// Returns the fence with which this line opens a code block, perhaps as a list item.
+  var text = line.trim_start()
+  while begins_list_item(text) { text = text[text.skip(0, digits) + 1..].trim_start() }
+  text
+}
+
+// How many block quotes a line is in, and what follows their marks.
+data Quoted { depth: Int, text: Str }
+
+fn unquote(line: Str) -> Quoted {
+  claim line.ends_with(result.text)
+  claim if line.starts_with("#") { result.text == line }
+
+  var depth = 0, text: Str = line
+  while without_list_markers(text).strip_prefix(">") is some(rest) {
+    depth += 1
+    text = rest.trim_prefix(" ")
+  }
+
+  Quoted { depth, text }
+}
+
+// `marks` is a run of backticks or tildes, and `indent` counts the bytes before it in its quote.
+data Fence { marks: Str, indent: Size, quote_depth: Int }
+
+// Returns the fence with which this line opens a code block, perhaps in a quote or a list item.
 fn opening_fence(line: Str) -> Fence? {
   claim if result is not none { line.has('`') or line.has('~') }
   claim if line.starts_with("#") { result is none }
 
-  var text = line.trim_start()
-  while begins_list_item(text) {
-    invariant not line.starts_with("#") or text.starts_with("#")
-
-    text = text[text.skip(0, digits) + 1..].trim_start()
-  }
-
+  quoted = unquote(line)
+  text = without_list_markers(quoted.text)
   size = max(text.skip(0, "`"), text.skip(0, "~"))
   if size < min_fence_size or (text[0] == '`' and text[size..].has('`')) { return none }
-  Fence { marks: text[..size], indent: line.size - text.size }
+  Fence { marks: text[..size], indent: quoted.text.size - text.size, quote_depth: quoted.depth }
 }
 
 fn closes_fence(line: Str, fence: Fence) -> Bool {
-  text = line.trim()
-  shared_indent = min(fence.indent, line.size - line.trim_start().size)
-  text.starts_with(fence.marks)
-    and text.bytes.all(byte => byte == fence.marks[0])
-    and not has_code_indent(line[shared_indent..])
+  Quoted { depth, text } = unquote(line)
+  marks = text.trim()
+  shared_indent = min(fence.indent, text.size - text.trim_start().size)
+  depth == fence.quote_depth
+    and marks.starts_with(fence.marks)
+    and marks.bytes.all(byte => byte == fence.marks[0])
+    and not has_code_indent(text[shared_indent..])
 }
 
 spec fn is_first_closer(lines: [Str], fence: Fence, from: Int, at: Int) -> Bool {
@@ -101,7 +123,12 @@ fn begins_list_item(line: Str) -> Bool {
 }
 
 fn is_prose(line: Str) -> Bool {
-  not line.is_blank() and parse_heading(line) is none and opening_fence(line) is none
+  text = unquote(line).text
+  not text.is_blank() and parse_heading(text) is none and opening_fence(text) is none
+}
+
+fn has_list_marker(line: Str) -> Bool {
+  begins_list_item(line) or begins_list_item(unquote(line).text)
 }
 
 // A line without its comments, and whether one of those was a pin. `text` has its links as they
@@ -124,7 +151,8 @@ fn Reader.next_line(edit self) -> Str? {
 }
 
 fn Reader.track_list(edit self, line: Str) {
-  @is_in_list = begins_list_item(line) or (@is_in_list and line[0].is_space())
+  is_indented = has_indent(line, 1) or has_indent(unquote(line).text, 1)
+  @is_in_list = has_list_marker(line) or (@is_in_list and is_indented)
 }
 
 // The least indent of the list item or indented block that this line is in, or 0 outside them.
@@ -147,8 +175,12 @@ fn Reader.read_code_block(edit self, opener: Str, fence: Fence) -> Text {
   loop {
     line = @next_line() else fail Unclosed.code_block(opened_at)
     if closes_fence(line, fence) { return code }
-    if is_heading_outside(line, margin) { fail Unclosed.code_block(opened_at) }
-    code.add("{line}\n")
+    quoted = unquote(line)
+    if quoted.depth < fence.quote_depth or is_heading_outside(line, margin) {
+      fail Unclosed.code_block(opened_at)
+    }
+
+    code.add("{if fence.quote_depth > 0 { quoted.text } else { line }}\n")
   }
 }
 
@@ -156,15 +188,20 @@ fn Reader.read_code_block(edit self, opener: Str, fence: Fence) -> Text {
 // One line wouldn't do, because a link's text may wrap, and so may code.
 fn Reader.begin_paragraph(edit self, rest: Str) -> List<u8> {
   line = @lines[@line_number - 1]
-  is_code = rest.size == line.size and has_code_indent(line) and not @is_in_list
-  if is_code or line.is_blank() { return links.mask(rest, may_have_links: false) }
+  first = unquote(line)
+  is_indented = has_code_indent(line) or has_code_indent(first.text)
+  is_code = rest.size == line.size and is_indented and not @is_in_list
+  if is_code or first.text.is_blank() { return links.mask(rest, may_have_links: false) }
 
   @track_list(line)
   var paragraph: Text = rest
   if is_prose(line) {
     for next in @lines[@line_number..] {
-      if not is_prose(next) or begins_list_item(next) { break }
-      paragraph.add("\n{next}")
+      Quoted { depth, text } = unquote(next)
+      if not is_prose(next) or has_list_marker(next) or depth > first.depth { break }
+
+      // Spaces take the place of a quote's marks, which would split a term that wraps.
+      paragraph.add("\n{" ".repeat(next.size - text.size)}{text}")
     }
   }
 
@@ -301,7 +338,7 @@ fn Reader.read_block(edit self, line: Str) -> Block {
 
   if opening_fence(line) is some(fence) {
     code = @read_code_block(line, fence)
-    return Block { text: "{code}\n", is_blank: code.is_blank() }
+    return Block { text: "\n{code}\n", is_blank: code.is_blank() }
   }
 
   VisibleLine { text, shown, has_pin } = @strip_comments(line)

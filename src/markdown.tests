@@ -87,7 +87,7 @@ fn body(text: Str) -> Text { parse("# a\n{text}").sections[0].body }
 test "a link's text may wrap, but not into another block" {
   expect body("[b\nc](x)\n# d") == "b\nc\n"
   expect body("- [b\n- c](x)") == "- [b\n- c](x)\n"
-  expect body("[b](x) [c\n```\nd](x)\n```") == "b [c\nd](x)\n\n"
+  expect body("[b](x) [c\n```\nd](x)\n```") == "b [c\n\nd](x)\n\n"
 }
 
 test "a stray backtick hides no link in another block" {
@@ -97,7 +97,7 @@ test "a stray backtick hides no link in another block" {
 
 test "an indented line is code, unless it continues a paragraph or a list" {
   expect body("\t[b](x)\n    - [c](x)") == "\t[b](x)\n    - [c](x)\n"
-  expect body("- ```\n  ```\n\n    [c](x)") == "\n\n    c\n"
+  expect body("- ```\n  ```\n\n    [c](x)") == "\n\n\n    c\n"
   expect body("b\n    [c](x)") == "b\n    c\n"
   expect body("1. b\n\n    [c](x)\n\nd\n\n    [e](x)") == "1. b\n\n    c\n\nd\n\n    [e](x)\n"
 }
