@@ -24,6 +24,8 @@ test "only Markdown's headings begin a section" {
   expect titles("\u{feff}# a\r\n# b\r\n") == ["a", "b"]
 }
 
+test "a carriage return alone ends a line" { expect titles("# a\rb\r# c\r") == ["a", "c"] }
+
 test "the opening text is a pinned section with no subsections" {
   expect parse("Welcome.\n## a").sections
     == [Section { title: none, is_pinned: true, body: "Welcome.\n" }, Section { title: "a" }]
