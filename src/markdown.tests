@@ -204,7 +204,7 @@ test "each heading becomes one section, with its parent and its pin" (drafts: Li
     expected.push(("S{index}", parent, is_pinned))
   }
 
-  book = parse(source.replace("\n", each("\n", "\r\n")))
+  book = parse(source.replace("\n", each("\n", "\r\n", "\r")))
   expect book.sections.map(section => (section.title, section.parent, section.is_pinned))
     == expected
 }
