@@ -375,7 +375,12 @@ fn read_blocks(lines: [Str]) -> Reading {
   reading
 }
 
-fn lines_of(source: Str) -> List<Str> { source.trim_prefix("\u{feff}").lines() }
+// In Markdown, a carriage return ends a line by itself too.
+fn lines_of(source: Str) -> List<Str> {
+  var lines = List<Str>()
+  for line in source.trim_prefix("\u{feff}").lines() { lines.append(line.split('\r').list()) }
+  lines
+}
 
 pub fn parse(source: Str) -> Rulebook {
   claim if succeeds {
