@@ -58,6 +58,9 @@ class Counting(unittest.TestCase):
             self.assertEqual(counts(f"**{name}**", name), {name: 1})
         self.assertEqual(counts("**Move (sea) (2 actions)**", "move (sea)"), {"Move (sea)": 1})
 
+    def test_a_dash_after_a_term_does_not_hide_it(self):
+        self.assertEqual(counts("**Attack —** Roll a die.", "attack"), {"Attack": 1})
+
     def test_other_marks_define_nothing(self):
         for text in ["2 ** ship ** 3", "**ship\n\nship**", "****", "**+**", "**ship", "__ship__"]:
             self.assertEqual(counts(text, "ship ship +"), {})
