@@ -3,6 +3,7 @@
 
 import sys
 import unittest
+from itertools import product
 from pathlib import Path
 
 sys.dont_write_bytecode = True
@@ -60,6 +61,15 @@ class Counting(unittest.TestCase):
 
     def test_a_dash_after_a_term_does_not_hide_it(self):
         self.assertEqual(counts("**Attack —** Roll a die.", "attack"), {"Attack": 1})
+
+    def test_a_sentence_s_punctuation_is_no_part_of_a_term(self):
+        quotes = ["{}", '"{}"', "'{}'", "“{}”", "‘{}’", "„{}“", "«{}»"]
+        endings = ["", *".,:;!?…–—", "...", " -", "--", " --", " –", " —", ":-", ".—"]
+        for name, remark, quote, ending in product(
+            ["Attack", "C++", "grade A-", "-1 token", "–1 token"], ["", " (2)"], quotes, endings
+        ):
+            bold = f"**{quote.format(name + remark)}{ending}**"
+            self.assertEqual(counts(bold, name), {name: 1}, bold)
 
     def test_other_marks_define_nothing(self):
         for text in ["2 ** ship ** 3", "**ship\n\nship**", "****", "**+**", "**ship", "__ship__"]:
