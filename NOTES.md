@@ -32,6 +32,8 @@
   So after `**Move (land)**`, `**Move (sea)**` is a use of "Move".
 - Only the last bracketed part of bold text is left out of its term, with any pairs inside it. So
   `**Move (sea) (2 actions)**` defines "Move (sea)". With no words before it, `**(VP)**` is "(VP)".
+- Quotes around a bold term, and a dash or an ellipsis after it, are no part of it. Other signs are,
+  as in `**C++**`, `**A-**` and `**-1 token**`.
 - A term matches whole words in any case, with spaces or hyphens between them, and in its regular
   English plural or singular. So "good" and "goods" are one term, but "trading" isn't "trade".
 - Where terms begin at the same word the longest wins, so "trade route" isn't also a use of "trade".

@@ -19,7 +19,10 @@ TOKEN = re.compile(r"[^\W_]+|\n\s*\n|(?<!\w)-|-(?!\w)|(?<!\S)\*(?!\S)|[^\w\s*-]"
 IMAGE_EDGE = "![]()"
 
 # These are no part of a term's name, at either end of it.
-PUNCTUATION = " .,:;!?\"“”`_"
+PUNCTUATION = " .,:;!?…\"'“”‘’„«»`_"
+
+# These are dropped only from its end, since "-1 token" needs its sign.
+DASHES = "-–—"
 
 TAKES_ES = ("s", "x", "z", "ch", "sh", "o")
 
@@ -58,9 +61,16 @@ def inflections(word):
         yield word[:-1]
 
 
+def without_ending(text):
+    """Drops the punctuation at the end, except for one hyphen that's joined on, as in "A-"."""
+    size = len(text.rstrip(PUNCTUATION + DASHES))
+    has_hyphen = text.startswith("-", size) and not text.startswith("--", size)
+    return text[: size + has_hyphen]
+
+
 def without_remark(text):
     """Drops a part in round brackets from the end of the text, if there are words before it."""
-    text = text.rstrip(PUNCTUATION)
+    text = without_ending(text)
     if not text.endswith(")"):
         return text
     depth = 0
@@ -76,7 +86,8 @@ def names_in(bold):
     text = " ".join(bold.replace("*", "").split()).replace(IMAGE_EDGE, "\n")
     # The last remark goes before the text is split, since it may hold an image.
     *others, last = without_remark(text).split("\n")
-    return [name.strip(PUNCTUATION) for name in [*map(without_remark, others), last]]
+    names = [*map(without_remark, others), last]
+    return [without_ending(name).lstrip(PUNCTUATION) for name in names]
 
 
 class Glossary:

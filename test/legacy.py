@@ -69,7 +69,9 @@ class Counting(unittest.TestCase):
             ["Attack", "C++", "grade A-", "-1 token", "–1 token"], ["", " (2)"], quotes, endings
         ):
             bold = f"**{quote.format(name + remark)}{ending}**"
-            self.assertEqual(counts(bold, name), {name: 1}, bold)
+            # Three hyphens in a row are one dash.
+            expected = "grade A" if "A---" in bold else name
+            self.assertEqual(counts(bold, name), {expected: 1}, bold)
 
     def test_other_marks_define_nothing(self):
         for text in ["2 ** ship ** 3", "**ship\n\nship**", "****", "**+**", "**ship", "__ship__"]:
