@@ -73,6 +73,9 @@ class Counting(unittest.TestCase):
             expected = "grade A" if "A---" in bold else name
             self.assertEqual(counts(bold, name), {expected: 1}, bold)
 
+    def test_a_footnote_mark_does_not_hide_the_next_definition(self):
+        self.assertEqual(counts("Pay 3**, or lose a point (**VP**).", "VP"), {"VP": 1})
+
     def test_other_marks_define_nothing(self):
         for text in ["2 ** ship ** 3", "**ship\n\nship**", "****", "**+**", "**ship", "__ship__"]:
             self.assertEqual(counts(text, "ship ship +"), {})
