@@ -76,6 +76,15 @@ class Counting(unittest.TestCase):
     def test_a_footnote_mark_does_not_hide_the_next_definition(self):
         self.assertEqual(counts("Pay 3**, or lose a point (**VP**).", "VP"), {"VP": 1})
 
+    def test_bold_text_defines_its_term_whatever_surrounds_it(self):
+        strays = ["", "3** ", "3**, ", "`2**n` ", "|3**|", "2 ** 3 ", "a**.\n", "**b**, "]
+        places = ["{}", "({})", "“{}”", "a—{}", "a/{}s", "|{}|", "(*{}*)", "_{}_"]
+        for stray, place, bold in product(strays, places, ["**ship**", "**ship:**"]):
+            text = stray + place.format(bold)
+            self.assertEqual(counts(text, "ship"), {"ship": 1}, text)
+        for text in ["flag**ship**s", "**ship:**sail"]:
+            self.assertEqual(counts(text, "ship"), {"ship": 1}, text)
+
     def test_other_marks_define_nothing(self):
         for text in ["2 ** ship ** 3", "**ship\n\nship**", "****", "**+**", "**ship", "__ship__"]:
             self.assertEqual(counts(text, "ship ship +"), {})
