@@ -8,8 +8,11 @@ import unicodedata
 from collections import Counter, defaultdict
 from typing import NamedTuple
 
+# Asterisks that follow a word, as a footnote's do, open nothing if the next pair begins a word.
+NOT_STRAY = r"(?!(?<=[^\W_])\*\*[^*]*[\W_]\*\*[^\W_])"
+
 # Bold text may hold italics and wrap onto another line, but not into another paragraph.
-BOLD = re.compile(r"\*\*(?=[^\s*])((?:[^*\n]|\*(?!\*)|\n(?![^\S\n]*\n))+)(?<=\S)\*\*")
+BOLD = re.compile(NOT_STRAY + r"\*\*(?=[^\s*])((?:[^*\n]|\*(?!\*)|\n(?![^\S\n]*\n))+)(?<=\S)\*\*")
 
 # A word, a paragraph break or a punctuation mark. The last two keep a term of several words from
 # matching across sentences. Emphasis marks and the hyphens inside words are passed over.
