@@ -85,6 +85,12 @@ class Counting(unittest.TestCase):
         for text in ["flag**ship**s", "**ship:**sail"]:
             self.assertEqual(counts(text, "ship"), {"ship": 1}, text)
 
+    def test_a_hyphen_that_does_not_break_is_a_hyphen(self):
+        self.assertEqual(counts("**re-roll**", "re\u2011roll"), {"re-roll": 1})
+
+    def test_a_short_form_may_be_defined_in_the_plural(self):
+        self.assertEqual(counts("**VPs**", "Gain 1 VP."), {"VPs": 1})
+
     def test_other_marks_define_nothing(self):
         for text in ["2 ** ship ** 3", "**ship\n\nship**", "****", "**+**", "**ship", "__ship__"]:
             self.assertEqual(counts(text, "ship ship +"), {})
