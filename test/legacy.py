@@ -91,6 +91,14 @@ class Counting(unittest.TestCase):
     def test_a_short_form_may_be_defined_in_the_plural(self):
         self.assertEqual(counts("**VPs**", "Gain 1 VP."), {"VPs": 1})
 
+    def test_each_spelling_of_a_term_finds_all_the_others(self):
+        joints = [" ", "\u00a0", "\n", "-", "\u2010", "\u2011"]
+        firsts = ["bonus", "BONUS", "bo\u00adnus", "*bonus*", "_bonus_"]
+        for last in ["card", "VP", "d6"]:
+            spellings = ["".join(parts) for parts in product(firsts, joints, [last, last + "s"])]
+            for defined, used in product(spellings, repeat=2):
+                self.assertEqual([*counts(f"**{defined}**", used).values()], [1], (defined, used))
+
     def test_other_marks_define_nothing(self):
         for text in ["2 ** ship ** 3", "**ship\n\nship**", "****", "**+**", "**ship", "__ship__"]:
             self.assertEqual(counts(text, "ship ship +"), {})
