@@ -18,6 +18,11 @@ BOLD = re.compile(NOT_STRAY + r"\*\*(?=[^\s*])((?:[^*\n]|\*(?!\*)|\n(?![^\S\n]*\
 # matching across sentences. Emphasis marks and the hyphens inside words are passed over.
 TOKEN = re.compile(r"[^\W_]+|\n\s*\n|(?<!\w)-|-(?!\w)|(?<!\S)\*(?!\S)|[^\w\s*-]")
 
+# A typesetter's apostrophe and hyphens. The last is a soft hyphen, which a reader doesn't see.
+PLAIN_MARKS = str.maketrans({"’": "'", "\u2010": "-", "\u2011": "-", "\u00ad": None})
+
+HYPHEN_IN_EMPHASIS = re.compile(r"(?<=\w)\**-\**(?=\w)")
+
 # The command puts this on each side of an image's description. See src/links.stet.
 IMAGE_EDGE = "![]()"
 
@@ -28,6 +33,9 @@ PUNCTUATION = " .,:;!?…\"'“”‘’„«»`_"
 DASHES = "-–—"
 
 TAKES_ES = ("s", "x", "z", "ch", "sh", "o")
+
+# The stem of "VPs" or "d6s" is too short for `inflections`, but its spelling shows that it's no word.
+SHORT_PLURAL = re.compile(r"\b([A-Z]{2}|[A-Za-z]\d)s$")
 
 
 class Term(NamedTuple):
@@ -45,7 +53,8 @@ class Use(NamedTuple):
 
 
 def tokenize(text):
-    return TOKEN.findall(unicodedata.normalize("NFC", text.casefold()).replace("’", "'"))
+    plain = unicodedata.normalize("NFC", text.casefold()).translate(PLAIN_MARKS)
+    return TOKEN.findall(HYPHEN_IN_EMPHASIS.sub("-", plain))
 
 
 def inflections(word):
@@ -108,7 +117,8 @@ class Glossary:
         tokens = tuple(tokenize(term.name))
         if tokens in self.terms or not any(token.isalnum() for token in tokens):
             return
-        for last in [tokens[-1], *inflections(tokens[-1])]:
+        short_singulars = map(str.casefold, SHORT_PLURAL.findall(term.name))
+        for last in [tokens[-1], *inflections(tokens[-1]), *short_singulars]:
             spelling = (*tokens[:-1], last)
             self.terms.setdefault(spelling, term)
             self.lengths[spelling[0]].add(len(spelling))
