@@ -102,3 +102,9 @@ test "17 tangled siblings aren't a small group, and still get an order that pass
   expect not has_only_small_groups(Survey.of(book))
   expect plan_for(book).score < model.early_uses(book, book.written_order())
 }
+
+test "a chain of 19 with a pin in its middle needs no reminders" {
+  var sections = flat_book(List.filled_by(19, index => [Size(index + 1)])).sections
+  sections[9].is_pinned = true
+  expect plan_for(Rulebook { sections }).score == 0
+}
