@@ -108,3 +108,24 @@ test "a chain of 19 with a pin in its middle needs no reminders" {
   sections[9].is_pinned = true
   expect plan_for(Rulebook { sections }).score == 0
 }
+
+test "an order that needs no reminders is found at any size, wherever the pins are" (seed: u64) {
+  var rng = random.new(seed)
+  var planted = model.numbers_below(rng.between(17, 50))
+  rng.shuffle(edit planted)
+
+  // Each pinned chapter is where the planted order has it.
+  pins = List.filled_by(rng.between(0, 4), _ => Size(rng.below(planted.size)))
+  for pin in pins {
+    planted.swap(pin, planted.find(pin) else panic("a chapter was lost"))
+  }
+
+  var used = List.filled(planted.size, List<Size>())
+  for place in 1..planted.size {
+    used[planted[place]] = List.filled_by(rng.between(0, 4), _ => planted[rng.below(place)])
+  }
+
+  var sections = flat_book(used).sections
+  for pin in pins { sections[pin].is_pinned = true }
+  expect plan_for(Rulebook { sections }).score == 0
+}
