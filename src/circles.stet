@@ -4,6 +4,7 @@
 // at no cost. The best orders of the groups then add up to a best order of the whole, unless a pin
 // stands in the middle of it.
 import graph
+import ./deadlines
 import ./exact
 import ./lineup { Lineup }
 import ./ordering { agree, is_ordering, is_ranked_by, is_selection, position, rank_by }
@@ -180,5 +181,5 @@ pub fn arrange(lineup: Lineup, old_places: [Size]) -> List<Size> {
   if not lineup.is_divided_by_pin() { return lineup.cheapest([lineup.written_order(), by_groups]) }
 
   // The groups compete for the slots on each side of the pin, so they're searched together too.
-  search(lineup, [by_groups, rank_by(old_places)])
+  search(lineup, [by_groups, rank_by(old_places), deadlines.most_urgent_first(lineup, by_groups)])
 }

@@ -155,6 +155,17 @@ pub fn Member.pin_cost(self, slot: Size) -> Int {
     + @needed_by_pins.sum(pin => if slot >= pin.slots_before_pin { pin.weight } else { 0 })
 }
 
+// The slots in `start..end`.
+pub data Window { start: Int, end: Int }
+
+// The slots that are after the pins that this member needs, and before those that need it. A pin
+// that no slot would satisfy is left out.
+pub fn Member.window(self, slot_count: Size) -> Window {
+  starts = @needs_pins.map(pin => pin.slots_before_pin).filter(start => start < slot_count)
+  ends = @needed_by_pins.map(pin => pin.slots_before_pin).filter(end => end > 0)
+  Window { start: starts.max() else 0, end: ends.min() else slot_count }
+}
+
 // The weight of all the early uses that involve a member.
 pub fn Lineup.cost(self, order: [Size]) -> Int {
   proved require is_ordering(order, @size())
