@@ -28,6 +28,12 @@ fn complain(failure: Failure, message: Str) -> u8 {
   io.report(failure.exit_code, "fewer-forward-references: {system.unquoted_line(message)}")
 }
 
+spec fn was_given_unusable_rulebook() -> Bool {
+  (any io.Reader.read_all returned input { input.utf8() is none })
+    or markdown.parse failed _
+    or any markdown.parse returned book { book.sections.all(section => section.title is none) }
+}
+
 fn main() -> u8 {
   // Unless it's asked for help, exit code 0 means that it printed a checked plan's report, and
   // nothing else.
@@ -46,6 +52,16 @@ fn main() -> u8 {
 
   // Its order is the search's, and so keeps rule 6 too.
   claim before Plan.checked(surveyed, proposed) { proposed == search.propose(surveyed).sections }
+
+  // With good arguments, it gives up only for the reason that its exit code names.
+  claim cli.read failed _ or match result {
+    0 => true
+    1 => was_given_unusable_rulebook()
+    2 => io.reader_or_stdin failed _ or io.Reader.read_all failed _
+    3 => io.with_stdout failed _
+    4 => Survey.of failed _
+    else => false
+  }
 
   // The panic below is never reached.
   claim every Plan.checked returned checked { checked is not none }

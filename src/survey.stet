@@ -36,6 +36,16 @@ fn full_text(section: Section) -> Text {
 pub fn Survey.of(take book: Rulebook) -> Survey {
   claim if succeeds { result.book == old book }
 
+  // The old module sees each section's whole body, and ranks by all the uses that it counted.
+  claim before Legacy.count_uses(texts) {
+    texts.size == book.size()
+      and every index, section in book.sections { texts[index].ends_with(section.body) }
+  }
+
+  claim before Legacy.order_by_citations(_, _, ranked_by) {
+    any Legacy.count_uses returned counted { ranked_by == counted }
+  }
+
   // The old module's counts and its order are kept just as it gave them.
   claim if succeeds {
     any Legacy.count_uses returned counted { result.uses == counted }
