@@ -154,6 +154,9 @@ table Piece | text: Str {
   hash      | "#"
   space     | " "
   line_end  | "\n"
+  tab       | "\t"
+  item      | "- "
+  new_quote | "\n> "
   word      | "é"
   backtick  | "`"
   fence     | "```"
