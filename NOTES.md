@@ -2,10 +2,24 @@
 
 ## Open questions about the spec
 - **What does bold text define if it has both words and an image?** A description is read apart from
-  the words around it, so here `**![sword](s.png) Attack**` defines both "sword" and "Attack".
+  the words around it, so here `**![sword](s.png) Attack**` defines both "sword" and "Attack". Every
+  other "sword" is then a use. It could define the words alone.
 - **Is a comment or a fence in an indented code block only text?** Markdown shows it as text. Here it
-  still counts, so that an indented `<!-- pinned -->` pins. If it would hide an unindented heading,
-  the rulebook is refused.
+  still counts, so that an indented `<!-- pinned -->` pins. If it would hide a heading outside the
+  block, the rulebook is refused.
+- **Should a pin above a heading pin that heading?** It pins the section before, or nothing at the
+  top of the file. `<!--- pinned --->` and `<!-- pinned: why -->` pin nothing. No message says so.
+- **Should an underlined heading begin a section?** It does in Markdown. Here it's text, so the `##`
+  sections under two such chapters can be mixed together.
+- **Should a comment that opens in the middle of a line be able to hide headings?** In Markdown it
+  can't. Here it can, so one that's left open hides the sections up to an arrow, as in `a --> b`.
+- **Should front matter be skipped?** It's opening text, and a `# remark` in it begins a section.
+- **May siblings of different levels change places?** A `###` may be put after the `##` that was
+  written below it. Its hashes then have to change, or it becomes that section's subsection.
+- **Does `**this**` in code define a term?** Here it does, though no reader sees it in bold.
+- **How much more should the old module match?** It misses "points of interest" for
+  `**point of interest**`, "dice" for `**die**`, "setup" for `**1. Setup**`, and
+  `victory&nbsp;points`. It doesn't know where words end in scripts such as Chinese or Hindi.
 
 ## Rules that must always hold
 1. Every section of my rulebook appears exactly once.

@@ -37,7 +37,8 @@ That prints:
 A score is the weighted total of the reminders: each weighs as much as its number of uses.
 
 It exits with 1 if the rulebook can't be used, 2 for a wrong argument or a file that can't be read,
-3 if output was lost, and 4 if the old module fails. Keep the folder main.foreign beside the program.
+3 if output was lost (141 for a closed pipe), and 4 if the old module fails. Keep the folder
+main.foreign beside the program, or it exits with 2.
 
 ## Writing a rulebook
 A rulebook is Markdown, in UTF-8. NOTES.md has the finer points.
@@ -62,7 +63,7 @@ The command orders the chapters, and each section's subsections, separately. It 
 into circular groups, and puts each group after those that it needs. A group of up to 16 is searched
 exactly. A larger one is improved by reinsertion, moving one section at a time, which may miss the
 best order. A pin in the middle makes the groups compete for the places before it, so there all the
-unpinned siblings count as one group.
+unpinned siblings count as one group. Even then, if some order needs no reminders, it finds one.
 
 A circle of 1,000 siblings takes under a second. One of 10,000, with 100 pins, takes over a minute.
 
@@ -75,7 +76,9 @@ The proofs are about runs that finish. They don't rule out every panic, or limit
 - A pinned section keeps its place among its siblings.
 - The new score doesn't exceed the old order's.
 - If no circular group that the command finds has more than 16 siblings, no allowed order scores
-  lower. That it makes no group larger than it has to is only tested.
+  lower. Siblings with a pin in their midst count as one group here, even if they form no circle.
+  That it makes no group larger than it has to is only tested.
+- The old module is given each section's body, and makes its order from all the uses it counted.
 - The reminders are exactly the uses in sections that come before the term's defining section, in
   reading order. Each score is the weighted total of such uses in its order.
 - The command's last check accepts an order if it keeps the first four rules, and only then. So the
@@ -85,9 +88,10 @@ The proofs are about runs that finish. They don't rule out every panic, or limit
 - Every line is read once. A line that begins with one to six hashes and a space is a heading,
   unless it's in what was taken for a code block or a comment.
 - Each heading that's read becomes one section, in the order written, with the text that's read up
-  to the next. Its parent is the nearest heading above it that has fewer hashes.
+  to the next. Its parent is the nearest heading above it that has fewer hashes. That the text
+  that's read keeps a line's words is only tested.
 - A section is pinned just if a pin was found in it, or it's the opening text. Recognizing pins,
-  comments, fences and titles is only tested.
+  comments, fences, block quotes, line endings and titles is only tested.
 
 **The report** (src/report.stet, src/main.stet):
 - It has one line for each section, in the new order, one for each score, and one for each reminder,
@@ -95,6 +99,9 @@ The proofs are about runs that finish. They don't rule out every panic, or limit
   tested.
 - If the command exits with 0, and wasn't asked for help, its output is that report, for the
   rulebook that it read, and nothing else.
+- With good arguments, it gives up only if the input can't be read, isn't UTF-8 or has no headings,
+  if the reader or the survey fails, or if output is lost. That the reader accepts good Markdown,
+  and the survey good answers from the old module, is only tested.
 
 **Checked on every run.** The command stops without a report if one of these fails:
 - The old module's order has every section once, and keeps the chapters and the pins. Each use that
@@ -109,5 +116,6 @@ The proofs are about runs that finish. They don't rule out every panic, or limit
 - The report's wording and section numbers, against a plain writer's.
 - The circular groups, against a plain search. Whole books are also compared with the best of all
   allowed orders, up to 16 tangled siblings with pins among them.
+- That an order with no reminders is found if there is one, beyond 16 siblings too.
 - That reinsertion stops only when no move helps, and that the new order is the written one unless
   it scores lower.
