@@ -304,3 +304,73 @@ test "terms that differ only in brackets are one term" with scenarios {
 
   expect_report(rules, expected)
 }
+
+test "a pin above a heading holds that heading's section" with scenarios {
+  rules = """
+    <!-- pinned -->
+    # Welcome
+    Sail a ship.
+    # Ships
+    A **ship** needs a port.
+
+    <!-- pinned -->
+    # Turns
+    Go to a port.
+    # Ports
+    A **port** is safe.
+    """
+
+  expected = """
+    Contents
+      1 Welcome  [pinned]
+      2 Ports  [written as 4]
+      3 Turns  [pinned]
+      4 Ships  [written as 2]
+
+    Uses before definition
+      old order: 1
+      new order: 1
+
+    Reminders
+      1 Welcome
+        ship (1 use): see 4 Ships
+
+    """
+
+  expect_report(rules, expected)
+}
+
+test "a pin may have a remark or extra dashes" with scenarios {
+  rules = """
+    # Welcome <!-- Pinned: keep first -->
+    Sail a ship.
+    # Setup
+    Take a ship.
+    <!--- pinned --->
+    # Turns <!-- not pinned -->
+    Move a ship.
+    # Ships
+    A **ship** floats.
+    """
+
+  expected = """
+    Contents
+      1 Welcome  [pinned]
+      2 Setup  [pinned]
+      3 Ships  [written as 4]
+      4 Turns  [written as 3]
+
+    Uses before definition
+      old order: 2
+      new order: 2
+
+    Reminders
+      1 Welcome
+        ship (1 use): see 3 Ships
+      2 Setup
+        ship (1 use): see 3 Ships
+
+    """
+
+  expect_report(rules, expected)
+}
