@@ -212,6 +212,63 @@ test "each heading becomes one section, with its parent and its pin" (drafts: Li
     == expected
 }
 
+table Wording | text: Str                      | is_pin: Bool {
+  plain       | "<!-- pinned -->"              | true
+  tight       | "<!--PINNED-->"                | true
+  remark      | "<!-- Pinned: keep first -->"  | true
+  more_words  | "<!-- pinned by Ann -->"       | true
+  long_dash   | "<!-- pinned—for now -->"      | true
+  dashes      | "<!---pinned--->"              | true
+  spaced      | "<!-- -- pinned -- -->"        | true
+  wrapped     | "<!--\npinned,\n\nfor now -->" | true
+  denied      | "<!-- not pinned -->"          | false
+  prefixed    | "<!-- unpinned -->"            | false
+  longer_word | "<!-- pinnedé -->"             | false
+  empty       | "<!---->"                      | false
+}
+
+// Where a comment stands among the last lines of a section, and whether it's for the next one.
+table Spot      | before: Str      | after: Str     | is_for_next: Bool {
+  above_heading | "\n"             | ""             | true
+  among_spaces  | " \t\n  "        | " "            | true
+  indented      | "\n    "         | ""             | true
+  below_text    | "a\n"            | ""             | false
+  below_comment | "\n<!-- a -->\n" | ""             | false
+  above_blank   | "\n"             | "\n"           | false
+  above_text    | "\n"             | "\na\n"        | false
+  above_comment | "\n"             | "\n<!-- a -->" | false
+  after_text    | "\na "           | ""             | false
+  before_text   | "\n"             | " a"           | false
+  by_comment    | "\n<!-- a -->"   | ""             | false
+  in_quote      | "\n> "           | ""             | false
+}
+
+// Rule 3.
+test "each pin holds the one section that it's for" (comments: List<(Wording, Spot)?>) {
+  var source = "# S\n", expected = List.filled(comments.size + 1, false)
+  for index, comment in comments {
+    if comment is some((wording, spot)) {
+      source.add("{spot.before}{wording.text}{spot.after}\n")
+      if wording.is_pin {
+        expected[if spot.is_for_next { index + 1 } else { index }] = true
+      }
+    }
+
+    source.add("# S\n")
+  }
+
+  expect pins(source) == expected
+}
+
+test "a pin above the first heading holds it, unless it's part of the opening text" {
+  wording = each(Wording.all)
+  top = "{each("", "\n", "<!-- a -->")}{wording.text}{each("\n", "\n\n", "\n<!-- a -->\n")}"
+  expect pins("{top}# a\n# b") == [wording.is_pin, false]
+  expect pins("{top}Welcome.\n# a") == [true, false]
+  expect pins("Welcome.\n{wording.text}\n# a") == [true, false]
+  expect pins("Welcome.\n\n{wording.text}\n# a") == [true, wording.is_pin]
+}
+
 // In Markdown, what opens in one of these places ends before the next heading.
 table Place      | before: Str   | may_open_code: Bool {
   heading        | "## b "       | false
