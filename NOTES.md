@@ -7,8 +7,6 @@
 - **Is a comment or a fence in an indented code block only text?** Markdown shows it as text. Here it
   still counts, so that an indented `<!-- pinned -->` pins. If it would hide a heading outside the
   block, the rulebook is refused.
-- **Should a pin above a heading pin that heading?** It pins the section before, or nothing at the
-  top of the file. `<!--- pinned --->` and `<!-- pinned: why -->` pin nothing. No message says so.
 - **Should an underlined heading begin a section?** It does in Markdown. Here it's text, so the `##`
   sections under two such chapters can be mixed together.
 - **Should a comment that opens in the middle of a line be able to hide headings?** In Markdown it
@@ -24,7 +22,7 @@
 ## Rules that must always hold
 1. Every section of my rulebook appears exactly once.
 2. A subsection stays within its chapter, and nothing from another chapter comes between them.
-3. A section that I pinned keeps its position.
+3. A section that I pinned, in any of the ways that README.md gives, keeps its position.
 4. Each use of a term before its definition is listed, and nothing else is.
 5. The weighted total of those uses never exceeds the old order's.
 6. If no circular group has more than 16 siblings, no allowed order has a lower total. Siblings that
@@ -37,6 +35,8 @@
 - The order to beat is that of legacy/rulebook_order.py, which respects chapters and pins.
 - A pin holds a section's place among its siblings. A pinned 2.3 may become 4.3, unless its chapter
   is pinned too.
+- A comment's first word ends at anything but a letter or a digit, so `<!-- pinned-down -->` pins.
+- A pin above a heading may take several lines. It isn't alone if it shares one with another comment.
 - Each early use weighs one, however far away its term is defined.
 - A use inside the defining section is never early, even above the definition.
 - Bold text defines a term, even if it was only meant as emphasis.

@@ -48,7 +48,11 @@ A rulebook is Markdown, in UTF-8. NOTES.md has the finer points.
   that part. Punctuation at the end is passed over. So `**Attack (2 actions):**` defines "Attack",
   and `**ship(s)**` defines "ship". The bracketed part defines nothing, but may use other terms. To
   define a short form too, write `**victory points** (**VP**)`.
-- `<!-- pinned -->`, in a section's heading or text, keeps it in its place among its siblings.
+- `<!-- pinned -->`, in a section's heading or text, keeps it in its place among its siblings. Any
+  comment whose first word is "pinned" will do, in any case, as `<!--- Pinned: keep first --->` does.
+- A pin may go directly above its heading, if it's alone on its line and has a blank line directly
+  above it. Otherwise it pins the section before. In a book with no opening text, any pin above the
+  first heading pins that heading's section.
 - A link, `[text](address)`, reads as its text alone. An image, `![description](address)`, reads as
   its description, apart from the words around it. The address neither uses nor defines a term.
   Titles are still printed as written.
@@ -90,8 +94,10 @@ The proofs are about runs that finish. They don't rule out every panic, or limit
 - Each heading that's read becomes one section, in the order written, with the text that's read up
   to the next. Its parent is the nearest heading above it that has fewer hashes. That the text
   that's read keeps a line's words is only tested.
-- A section is pinned just if a pin was found in it, or it's the opening text. Recognizing pins,
-  comments, fences, block quotes, line endings and titles is only tested.
+- A section is pinned just if it's the opening text, or a pin was found for it. A pin is for the
+  section that it's in, unless it stands apart directly above a heading, or is above all the sections.
+  Then it's for the next. Recognizing pins and whether they stand apart, comments, fences, block
+  quotes, line endings and titles is only tested.
 
 **The report** (src/report.stet, src/main.stet):
 - It has one line for each section, in the new order, one for each score, and one for each reminder,

@@ -1,4 +1,5 @@
 // Splits a rulebook in Markdown into its sections.
+import unicode
 import ./links
 import ./outline { Block, Heading, Level }
 import ./rulebook { Rulebook }
@@ -129,6 +130,20 @@ fn is_prose(line: Str) -> Bool {
 
 fn has_list_marker(line: Str) -> Bool {
   begins_list_item(line) or begins_list_item(unquote(line).text)
+}
+
+fn is_in_word(char: Char) -> Bool { unicode.is_letter(char) or unicode.is_digit(char) }
+
+// `comment` begins with its "<!--".
+fn is_pin(comment: Str) -> Bool {
+  words = unicode.trim_where(comment.trim_prefix("<!--"), char => char == '-' or char.is_space())
+  (first_word, _) = unicode.split_prefix_where(words, is_in_word)
+  first_word.equals_no_case_ascii("pinned")
+}
+
+fn is_one_comment(text: Str) -> Bool {
+  (comment, after) = text.trim().cut_text("-->")
+  comment.starts_with("<!--") and after == ""
 }
 
 // A line without its comments, and whether one of those was a pin. `text` has its links as they
@@ -299,7 +314,7 @@ fn Reader.strip_comments(edit self, line: Str) -> VisibleLine {
 
     (inside, after) = rest.cut_text("-->")
     comment.add(inside)
-    if comment.trim_prefix("<!--").trim().equals_no_case_ascii("pinned") { visible.has_pin = true }
+    if is_pin(comment) { visible.has_pin = true }
     rest = after else panic("the comment ends on this line")
     @mask_links(rest)
   }
@@ -341,9 +356,14 @@ fn Reader.read_block(edit self, line: Str) -> Block {
     return Block { text: "\n{code}\n", is_blank: code.is_blank() }
   }
 
+  start = @line_number - 1
   VisibleLine { text, shown, has_pin } = @strip_comments(line)
-  heading = parse_heading(text)
-    else return Block { text: "{shown}\n", is_blank: text.is_blank(), has_pin }
+  written = @lines[start..@line_number].join(" ")
+  heading = parse_heading(text) else {
+    stands_apart = start > 0 and @lines[start - 1].is_blank() and is_one_comment(written)
+    return Block { text: "{shown}\n", is_blank: text.is_blank(), has_pin, stands_apart }
+  }
+
   shown_title = if shown == text { none } else { parse_heading(shown)?.title }
   Block { heading, shown_title, has_pin }
 }

@@ -34,7 +34,7 @@ test "the opening text is a pinned section with no subsections" {
 }
 
 test "a pin may be anywhere in its section" {
-  source = "# a <!-- pinned -->\n## b\n# c\n\n<!--PINNED-->\n# d <!-- not pinned -->"
+  source = "# a <!-- pinned -->\n## b\n# c\n\n<!--PINNED-->\n\n# d <!-- not pinned -->"
   expect pins(source) == [true, false, true, false]
   expect titles(source) == ["a", "b", "c", "d"]
 }

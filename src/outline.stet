@@ -12,6 +12,13 @@ pub data Block {
   text: Text = "",
   is_blank: Bool = false,
   has_pin: Bool = false,
+  // Whether it's a comment that's alone on its lines, with a blank line directly above.
+  stands_apart: Bool = false,
+}
+
+// A pin in such a block is for the heading below it, and not for the section that it's in.
+fn leads_heading(blocks: [Block], at: Int) -> Bool {
+  blocks.get(at)?.stands_apart == true and blocks.get(at + 1)?.heading is not none
 }
 
 // Each heading begins a section, and so does any text that comes before them all.
@@ -25,18 +32,33 @@ pub spec fn is_outline_of(book: Rulebook, blocks: [Block]) -> Bool {
   starts = range_list(0, blocks.size).filter(at => begins_section(blocks, at))
   levels = starts.map(start => blocks.get(start)?.heading?.level)
   book.size() == starts.size and every index, section in book.sections {
-    is_made_of(section, blocks, starts[index], starts.get(index + 1) else blocks.size)
+    is_made_of(section, blocks, starts[index], starts.get(index + 1) else blocks.size, index == 0)
       and is_parent(levels, section.parent, index)
   }
 }
 
-pub spec fn is_made_of(section: Section, blocks: [Block], start: Int, end: Int) -> Bool {
+pub spec fn is_made_of(
+  section: Section,
+  blocks: [Block],
+  start: Int,
+  end: Int,
+  is_first: Bool,
+) -> Bool {
   0 <= start < end <= blocks.size
     and section.title == blocks[start].heading?.title
     and section.shown_title == blocks[start].shown_title
     and section.body == blocks[start..end].flat_map(block => block.text.bytes)
     and section.is_pinned
-      == (section.title is none or any block in blocks[start..end] { block.has_pin })
+      == (section.title is none or any at, block in blocks {
+        block.has_pin and is_pin_for(blocks, at, start, end, is_first)
+      })
+}
+
+// Whether a pin in the block `at` is for the section in `start..end`.
+pub spec fn is_pin_for(blocks: [Block], at: Int, start: Int, end: Int, is_first: Bool) -> Bool {
+  if is_first and at < start { return true }
+  leads = blocks.get(at)?.stands_apart == true and blocks.get(at + 1)?.heading is not none
+  if leads { start <= at + 1 < end } else { start <= at < end }
 }
 
 // A section's parent is the nearest heading above it that has fewer hashes, if there is one.
@@ -79,17 +101,27 @@ fn find_parents(levels: [Level?]) -> List<Size?> {
   parents
 }
 
-fn make_section(blocks: [Block], start: Int, end: Int, parent: Size?) -> Section {
+fn make_section(blocks: [Block], start: Int, end: Int, is_first: Bool, parent: Size?) -> Section {
   require 0 <= start < end <= blocks.size
-  claim is_made_of(result, blocks, start, end) and result.parent == parent
+  claim is_made_of(result, blocks, start, end, is_first) and result.parent == parent
 
   own = blocks[start..end]
   var body = ""
   for block in own { body.add(block.text) }
 
+  pins_start = if is_first {
+    0
+  } else if leads_heading(blocks, start - 1) {
+    start - 1
+  } else {
+    start
+  }
+
+  pins_end = if leads_heading(blocks, end - 1) { end - 1 } else { end }
+
   // With no heading of its own, the opening text would join any section that was put before it.
   first = own[0]
-  is_pinned = first.heading is none or own.any(block => block.has_pin)
+  is_pinned = first.heading is none or blocks[pins_start..pins_end].any(block => block.has_pin)
   Section { title: first.heading?.title, shown_title: first.shown_title, parent, is_pinned, body }
 }
 
@@ -111,7 +143,8 @@ pub fn gather(blocks: [Block]) -> Rulebook {
   starts = find_starts(blocks)
   parents = find_parents(starts.map(start => blocks.get(start)?.heading?.level))
   sections = List.filled_by(starts.size, index => {
-    make_section(blocks, starts[index], starts.get(index + 1) else blocks.size, parents[index])
+    end = starts.get(index + 1) else blocks.size
+    make_section(blocks, starts[index], end, is_first: index == 0, parent: parents[index])
   })
 
   Rulebook { sections }
