@@ -374,3 +374,72 @@ test "a pin may have a remark or extra dashes" with scenarios {
 
   expect_report(rules, expected)
 }
+
+test "a comment that's left open doesn't end at an arrow in a later section" with scenarios {
+  rules = """
+    # Setup
+    Deal cards. <!-- check this
+
+    # Ships
+    A **ship** floats.
+
+    # Turns
+    Draw --> play a ship.
+    """
+
+  with_tool(() => {
+    expect run_command("", input: rules) == refusal(1, "line 2: this comment is never closed")
+  })
+}
+
+test "a pin that's left open doesn't end at a later pin" with scenarios {
+  rules = """
+    # Setup
+    <!-- pinned ->
+    Deal cards.
+    # Ships
+    A **ship** floats.
+    # Turns <!-- pinned -->
+    Sail.
+    # End
+    Stop.
+    """
+
+  with_tool(() => {
+    expect run_command("", input: rules) == refusal(1, "line 2: this comment is never closed")
+  })
+}
+
+test "a comment may still wrap, or hide sections on purpose" with scenarios {
+  rules = """
+    # Setup
+    Take a ship. <!-- or two?
+    Or a port? -->
+
+    <!--
+    # Old ships
+    A **ship** sinks.
+
+    Old ports
+    =========
+    -->
+
+    # Ships
+    A **ship** floats.
+    """
+
+  expected = """
+    Contents
+      1 Ships  [written as 2]
+      2 Setup  [written as 1]
+
+    Uses before definition
+      old order: 0
+      new order: 0
+
+    No reminders are needed.
+
+    """
+
+  expect_report(rules, expected)
+}
