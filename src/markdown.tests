@@ -289,6 +289,60 @@ test "what's left open is refused, whatever the later sections hold" (
   expect parse("# a\n{place.before}{opener}\n{later}") fails Unclosed(_)
 }
 
+// Ways to open a comment, and whether it's then allowed to hide a section.
+table Opening | text: Str              | may_hide: Bool {
+  bare        | "<!--"                 | true
+  remark      | "<!-- not pinned"      | true
+  indented    | "   <!-- old"          | true
+  sentence    | "Deal. <!-- check"     | false
+  item        | "- <!--"               | false
+  second      | "<!-- a --> <!--"      | false
+  pin         | "<!-- pinned ->"       | false
+  wrapped_pin | "<!---\nPinned: first" | false
+  doubled     | "<!-- a <!-- b"        | false
+  reopened    | "<!-- a\n<!-- b"       | false
+}
+
+table Passage  | text: Str       | has_heading: Bool {
+  prose        | "words"         | false
+  not_headings | "#a\n    # a"   | false
+  fenced       | "```\n# a\n```" | false
+  hashes       | "# a"           | true
+  small_indent | "  ### a"       | true
+}
+
+table Ending     | text: Str             | has_heading: Bool | has_opener: Bool {
+  own            | "-->"                 | false             | false
+  arrow          | "Draw --> play."      | false             | false
+  arrow_in_title | "# Draw --> play"     | true              | false
+  later_comment  | "<!-- b -->"          | false             | true
+  pinned_heading | "# b <!-- pinned -->" | true              | true
+}
+
+// Rule 1.
+test "a comment hides a section only if it's plainly meant to" (passages: List<Passage>) {
+  (opening, ending) = (each(Opening.all), each(Ending.all))
+  between = passages.map(passage => "{passage.text}\n\n").join("")
+  source = "# First\n\n{opening.text}\n\n{between}{ending.text}\n\n# Last"
+
+  hides_heading = ending.has_heading or passages.any(passage => passage.has_heading)
+  is_suspect = ending.has_opener or not opening.may_hide
+  meets_another_off_margin = ending.has_opener and not opening.text.starts_with("<!--")
+  if (hides_heading and is_suspect) or meets_another_off_margin {
+    expect parse(source) fails :comment(3)
+  } else {
+    expect titles(source) == ["First", "Last"]
+  }
+}
+
+test "a comment that's left open hides no section by ending in a code block" {
+  (opening, example) = each(("Deal. <!-- check", "a --> b"), ("<!-- check", "<!-- pinned -->"))
+  code = "```text\n{example}\n```"
+  expect parse("# a\n{opening}\n{code}\n# b\n{code}") fails :comment(2)
+  expect parse("# a\n{opening}\n```\n# b\n{example}") fails :comment(2)
+  expect titles("# a\nb <!--\n```\n-->\n# c\n{code}\n# d") == ["a", "c", "d"]
+}
+
 // Rule 7.
 test "an address changes nothing, whatever markup is on the lines after it" (
   pieces: List<Piece>,
