@@ -9,8 +9,6 @@
   block, the rulebook is refused.
 - **Should an underlined heading begin a section?** It does in Markdown. Here it's text, so the `##`
   sections under two such chapters can be mixed together.
-- **Should a comment that opens in the middle of a line be able to hide headings?** In Markdown it
-  can't. Here it can, so one that's left open hides the sections up to an arrow, as in `a --> b`.
 - **Should front matter be skipped?** It's opening text, and a `# remark` in it begins a section.
 - **May siblings of different levels change places?** A `###` may be put after the `##` that was
   written below it. Its hashes then have to change, or it becomes that section's subsection.
@@ -20,7 +18,8 @@
   `victory&nbsp;points`. It doesn't know where words end in scripts such as Chinese or Hindi.
 
 ## Rules that must always hold
-1. Every section of my rulebook appears exactly once.
+1. Every section of my rulebook appears exactly once. A comment that's left open never drops one by
+   borrowing a later comment's end.
 2. A subsection stays within its chapter, and nothing from another chapter comes between them.
 3. A section that I pinned, in any of the ways that README.md gives, keeps its position.
 4. Each use of a term before its definition is listed, and nothing else is.
@@ -70,5 +69,8 @@
   in a list item, count as never closed if a heading outside that block or item comes first.
 - A comment of several lines counts as never closed if another opens on a later line of it, unless
   its first line begins with `<!--`. So does one that opens in a heading and reaches the next.
+- A comment that follows a list marker or another comment doesn't begin its line.
+- A comment hides no heading in a code block that it holds whole. If it ends inside one, it also
+  hides the headings that the leftover fence would turn into code.
 - Code in any number of backticks, on one line, holds no comment or pin.
 - Control characters in titles and terms are printed as U+FFFD.

@@ -53,6 +53,8 @@ A rulebook is Markdown, in UTF-8. NOTES.md has the finer points.
 - A pin may go directly above its heading, if it's alone on its line and has a blank line directly
   above it. Otherwise it pins the section before. In a book with no opening text, any pin above the
   first heading pins that heading's section.
+- A comment may hide sections if it begins its line, holds no other `<!--` and isn't a pin. Any other
+  comment that would hide a heading is refused as never closed.
 - A link, `[text](address)`, reads as its text alone. An image, `![description](address)`, reads as
   its description, apart from the words around it. The address neither uses nor defines a term.
   Titles are still printed as written.

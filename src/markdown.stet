@@ -1,4 +1,6 @@
 // Splits a rulebook in Markdown into its sections.
+part comments
+
 import unicode
 import ./links
 import ./outline { Block, Heading, Level }
@@ -132,20 +134,6 @@ fn has_list_marker(line: Str) -> Bool {
   begins_list_item(line) or begins_list_item(unquote(line).text)
 }
 
-fn is_in_word(char: Char) -> Bool { unicode.is_letter(char) or unicode.is_digit(char) }
-
-// `comment` begins with its "<!--".
-fn is_pin(comment: Str) -> Bool {
-  words = unicode.trim_where(comment.trim_prefix("<!--"), char => char == '-' or char.is_space())
-  (first_word, _) = unicode.split_prefix_where(words, is_in_word)
-  first_word.equals_no_case_ascii("pinned")
-}
-
-fn is_one_comment(text: Str) -> Bool {
-  (comment, after) = text.trim().cut_text("-->")
-  comment.starts_with("<!--") and after == ""
-}
-
 // A line without its comments, and whether one of those was a pin. `text` has its links as they
 // were written, and `shown` has them as a reader sees them.
 data VisibleLine { text: Text = "", shown: Text = "", has_pin: Bool = false }
@@ -249,7 +237,7 @@ spec fn may_leave_comment_open(lines: [Str], at: Int) -> Bool {
 }
 
 // Whether `line` shows that a comment on the line `opener` was left open by mistake, so that the
-// next "-->" isn't its own. A comment at the margin may hold anything, as in Markdown.
+// next "-->" isn't its own. A comment at the margin is judged once its end is found.
 fn Reader.cuts_off_comment(self, opener: Str, line: Str) -> Bool {
   if opener.starts_with("<!--") { return false }
 
@@ -259,21 +247,30 @@ fn Reader.cuts_off_comment(self, opener: Str, line: Str) -> Bool {
     or (has_code_indent(opener) and is_heading_outside(line, @margin(opener)))
 }
 
-// Reads on to the line where a comment ends, and returns the lines before that one.
-fn Reader.read_comment_lines(edit self, opener: Str) -> Text {
+// Reads on to the line where a comment ends, and returns the comment without its "-->". `rest` is
+// its start, which ends the line just read.
+fn Reader.read_long_comment(edit self, opener: Str, rest: Str) -> Text {
   claim @lines == old @lines and @line_number >= old @line_number
   claim if succeeds {
     @line_number > old @line_number and is_held_open(@lines, old @line_number, @line_number)
   }
 
   opened_at = @line_number
-  var comment = ""
+  before = @lines[opened_at - 1].trim_suffix(rest)
+  var comment: Text = rest
   loop {
     line = @next_line() else fail Unclosed.comment(opened_at)
     if @cuts_off_comment(opener, line) { fail Unclosed.comment(opened_at) }
-    if line.contains("-->") { return comment }
-    comment.add("{line}\n")
+    (inside, _) = line.cut_text("-->")
+    comment.add("\n{inside}")
+    if line.contains("-->") { break }
   }
+
+  if not may_hide_headings(before, comment) and not @hidden_headings(opened_at).is_empty() {
+    fail Unclosed.comment(opened_at)
+  }
+
+  comment
 }
 
 // Removes the comments from the line just read, and reads on if one of them continues past it.
@@ -306,16 +303,14 @@ fn Reader.strip_comments(edit self, line: Str) -> VisibleLine {
     if not rest.starts_with("<!--") { panic("a mask leaves each byte in its place") }
 
     prove @line_number == old @line_number or may_leave_comment_open(@lines, @line_number - 1)
-    var comment = ""
+    var comment: Text = rest.cut_text("-->").0
     if not rest.contains("-->") {
-      comment = "{rest}\n{@read_comment_lines(line)}"
+      comment = @read_long_comment(line, rest)
       rest = @lines[@line_number - 1]
     }
 
-    (inside, after) = rest.cut_text("-->")
-    comment.add(inside)
     if is_pin(comment) { visible.has_pin = true }
-    rest = after else panic("the comment ends on this line")
+    rest = rest.cut_text("-->").1 else panic("the comment ends on this line")
     @mask_links(rest)
   }
 

@@ -40,8 +40,8 @@ test "a pin may be anywhere in its section" {
 }
 
 test "comments are left out" {
-  expect parse("# a\nx<!-- 1 -->y<!-- 2\n# b\n-->z").sections
-    == [Section { title: "a", body: "xyz\n" }]
+  expect parse("# a\nx<!-- 1 -->y<!-- 2\nb\n-->z\n<!--\n# c\n-->").sections
+    == [Section { title: "a", body: "xyz\n\n" }]
 }
 
 test "code holds no headings, comments or pins" {
@@ -126,7 +126,7 @@ test "a comment between brackets makes no link, and leaves nothing in a title" {
 
 test "links are read on both sides of a comment" {
   expect body("[b<!-- ] ` -->c](x) `d`") == "bc `d`\n"
-  expect body("[b](x)<!--\n\n# c\n    --> [d\ne](x)") == "b d\ne\n"
+  expect body("[b](x)<!--\n\nc\n    --> [d\ne](x)") == "b d\ne\n"
 }
 
 test "what's never closed is refused" {
