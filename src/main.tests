@@ -443,3 +443,32 @@ test "a comment may still wrap, or hide sections on purpose" with scenarios {
 
   expect_report(rules, expected)
 }
+
+test "front matter is no part of the rules" with scenarios {
+  rules = """
+    ---
+    title: Ships
+    # draft
+    lang: en
+    ---
+    # Welcome
+    Sail a ship.
+    # Sailing
+    A **ship** floats.
+    """
+
+  expected = """
+    Contents
+      1 Sailing  [written as 2]
+      2 Welcome  [written as 1]
+
+    Uses before definition
+      old order: 0
+      new order: 0
+
+    No reminders are needed.
+
+    """
+
+  expect_report(rules, expected)
+}
