@@ -343,6 +343,48 @@ test "a comment that's left open hides no section by ending in a code block" {
   expect titles("# a\nb <!--\n```\n-->\n# c\n{code}\n# d") == ["a", "c", "d"]
 }
 
+fn refused_line(source: Str) -> Int? {
+  _ = parse(source) catch Unclosed(unclosed) {
+    return match unclosed {
+      :comment(line_number) | :code_block(line_number) => line_number
+    }
+  }
+
+  none
+}
+
+test "front matter changes nothing, whatever it holds" (held: List<Piece>, rules: List<Piece>) {
+  key = each("title: **Ships**", "page_title:", "último-año:1")
+  lines = held.map(piece => piece.text).join("")
+  front = "{each("---", "\u{feff}--- ")}\n{key}\n# a <!-- pinned -->\n----\n ---\n{lines}\n--- \n"
+  source = rules.map(piece => piece.text).join("")
+  match refused_line(source) {
+    some(line_number) => expect refused_line(front + source) == line_number + front.lines().size
+    none => expect parse(front + source) == parse(source)
+  }
+}
+
+test "front matter ends at its first closing line" {
+  expect titles("---\na: b\n---\n# c\n\n---\n# d") == ["c", "d"]
+}
+
+test "what only looks like front matter is ordinary text" {
+  top = each(
+    "\n---\na: b",
+    "----\na: b",
+    " ---\na: b",
+    "---\n\na: b",
+    "---\n a: b",
+    "---\na b: c",
+    "---\n: b",
+    "---\n-: b",
+    "---\na",
+  )
+
+  expect titles("{top}\n# c\n---\n# d") == ["(opening)", "c", "d"]
+  expect titles("---\na: b\n# c") == ["(opening)", "c"]
+}
+
 // Rule 7.
 test "an address changes nothing, whatever markup is on the lines after it" (
   pieces: List<Piece>,
