@@ -9,7 +9,6 @@
   block, the rulebook is refused.
 - **Should an underlined heading begin a section?** It does in Markdown. Here it's text, so the `##`
   sections under two such chapters can be mixed together.
-- **Should front matter be skipped?** It's opening text, and a `# remark` in it begins a section.
 - **May siblings of different levels change places?** A `###` may be put after the `##` that was
   written below it. Its hashes then have to change, or it becomes that section's subsection.
 - **Does `**this**` in code define a term?** Here it does, though no reader sees it in bold.
@@ -60,6 +59,8 @@
 - A link's text, and code in backticks around a link, may wrap within a paragraph or a list item.
 - A link in a block that's indented by four spaces or a tab is in code, unless that's in a list.
 - A heading that's underlined, or is in a fenced code block or a comment, doesn't begin a section.
+- Front matter's `---` lines may end in spaces, and its first word may hold digits, `-` and `_`.
+  Line numbers in messages count its lines.
 - Text before the first heading is section 0, and always stays first.
 - A chapter's own text stays ahead of its subsections, so using their terms there needs a reminder.
 - A rulebook is refused if it has no headings, or has a comment or code block that's never closed.

@@ -55,6 +55,8 @@ A rulebook is Markdown, in UTF-8. NOTES.md has the finer points.
   first heading pins that heading's section.
 - A comment may hide sections if it begins its line, holds no other `<!--` and isn't a pin. Any other
   comment that would hide a heading is refused as never closed.
+- Front matter is passed over, with any headings in it. It runs from a first line of `---` through
+  the next `---` line, if there is one and the second line begins with a word and a colon.
 - A link, `[text](address)`, reads as its text alone. An image, `![description](address)`, reads as
   its description, apart from the words around it. The address neither uses nor defines a term.
   Titles are still printed as written.
@@ -91,8 +93,9 @@ The proofs are about runs that finish. They don't rule out every panic, or limit
   search's order always passes it.
 
 **Reading the rulebook** (src/markdown.stet, src/outline.stet):
-- Every line is read once. A line that begins with one to six hashes and a space is a heading,
-  unless it's in what was taken for a code block or a comment.
+- Every line is read once, except for what was taken for front matter, which can only run from a
+  first line of `---` to the next. A line that begins with one to six hashes and a space is a
+  heading, unless it's in that, or in what was taken for a code block or a comment.
 - Each heading that's read becomes one section, in the order written, with the text that's read up
   to the next. Its parent is the nearest heading above it that has fewer hashes. That the text
   that's read keeps a line's words is only tested.

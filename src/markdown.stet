@@ -363,13 +363,38 @@ fn Reader.read_block(edit self, line: Str) -> Block {
   Block { heading, shown_title, has_pin }
 }
 
+fn is_front_matter_edge(line: Str) -> Bool { line.trim_end() == "---" }
+
+// Whether the line begins with a word and a colon, as in "title:" or "page-size:".
+fn begins_with_key(line: Str) -> Bool {
+  (key, rest) = unicode.split_prefix_where(line, char => is_in_word(char) or char is '-' | '_')
+  key.chars.any(is_in_word) and rest.starts_with(":")
+}
+
+// Returns how many lines the front matter takes, or 0 if there's none.
+fn front_matter_size(lines: [Str]) -> Size {
+  // It stops at its first closing line, so it takes none of the rules below that.
+  claim result == 0
+    or (3 <= result <= lines.size and every at in 0..result {
+      at == 1 or (lines[at].trim_end() == "---") == (at == 0 or at == result - 1)
+    })
+
+  [first, second, ..] = lines else return 0
+  if not is_front_matter_edge(first) or not begins_with_key(second) { return 0 }
+  for at in 2..lines.size {
+    if is_front_matter_edge(lines[at]) { return at + 1 }
+  }
+
+  0
+}
+
 // `edges` has the line at which each block begins, and then the line after the last.
 data Reading { blocks: List<Block>, edges: ProofOnly<List<Size>> }
 
-// No line is passed over, or read twice.
+// No line below the front matter is passed over, or read twice.
 spec fn covers(reading: Reading, lines: [Str], end: Int) -> Bool {
   reading.edges.size == reading.blocks.size + 1
-    and reading.edges.first() == 0
+    and reading.edges.first() == front_matter_size(lines)
     and reading.edges.last() == end
     and every at, block in reading.blocks {
       is_reading_of(block, lines, reading.edges[at], reading.edges[at + 1])
@@ -379,7 +404,8 @@ spec fn covers(reading: Reading, lines: [Str], end: Int) -> Bool {
 fn read_blocks(lines: [Str]) -> Reading {
   claim if succeeds { covers(result, lines, lines.size) }
 
-  var reader = Reader { lines }, reading = Reading { blocks: [], edges: proof_only([0]) }
+  var reader = Reader { lines, line_number: front_matter_size(lines) }
+  var reading = Reading { blocks: [], edges: proof_only([reader.line_number]) }
   while reader.next_line() is some(line) {
     invariant covers(reading, lines, reader.line_number)
 
