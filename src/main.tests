@@ -472,3 +472,77 @@ test "front matter is no part of the rules" with scenarios {
 
   expect_report(rules, expected)
 }
+
+test "underlined chapters keep their subsections" with scenarios {
+  rules = """
+    Trade
+    =====
+    ## Buying
+    Load a ship.
+
+    The sea
+    =======
+    ## Ships
+    A **ship** floats.
+    """
+
+  expected = """
+    Contents
+      1 The sea  [written as 2]
+        1.1 Ships  [written as 2.1]
+      2 Trade  [written as 1]
+        2.1 Buying  [written as 1.1]
+
+    Uses before definition
+      old order: 0
+      new order: 0
+
+    No reminders are needed.
+
+    """
+
+  expect_report(rules, expected)
+}
+
+test "an underlined heading may wrap, and have a pin above it" with scenarios {
+  rules = """
+    Rules
+    =====
+
+    <!-- pinned -->
+    Your first
+    ship
+    ----
+    Take a ship.
+
+    ---
+
+    - one
+    ---
+
+    > two
+    ---
+
+    Sailing
+    -------
+    A **ship** floats.
+    """
+
+  expected = """
+    Contents
+      1 Rules
+        1.1 Your first ship  [pinned]
+        1.2 Sailing
+
+    Uses before definition
+      old order: 2
+      new order: 2
+
+    Reminders
+      1.1 Your first ship
+        ship (2 uses): see 1.2 Sailing
+
+    """
+
+  expect_report(rules, expected)
+}
