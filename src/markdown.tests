@@ -190,16 +190,22 @@ table Filler     | text: Str                             | is_pin: Bool {
   fenced         | "```\n# a <!-- pinned -->\n```"       | false
   fenced_item    | "- ~~~\n  # a <!-- pinned -->\n  ~~~" | false
   fence_in_fence | "````\n```\n    ````\n# a\n````"      | false
-  not_headings   | "#a\n####### a\n    # a\n\na\n==="    | false
+  not_headings   | "#a\n####### a\n    # a\n\n==="       | false
 }
 
-data Draft { level: Level, has_pin_in_heading: Bool, fillers: List<Filler> }
+// Only the first two levels can be underlined.
+fn write_heading(level: Level, title: Str, is_underlined: Bool) -> Text {
+  if not is_underlined or level > 2 { return "{"#".repeat(level)} {title}\n" }
+  "\n{title}\n{if level == 1 { "===" } else { "---" }}\n"
+}
+
+data Draft { level: Level, is_underlined: Bool, has_pin_in_heading: Bool, fillers: List<Filler> }
 
 test "each heading becomes one section, with its parent and its pin" (drafts: List<Draft>) {
   var source = "", expected = List<(Text?, Size?, Bool)>()
   for index, draft in drafts {
     pin = if draft.has_pin_in_heading { " <!-- pinned -->" } else { "" }
-    source.add("{"#".repeat(draft.level)} S{index}{pin}\n")
+    source.add(write_heading(draft.level, "S{index}{pin}", draft.is_underlined))
     for filler in draft.fillers { source.add("{filler.text}\n") }
 
     parent = drafts[..index].find_last_where(above => above.level < draft.level)
@@ -210,6 +216,100 @@ test "each heading becomes one section, with its parent and its pin" (drafts: Li
   book = parse(source.replace("\n", each("\n", "\r\n", "\r")))
   expect book.sections.map(section => (section.title, section.parent, section.is_pinned))
     == expected
+}
+
+// What may come directly above a line of text, and whether that line then begins a paragraph that's
+// outside every list and quote.
+table Above         | text: Str                        | is_fresh_start: Bool {
+  heading           | "## a"                           | true
+  indented_heading  | "- a\n  ## b"                    | true
+  underline         | "a\n==="                         | true
+  paragraph         | "a\n"                            | true
+  rule              | "---"                            | true
+  spaced_rule       | "a\n* * *"                       | true
+  rule_below_item   | "- a\n---"                       | true
+  comments          | "a\n<!-- b --> <!-- c -->"       | true
+  long_comment      | "<!--\n- a\n-->"                 | true
+  comment_in_item   | "- a\n  <!-- b -->"              | true
+  table_row         | "a\n| b |"                       | true
+  fenced            | "a\n```\n- b\n```"               | true
+  fenced_item       | "- ~~~\n  a\n  ~~~"              | true
+  code              | "    a"                          | true
+  code_in_item      | "- a\n\n      b"                 | true
+  ended_list        | "1. a\n   - b\n"                 | true
+  empty_item        | "-"                              | true
+  ended_quote       | "> a\n>"                         | true
+  quoted_heading    | "> a\n> ==="                     | true
+  item              | "- a"                            | false
+  item_below_text   | "a\n1. b"                        | false
+  item_with_comment | "- a <!--\nb -->"                | false
+  later_in_item     | "10) a\n\n    b"                 | false
+  tabbed_in_item    | "-\ta\n\n\tb"                    | false
+  deep_in_item      | "- a\n  - b\n    - c\n\n      d" | false
+  unmarked_item     | "* a\nb"                         | false
+  quote             | "a\n> b"                         | false
+  quoted_item       | "> - a\n>\n>   b"                | false
+  unmarked_quote    | "> a\n==="                       | false
+}
+
+test "a paragraph is a heading if it's underlined, outside lists and quotes" (aboves: List<Above>) {
+  (indent, underline) = each(("", "="), (" ", "   ----- \t"))
+  var source = "", expected = List<Text>()
+  for index, above in aboves {
+    source.add("# S\n{above.text}\n{indent}T{index} \n     U\n{underline}\n")
+    if above.is_fresh_start { expected.push("T{index} U") }
+  }
+
+  expect titles(source).filter(title => title.contains("T")) == expected
+}
+
+test "an underline makes no heading of anything but a paragraph" {
+  text = each(
+    "a\n",
+    "***",
+    "a\n<!-- b -->",
+    "<!-- b\nc -->",
+    "a\n | b |",
+    "    a",
+    "\ta",
+    "```\na\n===\n```",
+    "<!--\na\n===\n-->",
+    "- a",
+    "- a\n  ===",
+    "a\n- <!-- b -->",
+    "1. a\n\n   b",
+    "> a",
+    "> a\n> ---",
+  )
+
+  underline = each("---", "===")
+  expect titles("# c\n{underline}\n\n{text}\n{underline}") == ["c"]
+}
+
+test "an underline has one kind of mark, and nothing else" {
+  line = each("    ===", "\t---", "= =", "- - -", "=-", "--- a", "=== <!-- b -->", "___")
+  expect titles("a\n{line}") == ["(opening)"]
+}
+
+test "a line that Markdown doesn't let begin a list continues a title" {
+  expect titles("Rules of\n1999. Edition\n===\n1. a\n\n  b\n---") == ["Rules of 1999. Edition", "b"]
+}
+
+test "a section reads the same whichever way its heading is written" (
+  filler: Filler,
+  pieces: List<Piece>,
+) {
+  title = each("a", "[a](x) **b**", "a `", "[a", "<!-- pinned --> a", "a <!-- b\nc -->")
+  (hashes, underline) = each(("#", "==="), ("##", "-"))
+  above = "# First\n{filler.text}\n\n"
+  below = pieces.map(piece => piece.text).join("")
+  book = parse("{above}{hashes} {title}\n{below}") catch Unclosed(_) { return }
+  expect parse("{above}{title}\n{underline}\n{below}") == book
+}
+
+test "a link may wrap in an underlined heading" {
+  expect parse("[a\nb](x) #\n===").sections
+    == [Section { title: "[a b](x) #", shown_title: "a b #" }]
 }
 
 table Wording | text: Str                      | is_pin: Bool {
@@ -245,6 +345,7 @@ table Spot      | before: Str      | after: Str     | is_for_next: Bool {
 
 // Rule 3.
 test "each pin holds the one section that it's for" (comments: List<(Wording, Spot)?>) {
+  heading = each("# S", "S\n=", "S\nS\n--")
   var source = "# S\n", expected = List.filled(comments.size + 1, false)
   for index, comment in comments {
     if comment is some((wording, spot)) {
@@ -252,9 +353,12 @@ test "each pin holds the one section that it's for" (comments: List<(Wording, Sp
       if wording.is_pin {
         expected[if spot.is_for_next { index + 1 } else { index }] = true
       }
+
+      // Text would run on into an underlined heading.
+      if spot is :after_text | :before_text and heading != "# S" { source.add("\n") }
     }
 
-    source.add("# S\n")
+    source.add("{heading}\n")
   }
 
   expect pins(source) == expected
@@ -263,7 +367,7 @@ test "each pin holds the one section that it's for" (comments: List<(Wording, Sp
 test "a pin above the first heading holds it, unless it's part of the opening text" {
   wording = each(Wording.all)
   top = "{each("", "\n", "<!-- a -->")}{wording.text}{each("\n", "\n\n", "\n<!-- a -->\n")}"
-  expect pins("{top}# a\n# b") == [wording.is_pin, false]
+  expect pins("{top}{each("# a", "a\n===")}\n# b") == [wording.is_pin, false]
   expect pins("{top}Welcome.\n# a") == [true, false]
   expect pins("Welcome.\n{wording.text}\n# a") == [true, false]
   expect pins("Welcome.\n\n{wording.text}\n# a") == [true, wording.is_pin]
