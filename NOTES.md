@@ -7,8 +7,6 @@
 - **Is a comment or a fence in an indented code block only text?** Markdown shows it as text. Here it
   still counts, so that an indented `<!-- pinned -->` pins. If it would hide a heading outside the
   block, the rulebook is refused.
-- **Should an underlined heading begin a section?** It does in Markdown. Here it's text, so the `##`
-  sections under two such chapters can be mixed together.
 - **May siblings of different levels change places?** A `###` may be put after the `##` that was
   written below it. Its hashes then have to change, or it becomes that section's subsection.
 - **Does `**this**` in code define a term?** Here it does, though no reader sees it in bold.
@@ -17,8 +15,8 @@
   `victory&nbsp;points`. It doesn't know where words end in scripts such as Chinese or Hindi.
 
 ## Rules that must always hold
-1. Every section of my rulebook appears exactly once. A comment that's left open never drops one by
-   borrowing a later comment's end.
+1. Every section of my rulebook appears exactly once, whichever way its heading is written. A
+   comment that's left open never drops one by borrowing a later comment's end.
 2. A subsection stays within its chapter, and nothing from another chapter comes between them.
 3. A section that I pinned, in any of the ways that README.md gives, keeps its position.
 4. Each use of a term before its definition is listed, and nothing else is.
@@ -58,7 +56,13 @@
   its line, or if the link is in code or a square bracket is escaped.
 - A link's text, and code in backticks around a link, may wrap within a paragraph or a list item.
 - A link in a block that's indented by four spaces or a tab is in code, unless that's in a list.
-- A heading that's underlined, or is in a fenced code block or a comment, doesn't begin a section.
+- A heading in a fenced code block or a comment doesn't begin a section.
+- An underline may have three spaces before it at most, and any after, but no comment on its line.
+- A title that's underlined is its lines, trimmed and joined by single spaces. It begins below any
+  blank line, heading, rule, code, line of comments alone or table row (one that begins with `|`).
+  An underline of either kind directly under one of those makes no heading.
+- As in Markdown, text directly under a list item's or a quote's text is part of it, even with no
+  indent or `>`. So it can't be an underlined heading.
 - Front matter's `---` lines may end in spaces, and its first word may hold digits, `-` and `_`.
   Line numbers in messages count its lines.
 - Text before the first heading is section 0, and always stays first.

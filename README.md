@@ -43,6 +43,9 @@ main.foreign beside the program, or it exits with 2.
 ## Writing a rulebook
 A rulebook is Markdown, in UTF-8. NOTES.md has the finer points.
 - A heading, from `#` to `######`, begins a section. Subsections move within their parent.
+- So does a paragraph with a line of only `=` (level 1) or only `-` (level 2) directly under it,
+  outside lists, block quotes, code and comments. Its title is all of the paragraph's lines. For a
+  horizontal rule, leave a blank line above the dashes.
 - `**Bold**` text defines a term. For emphasis alone, write `__this__`.
 - When bold text has words and then ends with a part in round brackets, the term is the words before
   that part. Punctuation at the end is passed over. So `**Attack (2 actions):**` defines "Attack",
@@ -96,9 +99,11 @@ The proofs are about runs that finish. They don't rule out every panic, or limit
 - Every line is read once, except for what was taken for front matter, which can only run from a
   first line of `---` to the next. A line that begins with one to six hashes and a space is a
   heading, unless it's in that, or in what was taken for a code block or a comment.
+- Lines that were taken for a paragraph and its underline become one heading, of that underline's
+  level, and keep their pins. Telling which lines those are is only tested.
 - Each heading that's read becomes one section, in the order written, with the text that's read up
-  to the next. Its parent is the nearest heading above it that has fewer hashes. That the text
-  that's read keeps a line's words is only tested.
+  to the next. Its parent is the nearest heading above it whose level is a smaller number. That the
+  text that's read keeps a line's words is only tested.
 - A section is pinned just if it's the opening text, or a pin was found for it. A pin is for the
   section that it's in, unless it stands apart directly above a heading, or is above all the sections.
   Then it's for the next. Recognizing pins and whether they stand apart, comments, fences, block

@@ -74,7 +74,10 @@ fn main() -> u8 {
   source = bytes.utf8() else return complain(:invalid_rulebook, "the rulebook isn't UTF-8")
   book = markdown.parse(source) catch e { return complain(:invalid_rulebook, "{e}") }
   if book.sections.all(section => section.title is none) {
-    return complain(:invalid_rulebook, "the rulebook has no headings that begin with #")
+    return complain(
+      :invalid_rulebook,
+      "the rulebook has no headings that begin with # or are underlined",
+    )
   }
 
   survey = Survey.of(book) catch e {

@@ -72,7 +72,7 @@ test "a rulebook that can't be used is refused" with scenarios {
     write_file("latin1.md", [0xa3])
     expect run_command("latin1.md") == refusal(1, "the rulebook isn't UTF-8")
     expect run_command("", input: "")
-      == refusal(1, "the rulebook has no headings that begin with #")
+      == refusal(1, "the rulebook has no headings that begin with # or are underlined")
     expect run_command("", input: "# a\n<!--") == refusal(1, "line 2: this comment is never closed")
     expect run_command("", input: "# a\n```")
       == refusal(1, "line 2: this code block is never closed")

@@ -1,10 +1,11 @@
 // Splits a rulebook in Markdown into its sections.
-part comments
+part comments, flow
 
 import unicode
 import ./links
-import ./outline { Block, Heading, Level }
+import ./outline { Block, Heading, Level, Role }
 import ./rulebook { Rulebook }
+import ./underlines
 
 const max_heading_indent = 3
 const min_fence_size = 3
@@ -145,6 +146,8 @@ type Reader {
   masked_lines: Map<Size, List<u8>> = Map(),
   // In a list, an indented paragraph continues an item, and isn't code.
   is_in_list: Bool = false,
+  // This is as it was before the block that's being read.
+  flow: Flow = Flow {},
 }
 
 fn Reader.next_line(edit self) -> Str? {
@@ -199,9 +202,13 @@ fn Reader.begin_paragraph(edit self, rest: Str) -> List<u8> {
   @track_list(line)
   var paragraph: Text = rest
   if is_prose(line) {
+    var flow = copy @flow
+    flow.pass(rest)
     for next in @lines[@line_number..] {
       Quoted { depth, text } = unquote(next)
       if not is_prose(next) or has_list_marker(next) or depth > first.depth { break }
+      if flow.underline(next) is not none { break }
+      flow.pass(next)
 
       // Spaces take the place of a quote's marks, which would split a term that wraps.
       paragraph.add("\n{" ".repeat(next.size - text.size)}{text}")
@@ -325,6 +332,9 @@ spec fn is_reading_of(block: Block, lines: [Str], start: Int, end: Int) -> Bool 
   if not 0 <= start < end <= lines.size { return false }
 
   line = lines[start]
+  if block.heading is not none and block.role is not :other { return false }
+  if block.role is :underline(level) and underline_level(line) != level { return false }
+
   if opening_fence(line) is some(fence) {
     block.heading is none
       and not block.has_pin
@@ -348,17 +358,29 @@ fn Reader.read_block(edit self, line: Str) -> Block {
 
   if opening_fence(line) is some(fence) {
     code = @read_code_block(line, fence)
+    @flow.pass(line)
     return Block { text: "\n{code}\n", is_blank: code.is_blank() }
+  }
+
+  if @flow.underline(line) is some(level) {
+    // Nothing that was open above a heading goes on below it.
+    @flow = Flow {}
+    @is_in_list = false
+    @masked_lines = Map()
+    return Block { role: :underline(level) }
   }
 
   start = @line_number - 1
   VisibleLine { text, shown, has_pin } = @strip_comments(line)
   written = @lines[start..@line_number].join(" ")
   heading = parse_heading(text) else {
+    @flow.pass(written)
+    role: Role = if @flow.is_in_outer_paragraph() { :paragraph_line(text) } else { :other }
     stands_apart = start > 0 and @lines[start - 1].is_blank() and is_one_comment(written)
-    return Block { text: "{shown}\n", is_blank: text.is_blank(), has_pin, stands_apart }
+    return Block { text: "{shown}\n", is_blank: text.is_blank(), has_pin, stands_apart, role }
   }
 
+  @flow.pass(text)
   shown_title = if shown == text { none } else { parse_heading(shown)?.title }
   Block { heading, shown_title, has_pin }
 }
@@ -425,8 +447,8 @@ fn lines_of(source: Str) -> List<Str> {
 
 pub fn parse(source: Str) -> Rulebook {
   claim if succeeds {
-    outline.is_outline_of(result, read_blocks(lines_of(source)).blocks)
+    outline.is_outline_of(result, underlines.make_headings(read_blocks(lines_of(source)).blocks))
   }
 
-  outline.gather(read_blocks(lines_of(source)).blocks)
+  outline.gather(underlines.make_headings(read_blocks(lines_of(source)).blocks))
 }

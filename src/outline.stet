@@ -4,6 +4,10 @@ import ./rulebook { Rulebook, Section }
 pub type Level = Int where 1 <= it <= 6
 pub data Heading { level: Level, title: Text }
 
+// The part that a line could play in an underlined heading. A paragraph in a list or a quote has
+// none.
+pub type Role = paragraph_line(written: Text) | underline(Level) | other
+
 // A line without its comments, or a whole code block.
 pub data Block {
   heading: Heading? = none,
@@ -14,6 +18,7 @@ pub data Block {
   has_pin: Bool = false,
   // Whether it's a comment that's alone on its lines, with a blank line directly above.
   stands_apart: Bool = false,
+  role: Role = :other,
 }
 
 // A pin in such a block is for the heading below it, and not for the section that it's in.
@@ -61,7 +66,7 @@ pub spec fn is_pin_for(blocks: [Block], at: Int, start: Int, end: Int, is_first:
   if leads { start <= at + 1 < end } else { start <= at < end }
 }
 
-// A section's parent is the nearest heading above it that has fewer hashes, if there is one.
+// A section's parent is the nearest heading above it that has a lower level, if there is one.
 pub spec fn is_parent(levels: [Level?], parent: Size?, section: Int) -> Bool {
   match parent {
     some(above) => above < section
@@ -86,7 +91,7 @@ fn find_parents(levels: [Level?]) -> List<Size?> {
 
     var parent = Size.of(section - 1)
     while parent is some(above) {
-      // Going straight to a section's parent passes over no heading that has fewer hashes.
+      // Going straight to a section's parent passes over no heading that has a lower level.
       invariant every passed in 0..section {
         (parent is some(next) and passed <= next) or not outranks(levels, passed, section)
       }
