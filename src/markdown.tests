@@ -389,7 +389,8 @@ test "what's left open is refused, whatever the later sections hold" (
 ) {
   opener = if place.may_open_code { each("<!--", "```", "~~~") } else { "<!--" }
   indent = each("", " ")
-  later = fillers.map(filler => "{indent}# c\n{filler.text}\n").join("")
+  heading = each("{indent}# c", "\n{indent}c\n===", "\n{indent}c --> d\n   ---")
+  later = fillers.map(filler => "{heading}\n{filler.text}\n").join("")
   expect parse("# a\n{place.before}{opener}\n{later}") fails Unclosed(_)
 }
 
@@ -407,20 +408,28 @@ table Opening | text: Str              | may_hide: Bool {
   reopened    | "<!-- a\n<!-- b"       | false
 }
 
-table Passage  | text: Str       | has_heading: Bool {
-  prose        | "words"         | false
-  not_headings | "#a\n    # a"   | false
-  fenced       | "```\n# a\n```" | false
-  hashes       | "# a"           | true
-  small_indent | "  ### a"       | true
+table Passage  | text: Str                             | has_heading: Bool {
+  prose        | "words"                               | false
+  not_headings | "#a\n    # a"                         | false
+  fenced       | "```\n# a\n```"                       | false
+  hashes       | "# a"                                 | true
+  small_indent | "  ### a"                             | true
+  underlined   | "a\nb\n==="                           | true
+  dashed       | "a\n-"                                | true
+  rules        | "---\n- a\n---\n| a |\n---\n> a\n---" | false
+  fenced_title | "~~~\na\n===\n~~~"                    | false
 }
 
-table Ending     | text: Str             | has_heading: Bool | has_opener: Bool {
-  own            | "-->"                 | false             | false
-  arrow          | "Draw --> play."      | false             | false
-  arrow_in_title | "# Draw --> play"     | true              | false
-  later_comment  | "<!-- b -->"          | false             | true
-  pinned_heading | "# b <!-- pinned -->" | true              | true
+table Ending         | text: Str                  | has_heading: Bool | has_opener: Bool {
+  own                | "-->"                      | false             | false
+  arrow              | "Draw --> play."           | false             | false
+  arrow_in_title     | "# Draw --> play"          | true              | false
+  later_comment      | "<!-- b -->"               | false             | true
+  pinned_heading     | "# b <!-- pinned -->"      | true              | true
+  above_underline    | "Draw --> play\nmore\n---" | true              | false
+  ending_title       | "Go -->\n==="              | true              | false
+  pinned_title       | "b <!-- pinned -->\n---"   | true              | true
+  comment_above_rule | "<!-- b -->\n---"          | false             | true
 }
 
 // Rule 1.
@@ -434,15 +443,31 @@ test "a comment hides a section only if it's plainly meant to" (passages: List<P
   meets_another_off_margin = ending.has_opener and not opening.text.starts_with("<!--")
   if (hides_heading and is_suspect) or meets_another_off_margin {
     expect parse(source) fails :comment(3)
+  } else if ending is :above_underline {
+    expect titles(source) == ["First", "play more", "Last"]
   } else {
     expect titles(source) == ["First", "Last"]
   }
 }
 
+test "what's left open doesn't hide an underlined heading" {
+  expect parse("Setup <!-- pinned ->\n=====\nDraw --> play.") fails :comment(1)
+  expect parse("# a\n<!-- pinned ->\nb <!-- pinned -->\n---") fails :comment(2)
+  expect parse("# a\n- ```\n  b\nc\n===\n```text\nd\n```") fails :code_block(2)
+}
+
+test "a comment or a code block that's closed may be beside an underline" {
+  expect pins("# a\n\n<!-- pinned:\nfirst -->\nb\n===") == [false, true]
+  expect pins("# a\n<!-- pinned:\n\nfirst -->\n---") == [true]
+  expect titles("a <!-- b\nc --> d\n===\n# e <!-- f\ng -->\nh\n---") == ["a  d", "e", "h"]
+  expect titles("# a\n- b <!--\n  c\n  ---\n  -->") == ["a"]
+  expect titles("# a\n1. b\n  ```\n  c: d\n  ---\n  ```") == ["a"]
+}
+
 test "a comment that's left open hides no section by ending in a code block" {
   (opening, example) = each(("Deal. <!-- check", "a --> b"), ("<!-- check", "<!-- pinned -->"))
   code = "```text\n{example}\n```"
-  expect parse("# a\n{opening}\n{code}\n# b\n{code}") fails :comment(2)
+  expect parse("# a\n{opening}\n{code}\n{each("# b", "b\n===")}\n{code}") fails :comment(2)
   expect parse("# a\n{opening}\n```\n# b\n{example}") fails :comment(2)
   expect titles("# a\nb <!--\n```\n-->\n# c\n{code}\n# d") == ["a", "c", "d"]
 }
