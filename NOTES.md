@@ -74,6 +74,8 @@
   in a list item, count as never closed if a heading outside that block or item comes first.
 - A comment of several lines counts as never closed if another opens on a later line of it, unless
   its first line begins with `<!--`. So does one that opens in a heading and reaches the next.
+- A comment hides a heading if it hides any of its title or its underline, unless it opens and ends
+  within that title.
 - A comment that follows a list marker or another comment doesn't begin its line.
 - A comment hides no heading in a code block that it holds whole. If it ends inside one, it also
   hides the headings that the leftover fence would turn into code.

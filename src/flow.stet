@@ -121,3 +121,20 @@ fn Flow.pass(edit self, line: Str) {
   @containers.append(opened)
   @has_paragraph = is_text and not has_code_indent(rest)
 }
+
+// Follows only the paragraphs that begin outside the block that has this margin.
+fn Flow.pass_if_outside(edit self, line: Str, margin: Size) {
+  if @has_paragraph or not has_indent(line, margin) { @pass(line) }
+}
+
+// Returns the level of the underline that ends the open paragraph, if these lines come next.
+fn Flow.underline_ahead(self, lines: [Str]) -> Level? {
+  var flow = copy self
+  for line in lines {
+    if not flow.is_in_outer_paragraph() { break }
+    if flow.underline(line) is some(level) { return level }
+    flow.pass(line)
+  }
+
+  none
+}

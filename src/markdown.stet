@@ -177,15 +177,17 @@ fn Reader.read_code_block(edit self, opener: Str, fence: Fence) -> Text {
   opened_at = @line_number
   @track_list(opener)
   margin = @margin(opener)
-  var code = ""
+  var code = "", outside = Flow {}
   loop {
     line = @next_line() else fail Unclosed.code_block(opened_at)
     if closes_fence(line, fence) { return code }
     quoted = unquote(line)
-    if quoted.depth < fence.quote_depth or is_heading_outside(line, margin) {
-      fail Unclosed.code_block(opened_at)
-    }
+    has_left_block = quoted.depth < fence.quote_depth
+      or is_heading_outside(line, margin)
+      or outside.underline(line) is not none
+    if has_left_block { fail Unclosed.code_block(opened_at) }
 
+    outside.pass_if_outside(line, margin)
     code.add("{if fence.quote_depth > 0 { quoted.text } else { line }}\n")
   }
 }
@@ -264,18 +266,22 @@ fn Reader.read_long_comment(edit self, opener: Str, rest: Str) -> Text {
 
   opened_at = @line_number
   before = @lines[opened_at - 1].trim_suffix(rest)
-  var comment: Text = rest
+  var comment: Text = rest, outside = Flow {}
   loop {
     line = @next_line() else fail Unclosed.comment(opened_at)
-    if @cuts_off_comment(opener, line) { fail Unclosed.comment(opened_at) }
+    if @cuts_off_comment(opener, line) or outside.underline(line) is not none {
+      fail Unclosed.comment(opened_at)
+    }
+
+    if has_code_indent(opener) { outside.pass_if_outside(line, @margin(opener)) }
     (inside, _) = line.cut_text("-->")
     comment.add("\n{inside}")
     if line.contains("-->") { break }
   }
 
-  if not may_hide_headings(before, comment) and not @hidden_headings(opened_at).is_empty() {
-    fail Unclosed.comment(opened_at)
-  }
+  is_left_open = @ends_in_title(outside)
+    or (not may_hide_headings(before, comment) and @hides_heading(opened_at))
+  if is_left_open { fail Unclosed.comment(opened_at) }
 
   comment
 }
@@ -372,9 +378,16 @@ fn Reader.read_block(edit self, line: Str) -> Block {
 
   start = @line_number - 1
   VisibleLine { text, shown, has_pin } = @strip_comments(line)
-  written = @lines[start..@line_number].join(" ")
+  own_lines = @lines[start..@line_number]
+  written = own_lines.join(" ")
   heading = parse_heading(text) else {
     @flow.pass(written)
+
+    // A blank line ends a paragraph even in a comment, so what's above it joins no title below.
+    if written.trim_end().ends_with("-->") and own_lines.any(own => own.is_blank()) {
+      @flow.pass("")
+    }
+
     role: Role = if @flow.is_in_outer_paragraph() { :paragraph_line(text) } else { :other }
     stands_apart = start > 0 and @lines[start - 1].is_blank() and is_one_comment(written)
     return Block { text: "{shown}\n", is_blank: text.is_blank(), has_pin, stands_apart, role }

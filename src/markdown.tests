@@ -390,6 +390,12 @@ test "what's left open is refused, whatever the later sections hold" (
   opener = if place.may_open_code { each("<!--", "```", "~~~") } else { "<!--" }
   indent = each("", " ")
   heading = each("{indent}# c", "\n{indent}c\n===", "\n{indent}c --> d\n   ---")
+
+  // A comment that begins its line, and ends at no other comment, may hide a section on purpose.
+  if heading.contains("-->") and opener == "<!--" and place is :below_item | :later_in_item {
+    return
+  }
+
   later = fillers.map(filler => "{heading}\n{filler.text}\n").join("")
   expect parse("# a\n{place.before}{opener}\n{later}") fails Unclosed(_)
 }
@@ -460,6 +466,7 @@ test "a comment or a code block that's closed may be beside an underline" {
   expect pins("# a\n\n<!-- pinned:\nfirst -->\nb\n===") == [false, true]
   expect pins("# a\n<!-- pinned:\n\nfirst -->\n---") == [true]
   expect titles("a <!-- b\nc --> d\n===\n# e <!-- f\ng -->\nh\n---") == ["a  d", "e", "h"]
+  expect titles("# a\nb <!-- c\n\nd -->\n---\ne <!--\n\n-->\nf\n===") == ["a", "f"]
   expect titles("# a\n- b <!--\n  c\n  ---\n  -->") == ["a"]
   expect titles("# a\n1. b\n  ```\n  c: d\n  ---\n  ```") == ["a"]
 }
