@@ -157,6 +157,12 @@ table Piece | text: Str {
   tab       | "\t"
   item      | "- "
   new_quote | "\n> "
+  equals    | "\n="
+  dashes    | "\n----"
+  number    | "2. "
+  bar       | "|"
+  star      | "*"
+  pinned    | "pinned"
   word      | "é"
   backtick  | "`"
   fence     | "```"
@@ -521,6 +527,11 @@ test "what only looks like front matter is ordinary text" {
   expect titles("---\na: b\n# c") == ["(opening)", "c"]
 }
 
+// A title is printed as written, so an address does show in a paragraph that's underlined.
+fn as_shown(book: Rulebook) -> List<Section> {
+  book.sections.map(section => Section { ..section, title: section.shown_title else section.title })
+}
+
 // Rule 7.
 test "an address changes nothing, whatever markup is on the lines after it" (
   pieces: List<Piece>,
@@ -530,7 +541,7 @@ test "an address changes nothing, whatever markup is on the lines after it" (
   before = "# a\n{filler.text}\n\n{each("", "- ", "!", "<!-- b --> ")}[c]"
   after = "\n{pieces.map(piece => piece.text).join("")}"
   book = parse("{before}(x){after}") catch Unclosed(_) { return }
-  expect parse("{before}({address}){after}") == book
+  expect as_shown(parse("{before}({address}){after}")) == as_shown(book)
 }
 
 // Rule 8.
