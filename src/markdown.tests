@@ -104,6 +104,10 @@ test "an indented line is code, unless it continues a paragraph or a list" {
   expect body("1. b\n\n    [c](x)\n\nd\n\n    [e](x)") == "1. b\n\n    c\n\nd\n\n    [e](x)\n"
 }
 
+test "a heading whose comment wraps doesn't run on into the text below it" {
+  expect parse("# a <!-- b\nc -->\n\t[d](x)").sections[0].body == "\t[d](x)\n"
+}
+
 test "a link neither makes nor loses a section" {
   expect titles("[](x)\n# [a](x)\n[# b](x)\n[~~~](x)") == ["(opening)", "[a](x)"]
 }
