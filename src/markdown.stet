@@ -394,6 +394,7 @@ fn Reader.read_block(edit self, line: Str) -> Block {
   }
 
   @flow.pass(text)
+  @masked_lines = Map()
   shown_title = if shown == text { none } else { parse_heading(shown)?.title }
   Block { heading, shown_title, has_pin }
 }
