@@ -46,6 +46,16 @@ def check_long_line(piece, uses_in_piece):
     assert f"new order: {uses_in_piece * 200_000}\n" in report
 
 
+def check_underlined(piece, titles_in_piece):
+    """Nor may the rest of the book be read again at each underline or wrapped comment."""
+    book = f"A\n===\n\n{piece * 50_000}\nB\n===\n"
+    report = subprocess.check_output([os.environ["PROGRAM"]], input=book, text=True, timeout=60)
+    assert len(report.split("\n\n")[0].splitlines()) == 3 + titles_in_piece * 50_000
+
+
+check_underlined("[a](b) <!-- c\nd --> e\n", titles_in_piece=0)
+check_underlined("- a\n---\n<!-- pinned\nb --> c\n", titles_in_piece=0)
+check_underlined("a\n===\n", titles_in_piece=1)
 check_long_line("[ship](#ship)<!-- ship --> \\`` ", uses_in_piece=1)
 check_long_line('[ship](ship "', uses_in_piece=2)
 check(size=2_000, chapter_size=1)
