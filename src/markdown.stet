@@ -412,7 +412,7 @@ fn front_matter_size(lines: [Str]) -> Size {
   // It stops at its first closing line, so it takes none of the rules below that.
   claim result == 0
     or (3 <= result <= lines.size and every at in 0..result {
-      at == 1 or (lines[at].trim_end() == "---") == (at == 0 or at == result - 1)
+      (lines[at].trim_end() == "---") == (at == 0 or at == result - 1)
     })
 
   [first, second, ..] = lines else return 0
