@@ -1,18 +1,11 @@
 # Notes
 
 ## Open questions about the spec
-- **What does bold text define if it has both words and an image?** A description is read apart from
-  the words around it, so here `**![sword](s.png) Attack**` defines both "sword" and "Attack". Every
-  other "sword" is then a use. It could define the words alone.
-- **Is a comment or a fence in an indented code block only text?** Markdown shows it as text. Here it
-  still counts, so that an indented `<!-- pinned -->` pins. If it would hide a heading outside the
-  block, the rulebook is refused.
-- **May siblings of different levels change places?** A `###` may be put after the `##` that was
-  written below it. Its hashes then have to change, or it becomes that section's subsection.
-- **Does `**this**` in code define a term?** Here it does, though no reader sees it in bold.
-- **How much more should the old module match?** It misses "points of interest" for
-  `**point of interest**`, "dice" for `**die**`, "setup" for `**1. Setup**`, and
-  `victory&nbsp;points`. It doesn't know where words end in scripts such as Chinese or Hindi.
+- **Should a comment that's left open be refused if it swallows only a pin?** In `<!-- to do`, a
+  blank line and `<!-- pinned -->`, the first comment ends at the pin's `-->`. It hides no heading,
+  so it's accepted, and nothing is pinned.
+- **Should dashes directly under HTML or a link's definition make a heading?** In Markdown `</div>`
+  and `[name]: address` aren't paragraphs. Here they're ordinary text, so they become titles.
 
 ## Rules that must always hold
 1. Every section of my rulebook appears exactly once, whichever way its heading is written. A
@@ -61,6 +54,7 @@
 - A title that's underlined is its lines, trimmed and joined by single spaces. It begins below any
   blank line, heading, rule, code, line of comments alone or table row (one that begins with `|`).
   An underline of either kind directly under one of those makes no heading.
+- A comment may wrap in an underlined title, unless it holds a blank line.
 - As in Markdown, text directly under a list item's or a quote's text is part of it, even with no
   indent or `>`. So it can't be an underlined heading.
 - Front matter's `---` lines may end in spaces, and its first word may hold digits, `-` and `_`.

@@ -66,6 +66,21 @@ A rulebook is Markdown, in UTF-8. NOTES.md has the finer points.
 - Other addresses are read as ordinary text, so their words can count as uses. That goes for bare
   addresses, reference links and HTML tags.
 
+### Limits to watch for
+- Bold text with words and an image defines each piece. `**![sword](s.png) Attack**` defines both
+  "sword" and "Attack", so every other "sword" is a use.
+- `**Bold**` in code defines a term, though no reader sees it in bold.
+- A comment or a fence still counts when it's indented as code, so an indented `<!-- pinned -->`
+  pins.
+- Siblings of different levels may change places. If a `###` is put after a `##`, change its level
+  when you move it, or it becomes that section's subsection.
+- A term matches only as whole words, with a regular English plural or singular of its last word. So
+  "points of interest" isn't a use of `**point of interest**`, nor "dice" of `**die**`, nor "setup"
+  of `**1. Setup**`. `victory&nbsp;points` is missed too, and so are terms in scripts such as
+  Chinese or Hindi, where it doesn't know where words end.
+- A comment that begins its line and is left open still hides the sections up to an arrow, as in
+  `a --> b`, if no other comment comes first. It looks just like one that's meant to.
+
 ## How it works
 The old Python module, legacy/rulebook_order.py, still counts the uses, and gives the old order,
 with the most cited sections first. It runs in a sandbox.
@@ -105,9 +120,9 @@ The proofs are about runs that finish. They don't rule out every panic, or limit
   to the next. Its parent is the nearest heading above it whose level is a smaller number. That the
   text that's read keeps a line's words is only tested.
 - A section is pinned just if it's the opening text, or a pin was found for it. A pin is for the
-  section that it's in, unless it stands apart directly above a heading, or is above all the sections.
-  Then it's for the next. Recognizing pins and whether they stand apart, comments, fences, block
-  quotes, line endings and titles is only tested.
+  section that it's in, unless it stands apart directly above a heading, or is above all the
+  sections. Then it's for the next. Recognizing pins and whether they stand apart, comments, fences,
+  block quotes, line endings and titles is only tested.
 
 **The report** (src/report.stet, src/main.stet):
 - It has one line for each section, in the new order, one for each score, and one for each reminder,
@@ -129,6 +144,9 @@ The proofs are about runs that finish. They don't rule out every panic, or limit
 - Finding and counting the terms, and the old order's ranking. Those are in Python.
 - That addresses don't count, and that brackets in bold hide no term. Both are tried on generated
   rulebooks whose uses are known. Pins, comments and fences are tried on ones whose outline is known.
+- Which comments are refused as never closed, on generated openings, contents and endings. That
+  front matter changes nothing, and that a section reads the same with either kind of heading, on
+  generated markup.
 - The report's wording and section numbers, against a plain writer's.
 - The circular groups, against a plain search. Whole books are also compared with the best of all
   allowed orders, up to 16 tangled siblings with pins among them.
