@@ -1,11 +1,9 @@
 # Notes
 
 ## Open questions about the spec
-- **Should a comment that's left open be refused if it swallows only a pin?** In `<!-- to do`, a
-  blank line and `<!-- pinned -->`, the first comment ends at the pin's `-->`. It hides no heading,
-  so it's accepted, and nothing is pinned.
-- **Should dashes directly under HTML or a link's definition make a heading?** In Markdown `</div>`
-  and `[name]: address` aren't paragraphs. Here they're ordinary text, so they become titles.
+- **Which line ending do reminders get in a book that mixes them?** Added endings match the book's
+  first, but moving sections can change which is first, and a second run mustn't change anything. So
+  a book that's already right, with its reminders in another of its own endings, is left as it is.
 
 ## Rules that must always hold
 1. Every section of my rulebook appears exactly once, whichever way its heading is written. A
@@ -19,6 +17,12 @@
 7. Changing only the address of a `[text](address)` link or image, in a section's text, never
    changes the report.
 8. The rules for links, images and round brackets in bold don't affect a rulebook that has none.
+9. The book that `--book` prints has every line of mine exactly once, in its own section, with no
+   changes but those that README.md lists. My file isn't changed.
+10. Read back, it has the report's sections in the report's order, with the same parents, pins,
+    definitions and uses. Its reminders are exactly the report's. Otherwise nothing is printed.
+11. Running `--book` on its own output changes nothing, unless it finds an order with a lower total.
+12. A book reads as if its old reminders weren't there, except for the line numbers in messages.
 
 ## Other rules
 - The order to beat is that of legacy/rulebook_order.py, which respects chapters and pins.
@@ -52,8 +56,9 @@
 - A heading in a fenced code block or a comment doesn't begin a section.
 - An underline may have three spaces before it at most, and any after, but no comment on its line.
 - A title that's underlined is its lines, trimmed and joined by single spaces. It begins below any
-  blank line, heading, rule, code, line of comments alone or table row (one that begins with `|`).
-  An underline of either kind directly under one of those makes no heading.
+  blank line, heading, rule, code, line of comments alone, or line that begins with `|`, `</` or a
+  link's definition. An underline of either kind directly under one of those makes no heading.
+- A link's definition is `[name]:`, where the name isn't blank and has no unescaped square bracket.
 - A comment may wrap in an underlined title, unless it holds a blank line.
 - As in Markdown, text directly under a list item's or a quote's text is part of it, even with no
   indent or `>`. So it can't be an underlined heading.
@@ -68,10 +73,22 @@
   in a list item, count as never closed if a heading outside that block or item comes first.
 - A comment of several lines counts as never closed if another opens on a later line of it, unless
   its first line begins with `<!--`. So does one that opens in a heading and reaches the next.
+- A comment counts as never closed if a pin opens anywhere inside it, even on its first line.
 - A comment hides a heading if it hides any of its title or its underline, unless it opens and ends
   within that title.
 - A comment that follows a list marker or another comment doesn't begin its line.
 - A comment hides no heading in a code block that it holds whole. If it ends inside one, it also
   hides the headings that the leftover fence would turn into code.
 - Code in any number of backticks, on one line, holds no comment or pin.
-- Control characters in titles and terms are printed as U+FFFD.
+- Control characters in titles and terms are printed as U+FFFD, in reminder lines too. `--book`
+  leaves those in my own lines alone.
+- A line of nothing but spaces, of any kind, is blank.
+- An old reminder isn't indented. Tabs after it count as trailing spaces.
+- Old reminders that follow one another below a heading each take a blank line with them. So do
+  those at the top of the book, even if it has no opening text, or front matter follows them.
+- An old reminder's line ending doesn't count as the book's first.
+- For repeated bold, code is a fenced block, an indented block or text in backticks. Bold is left
+  whole if either of its marks is in code or is touched, on the line as it's written.
+- Italics stay nested in repeated bold: `***ship***` becomes `*__ship__*`, and `**sea *lane***`
+  becomes `__sea *lane*__`.
+- `--book` refuses to gain, lose or move a definition even if nothing uses its term.
