@@ -3,11 +3,17 @@ part of markdown
 
 fn is_in_word(char: Char) -> Bool { unicode.is_letter(char) or unicode.is_digit(char) }
 
-// `comment` begins with its "<!--".
+// `comment` may be given with or without its "<!--".
 fn is_pin(comment: Str) -> Bool {
   words = unicode.trim_where(comment.trim_prefix("<!--"), char => char == '-' or char.is_space())
   (first_word, _) = unicode.split_prefix_where(words, is_in_word)
   first_word.equals_no_case_ascii("pinned")
+}
+
+// Such a comment was left open, and ends at the pin's "-->".
+fn swallows_pin(comment: Str) -> Bool {
+  comment.trim_prefix("<!--").cut_text("<!--").1 is some(inner)
+    and inner.split_text("<!--").any(is_pin)
 }
 
 fn is_one_comment(text: Str) -> Bool {

@@ -316,12 +316,14 @@ fn Reader.strip_comments(edit self, line: Str) -> VisibleLine {
     if not rest.starts_with("<!--") { panic("a mask leaves each byte in its place") }
 
     prove @line_number == old @line_number or may_leave_comment_open(@lines, @line_number - 1)
+    opened_at = @line_number
     var comment: Text = rest.cut_text("-->").0
     if not rest.contains("-->") {
       comment = @read_long_comment(line, rest)
       rest = @lines[@line_number - 1]
     }
 
+    if swallows_pin(comment) { fail Unclosed.comment(opened_at) }
     if is_pin(comment) { visible.has_pin = true }
     rest = rest.cut_text("-->").1 else panic("the comment ends on this line")
     @mask_links(rest)

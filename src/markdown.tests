@@ -466,6 +466,23 @@ test "a comment hides a section only if it's plainly meant to" (passages: List<P
   }
 }
 
+// Rule 3.
+test "a comment that ends at a pin's end is refused, though it hides no heading" {
+  wording = each(Wording.all)
+  opening = each("<!-- to do", "<!-- pinned ->", "<!-- a <!-- b")
+  source = "# a\n{opening}{each(" ", "\n", "\n\n")}{wording.text}\n\n# b"
+  if wording.is_pin {
+    expect parse(source) fails :comment(2)
+  } else {
+    expect titles(source) == ["a", "b"]
+  }
+}
+
+test "the comment that swallows a pin is the one that's named" {
+  expect parse("# a\n<!-- b\n--> c <!-- d <!-- pinned -->") fails :comment(3)
+  expect parse("# a <!-- b <!-- pinned <!-- c -->") fails :comment(1)
+}
+
 test "what's left open doesn't hide an underlined heading" {
   expect parse("Setup <!-- pinned ->\n=====\nDraw --> play.") fails :comment(1)
   expect parse("# a\n<!-- pinned ->\nb <!-- pinned -->\n---") fails :comment(2)
