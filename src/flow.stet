@@ -31,11 +31,15 @@ fn without_leading_comments(line: Str) -> Str {
   text
 }
 
+// Whether the text begins with a table's row, a closing HTML tag or a link's definition.
+fn begins_other_markup(text: Str) -> Bool {
+  text.starts_with("|") or text.starts_with("</") or links.begins_with_definition(text)
+}
+
 // Whether a paragraph could hold this line, which is without the marks of its lists and quotes.
 fn is_paragraph_text(line: Str) -> Bool {
   text = without_leading_comments(line)
-  is_table_row = text.trim_start().starts_with("|")
-  is_prose(text) and not is_rule(text) and not is_table_row
+  is_prose(text) and not is_rule(text) and not begins_other_markup(text.trim_start())
 }
 
 fn expand_tabs(line: Str) -> Text {

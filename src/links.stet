@@ -31,6 +31,18 @@ fn is_escape(text: Str, at: Size) -> Bool {
   text[at] == '\\' and text.get(at + 1) is some(mark) and "\\[]()!`\"'".bytes.has(mark)
 }
 
+// Whether the line begins with "[name]:".
+pub fn begins_with_definition(line: Str) -> Bool {
+  if not line.starts_with("[") { return false }
+
+  var end = 1
+  while line.get(end) is some(byte) and byte is not '[' | ']' {
+    end += if is_escape(line, end) { 2 } else { 1 }
+  }
+
+  line[end..].starts_with("]:") and not line[1..end].is_blank()
+}
+
 // Returns, for each byte, the size of the address that could begin there, with its round brackets.
 // It works backward, so that a line full of unclosed brackets isn't read again for each of them.
 fn address_sizes(text: Str) -> List<Size?> {

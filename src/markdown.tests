@@ -242,6 +242,8 @@ table Above         | text: Str                        | is_fresh_start: Bool {
   long_comment      | "<!--\n- a\n-->"                 | true
   comment_in_item   | "- a\n  <!-- b -->"              | true
   table_row         | "a\n| b |"                       | true
+  closing_tag       | "<div>\na\n</div>"               | true
+  link_definition   | "a\n [b c]: d.png"               | true
   fenced            | "a\n```\n- b\n```"               | true
   fenced_item       | "- ~~~\n  a\n  ~~~"              | true
   code              | "    a"                          | true
@@ -280,6 +282,9 @@ test "an underline makes no heading of anything but a paragraph" {
     "a\n<!-- b -->",
     "<!-- b\nc -->",
     "a\n | b |",
+    "a\n  </div> b",
+    "[map]: map.png",
+    "a\n[é\\]]:",
     "    a",
     "\ta",
     "```\na\n===\n```",
@@ -294,6 +299,21 @@ test "an underline makes no heading of anything but a paragraph" {
 
   underline = each("---", "===")
   expect titles("# c\n{underline}\n\n{text}\n{underline}") == ["c"]
+}
+
+test "what only looks like a closing tag or a link's definition may be a title" {
+  title = each(
+    "<b>a</b>",
+    "< /a",
+    "[a]",
+    "[a] : b",
+    "[a](b): c",
+    "[ ]: a",
+    "[a\\]: b",
+    "a [b]: c",
+    "[![a](b]:)](c)",
+  )
+  expect titles("{title}\n---") == [title]
 }
 
 test "an underline has one kind of mark, and nothing else" {
