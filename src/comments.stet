@@ -39,6 +39,7 @@ data Skimmed {
 fn Reader.skim(edit self) -> Skimmed {
   var skimmed = Skimmed {}
   while @next_line() is some(line) {
+    if is_reminder(line) { continue }
     if not @flow.is_in_outer_paragraph() { skimmed.is_same_paragraph = false }
     if skimmed.open_fence is none and opening_fence(line) is some(fence) {
       opened_at = @line_number
@@ -73,7 +74,7 @@ fn stray_fence_hides_heading(lines: [Str], hidden: Fence) -> Bool {
 // `flow` has passed the comment's lines as text.
 fn Reader.ends_in_title(self, flow: Flow) -> Bool {
   (inside, after) = @lines[@line_number - 1].trim().cut_text("-->")
-  below = @lines[@line_number..]
+  below = @lines[reminders.skip(@lines, @line_number, is_at_top: false)..]
 
   // A line that only finishes a comment may well have a rule or a title directly below it.
   only_finishes = after == "" and not inside.contains("<!--")

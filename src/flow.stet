@@ -137,7 +137,7 @@ fn Flow.underline_ahead(self, lines: [Str]) -> Level? {
   for line in lines {
     if not flow.is_in_outer_paragraph() { break }
     if flow.underline(line) is some(level) { return level }
-    flow.pass(line)
+    if not is_reminder(line) { flow.pass(line) }
   }
 
   none

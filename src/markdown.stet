@@ -4,6 +4,7 @@ part comments, flow
 import unicode
 import ./links
 import ./outline { Block, Heading, Level, Role }
+import ./reminders { are_reminders, is_reminder }
 import ./rulebook { Rulebook }
 import ./underlines
 
@@ -148,6 +149,8 @@ type Reader {
   is_in_list: Bool = false,
   // This is as it was before the block that's being read.
   flow: Flow = Flow {},
+  // Whether the line above that block is blank, old reminders aside.
+  is_below_blank: Bool = false,
 }
 
 fn Reader.next_line(edit self) -> Str? {
@@ -207,6 +210,12 @@ fn Reader.begin_paragraph(edit self, rest: Str) -> List<u8> {
     var flow = copy @flow
     flow.pass(rest)
     for next in @lines[@line_number..] {
+      // All that an old reminder can do to the lines around it is to end a comment.
+      if is_reminder(next) {
+        paragraph.add("\n-->")
+        continue
+      }
+
       Quoted { depth, text } = unquote(next)
       if not is_prose(next) or has_list_marker(next) or depth > first.depth { break }
       if flow.underline(next) is not none { break }
@@ -220,6 +229,10 @@ fn Reader.begin_paragraph(edit self, rest: Str) -> List<u8> {
   links.mask(paragraph)
 }
 
+fn mask_after_comment(line: Str) -> List<u8> {
+  links.mask(line.cut_text("-->").1 else panic("a comment can end on this line"))
+}
+
 // Masks the links in `rest`, which ends the line just read, unless that was done with its
 // paragraph.
 fn Reader.mask_links(edit self, rest: Str) {
@@ -227,7 +240,12 @@ fn Reader.mask_links(edit self, rest: Str) {
 
   @masked_lines = Map()
   paragraph = @begin_paragraph(rest)
-  for below, line in paragraph.split('\n').list() { @masked_lines[@line_number + below] = line }
+  for below, line in paragraph.split('\n').list() {
+    number = @line_number + below
+    written = @lines[number - 1]
+    was_left_out = below > 0 and is_reminder(written)
+    @masked_lines[number] = if was_left_out { mask_after_comment(written) } else { line }
+  }
 }
 
 fn Reader.masked(self, rest: Str) -> [u8] { @masked_lines[@line_number].last_items(rest.size) }
@@ -391,7 +409,7 @@ fn Reader.read_block(edit self, line: Str) -> Block {
     }
 
     role: Role = if @flow.is_in_outer_paragraph() { :paragraph_line(text) } else { :other }
-    stands_apart = start > 0 and @lines[start - 1].is_blank() and is_one_comment(written)
+    stands_apart = @is_below_blank and is_one_comment(written)
     return Block { text: "{shown}\n", is_blank: text.is_blank(), has_pin, stands_apart, role }
   }
 
@@ -409,46 +427,75 @@ fn begins_with_key(line: Str) -> Bool {
   key.chars.any(is_in_word) and rest.starts_with(":")
 }
 
-// Returns how many lines the front matter takes, or 0 if there's none.
-fn front_matter_size(lines: [Str]) -> Size {
+// Returns the lines that the front matter takes, if there is any. Old reminders can come only
+// before its second line, since until then it isn't known to be front matter.
+fn find_front_matter(lines: [Str]) -> List<Size> {
   // It stops at its first closing line, so it takes none of the rules below that.
-  claim result == 0
-    or (3 <= result <= lines.size and every at in 0..result {
-      (lines[at].trim_end() == "---") == (at == 0 or at == result - 1)
-    })
+  claim result.is_empty() or is_front_matter(lines, result)
 
-  [first, second, ..] = lines else return 0
-  if not is_front_matter_edge(first) or not begins_with_key(second) { return 0 }
-  for at in 2..lines.size {
-    if is_front_matter_edge(lines[at]) { return at + 1 }
+  first = reminders.skip(lines, 0, is_at_top: true)
+  if first == lines.size or not is_front_matter_edge(lines[first]) { return [] }
+  second = reminders.skip(lines, first + 1, is_at_top: false)
+  if second == lines.size or not begins_with_key(lines[second]) { return [] }
+  for last in second + 1..lines.size {
+    if is_front_matter_edge(lines[last]) {
+      return [first] + List.filled_by(last + 1 - second, below => second + below)
+    }
   }
 
-  0
+  []
 }
 
-// `edges` has the line at which each block begins, and then the line after the last.
-data Reading { blocks: List<Block>, edges: ProofOnly<List<Size>> }
+spec fn is_front_matter(lines: [Str], taken: [Size]) -> Bool {
+  taken.size >= 3 and every index, at in taken {
+    at < lines.size
+      and are_reminders(lines, if index == 0 { 0 } else { taken[index - 1] + 1 }, at)
+      and (lines[at].trim_end() == "---") == (index == 0 or index == taken.size - 1)
+  }
+}
 
-// No line below the front matter is passed over, or read twice.
+// The lines that a block was read from.
+data Origin { start: Size, end: Size }
+
+// There's an origin for each block.
+data Reading { front_matter: List<Size>, blocks: List<Block> = [], origins: List<Origin> = [] }
+
+// The line after the front matter and this many blocks.
+spec fn end_after(reading: Reading, blocks: Int) -> Int {
+  reading.origins.get(blocks - 1)?.end else ((reading.front_matter.last() else -1) + 1)
+}
+
+// No line below the front matter is read twice, and only old reminders are passed over.
 spec fn covers(reading: Reading, lines: [Str], end: Int) -> Bool {
-  reading.edges.size == reading.blocks.size + 1
-    and reading.edges.first() == front_matter_size(lines)
-    and reading.edges.last() == end
-    and every at, block in reading.blocks {
-      is_reading_of(block, lines, reading.edges[at], reading.edges[at + 1])
+  reading.origins.size == reading.blocks.size
+    and are_reminders(lines, end_after(reading, reading.blocks.size), end)
+    and every at, origin in reading.origins {
+      are_reminders(lines, end_after(reading, at), origin.start)
+        and is_reading_of(reading.blocks[at], lines, origin.start, origin.end)
+        and not is_reminder(lines[origin.start])
     }
 }
 
 fn read_blocks(lines: [Str]) -> Reading {
-  claim if succeeds { covers(result, lines, lines.size) }
+  claim if succeeds {
+    result.front_matter == find_front_matter(lines) and covers(result, lines, lines.size)
+  }
 
-  var reader = Reader { lines, line_number: front_matter_size(lines) }
-  var reading = Reading { blocks: [], edges: proof_only([reader.line_number]) }
+  var reading = Reading { front_matter: find_front_matter(lines) }, is_at_top = true
+  top = (reading.front_matter.last() else -1) + 1
+  var reader = Reader { lines, line_number: reminders.skip(lines, top, is_at_top) }
   while reader.next_line() is some(line) {
     invariant covers(reading, lines, reader.line_number)
 
-    reading.blocks.push(reader.read_block(line))
-    reading.edges = proof_only(reading.edges + [reader.line_number])
+    start = reader.line_number - 1
+    block = reader.read_block(line)
+    ends_heading = block.heading is not none or block.role is :underline(_)
+    reading.blocks.push(block)
+    reading.origins.push(Origin { start, end: reader.line_number })
+
+    reader.is_below_blank = line.is_blank()
+    is_at_top = ends_heading or (is_at_top and reader.is_below_blank)
+    reader.line_number = reminders.skip(lines, reader.line_number, is_at_top)
   }
 
   reading
