@@ -2,6 +2,7 @@
 part comments, flow
 
 import unicode
+import ./lines { split, without_ending, without_mark }
 import ./links
 import ./outline { Block, Heading, Level, Role }
 import ./reminders { are_reminders, is_reminder }
@@ -455,7 +456,7 @@ spec fn is_front_matter(lines: [Str], taken: [Size]) -> Bool {
 }
 
 // The lines that a block was read from.
-data Origin { start: Size, end: Size }
+pub data Origin { start: Size, end: Size }
 
 // There's an origin for each block.
 data Reading { front_matter: List<Size>, blocks: List<Block> = [], origins: List<Origin> = [] }
@@ -501,11 +502,27 @@ fn read_blocks(lines: [Str]) -> Reading {
   reading
 }
 
-// In Markdown, a carriage return ends a line by itself too.
-fn lines_of(source: Str) -> List<Str> {
-  var lines = List<Str>()
-  for line in source.trim_prefix("\u{feff}").lines() { lines.append(line.split('\r').list()) }
-  lines
+fn lines_of(source: Str) -> List<Str> { split(without_mark(source)).map(without_ending) }
+
+// A rulebook, and where its parts are in its file. The old reminders are the lines that are neither
+// in the front matter nor in a block's origin.
+pub data Document {
+  book: Rulebook,
+  front_matter: List<Size>,
+  blocks: List<Block>,
+  origins: List<Origin>,
+}
+
+pub fn read(source: Str) -> Document {
+  claim if succeeds {
+    result.blocks == underlines.make_headings(read_blocks(lines_of(source)).blocks)
+      and outline.is_outline_of(result.book, result.blocks)
+  }
+
+  reading = read_blocks(lines_of(source))
+  blocks = underlines.make_headings(reading.blocks)
+  book = outline.gather(blocks)
+  Document { book, front_matter: reading.front_matter, blocks, origins: reading.origins }
 }
 
 pub fn parse(source: Str) -> Rulebook {
@@ -513,5 +530,5 @@ pub fn parse(source: Str) -> Rulebook {
     outline.is_outline_of(result, underlines.make_headings(read_blocks(lines_of(source)).blocks))
   }
 
-  outline.gather(underlines.make_headings(read_blocks(lines_of(source)).blocks))
+  read(source).book
 }

@@ -2,7 +2,7 @@
 import ./rulebook { Rulebook, Section }
 
 pub type Level = Int where 1 <= it <= 6
-pub data Heading { level: Level, title: Text }
+pub data Heading { level: Level, title: Text, is_underlined: Bool = false }
 
 // The part that a line could play in an underlined heading. A paragraph in a list or a quote has
 // none.
@@ -22,7 +22,7 @@ pub data Block {
 }
 
 // A pin in such a block is for the heading below it, and not for the section that it's in.
-fn leads_heading(blocks: [Block], at: Int) -> Bool {
+pub fn leads_heading(blocks: [Block], at: Int) -> Bool {
   blocks.get(at)?.stands_apart == true and blocks.get(at + 1)?.heading is not none
 }
 
@@ -130,7 +130,7 @@ fn make_section(blocks: [Block], start: Int, end: Int, is_first: Bool, parent: S
   Section { title: first.heading?.title, shown_title: first.shown_title, parent, is_pinned, body }
 }
 
-fn find_starts(blocks: [Block]) -> List<Int> {
+pub fn find_starts(blocks: [Block]) -> List<Int> {
   claim result == range_list(0, blocks.size).filter(at => begins_section(blocks, at))
 
   first = blocks.find_where(block => not block.is_blank)

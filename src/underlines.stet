@@ -42,7 +42,8 @@ fn as_heading(lines: [Block], underline: Block) -> Block {
   title = written.join(" ")
   shown = lines.map(line => line.text.trim()).join(" ")
   shown_title: Text? = if shown == title { none } else { shown }
-  Block { heading: Heading { level, title }, shown_title, has_pin: lines[0].has_pin }
+  heading = Heading { level, title, is_underlined: true }
+  Block { heading, shown_title, has_pin: lines[0].has_pin }
 }
 
 // The first line of each underlined paragraph takes the whole title, and the rest keep only their

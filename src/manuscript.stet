@@ -1,0 +1,97 @@
+// Cuts a rulebook's file into the lines that each section takes with it when it moves.
+import ./lines { ending_of, split, without_mark }
+import ./markdown { Document, Origin }
+import ./outline { Block, Level }
+
+// A section as it was written, without its subsections. Each line has its ending.
+pub data Passage {
+  lines: List<Text>,
+  // Any lines above the heading are its pin. The opening text's heading takes no lines.
+  heading_start: Size,
+  heading_end: Size,
+  level: Level?,
+  is_underlined: Bool,
+  // Where the section begins in the file, for messages.
+  line_number: Int,
+} where heading_start <= heading_end <= lines.size
+
+// All of a file but its old reminders.
+pub data Manuscript {
+  // Whatever comes before the first section.
+  preamble: Text,
+  passages: List<Passage>,
+  // Each kind of line ending that it has, beginning with the first.
+  endings: List<Text>,
+} where endings.size > 0
+
+// Returns the first block that moves with the section that begins at `start`.
+fn first_block(blocks: [Block], start: Int) -> Int {
+  if blocks[start].heading is none { return 0 }
+  has_pin_above = outline.leads_heading(blocks, start - 1) and blocks[start - 1].has_pin
+  if has_pin_above { start - 1 } else { start }
+}
+
+// Returns the block after the heading that begins at `start`.
+fn after_heading(blocks: [Block], start: Int) -> Int {
+  if blocks[start].heading?.is_underlined != true { return start + 1 }
+  title_size = blocks[start..].find_where(block => block.role is :underline(_))
+    else panic("the heading is underlined")
+  start + title_size + 1
+}
+
+fn line_indexes(origins: [Origin]) -> List<Size> {
+  var indexes = List<Size>()
+  for origin in origins {
+    for at in origin.start..origin.end { indexes.push(at) }
+  }
+
+  indexes
+}
+
+fn count_lines(origins: [Origin]) -> Size { origins.sum(origin => origin.end - origin.start) }
+
+fn with_ending(line: Str, ending: Str) -> Text {
+  if ending_of(line) == "" { line + ending } else { line }
+}
+
+// The passage begins at the block `first`, and its section at the block `start`.
+fn Passage.of(document: Document, take lines: List<Text>, first: Int, start: Int) -> Passage {
+  Document { blocks, origins, .. } = document
+  heading = blocks[start].heading
+  (from, to) = if heading is none { (first, first) } else { (start, after_heading(blocks, start)) }
+  Passage {
+    lines,
+    heading_start: count_lines(origins[first..from]),
+    heading_end: count_lines(origins[first..to]),
+    level: heading?.level,
+    is_underlined: heading?.is_underlined == true,
+    line_number: origins[start].start + 1,
+  }
+}
+
+// `document` is what was read from `source`.
+pub fn Manuscript.of(source: Str, document: Document) -> Manuscript {
+  Document { front_matter, blocks, origins, .. } = document
+  text = without_mark(source)
+  lines = split(text)
+
+  var endings = List<Text>()
+  for at in front_matter + line_indexes(origins) {
+    if ending_of(lines[at]) != "" { endings.push_unique(ending_of(lines[at])) }
+  }
+
+  if endings.is_empty() { endings.push("\n") }
+
+  starts = outline.find_starts(blocks)
+  cuts = starts.map(start => first_block(blocks, start)) + [blocks.size]
+  var preamble: Text = source.trim_suffix(text)
+  for at in front_matter + line_indexes(origins[..cuts[0]]) { preamble.add(lines[at]) }
+
+  passages = List.filled_by(starts.size, section => {
+    own = origins[cuts[section]..cuts[section + 1]]
+    own_lines = line_indexes(own).map(at => with_ending(lines[at], endings[0]))
+    Passage.of(document, own_lines, cuts[section], starts[section])
+  })
+
+  Manuscript { preamble, passages, endings }
+}
