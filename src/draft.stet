@@ -1,0 +1,82 @@
+// Puts a manuscript's sections in a new order, with the few edits that moving them calls for.
+import ./manuscript { Manuscript, Passage }
+import ./outline { Level }
+import ./rulebook { Rulebook }
+
+// Returns the level at which each section in `order` is printed. A heading that was deeper than the
+// sibling before it would become that sibling's subsection.
+fn printed_levels(passages: [Passage], book: Rulebook, order: [Size]) -> List<Level?> {
+  var levels = List<Level?>(), latest_child = Map<Size?, Level?>()
+  for section in order {
+    parent = book.sections[section].parent
+    var level = passages[section].level
+    if level is some(written) and latest_child.get(parent) is some(some(before)) {
+      level = min(written, before)
+    }
+
+    latest_child[parent] = level
+    levels.push(level)
+  }
+
+  levels
+}
+
+// Returns the line and the byte of a heading's first hash. Comments may come before it.
+fn find_first_hash(passage: Passage) -> (Size, Size) {
+  var is_in_comment = false
+  for line in passage.heading_start..passage.heading_end {
+    bytes = passage.lines[line].bytes
+    for at, byte in bytes {
+      if byte == '#' and not is_in_comment { return (line, at) }
+      if bytes[at..].starts_with("<!--") { is_in_comment = true }
+      if bytes[at..].starts_with("-->") { is_in_comment = false }
+    }
+  }
+
+  panic("a heading that isn't underlined has a hash")
+}
+
+fn raise_heading(edit passage: Passage, steps: Int) {
+  for _ in 0..steps {
+    if passage.is_underlined {
+      underline = passage.heading_end - 1
+      passage.lines[underline] = passage.lines[underline].replace("-", "=")
+    } else {
+      (line, at) = find_first_hash(passage)
+      passage.lines[line] = passage.lines[line][..at] + passage.lines[line][at + 1..]
+    }
+  }
+}
+
+// Whether the section at `place` could run on into one that it wasn't written above.
+fn needs_blank_line(passage: Passage, order: [Size], place: Size) -> Bool {
+  order.get(place + 1) is some(next)
+    and next != order[place] + 1
+    and passage.lines.last()?.is_blank() == false
+}
+
+// Returns the manuscript with its passages in this order.
+pub fn reorder(manuscript: Manuscript, book: Rulebook, order: [Size]) -> Manuscript {
+  levels = printed_levels(manuscript.passages, book, order)
+  passages = List.filled_by(order.size, place => {
+    var passage = copy manuscript.passages[order[place]]
+    if needs_blank_line(passage, order, place) { passage.lines.push(manuscript.endings[0]) }
+    if passage.level is some(written) and levels[place] is some(printed) {
+      raise_heading(edit passage, written - printed)
+      passage.level = printed
+    }
+
+    passage
+  })
+
+  Manuscript { preamble: manuscript.preamble, passages, endings: manuscript.endings }
+}
+
+pub fn render(manuscript: Manuscript) -> Text {
+  var text = copy manuscript.preamble
+  for passage in manuscript.passages {
+    for line in passage.lines { text.add(line) }
+  }
+
+  text
+}
