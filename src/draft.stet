@@ -72,10 +72,24 @@ pub fn reorder(manuscript: Manuscript, book: Rulebook, order: [Size]) -> Manuscr
   Manuscript { preamble: manuscript.preamble, passages, endings: manuscript.endings }
 }
 
-pub fn render(manuscript: Manuscript) -> Text {
+// A reminder goes below the heading, and any blank lines directly under that.
+fn reminder_place(passage: Passage) -> Size {
+  below = passage.lines[passage.heading_end..]
+  passage.heading_end + (below.find_where(line => not line.is_blank()) else below.size)
+}
+
+fn printed_lines(passage: Passage, reminder: Text?, ending: Str) -> List<Text> {
+  line = reminder else return passage.lines
+  added: List<Text> = [line + ending, ending]
+  at = reminder_place(passage)
+  passage.lines[..at] + added + passage.lines[at..]
+}
+
+// `reminders` has each passage's line of reminders, which is to end in `ending`.
+pub fn render(manuscript: Manuscript, reminders: [Text?], ending: Str) -> Text {
   var text = copy manuscript.preamble
-  for passage in manuscript.passages {
-    for line in passage.lines { text.add(line) }
+  for place, passage in manuscript.passages {
+    text.add(printed_lines(passage, reminders[place], ending).join(""))
   }
 
   text

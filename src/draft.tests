@@ -1,8 +1,9 @@
 import ./markdown
 
-fn reordered(source: Str, order: [Size]) -> Text {
+fn reordered(source: Str, order: [Size], reminder: Text? = none) -> Text {
   document = markdown.read(source)
-  render(reorder(Manuscript.of(source, document), document.book, order))
+  manuscript = reorder(Manuscript.of(source, document), document.book, order)
+  render(manuscript, order.map(_ => reminder), manuscript.endings[0])
 }
 
 test "a blank line is added only between sections that have just met" {
@@ -30,4 +31,15 @@ test "only the dashes of an underline change" {
 test "a comment keeps its hashes" {
   before = each("  ", "<!-- # -->", "<!-->", "<!--\n#1 --> ")
   expect reordered("{before}### a #\n# b\n", [1, 0]) == "# b\n\n{before}# a #\n"
+}
+
+test "a reminder goes below the heading and its blank lines, after the joins" {
+  expect reordered("# a\n\n \nb\n# c", [1, 0], "R") == "# c\n\nR\n\n# a\n\n \nR\n\nb\n"
+  expect reordered("a\r=\r<!-- b -->\r", [0], "R") == "a\r=\rR\r\r<!-- b -->\r"
+  expect reordered("# a <!--\n\n-->\nb\n", [0], "R") == "# a <!--\n\n-->\nR\n\nb\n"
+}
+
+test "the opening text's reminder goes above its comments" {
+  top = each("", "\u{feff}", "\n\n", "---\na: b\n---\n\n")
+  expect reordered("{top}<!-- c -->\nd\n", [0], "R") == "{top}R\n\n<!-- c -->\nd\n"
 }

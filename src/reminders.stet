@@ -1,7 +1,16 @@
 // The lines that tell a reader which terms are explained later.
+import printf
 
 const opening = "> Explained later:"
 const closing = "<!-- reminder -->"
+
+// A term, and the title of the section that explains it.
+pub data Pointer { term: Text, title: Text }
+
+pub fn line_for(pointers: [Pointer]) -> Text {
+  listed = pointers.map(pointer => "{pointer.term} (see {pointer.title})").join("; ")
+  "{opening} {printf.replace_control_chars(listed)}. {closing}"
+}
 
 // This goes by the line alone. In a code block, a comment or front matter, it's ordinary text.
 pub fn is_reminder(line: Str) -> Bool {
