@@ -123,6 +123,10 @@ class Glossary:
             self.terms.setdefault(spelling, term)
             self.lengths[spelling[0]].add(len(spelling))
 
+    def definitions(self):
+        """Lists each term once, in the order that they're defined."""
+        return list(dict.fromkeys(self.terms.values()))
+
     def terms_in(self, text):
         """Yields a term for each use. Where several begin at one word, the longest wins."""
         tokens = tuple(tokenize(text))
@@ -137,9 +141,9 @@ class Glossary:
                 at += 1
 
 
-def count_uses(texts):
+def count_uses(texts, glossary=None):
     """Counts how often each section's text uses each term that another section defines."""
-    glossary = Glossary(texts)
+    glossary = glossary or Glossary(texts)
     return [
         Use(section, term.name, term.defined_in, count)
         for section, text in enumerate(texts)

@@ -1,11 +1,22 @@
 """The Python side of legacy.stet."""
 
+from functools import lru_cache
+
 import rulebook_order
-from stet import Use
+from stet import Definition, Use
+
+# Finding the terms is slow, and --book asks several things in a row about the same texts.
+glossary_of = lru_cache(maxsize=1)(rulebook_order.Glossary)
 
 
 def count_uses(texts):
-    return [Use(**use._asdict()) for use in rulebook_order.count_uses(texts)]
+    uses = rulebook_order.count_uses(texts, glossary_of(tuple(texts)))
+    return [Use(**use._asdict()) for use in uses]
+
+
+def list_definitions(texts):
+    terms = glossary_of(tuple(texts)).definitions()
+    return [Definition(term=term.name, section=term.defined_in) for term in terms]
 
 
 def order_by_citations(parents, pinned, uses):

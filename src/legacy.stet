@@ -6,9 +6,14 @@ pub type Count = Int where it >= 1
 // One section's uses of a term that another section defines.
 pub data Use { section: Size, term: Text, defined_in: Size, count: Count }
 
+pub data Definition { term: Text, section: Size }
+
 pub port Legacy {
   // Takes each section's text.
   count_uses(texts: [Text]) readonly -> List<Use> fails glue.LibraryError
+
+  // Returns every term, whether or not it's used, in the order that they're defined.
+  list_definitions(texts: [Text]) readonly -> List<Definition> fails glue.LibraryError
 
   // Returns the sections in reading order, with the most cited first within each chapter.
   order_by_citations(parents: [Size?], pinned: [Bool], uses: [Use]) readonly -> List<Size>

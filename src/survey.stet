@@ -1,6 +1,6 @@
 // What the old Python module says about a rulebook. Nothing can be proved about that module, so its
 // answers are checked here, where they come in.
-import ./legacy { Legacy, Use }
+import ./legacy { Definition, Legacy, Use }
 import ./order { Order, is_allowed }
 import ./rulebook { Rulebook, Section }
 
@@ -12,13 +12,14 @@ pub type Survey {
   claim every use in @uses { joins_two_sections(@book, use) }
   claim is_allowed(@book, @old_order)
 
-pub type WrongAnswer = counts | order
+pub type WrongAnswer = counts | order | bold
 
 pub WrongAnswer is Shown {
   fn text(self) -> LogLine {
     match self {
       :counts => "it counted a use that isn't between two sections"
       :order => "its order loses a section, splits a chapter or moves a pin"
+      :bold => "it found bold text that isn't in the book"
     }
   }
 }
@@ -64,4 +65,10 @@ pub fn Survey.of(take book: Rulebook) -> Survey {
   old_order = Order.checked(book, proposed) else fail WrongAnswer.order
 
   Survey { book, uses, old_order }
+}
+
+pub fn Survey.definitions(self) -> List<Definition> {
+  definitions = Legacy.list_definitions(@book.sections.map(full_text))
+  if definitions.any(definition => definition.section >= @book.size()) { fail WrongAnswer.bold }
+  definitions
 }

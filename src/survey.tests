@@ -13,6 +13,11 @@ test "a use that isn't between two sections is refused" {
   expect Survey.of(markdown.parse(source)) fails WrongAnswer.counts
 }
 
+test "a definition outside the book is refused" {
+  Legacy.list_definitions.answer_next([Definition { term: "port", section: 2 }])
+  expect Survey.of(markdown.parse(source)).definitions() fails WrongAnswer.bold
+}
+
 test "the old order puts the most cited section first" {
   expect Survey.of(markdown.parse(source)).old_order.sections == [1, 0]
 }
