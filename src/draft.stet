@@ -1,4 +1,5 @@
 // Puts a manuscript's sections in a new order, with the few edits that moving them calls for.
+import ./lines { ending_of, split }
 import ./manuscript { Manuscript, Passage }
 import ./outline { Level }
 import ./rulebook { Rulebook }
@@ -93,4 +94,15 @@ pub fn render(manuscript: Manuscript, reminders: [Text?], ending: Str) -> Text {
   }
 
   text
+}
+
+// Returns which passage has this line of the rendered book. The preamble counts as the first's.
+pub fn place_of_line(manuscript: Manuscript, reminders: [Text?], line_number: Int) -> Size {
+  var lines_so_far = split(manuscript.preamble).count(line => ending_of(line) != "")
+  for place, passage in manuscript.passages {
+    lines_so_far += printed_lines(passage, reminders[place], manuscript.endings[0]).size
+    if line_number <= lines_so_far { return place }
+  }
+
+  panic("the book has that line")
 }

@@ -1,5 +1,5 @@
 // These tests run the real main, with the real Python, on a simulated machine.
-import server/scenarios { CommandResult, run_command, start_command, write_file }
+import server/scenarios { CommandResult, read_file, run_command, start_command, write_file }
 import ./legacy { Legacy }
 
 const circle = """
@@ -545,4 +545,269 @@ test "an underlined heading may wrap, and have a pin above it" with scenarios {
     """
 
   expect_report(rules, expected)
+}
+
+fn expect_book(rules: Str, expected: Str) {
+  with_tool(() => {
+    write_file("rules.md", rules)
+    expect run_command("--book rules.md") == CommandResult { stdout: expected }
+    expect read_file("rules.md") == rules
+    expect run_command("--book", input: expected) == CommandResult { stdout: expected }
+  })
+}
+
+test "--book prints the reordered rulebook with its reminders" with scenarios {
+  rules = """
+    ---
+    title: Harbor
+    ---
+
+    A game of trade.
+
+    # Trading
+
+    To **trade**, take a [ship](#ships) to a port. <!-- check -->
+
+    # Ships
+
+    A **ship** goes from port to port.
+
+    # Ports
+
+    A **port** holds one ship.
+
+    """
+
+  expected = """
+    ---
+    title: Harbor
+    ---
+
+    > Explained later: trade (see Trading). <!-- reminder -->
+
+    A game of trade.
+
+    # Ports
+
+    > Explained later: ship (see Ships). <!-- reminder -->
+
+    A **port** holds one ship.
+
+    # Ships
+
+    A **ship** goes from port to port.
+
+    # Trading
+
+    To **trade**, take a [ship](#ships) to a port. <!-- check -->
+
+
+    """
+
+  expect_book(rules, expected)
+}
+
+test "--book keeps each pin with its section" with scenarios {
+  rules = """
+    # Ship turns
+    <!-- pinned -->
+    ## Moving
+    Move a ship to a port.
+    # Trading
+    Sell at a port.
+
+    <!-- pinned -->
+    Ships
+    =====
+    A **ship** floats.
+    # Ports
+    A **port** is safe.
+    """
+
+  expected = """
+    # Ship turns
+    > Explained later: ship (see Ships). <!-- reminder -->
+
+    <!-- pinned -->
+    ## Moving
+    > Explained later: ship (see Ships); port (see Ports). <!-- reminder -->
+
+    Move a ship to a port.
+
+    # Ports
+    A **port** is safe.
+
+    <!-- pinned -->
+    Ships
+    =====
+    A **ship** floats.
+
+    # Trading
+    Sell at a port.
+
+
+    """
+
+  expect_book(rules, expected)
+}
+
+test "--book raises headings, and keeps CR LF" with scenarios {
+  rules = """
+    Setup
+    -----
+    Take a ship.
+    # The sea
+    ### Sailing ###
+    Move a ship.
+    #### Speed
+    Two spaces.
+    ## Ships
+    A **ship** floats.
+
+    """
+
+  expected = """
+    # The sea
+
+    ## Ships
+    A **ship** floats.
+
+    ## Sailing ###
+    Move a ship.
+    #### Speed
+    Two spaces.
+
+    Setup
+    =====
+    Take a ship.
+
+    """
+
+  expect_book(rules.replace("\n", "\r\n"), expected.replace("\n", "\r\n"))
+}
+
+test "--book drops stale reminders, and doubles none" with scenarios {
+  rules = """
+    # Welcome <!-- pinned -->
+
+    > Explained later: storm (see Weather); ship (see Boats). <!-- reminder -->
+
+    Sail a ship.
+
+    # Ships
+    > Explained later: storm (see Weather). <!-- reminder -->
+
+    A **ship** floats.
+
+    # Weather
+    A **storm** blows.
+
+    """
+
+  expected = """
+    # Welcome <!-- pinned -->
+
+    > Explained later: ship (see Ships). <!-- reminder -->
+
+    Sail a ship.
+
+    # Ships
+    A **ship** floats.
+
+    # Weather
+    A **storm** blows.
+
+    """
+
+  expect_book(rules, expected)
+}
+
+test "the report finds no use in an old reminder, and no title in other markup" with scenarios {
+  rules = """
+    # Welcome <!-- pinned -->
+
+    > Explained later: storm (see Weather); ship (see Boats). <!-- reminder -->
+
+    Sail a ship.
+
+    # Ships
+    > Explained later: storm (see Weather). <!-- reminder -->
+
+    A **ship** floats.
+
+    # Weather
+    A **storm** blows.
+
+    <div>
+    A map.
+    </div>
+    ---
+
+    [map]: map.png
+    ---
+
+    """
+
+  expected = """
+    Contents
+      1 Welcome  [pinned]
+      2 Ships
+      3 Weather
+
+    Uses before definition
+      old order: 1
+      new order: 1
+
+    Reminders
+      1 Welcome
+        ship (1 use): see 2 Ships
+
+    """
+
+  expect_report(rules, expected)
+}
+
+test "--book prints nothing if a definition would move" with scenarios {
+  rules = """
+    # Ships
+    A **ship** goes from port to port.
+
+    # Ports
+    A **port** has this sign:
+    ```
+    **ship**
+    ```
+
+    """
+
+  with_tool(() => {
+    expect run_command("--book", input: rules) == refusal(
+      1,
+      `line 4: the rulebook can't be rewritten, because "Ports" would come to define "ship"`,
+    )
+  })
+}
+
+test "a comment that swallows a pin is refused, with or without --book" with scenarios {
+  rules = "# Welcome\nSail a ship.\n<!-- to do\n\n<!-- pinned -->\n\n# Ships\nA **ship** floats.\n"
+  arguments = each("", "--book")
+  with_tool(() => {
+    expect run_command(arguments, input: rules)
+      == refusal(1, "line 3: this comment is never closed")
+  })
+}
+
+test "--book gives up as the report does" with scenarios {
+  with_tool(() => {
+    expect run_command("--book", input: "a") == run_command("", input: "a")
+    expect run_command("--book x") == run_command("x")
+
+    Legacy.list_definitions.answer_next([legacy.Definition { term: "x", section: 9 }])
+    expect run_command("--book circle.md")
+      == refusal(4, "the old module failed: it found bold text that isn't in the book")
+
+    process = start_command("--book circle.md")
+    process.close_output()
+    expect process.wait_for_exit(1m) == 141
+  })
 }

@@ -18,6 +18,12 @@ const digits = ascii_set("0123456789")
 // Either of these would hide all the headings after it, and so lose their sections.
 pub type Unclosed = comment(line_number: Int) | code_block(line_number: Int)
 
+pub fn Unclosed.line_number(self) -> Int {
+  match self {
+    :comment(line_number) | :code_block(line_number) => line_number
+  }
+}
+
 pub Unclosed is Shown {
   fn text(self) -> LogLine {
     match self {

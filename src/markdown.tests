@@ -527,11 +527,7 @@ test "a comment that's left open hides no section by ending in a code block" {
 }
 
 fn refused_line(source: Str) -> Int? {
-  _ = parse(source) catch Unclosed(unclosed) {
-    return match unclosed {
-      :comment(line_number) | :code_block(line_number) => line_number
-    }
-  }
+  _ = parse(source) catch Unclosed(unclosed) { return unclosed.line_number() }
 
   none
 }
