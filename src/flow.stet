@@ -89,7 +89,11 @@ fn opening_container(line: Str, interrupts: Bool) -> (Container, Str)? {
 }
 
 // What's still open after the lines so far. The containers are listed from the outside in.
-type Flow { containers: List<Container> = [], has_paragraph: Bool = false }
+type Flow {
+  containers: List<Container> = [],
+  has_paragraph: Bool = false,
+  is_in_indented_code: Bool = false,
+}
 
 // Only a paragraph outside every list and quote can become a heading.
 fn Flow.is_in_outer_paragraph(self) -> Bool { @has_paragraph and @containers.is_empty() }
@@ -118,8 +122,10 @@ fn Flow.pass(edit self, line: Str) {
   }
 
   // A paragraph goes on in its list or quote even on a line that lacks the indent or the mark.
+  may_go_on = @has_paragraph and opened.is_empty()
+  @is_in_indented_code = has_code_indent(rest) and not may_go_on
   is_text = is_paragraph_text(rest)
-  if is_text and @has_paragraph and opened.is_empty() { return }
+  if is_text and may_go_on { return }
 
   @containers.truncate(depth)
   @containers.append(opened)

@@ -8,6 +8,7 @@ const image_edge = "![]()"
 const hidden: u8 = 0xff
 const hidden_image_edge: u8 = 0xfe
 const quoted_angle: u8 = 0xfd
+pub const quoted_asterisk: u8 = 0xfc
 
 const blank = ascii_set(" \t")
 
@@ -75,11 +76,12 @@ fn code_end(text: Str, from: Size, size: Size) -> Size? {
   }
 }
 
-// Code that wraps is left alone, so that a stray backtick can't hide a pin on a later line.
-fn quote_angles(edit code: [u8]) {
-  if code.has('\n') { return }
+// Code that wraps keeps its angles, so that a stray backtick can't hide a pin on a later line.
+fn quote_marks(edit code: [u8]) {
+  wraps = code.has('\n')
   for edit byte in code {
-    if byte == '<' { byte = quoted_angle }
+    if byte == '<' and not wraps { byte = quoted_angle }
+    if byte == '*' { byte = quoted_asterisk }
   }
 }
 
@@ -88,11 +90,11 @@ data Opener { at: Size, is_image: Bool }
 
 // Hides all of each link in a paragraph or a heading, except for its text. Every other byte stays
 // where it is, so comments can be found in the result, and no address can affect them. Nor can code
-// that's on one line, since each "<" in it is masked.
+// that's on one line, since each "<" in it is masked. So is each "*" in code.
 pub fn mask(text: Str, may_have_links: Bool = true) -> List<u8> {
   var masked = copy text.bytes
   has_links = may_have_links and text.contains("](")
-  if not has_links and not text.contains("<!--") { return masked }
+  if not has_links and not text.has('`') { return masked }
 
   addresses: List<Size?> = if has_links { address_sizes(text) } else { [] }
   var openers = List<Opener>(), unclosed_code_sizes = Set<Size>(), at = 0
@@ -107,7 +109,7 @@ pub fn mask(text: Str, may_have_links: Bool = true) -> List<u8> {
       at += size
       if unclosed_code_sizes.has(size) { continue }
       if code_end(text, at, size) is some(end) {
-        quote_angles(edit masked[at..end])
+        quote_marks(edit masked[at..end])
         at = end
       } else {
         unclosed_code_sizes.add(size)
@@ -144,6 +146,8 @@ pub fn shown(masked: [u8]) -> Text {
       bytes.extend(image_edge)
     } else if byte == quoted_angle {
       bytes.push('<')
+    } else if byte == quoted_asterisk {
+      bytes.push('*')
     } else if byte != hidden {
       bytes.push(byte)
     }

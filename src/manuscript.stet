@@ -1,6 +1,6 @@
 // Cuts a rulebook's file into the lines that each section takes with it when it moves.
 import ./lines { ending_of, split, without_mark }
-import ./markdown { Document, Origin }
+import ./markdown { Document, Origin, Position }
 import ./outline { Block, Level }
 
 // A section as it was written, without its subsections. Each line has its ending.
@@ -11,6 +11,8 @@ pub data Passage {
   heading_end: Size,
   level: Level?,
   is_underlined: Bool,
+  // Where each asterisk that the old module sees is among `lines`, or none for one in code.
+  asterisks: List<Position?>,
   // Where the section begins in the file, for messages.
   line_number: Int,
 } where heading_start <= heading_end <= lines.size
@@ -50,12 +52,33 @@ fn line_indexes(origins: [Origin]) -> List<Size> {
 
 fn count_lines(origins: [Origin]) -> Size { origins.sum(origin => origin.end - origin.start) }
 
+// Numbers the lines from the first of these blocks.
+fn collect_asterisks(origins: [Origin]) -> List<Position?> {
+  var asterisks = List<Position?>(), lines_above = 0
+  for origin in origins {
+    shift = lines_above - origin.start
+    for asterisk in origin.asterisks {
+      asterisks.push(asterisk.map(at => Position { ..at, line: at.line + shift }))
+    }
+
+    lines_above += origin.end - origin.start
+  }
+
+  asterisks
+}
+
 fn with_ending(line: Str, ending: Str) -> Text {
   if ending_of(line) == "" { line + ending } else { line }
 }
 
-// The passage begins at the block `first`, and its section at the block `start`.
-fn Passage.of(document: Document, take lines: List<Text>, first: Int, start: Int) -> Passage {
+// The passage takes the blocks in `first..end`, and its section begins at `start`.
+fn Passage.of(
+  document: Document,
+  take lines: List<Text>,
+  first: Int,
+  start: Int,
+  end: Int,
+) -> Passage {
   Document { blocks, origins, .. } = document
   heading = blocks[start].heading
   (from, to) = if heading is none { (first, first) } else { (start, after_heading(blocks, start)) }
@@ -65,6 +88,7 @@ fn Passage.of(document: Document, take lines: List<Text>, first: Int, start: Int
     heading_end: count_lines(origins[first..to]),
     level: heading?.level,
     is_underlined: heading?.is_underlined == true,
+    asterisks: collect_asterisks(origins[first..end]),
     line_number: origins[start].start + 1,
   }
 }
@@ -88,9 +112,9 @@ pub fn Manuscript.of(source: Str, document: Document) -> Manuscript {
   for at in front_matter + line_indexes(origins[..cuts[0]]) { preamble.add(lines[at]) }
 
   passages = List.filled_by(starts.size, section => {
-    own = origins[cuts[section]..cuts[section + 1]]
-    own_lines = line_indexes(own).map(at => with_ending(lines[at], endings[0]))
-    Passage.of(document, own_lines, cuts[section], starts[section])
+    (first, end) = (cuts[section], cuts[section + 1])
+    own_lines = line_indexes(origins[first..end]).map(at => with_ending(lines[at], endings[0]))
+    Passage.of(document, own_lines, first, starts[section], end)
   })
 
   Manuscript { preamble, passages, endings }

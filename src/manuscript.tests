@@ -35,3 +35,59 @@ test "a heading's lines include its underline and its wrapped comment" {
   expect passages.map(passage => (passage.heading_start, passage.heading_end, passage.line_number))
     == [(0, 0, 2), (0, 2, 3), (1, 4, 8)]
 }
+
+// The letter after each asterisk, or "." for one in code.
+fn starred(text: Str) -> Text {
+  passage = cut("# a\n{text}").passages[0]
+  var letters = ""
+  for asterisk in passage.asterisks {
+    letters.add(asterisk.map(at => passage.lines[at.line][at.byte + 1..][..1]) else ".")
+  }
+
+  letters
+}
+
+test "asterisks in comments, addresses and old reminders aren't counted" {
+  expect starred("*b <!-- *x\n*x --> *c [*d](*x) *e") == "bcde"
+  expect starred("*b\n> Explained later: *x <!-- reminder -->\n> *c\n> *d") == "bcd"
+}
+
+test "asterisks in code are counted, but have no position" {
+  expect starred("`*x` ``*x\n*x`` \\`*b `*c") == "...bc"
+  expect starred("~~~ *x\n*x\n~~~\n*b") == ".b"
+  expect starred("\t*x\n*b\n    *c\n>     *x") == ".bc."
+  expect starred("- *b\n\n    *c\n\n      *x") == "bc."
+}
+
+const markup: List<Text> = [
+  "*",
+  "* ",
+  "\n",
+  "\n# ",
+  "\n=",
+  "> ",
+  "    ",
+  "`",
+  "\n```\n",
+  "<!--",
+  "-->",
+  "![",
+  "](",
+  ")",
+  "\\",
+  "é",
+  "\n> Explained later: * <!-- reminder -->\n",
+]
+
+test "a passage has an asterisk for each that its section shows" (picks: List<u8>) {
+  source = picks.map(pick => markup[pick % markup.size]).join("")
+  document = markdown.read(source) catch markdown.Unclosed(_) { return }
+  for index, passage in Manuscript.of(source, document).passages {
+    section = document.book.sections[index]
+    title = section.shown_title else section.title else ""
+    expect passage.asterisks.size == title.count("*") + section.body.count("*")
+    for asterisk in passage.asterisks {
+      if asterisk is some(at) { expect passage.lines[at.line][at.byte] == '*' }
+    }
+  }
+}

@@ -147,6 +147,9 @@ fn has_list_marker(line: Str) -> Bool {
 // were written, and `shown` has them as a reader sees them.
 data VisibleLine { text: Text = "", shown: Text = "", has_pin: Bool = false }
 
+// Both count from 0.
+pub data Position { line: Size, byte: Size }
+
 type Reader {
   lines: List<Str>,
   line_number: Size = 0,
@@ -158,6 +161,8 @@ type Reader {
   flow: Flow = Flow {},
   // Whether the line above that block is blank, old reminders aside.
   is_below_blank: Bool = false,
+  // Those of that block so far, as its origin will have them.
+  asterisks: List<Position?> = [],
 }
 
 fn Reader.next_line(edit self) -> Str? {
@@ -257,6 +262,19 @@ fn Reader.mask_links(edit self, rest: Str) {
 
 fn Reader.masked(self, rest: Str) -> [u8] { @masked_lines[@line_number].last_items(rest.size) }
 
+// Returns the asterisks in the first `size` bytes of `rest`, which ends the line just read.
+fn Reader.find_asterisks(self, rest: Str, size: Size) -> List<Position?> {
+  line = @line_number - 1
+  start = @lines[line].size - rest.size
+  var asterisks = List<Position?>()
+  for at, byte in @masked(rest)[..size] {
+    if byte == '*' { asterisks.push(Position { line, byte: start + at }) }
+    if byte == links.quoted_asterisk { asterisks.push(none) }
+  }
+
+  asterisks
+}
+
 // Whether a comment that's open before these lines stays open until the last of them. If one closes
 // sooner, another opens on that line.
 spec fn is_held_open(lines: [Str], from: Int, end: Int) -> Bool {
@@ -337,6 +355,7 @@ fn Reader.strip_comments(edit self, line: Str) -> VisibleLine {
 
     visible.text.add(rest[..start])
     visible.shown.add(links.shown(@masked(rest)[..start]))
+    @asterisks.append(@find_asterisks(rest, start))
     rest = rest[start..]
     if not rest.starts_with("<!--") { panic("a mask leaves each byte in its place") }
 
@@ -356,6 +375,7 @@ fn Reader.strip_comments(edit self, line: Str) -> VisibleLine {
 
   visible.text.add(rest)
   visible.shown.add(links.shown(@masked(rest)))
+  @asterisks.append(@find_asterisks(rest, rest.size))
   visible
 }
 
@@ -392,6 +412,7 @@ fn Reader.read_block(edit self, line: Str) -> Block {
   if opening_fence(line) is some(fence) {
     code = @read_code_block(line, fence)
     @flow.pass(line)
+    @asterisks = List.filled(code.count("*"), none)
     return Block { text: "\n{code}\n", is_blank: code.is_blank() }
   }
 
@@ -409,6 +430,7 @@ fn Reader.read_block(edit self, line: Str) -> Block {
   written = own_lines.join(" ")
   heading = parse_heading(text) else {
     @flow.pass(written)
+    if @flow.is_in_indented_code { @asterisks = List.filled(@asterisks.size, none) }
 
     // A blank line ends a paragraph even in a comment, so what's above it joins no title below.
     if written.trim_end().ends_with("-->") and own_lines.any(own => own.is_blank()) {
@@ -462,7 +484,12 @@ spec fn is_front_matter(lines: [Str], taken: [Size]) -> Bool {
 }
 
 // The lines that a block was read from.
-pub data Origin { start: Size, end: Size }
+pub data Origin {
+  start: Size,
+  end: Size,
+  // Where each asterisk that the block shows was written, or none for one in code.
+  asterisks: List<Position?>,
+}
 
 // There's an origin for each block.
 data Reading { front_matter: List<Size>, blocks: List<Block> = [], origins: List<Origin> = [] }
@@ -498,7 +525,8 @@ fn read_blocks(lines: [Str]) -> Reading {
     block = reader.read_block(line)
     ends_heading = block.heading is not none or block.role is :underline(_)
     reading.blocks.push(block)
-    reading.origins.push(Origin { start, end: reader.line_number })
+    asterisks = replace(edit reader.asterisks, [])
+    reading.origins.push(Origin { start, end: reader.line_number, asterisks })
 
     reader.is_below_blank = line.is_blank()
     is_at_top = ends_heading or (is_at_top and reader.is_below_blank)
