@@ -14,6 +14,10 @@ NOT_STRAY = r"(?!(?<=[^\W_])\*\*[^*]*[\W_]\*\*[^\W_])"
 # Bold text may hold italics and wrap onto another line, but not into another paragraph.
 BOLD = re.compile(NOT_STRAY + r"\*\*(?=[^\s*])((?:[^*\n]|\*(?!\*)|\n(?![^\S\n]*\n))+)(?<=\S)\*\*")
 
+# Within bold text, italics that began just outside it, and italics that end just outside it.
+CLOSES_ITALICS = re.compile(r"[^*]*[^\s*]\*(?!\w)")
+OPENS_ITALICS = re.compile(r"(?<!\w)\*[^\s*][^*]*\Z")
+
 # A word, a paragraph break or a punctuation mark. The last two keep a term of several words from
 # matching across sentences. Emphasis marks and the hyphens inside words are passed over.
 TOKEN = re.compile(r"[^\W_]+|\n\s*\n|(?<!\w)-|-(?!\w)|(?<!\S)\*(?!\S)|[^\w\s*-]")
@@ -102,21 +106,35 @@ def names_in(bold):
     return [without_ending(name).lstrip(PUNCTUATION) for name in names]
 
 
+def marks_of(bold):
+    """Returns where a match's two marks begin, which is outside the italics in "**sea *lane***"."""
+    opener, closer = bold.start(), bold.end(1)
+    if bold.string.endswith("*", 0, opener) and CLOSES_ITALICS.match(bold[1]):
+        opener -= 1
+    if bold.string.startswith("*", bold.end()) and OPENS_ITALICS.search(bold[1]):
+        closer += 1
+    return opener, closer
+
+
 class Glossary:
     """The terms of a rulebook, each defined by the first section that has it in bold."""
 
     def __init__(self, texts):
         self.terms = {}  # by each spelling, which is a tuple of tokens
         self.lengths = defaultdict(set)  # of the spellings that begin with each token
+        self.repeated = []  # a section, an earlier section's term, and the bold text that has it
         for section, text in enumerate(texts):
-            for bold in BOLD.findall(text):
-                for name in names_in(bold):
-                    self.define(Term(name, section))
+            for bold in BOLD.finditer(text):
+                for name in names_in(bold[1]):
+                    known = self.define(Term(name, section))
+                    if known and known.defined_in != section:
+                        self.repeated.append((section, known, bold))
 
     def define(self, term):
+        """Adds a term if it's new. Otherwise returns the one that already has its spelling."""
         tokens = tuple(tokenize(term.name))
         if tokens in self.terms or not any(token.isalnum() for token in tokens):
-            return
+            return self.terms.get(tokens)
         short_singulars = map(str.casefold, SHORT_PLURAL.findall(term.name))
         for last in [tokens[-1], *inflections(tokens[-1]), *short_singulars]:
             spelling = (*tokens[:-1], last)
@@ -126,6 +144,16 @@ class Glossary:
     def definitions(self):
         """Lists each term once, in the order that they're defined."""
         return list(dict.fromkeys(self.terms.values()))
+
+    def repeats(self):
+        """Yields each repeat's section and its term's, and the count of asterisks before each mark."""
+        latest = {}  # for each section, where its latest repeat began, and the count there
+        for section, term, bold in self.repeated:
+            opener, closer = marks_of(bold)
+            start, count = latest.get(section, (0, 0))
+            count += bold.string.count("*", start, opener)
+            latest[section] = opener, count
+            yield section, term.defined_in, count, count + bold.string.count("*", opener, closer)
 
     def terms_in(self, text):
         """Yields a term for each use. Where several begin at one word, the longest wins."""

@@ -1,7 +1,7 @@
 // Tells what a comment is for: a pin, a section that's hidden on purpose, or one that's left open.
 part of markdown
 
-fn is_in_word(char: Char) -> Bool { unicode.is_letter(char) or unicode.is_digit(char) }
+pub fn is_in_word(char: Char) -> Bool { unicode.is_letter(char) or unicode.is_digit(char) }
 
 // `comment` may be given with or without its "<!--".
 fn is_pin(comment: Str) -> Bool {

@@ -3,7 +3,7 @@
 from functools import lru_cache
 
 import rulebook_order
-from stet import Definition, Use
+from stet import Definition, Repeat, Use
 
 # Finding the terms is slow, and --book asks several things in a row about the same texts.
 glossary_of = lru_cache(maxsize=1)(rulebook_order.Glossary)
@@ -17,6 +17,13 @@ def count_uses(texts):
 def list_definitions(texts):
     terms = glossary_of(tuple(texts)).definitions()
     return [Definition(term=term.name, section=term.defined_in) for term in terms]
+
+
+def find_repeats(texts):
+    return [
+        Repeat(section=section, defined_in=defined_in, opener=opener, closer=closer)
+        for section, defined_in, opener, closer in glossary_of(tuple(texts)).repeats()
+    ]
 
 
 def order_by_citations(parents, pinned, uses):

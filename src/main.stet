@@ -83,7 +83,7 @@ fn main() -> u8 {
     1 => was_given_unusable_rulebook() or rewrite.render failed rewrite.Refusal
     2 => io.reader_or_stdin failed _ or io.Reader.read_all failed _
     3 => io.with_stdout failed _
-    4 => Survey.of failed _ or Survey.definitions failed _
+    4 => Survey.of failed _ or Survey.definitions failed _ or Survey.repeats failed _
     else => false
   }
 

@@ -686,6 +686,31 @@ test "--book raises headings, and keeps CR LF" with scenarios {
   expect_book(rules.replace("\n", "\r\n"), expected.replace("\n", "\r\n"))
 }
 
+test "repeated bold that moves ahead of its definition gets underscores" with scenarios {
+  rules = """
+    # Ships
+    A **ship** goes from port to port.
+
+    # Ports
+    A **port** shelters **Ships**.
+
+    """
+
+  expected = """
+    # Ports
+    > Explained later: ship (see Ships). <!-- reminder -->
+
+    A **port** shelters __Ships__.
+
+    # Ships
+    A **ship** goes from port to port.
+
+
+    """
+
+  expect_book(rules, expected)
+}
+
 test "--book drops stale reminders, and doubles none" with scenarios {
   rules = """
     # Welcome <!-- pinned -->

@@ -1,6 +1,7 @@
 // Writes a rulebook out in a plan's order, with its reminders, and checks that it reads back.
+import ./bold
 import ./draft
-import ./manuscript { Manuscript }
+import ./manuscript { Manuscript, Passage }
 import ./markdown { Document, Unclosed }
 import ./meaning { Fault, Harm, Meaning, find_fault }
 import ./plan { Plan }
@@ -13,6 +14,18 @@ pub data Refusal { title: Text?, line_number: Int, harm: Harm }
 pub fn Refusal.message(self) -> Text {
   name = if @title is some(title) { "\"{title}\"" } else { "the opening text" }
   "line {@line_number}: the rulebook can't be rewritten, because {name} {@harm.wording()}"
+}
+
+// Only the marks of repeated bold may change in a title. If the heading reads as anything else, the
+// old title is still expected of it, and reading the book back decides.
+fn new_title(passage: Passage, written: Text?) -> Text? {
+  title = try written
+  if not title.has('*') { return title }
+
+  heading = passage.lines[passage.heading_start..passage.heading_end].join("")
+  alone = markdown.parse(heading) catch Unclosed(_) { return title }
+  edited = alone.sections.first()?.title else return title
+  if edited.replace("_", "*") == title.replace("_", "*") { edited } else { title }
 }
 
 // Returns each place's line of reminders. `titles` has each place's title.
@@ -41,13 +54,18 @@ fn reminder_ending(source: Str, manuscript: Manuscript, reminders: [Text?]) -> T
 pub fn render(source: Str, document: Document, plan: Plan) -> Text {
   book = plan.survey.book
   order = plan.order.sections
-  titles = order.map(section => book.sections[section].title)
-  expected = Meaning.of(plan.survey).reordered(plan.order, titles)
+  var manuscript = Manuscript.of(source, document)
+  bold.demote_repeats(edit manuscript, plan.survey.repeats(), plan.order)
+  moved = draft.reorder(manuscript, book, order)
 
-  moved = draft.reorder(Manuscript.of(source, document), book, order)
+  titles = List.filled_by(order.size, place => {
+    new_title(moved.passages[place], book.sections[order[place]].title)
+  })
+
   reminders = reminder_lines(plan, titles)
   text = draft.render(moved, reminders, reminder_ending(source, moved, reminders))
 
+  expected = Meaning.of(plan.survey).reordered(plan.order, titles)
   fault = find_fault(expected, Meaning.of(Survey.of(markdown.parse(text)))) catch Unclosed(e) {
     Fault { place: draft.place_of_line(moved, reminders, e.line_number()), harm: :left_open }
   }

@@ -1,6 +1,6 @@
 // What the old Python module says about a rulebook. Nothing can be proved about that module, so its
 // answers are checked here, where they come in.
-import ./legacy { Definition, Legacy, Use }
+import ./legacy { Definition, Legacy, Repeat, Use }
 import ./order { Order, is_allowed }
 import ./rulebook { Rulebook, Section }
 
@@ -71,4 +71,17 @@ pub fn Survey.definitions(self) -> List<Definition> {
   definitions = Legacy.list_definitions(@book.sections.map(full_text))
   if definitions.any(definition => definition.section >= @book.size()) { fail WrongAnswer.bold }
   definitions
+}
+
+pub fn Survey.repeats(self) -> List<Repeat> {
+  texts = @book.sections.map(full_text)
+  asterisks = texts.map(text => text.count("*"))
+  repeats = Legacy.find_repeats(texts)
+  for repeat in repeats {
+    is_in_book = repeat.defined_in < repeat.section < texts.size
+      and repeat.opener + 2 <= repeat.closer <= asterisks[repeat.section] - 2
+    if not is_in_book { fail WrongAnswer.bold }
+  }
+
+  repeats
 }

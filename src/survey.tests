@@ -18,6 +18,12 @@ test "a definition outside the book is refused" {
   expect Survey.of(markdown.parse(source)).definitions() fails WrongAnswer.bold
 }
 
+test "a repeat outside the book is refused" {
+  (section, defined_in, closer) = each((2, 0, 2), (1, 1, 2), (1, 0, 1), (1, 0, 3))
+  Legacy.find_repeats.answer_next([Repeat { section, defined_in, opener: 0, closer }])
+  expect Survey.of(markdown.parse(source)).repeats() fails WrongAnswer.bold
+}
+
 test "the old order puts the most cited section first" {
   expect Survey.of(markdown.parse(source)).old_order.sections == [1, 0]
 }

@@ -1,0 +1,55 @@
+// Keeps bold text that repeats a term from becoming its definition, by writing it with underscores.
+import ./legacy { Repeat }
+import ./manuscript { Manuscript, Passage }
+import ./markdown { Position, is_in_word }
+import ./order { Order }
+
+fn ends_in_word(text: Str) -> Bool {
+  var rest = text
+  rest.next_back() is some(char) and is_in_word(char)
+}
+
+fn begins_with_word(text: Str) -> Bool {
+  var rest = text
+  rest.next_char() is some(char) and is_in_word(char)
+}
+
+// Returns the four asterisks around this bold text, or none where underscores wouldn't show as
+// bold.
+fn replaceable_marks(passage: Passage, repeat: Repeat) -> List<Position>? {
+  var marks = List<Position>()
+  for at in [repeat.opener, repeat.opener + 1, repeat.closer, repeat.closer + 1] {
+    marks.push(try passage.asterisks[at])
+  }
+
+  (first, last) = (marks[0], marks[3])
+  is_touched = ends_in_word(passage.lines[first.line][..first.byte])
+    or begins_with_word(passage.lines[last.line][last.byte + 1..])
+  if is_touched { none } else { marks }
+}
+
+fn with_underscores(line: Str, marks: [Size]) -> Text {
+  require marks.all(at => line.get(at) == '*')
+
+  var bytes = copy line.bytes
+  for at in marks { bytes[at] = '_' }
+  bytes.into_text() else panic("an asterisk is a whole character")
+}
+
+// Changes each repeat that `order` puts ahead of its term's definition.
+pub fn demote_repeats(edit manuscript: Manuscript, repeats: [Repeat], order: Order) {
+  // These are kept by section and line, so that a long line is copied only once.
+  var marks = Map<(Size, Size), List<Size>>()
+  for repeat in repeats {
+    if order.places[repeat.section] >= order.places[repeat.defined_in] { continue }
+    own = replaceable_marks(manuscript.passages[repeat.section], repeat) else continue
+    for mark in own {
+      marks.get_or_insert((repeat.section, mark.line), []).push(mark.byte)
+    }
+  }
+
+  for (section, at), bytes in marks {
+    line = with_underscores(manuscript.passages[section].lines[at], bytes)
+    manuscript.passages[section].lines[at] = line
+  }
+}
