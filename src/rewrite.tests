@@ -1,3 +1,4 @@
+import random
 import ./search
 
 fn plan_for(source: Str) -> Plan {
@@ -96,4 +97,162 @@ test "a book is refused if a word would become a use of another term" {
     harm: :uses("axe"),
     ..,
   }
+}
+
+// A section whose parts are known without reading it. Section n defines the term tn.
+data Sketch {
+  level: Int,
+  is_underlined: Bool,
+  has_pin_above: Bool,
+  has_stale_reminder: Bool,
+  uses: List<Int>,
+  // An earlier section's term, which this one has in bold, in its title.
+  repeated: Int?,
+  blank_lines_below: Int,
+}
+
+fn random_sketches(edit rng: random.Rng) -> List<Sketch> {
+  size = rng.between(1, 9)
+  var sketches = List<Sketch>()
+  for section in 0..size {
+    level = rng.between(1, 4)
+    use_count = rng.between(0, 6)
+    sketch = Sketch {
+      level,
+      is_underlined: level <= 2 and rng.chance(0.4),
+      has_pin_above: section > 0 and rng.chance(0.2),
+      has_stale_reminder: rng.chance(0.3),
+      uses: List.filled_by(use_count, _ => rng.below(size)),
+      repeated: if section > 0 and rng.chance(0.4) { rng.below(section) } else { none },
+      blank_lines_below: rng.below(2),
+    }
+
+    if section > 0 and (sketch.is_underlined or sketch.has_pin_above) {
+      sketches[section - 1].blank_lines_below += 1
+    }
+
+    sketches.push(sketch)
+  }
+
+  sketches
+}
+
+// `later` has the sections that come after this one.
+fn Sketch.title(self, section: Int, later: [Size]) -> Text {
+  term = @repeated else return "S{section}"
+  mark = if later.has(term) { "__" } else { "**" }
+  "S{section} {mark}t{term}{mark}"
+}
+
+fn Sketch.write(self, section: Int, later: [Size], level: Int, reminders: [Text]) -> Text {
+  var text = if @has_pin_above { "<!-- pinned -->\n" } else { "" }
+  title = @title(section, later)
+  underline = if level == 1 { "===" } else { "---" }
+  text.add(if @is_underlined { "{title}\n{underline}\n" } else { "{"#".repeat(level)} {title}\n" })
+  if not reminders.is_empty() {
+    text.add("> Explained later: {reminders.join("; ")}. <!-- reminder -->\n\n")
+  }
+
+  text.add("**t{section}** {@uses.map(term => "t{term}").join(" ")}\n")
+  text + "\n".repeat(@blank_lines_below)
+}
+
+// Writes the new book from the sketches, without the reader's lines or the old module's answers.
+fn plain_book(sketches: [Sketch], order: [Size]) -> Text {
+  parents = order.map(section => {
+    sketches[..section].find_last_where(above => above.level < sketches[section].level)
+  })
+
+  var text = ""
+  for place, section in order {
+    sketch = sketches[section]
+    var level = sketch.level, reminders = List<Text>()
+    for earlier in 0..place {
+      if parents[earlier] == parents[place] { level = min(level, sketches[order[earlier]].level) }
+    }
+
+    for term in [sketch.repeated else section] + sketch.uses {
+      at = order.find(term) else panic("a section was lost")
+      title = sketches[term].title(term, order[at + 1..])
+      if at > place { reminders.push_unique("t{term} (see {title})") }
+    }
+
+    text.add(sketch.write(section, order[place + 1..], level, reminders))
+    meets_stranger = order.get(place + 1) is some(next) and next != section + 1
+    if meets_stranger and sketch.blank_lines_below == 0 { text.add("\n") }
+  }
+
+  text
+}
+
+// Rules 9 to 11.
+test "the whole book is what a plain writer gives, and stays so" (seed: u64) {
+  var rng = random.new(seed), source = ""
+  sketches = random_sketches(edit rng)
+  for section, sketch in sketches {
+    stale: List<Text> = if sketch.has_stale_reminder { ["**t0** (see t1)"] } else { [] }
+    source.add(sketch.write(section, [], sketch.level, stale))
+  }
+
+  ending = ["\n", "\r\n", "\r"][rng.below(3)]
+  expected = plain_book(sketches, plan_for(source).order.sections).replace("\n", ending)
+  expect rewritten(source.replace("\n", ending)) == expected
+  expect rewritten(expected) == expected
+}
+
+// Lines that are read differently according to their neighbors.
+const odd_lines: List<Text> = [
+  "# a",
+  "# b ship",
+  "## c port",
+  "  ### d oar",
+  "<!-- e -->## **oar**",
+  "",
+  "",
+  "===",
+  "---",
+  "**ship**",
+  "**port** ship",
+  "  **ships** oar",
+  "`**port**`",
+  "- port",
+  "> oar",
+  "    ship",
+  "`",
+  "[ship",
+  "port](oar)",
+  "```\nship\n```",
+  "<!-- pinned -->",
+  "<!--\n# f\n-->",
+  "</p>",
+  "g: h",
+  "> Explained later: ship (see a). <!-- reminder -->",
+]
+
+// The lines that aren't blank or reminders, without the marks that may change.
+fn own_lines(text: Str) -> List<Text> {
+  text.lines()
+    .filter(line => not line.is_blank() and not line.contains("Explained"))
+    .map(line => line.replace("#", "").replace("=", "-").replace("_", "*"))
+    .sorted()
+}
+
+test "any book that isn't refused keeps its lines and its score, and stays so" (seed: u64) {
+  var rng = random.new(seed), source = ""
+  for part in 0..4 {
+    for _ in 0..rng.below(6) { source.add("{odd_lines[rng.below(odd_lines.size)]}\n") }
+
+    // Each part needs the next, so that they have reason to move.
+    source.add("**t{part}** t{part + 1} t{part + 1}\n{odd_lines[rng.below(3)]}\n")
+  }
+
+  plan = plan_for(source)
+  book = rewritten(source) catch Refusal(_) {
+    expect plan.order.sections != plan.survey.book.written_order()
+    return
+  }
+
+  expect own_lines(book) == own_lines(source)
+  expect plan_for(book).score == plan.score
+  expect rewritten(book) == book
 }
