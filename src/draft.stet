@@ -56,12 +56,20 @@ fn needs_blank_line(passage: Passage, order: [Size], place: Size) -> Bool {
     and passage.lines.last()?.is_blank() == false
 }
 
+// Directly after a CR, an LF would only lengthen that line's ending.
+fn blank_line_below(passage: Passage, ending: Str) -> Text {
+  if ending == "\n" and passage.lines.last()?.ends_with("\r") == true { "\r" } else { ending }
+}
+
 // Returns the manuscript with its passages in this order.
 pub fn reorder(manuscript: Manuscript, book: Rulebook, order: [Size]) -> Manuscript {
   levels = printed_levels(manuscript.passages, book, order)
   passages = List.filled_by(order.size, place => {
     var passage = copy manuscript.passages[order[place]]
-    if needs_blank_line(passage, order, place) { passage.lines.push(manuscript.endings[0]) }
+    if needs_blank_line(passage, order, place) {
+      passage.lines.push(blank_line_below(passage, manuscript.endings[0]))
+    }
+
     if passage.level is some(written) and levels[place] is some(printed) {
       raise_heading(edit passage, written - printed)
       passage.level = printed

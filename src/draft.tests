@@ -12,6 +12,10 @@ test "a blank line is added only between sections that have just met" {
   expect reordered("# a\r\n# b\n \t\n# c\n", [2, 1, 0]) == "# c\n\r\n# b\n \t\n# a\r\n"
 }
 
+test "a blank line doesn't merge with the ending above it" {
+  expect reordered("a\n=\n# b\nc\r", [1, 0]) == "# b\nc\r\ra\n=\n"
+}
+
 test "what precedes the first section stays first" {
   top = "\u{feff}---\na: b\n---\n<!-- c -->\n"
   expect reordered("{top}# 1. d\n# 2. e\n", [1, 0]) == "{top}# 2. e\n\n# 1. d\n"
