@@ -28,8 +28,14 @@ fn replaceable_marks(passage: Passage, repeat: Repeat) -> List<Position>? {
   if is_touched { none } else { marks }
 }
 
+spec fn differs_only_by_underscores(edited: [u8], line: [u8]) -> Bool {
+  edited.size == line.size
+    and every at, byte in line { edited[at] == byte or (byte == '*' and edited[at] == '_') }
+}
+
 fn with_underscores(line: Str, marks: [Size]) -> Text {
   require marks.all(at => line.get(at) == '*')
+  claim differs_only_by_underscores(result, line)
 
   var bytes = copy line.bytes
   for at in marks { bytes[at] = '_' }
@@ -38,6 +44,15 @@ fn with_underscores(line: Str, marks: [Size]) -> Text {
 
 // Changes each repeat that `order` puts ahead of its term's definition.
 pub fn demote_repeats(edit manuscript: Manuscript, repeats: [Repeat], order: Order) {
+  // Whatever the old module says, nothing but an asterisk changes.
+  claim manuscript.preamble == old manuscript.preamble
+  claim manuscript.passages.size == old manuscript.passages.size
+  claim every section, passage in old manuscript.passages {
+    edited = manuscript.passages[section].lines
+    edited.size == passage.lines.size
+      and every at, line in passage.lines { differs_only_by_underscores(edited[at], line) }
+  }
+
   // These are kept by section and line, so that a long line is copied only once.
   var marks = Map<(Size, Size), List<Size>>()
   for repeat in repeats {

@@ -37,7 +37,16 @@ fn find_first_hash(passage: Passage) -> (Size, Size) {
   panic("a heading that isn't underlined has a hash")
 }
 
+// Whether `lines` begin with the passage's own, all unchanged but for those of its heading.
+spec fn keeps_lines(lines: [Text], passage: Passage) -> Bool {
+  lines.size >= passage.lines.size and every at, line in passage.lines {
+    lines[at] == line or passage.heading_start <= at < passage.heading_end
+  }
+}
+
 fn raise_heading(edit passage: Passage, steps: Int) {
+  claim keeps_lines(passage.lines, old passage) and passage.lines.size == old passage.lines.size
+
   for _ in 0..steps {
     if passage.is_underlined {
       underline = passage.heading_end - 1
@@ -63,6 +72,15 @@ fn blank_line_below(passage: Passage, ending: Str) -> Text {
 
 // Returns the manuscript with its passages in this order.
 pub fn reorder(manuscript: Manuscript, book: Rulebook, order: [Size]) -> Manuscript {
+  require every section in order { section < manuscript.passages.size }
+  claim result.preamble == manuscript.preamble and result.passages.size == order.size
+
+  // No line is lost or leaves its section, and a section gains one at most.
+  claim every place, section in order {
+    keeps_lines(result.passages[place].lines, manuscript.passages[section])
+      and result.passages[place].lines.size <= manuscript.passages[section].lines.size + 1
+  }
+
   levels = printed_levels(manuscript.passages, book, order)
   passages = List.filled_by(order.size, place => {
     var passage = copy manuscript.passages[order[place]]
@@ -70,9 +88,9 @@ pub fn reorder(manuscript: Manuscript, book: Rulebook, order: [Size]) -> Manuscr
       passage.lines.push(blank_line_below(passage, manuscript.endings[0]))
     }
 
-    if passage.level is some(written) and levels[place] is some(printed) {
-      raise_heading(edit passage, written - printed)
-      passage.level = printed
+    if passage.level is some(written) and levels[place] is some(level) {
+      raise_heading(edit passage, written - level)
+      passage.level = level
     }
 
     passage
@@ -83,24 +101,53 @@ pub fn reorder(manuscript: Manuscript, book: Rulebook, order: [Size]) -> Manuscr
 
 // A reminder goes below the heading, and any blank lines directly under that.
 fn reminder_place(passage: Passage) -> Size {
+  claim passage.heading_end <= result <= passage.lines.size
+  claim every line in passage.lines[passage.heading_end..result] { line.is_blank() }
+
   below = passage.lines[passage.heading_end..]
   passage.heading_end + (below.find_where(line => not line.is_blank()) else below.size)
 }
 
-fn printed_lines(passage: Passage, reminder: Text?, ending: Str) -> List<Text> {
-  line = reminder else return passage.lines
-  added: List<Text> = [line + ending, ending]
+spec fn bytes_of(lines: [Text]) -> [u8] { lines.flat_map(line => line.bytes) }
+
+fn joined(lines: [Text]) -> Text {
+  claim result.bytes == bytes_of(lines)
+
+  var text = ""
+  for line in lines { text.add(line) }
+  text
+}
+
+fn printed(passage: Passage, reminder: Text?, ending: Str) -> Text {
+  // Every line is printed once and in order, and nothing else is but the reminder.
+  claim match reminder {
+    some(line) => {
+      at = reminder_place(passage)
+      result.bytes
+        == bytes_of(passage.lines[..at])
+          + line.bytes
+          + ending.bytes
+          + ending.bytes
+          + bytes_of(passage.lines[at..])
+    }
+    none => result.bytes == bytes_of(passage.lines)
+  }
+
+  line = reminder else return joined(passage.lines)
   at = reminder_place(passage)
-  passage.lines[..at] + added + passage.lines[at..]
+  joined(passage.lines[..at]) + line + ending + ending + joined(passage.lines[at..])
 }
 
 // `reminders` has each passage's line of reminders, which is to end in `ending`.
 pub fn render(manuscript: Manuscript, reminders: [Text?], ending: Str) -> Text {
-  var text = copy manuscript.preamble
-  for place, passage in manuscript.passages {
-    text.add(printed_lines(passage, reminders[place], ending).join(""))
-  }
+  require reminders.size == manuscript.passages.size
+  claim result.bytes
+    == manuscript.preamble.bytes + range_list(0, reminders.size).flat_map(place => {
+      printed(manuscript.passages[place], reminders[place], ending).bytes
+    })
 
+  var text = copy manuscript.preamble
+  for place, passage in manuscript.passages { text.add(printed(passage, reminders[place], ending)) }
   text
 }
 
@@ -108,7 +155,7 @@ pub fn render(manuscript: Manuscript, reminders: [Text?], ending: Str) -> Text {
 pub fn place_of_line(manuscript: Manuscript, reminders: [Text?], line_number: Int) -> Size {
   var lines_so_far = split(manuscript.preamble).count(line => ending_of(line) != "")
   for place, passage in manuscript.passages {
-    lines_so_far += printed_lines(passage, reminders[place], manuscript.endings[0]).size
+    lines_so_far += split(printed(passage, reminders[place], manuscript.endings[0])).size
     if line_number <= lines_so_far { return place }
   }
 

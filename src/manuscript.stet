@@ -15,7 +15,9 @@ pub data Passage {
   asterisks: List<Position?>,
   // Where the section begins in the file, for messages.
   line_number: Int,
-} where heading_start <= heading_end <= lines.size
+}
+  where heading_start <= heading_end <= lines.size
+    and (heading_start < heading_end or not is_underlined)
 
 // All of a file but its old reminders.
 pub data Manuscript {

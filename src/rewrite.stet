@@ -6,6 +6,7 @@ import ./markdown { Document, Unclosed }
 import ./meaning { Fault, Harm, Meaning, find_fault }
 import ./plan { Plan }
 import ./reminders { Pointer, line_for }
+import ./rulebook { Rulebook }
 import ./survey { Survey }
 
 // The title and the line are those of the section at fault, as it was written.
@@ -50,8 +51,19 @@ fn reminder_ending(source: Str, manuscript: Manuscript, reminders: [Text?]) -> T
   manuscript.endings[0]
 }
 
+spec fn has_outline_of(book: Rulebook, plan: Plan) -> Bool {
+  book.size() == plan.survey.book.size() and every section, written in plan.survey.book.sections {
+    printed = book.sections[plan.order.places[section]]
+    printed.is_pinned == written.is_pinned
+      and printed.parent == written.parent.map(parent => plan.order.places[parent])
+  }
+}
+
 // `document` is what was read from `source`, and `plan` is for its book.
 pub fn render(source: Str, document: Document, plan: Plan) -> Text {
+  // Rule 10, for the outline. It holds because the book is read back on every call.
+  claim if succeeds { has_outline_of(markdown.parse(result), plan) }
+
   book = plan.survey.book
   order = plan.order.sections
   var manuscript = Manuscript.of(source, document)
