@@ -8,6 +8,11 @@ import subprocess
 from collections import Counter
 
 
+def run(book, *options):
+    command = [os.environ["PROGRAM"], *options]
+    return subprocess.check_output(command, input=book, text=True, timeout=60)
+
+
 def check(size, chapter_size):
     rng = random.Random(size)
     pins = set(rng.sample(range(size), 20))
@@ -38,21 +43,41 @@ def check(size, chapter_size):
     old_score, new_score = map(int, re.findall(r"\d+", scores))
     assert early.total() == new_score < old_score
 
+    printed = re.split(r"^(?=#)", run(book, "--book"), flags=re.MULTILINE)[1:]
+    written = re.split(r"^(?=#)", book, flags=re.MULTILINE)[1:]
+    reminded = []
+    for n, section in zip(numbers, printed, strict=True):
+        assert re.sub(r"^(> .*)?\n", "", section, flags=re.MULTILINE) == written[n]
+        reminded += [(n, int(term)) for term in re.findall(r"t(\d+) \(see S\1\)", section)]
+    assert reminded == list(listed)
+
 
 def check_long_line(piece, uses_in_piece):
     """It would take many minutes to read the rest of this line again at each piece."""
     book = f"# A <!-- pinned -->\n{piece * 200_000}\n# B\n**ship**"
-    report = subprocess.check_output([os.environ["PROGRAM"]], input=book, text=True, timeout=60)
+    report = run(book)
     assert f"new order: {uses_in_piece * 200_000}\n" in report
 
 
 def check_underlined(piece, titles_in_piece):
     """Nor may the rest of the book be read again at each underline or wrapped comment."""
     book = f"A\n===\n\n{piece * 50_000}\nB\n===\n"
-    report = subprocess.check_output([os.environ["PROGRAM"]], input=book, text=True, timeout=60)
+    report = run(book)
     assert len(report.split("\n\n")[0].splitlines()) == 3 + titles_in_piece * 50_000
 
 
+def check_moved(piece, printed_piece, reminders=""):
+    """Nor may a line or a section be read again at each repeat or old reminder."""
+    definer = f"# A\n**ship** {'port ' * 100_001}\n"
+    printed = run(f"{definer}# B\n**port**\n{piece * 100_000}.\n", "--book")
+    assert printed == f"# B\n{reminders}**port**\n{printed_piece * 100_000}.\n\n{definer}"
+
+
+REMINDER = "> Explained later: a (see B). <!-- reminder -->\n"
+
+check_moved("**ship** ", "__ship__ ", "> Explained later: ship (see A). <!-- reminder -->\n\n")
+check_moved(f"a\n{REMINDER}", "a\n")
+check_moved(f"<!--\n{REMINDER}", f"<!--\n{REMINDER}")
 check_underlined("[a](b) <!-- c\nd --> e\n", titles_in_piece=0)
 check_underlined("- a\n---\n<!-- pinned\nb --> c\n", titles_in_piece=0)
 check_underlined("a\n===\n", titles_in_piece=1)
