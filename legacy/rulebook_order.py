@@ -122,13 +122,12 @@ class Glossary:
     def __init__(self, texts):
         self.terms = {}  # by each spelling, which is a tuple of tokens
         self.lengths = defaultdict(set)  # of the spellings that begin with each token
-        self.repeated = []  # a section, an earlier section's term, and the bold text that has it
+        self.repeated = defaultdict(set)  # for bold text that repeats terms, where they're defined
         for section, text in enumerate(texts):
-            for bold in BOLD.finditer(text):
-                for name in names_in(bold[1]):
-                    known = self.define(Term(name, section))
-                    if known and known.defined_in != section:
-                        self.repeated.append((section, known, bold))
+            for bold in BOLD.findall(text):
+                for name in names_in(bold):
+                    if known := self.define(Term(name, section)):
+                        self.repeated[bold].add(known.defined_in)
 
     def define(self, term):
         """Adds a term if it's new. Otherwise returns the one that already has its spelling."""
@@ -145,15 +144,16 @@ class Glossary:
         """Lists each term once, in the order that they're defined."""
         return list(dict.fromkeys(self.terms.values()))
 
-    def repeats(self):
-        """Yields each repeat's section and its term's, and the count of asterisks before each mark."""
-        latest = {}  # for each section, where its latest repeat began, and the count there
-        for section, term, bold in self.repeated:
-            opener, closer = marks_of(bold)
-            start, count = latest.get(section, (0, 0))
-            count += bold.string.count("*", start, opener)
-            latest[section] = opener, count
-            yield section, term.defined_in, count, count + bold.string.count("*", opener, closer)
+    def repeats_in(self, section, text):
+        """Yields each repeat's defining section, and the count of asterisks before each mark."""
+        counted_to = count = 0
+        for bold in BOLD.finditer(text):
+            for defined_in in self.repeated.get(bold[1], ()):
+                if defined_in != section:
+                    opener, closer = marks_of(bold)
+                    count += text.count("*", counted_to, opener)
+                    counted_to = opener
+                    yield defined_in, count, count + text.count("*", opener, closer)
 
     def terms_in(self, text):
         """Yields a term for each use. Where several begin at one word, the longest wins."""

@@ -20,9 +20,11 @@ def list_definitions(texts):
 
 
 def find_repeats(texts):
+    glossary = glossary_of(tuple(texts))
     return [
         Repeat(section=section, defined_in=defined_in, opener=opener, closer=closer)
-        for section, defined_in, opener, closer in glossary_of(tuple(texts)).repeats()
+        for section, text in enumerate(texts)
+        for defined_in, opener, closer in glossary.repeats_in(section, text)
     ]
 
 
