@@ -4,6 +4,8 @@
 - **Which line ending do reminders get in a book that mixes them?** Added endings match the book's
   first, but moving sections can change which is first, and a second run mustn't change anything. So
   a book that's already right, with its reminders in another of its own endings, is left as it is.
+- **Should a reminder's `-->` end a comment?** In a comment it's ordinary text, so it does. A section
+  that's commented out with its reminder is therefore refused as never closed.
 
 ## Rules that must always hold
 1. Every section of my rulebook appears exactly once, whichever way its heading is written. A
@@ -87,7 +89,7 @@
 - Old reminders that follow one another below a heading each take a blank line with them. So do
   those at the top of the book, even if it has no opening text, or front matter follows them.
 - An old reminder's line ending doesn't count as the book's first.
-- A blank line that's added below a lone CR ends in CR rather than LF, or the two would be one ending.
+- A blank line that's added below a lone CR ends in CR and not LF, or the two would be one ending.
 - For repeated bold, code is a fenced block, an indented block or text in backticks. Bold is left
   whole if either of its marks is in code or is touched, on the line as it's written.
 - Italics stay nested in repeated bold: `***ship***` becomes `*__ship__*`, and `**sea *lane***`

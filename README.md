@@ -1,8 +1,8 @@
 # Fewer Forward References
 
 Finds an order for a rulebook's sections in which fewer terms appear before they're explained. It
-prints a table of contents, the old and new scores, and the reminders that are still needed. It
-doesn't change the rulebook.
+prints a table of contents, the old and new scores, and the reminders that are still needed. With
+`--book`, it prints the reordered rulebook instead. It doesn't change your file.
 
     stet build                      # needs Python 3.11 or later, and a C compiler
     tmp/main examples/harbor.md     # with no file, it reads standard input
@@ -40,12 +40,64 @@ It exits with 1 if the rulebook can't be used, 2 for a wrong argument or a file 
 3 if output was lost (141 for a closed pipe), and 4 if the old module fails. Keep the folder
 main.foreign beside the program, or it exits with 2.
 
+## Printing the reordered rulebook
+    tmp/main --book examples/harbor.md > reordered.md
+
+**Never redirect onto the input file.** With `--book rules.md > rules.md`, the shell empties
+rules.md before the command can read it, and your rulebook is lost.
+
+The new book begins:
+
+    # Welcome <!-- pinned -->
+    > Explained later: trade (see Trading). <!-- reminder -->
+
+    Be the first merchant to earn twenty **coins** by trade.
+
+    # The sea
+
+    ## Ports
+    > Explained later: ship (see Ships); storm (see Weather). <!-- reminder -->
+
+    A **port** is a space on the coast. It shelters one ship from a storm.
+
+A section moves with all its lines, from its heading or its pin directly above that. Whatever
+precedes the first section stays first. Every byte is kept, numbers in titles included, except that:
+- An unended last line gets an ending. A section that doesn't end in a blank line gets one, if it's
+  now followed by a section that wasn't written next. Added endings match the book's first.
+- A heading that's deeper than the sibling before it takes that sibling's level. Its subsections
+  keep theirs.
+- Bold that repeats a term, and is now ahead of its definition, becomes `__bold__`. That isn't done
+  in code, or where a letter or a digit touches the marks from outside.
+- Each section that needs reminders gets a line of them and a blank line, below its heading.
+- Old reminders are dropped.
+
+So you can keep editing the new book, and run the command on it again. An old reminder is a line
+that begins `> Explained later:` and ends `<!-- reminder -->`, outside code blocks, comments and
+front matter. The report passes over those too.
+
+`--book` takes about twice as long as the report.
+
+### What gets refused
+`--book` refuses whatever the report does, with the same exit codes. It also reads the new book
+back. If that has different sections, parents, pins, definitions or uses, it prints nothing, exits
+with 1, and names a section at fault:
+
+    line 4: the rulebook can't be rewritten, because "Ports" would come to define "ship"
+
+These are the likely causes:
+- Repeated bold that can't be changed would move ahead of its definition: `**ship**s`, or `**ship**`
+  in code. Reword it, or pin its section.
+- Bold that moves ahead both repeats a term and defines one, as `**![ship](s.png) Sail**` may.
+- An indented title that's underlined would come to follow a list, and so join it.
+- Two terms share a spelling, as `**axe**` and `**ax**` share "axes", and would change places.
+
 ## Writing a rulebook
 A rulebook is Markdown, in UTF-8. NOTES.md has the finer points.
 - A heading, from `#` to `######`, begins a section. Subsections move within their parent.
 - So does a paragraph with a line of only `=` (level 1) or only `-` (level 2) directly under it,
   outside lists, block quotes, code and comments. Its title is all of the paragraph's lines. For a
-  horizontal rule, leave a blank line above the dashes.
+  horizontal rule, leave a blank line above the dashes. A line that begins with `|`, `</` or
+  `[name]:` is no part of a title.
 - `**Bold**` text defines a term. For emphasis alone, write `__this__`.
 - When bold text has words and then ends with a part in round brackets, the term is the words before
   that part. Punctuation at the end is passed over. So `**Attack (2 actions):**` defines "Attack",
@@ -57,7 +109,8 @@ A rulebook is Markdown, in UTF-8. NOTES.md has the finer points.
   above it. Otherwise it pins the section before. In a book with no opening text, any pin above the
   first heading pins that heading's section.
 - A comment may hide sections if it begins its line, holds no other `<!--` and isn't a pin. Any other
-  comment that would hide a heading is refused as never closed.
+  comment that would hide a heading is refused as never closed. So is any comment that ends at the
+  `-->` of a pin inside it.
 - Front matter is passed over, with any headings in it. It runs from a first line of `---` through
   the next `---` line, if there is one and the second line begins with a word and a colon.
 - A link, `[text](address)`, reads as its text alone. An image, `![description](address)`, reads as
@@ -73,7 +126,9 @@ A rulebook is Markdown, in UTF-8. NOTES.md has the finer points.
 - A comment or a fence still counts when it's indented as code, so an indented `<!-- pinned -->`
   pins.
 - Siblings of different levels may change places. If a `###` is put after a `##`, change its level
-  when you move it, or it becomes that section's subsection.
+  when you move it, or it becomes that section's subsection. `--book` does that for you.
+- A reminder's `-->` ends any comment that it's in. Delete a section's reminder before you comment
+  the section out.
 - A term matches only as whole words, with a regular English plural or singular of its last word. So
   "points of interest" isn't a use of `**point of interest**`, nor "dice" of `**die**`, nor "setup"
   of `**1. Setup**`. `victory&nbsp;points` is missed too, and so are terms in scripts such as
@@ -111,9 +166,10 @@ The proofs are about runs that finish. They don't rule out every panic, or limit
   search's order always passes it.
 
 **Reading the rulebook** (src/markdown.stet, src/outline.stet):
-- Every line is read once, except for what was taken for front matter, which can only run from a
-  first line of `---` to the next. A line that begins with one to six hashes and a space is a
-  heading, unless it's in that, or in what was taken for a code block or a comment.
+- Every line is read once, except for old reminders, at most one blank line under each, and what was
+  taken for front matter. Reminders aside, that can only run from a first line of `---` to the next.
+  A line that begins with one to six hashes and a space is a heading, unless it's in that, or in
+  what was taken for a code block or a comment.
 - Lines that were taken for a paragraph and its underline become one heading, of that underline's
   level, and keep their pins. Telling which lines those are is only tested.
 - Each heading that's read becomes one section, in the order written, with the text that's read up
@@ -128,13 +184,25 @@ The proofs are about runs that finish. They don't rule out every panic, or limit
 - It has one line for each section, in the new order, one for each score, and one for each reminder,
   under its section. No title or term can add a line. The words and numbers within a line are only
   tested.
-- If the command exits with 0, and wasn't asked for help, its output is that report, for the
-  rulebook that it read, and nothing else.
+- If the command exits with 0, and wasn't asked for help or the book, its output is that report, for
+  the rulebook that it read, and nothing else.
 - With good arguments, it gives up only if the input can't be read, isn't UTF-8 or has no headings,
-  if the reader or the survey fails, or if output is lost. That the reader accepts good Markdown,
-  and the survey good answers from the old module, is only tested.
+  if the reader or the survey fails, if the book can't be rewritten, or if output is lost. That the
+  reader accepts good Markdown, the survey good answers from the old module, and `--book` a book
+  that can be rewritten, is only tested.
 
-**Checked on every run.** The command stops without a report if one of these fails:
+**The printed book** (src/bold.stet, src/draft.stet, src/main.stet). Each step is proved by itself.
+Which lines are each section's, and how the steps fit together, are only tested.
+- The step for repeated bold changes nothing but asterisks, into underscores.
+- Moving a section keeps its lines in order, changes none but its heading's, and adds one at most.
+- Printing gives what precedes the first section, and then each section's lines, once and in order.
+  It adds only that section's line of reminders and a blank line.
+- If `--book` exits with 0, and wasn't asked for help, its output is the rewriting of the file that
+  it read, by the plan that the report would show. If rewriting fails, nothing is printed.
+
+**Checked on every run.** The command stops without a report or a book if one of these fails:
+- The new book reads back with the same sections, in the new order, and with the same parents, pins,
+  definitions and uses.
 - The old module's order has every section once, and keeps the chapters and the pins. Each use that
   it counts is between two sections of the book.
 - The graph library puts each circular group after those that it needs.
@@ -147,6 +215,9 @@ The proofs are about runs that finish. They don't rule out every panic, or limit
 - Which comments are refused as never closed, on generated openings, contents and endings. That
   front matter changes nothing, and that a section reads the same with either kind of heading, on
   generated markup.
+- That a book reads as if its old reminders weren't there, on generated markup.
+- Which headings, bold and joins `--book` changes, and its reminders, against a plain writer's
+  books. That a second run changes nothing, on those and on generated markup.
 - The report's wording and section numbers, against a plain writer's.
 - The circular groups, against a plain search. Whole books are also compared with the best of all
   allowed orders, up to 16 tangled siblings with pins among them.
