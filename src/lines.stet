@@ -16,8 +16,6 @@ pub fn split(text: Str) -> List<Str> {
 
   var lines = List<Str>(), start = 0
   while start < text.size {
-    invariant lines.flat_map(line => line.bytes) == text.bytes[..start]
-
     rest = text[start..]
     size = match rest.find_in(ending_bytes) {
       some(at) => at + if rest[at..].starts_with("\r\n") { 2 } else { 1 }

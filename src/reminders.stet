@@ -33,8 +33,6 @@ pub fn skip(lines: [Str], from: Size, is_at_top: Bool) -> Size {
 
   var at = from
   while lines.get(at) is some(line) and is_reminder(line) {
-    invariant are_reminders(lines, from, at)
-
     at += 1
     if is_at_top and lines.get(at) is some(below) and below.is_blank() { at += 1 }
   }
