@@ -90,6 +90,7 @@
   those at the top of the book, even if it has no opening text, or front matter follows them.
 - An old reminder's line ending doesn't count as the book's first.
 - A blank line that's added below a lone CR ends in CR and not LF, or the two would be one ending.
+  My own endings never change, so those two do merge if only an old reminder stood between them.
 - For repeated bold, code is a fenced block, an indented block or text in backticks. Bold is left
   whole if either of its marks is in code or is touched, on the line as it's written.
 - Italics stay nested in repeated bold: `***ship***` becomes `*__ship__*`, and `**sea *lane***`
