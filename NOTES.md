@@ -1,11 +1,14 @@
 # Notes
 
 ## Open questions about the spec
-- **Which line ending do reminders get in a book that mixes them?** Added endings match the book's
-  first, but moving sections can change which is first, and a second run mustn't change anything. So
-  a book that's already right, with its reminders in another of its own endings, is left as it is.
-- **Should a reminder's `-->` end a comment?** In a comment it's ordinary text, so it does. A section
-  that's commented out with its reminder is therefore refused as never closed.
+- **Should an anchor's words count as uses?** They do, as any HTML tag's do, and now in the section
+  that the anchor leads to. So `<a name="ship"></a>` uses "ship", and "name" too if that's a term.
+- **Should a pin directly below an anchor be for the heading below?** It isn't, since it has no blank
+  line above it. It pins the section before, and the anchor stays there too. Above the first
+  heading, the two are opening text.
+- **Should an anchor at the very end of the book be kept from leading to a heading?** It stays at the
+  end of its section. If that moves up, the anchor comes to stand above the next heading, and a later
+  run moves it with that one. `--book` refuses this only if it would change a use or a definition.
 
 ## Rules that must always hold
 1. Every section of my rulebook appears exactly once, whichever way its heading is written. A
@@ -25,6 +28,9 @@
     definitions and uses. Its reminders are exactly the report's. Otherwise nothing is printed.
 11. Running `--book` on its own output changes nothing, unless it finds an order with a lower total.
 12. A book reads as if its old reminders weren't there, except for the line numbers in messages.
+13. In the printed book, each anchor line that led to a heading stands above that same heading, with
+    the same lines between.
+14. The rules for anchors don't affect the report or the book of a rulebook that has no anchor lines.
 
 ## Other rules
 - The order to beat is that of legacy/rulebook_order.py, which respects chapters and pins.
@@ -66,7 +72,8 @@
   indent or `>`. So it can't be an underlined heading.
 - Front matter's `---` lines may end in spaces, and its first word may hold digits, `-` and `_`.
   Line numbers in messages count its lines.
-- Text before the first heading is section 0, and always stays first.
+- Text before the first heading is section 0, and always stays first. Anchors that lead to that
+  heading aren't such text.
 - A chapter's own text stays ahead of its subsections, so using their terms there needs a reminder.
 - A rulebook is refused if it has no headings, or has a comment or code block that's never closed.
 - A code block may open on a list item's first line, or in a block quote, where it has to close too.
@@ -89,6 +96,8 @@
 - Old reminders that follow one another below a heading each take a blank line with them. So do
   those at the top of the book, even if it has no opening text, or front matter follows them.
 - An old reminder's line ending doesn't count as the book's first.
+- In a book that mixes line endings, moving sections can change which is first. So a book that's
+  already right, with its reminders in another of its own endings, is left as it is.
 - A blank line that's added below a lone CR ends in CR and not LF, or the two would be one ending.
   My own endings never change, so those two do merge if only an old reminder stood between them.
 - For repeated bold, code is a fenced block, an indented block or text in backticks. Bold is left
@@ -96,3 +105,5 @@
 - Italics stay nested in repeated bold: `***ship***` becomes `*__ship__*`, and `**sea *lane***`
   becomes `__sea *lane*__`.
 - `--book` refuses to gain, lose or move a definition even if nothing uses its term.
+- Repeated bold in an anchor that leads to a heading is left whole, since links need its exact name.
+- A refusal gives the line of a section's heading, and not of its anchor.
