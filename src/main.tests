@@ -836,3 +836,239 @@ test "--book gives up as the report does" with scenarios {
     expect process.wait_for_exit(1m) == 141
   })
 }
+
+test "--book moves an anchor with its heading" with scenarios {
+  rules = """
+    # Welcome <!-- pinned -->
+    Read on.
+
+    <a name="r1"></a>
+    # Trading
+    Load a ship, [see here](#r7).
+
+    <a name="r7"></a>
+    # Fleet
+    A **ship** sails.
+
+    """
+
+  expected = """
+    # Welcome <!-- pinned -->
+    Read on.
+
+    <a name="r7"></a>
+    # Fleet
+    A **ship** sails.
+
+    <a name="r1"></a>
+    # Trading
+    Load a ship, [see here](#r7).
+
+
+    """
+
+  expect_book(rules, expected)
+}
+
+test "--book moves several anchors, with the blank lines below the topmost" with scenarios {
+  rules = """
+    # The sea
+
+    ## Trading
+    Load a ship.
+
+
+    <a id='r7'></a>{"  "}
+
+    <a name="old-7"></a>
+
+    Fleet
+    -----
+    A **ship** sails.
+
+    """
+
+  expected = """
+    # The sea
+
+    <a id='r7'></a>{"  "}
+
+    <a name="old-7"></a>
+
+    Fleet
+    -----
+    A **ship** sails.
+
+    ## Trading
+    Load a ship.
+
+
+
+    """
+
+  expect_book(rules, expected)
+}
+
+test "--book leaves other anchors and other tags in their sections" with scenarios {
+  rules = """
+    # Welcome <!-- pinned -->
+    Read on.
+
+    # Trading
+    Load a ship.
+
+    <a id="r2"></a>
+    Then rest.
+
+    <a href="#top"></a>
+    <a id="r7"></a>
+    # Fleet
+    A **ship** needs wind.
+
+    <a name="r8">Next</a>
+    # Weather
+    The **wind** blows.
+
+    """
+
+  expected = """
+    # Welcome <!-- pinned -->
+    Read on.
+
+    # Weather
+    The **wind** blows.
+
+    <a id="r7"></a>
+    # Fleet
+    A **ship** needs wind.
+
+    <a name="r8">Next</a>
+
+    # Trading
+    Load a ship.
+
+    <a id="r2"></a>
+    Then rest.
+
+    <a href="#top"></a>
+
+    """
+
+  expect_book(rules, expected)
+}
+
+test "--book keeps an anchor above its heading's pin" with scenarios {
+  rules = """
+    # Welcome <!-- pinned -->
+    Read on.
+
+    # Trading
+    Load a ship.
+
+    <a name="r5"></a>
+
+    <!-- pinned -->
+    # Interlude
+    Take a break.
+
+    # Fleet
+    A **ship** sails.
+
+    """
+
+  expected = """
+    # Welcome <!-- pinned -->
+    Read on.
+
+    # Fleet
+    A **ship** sails.
+
+    <a name="r5"></a>
+
+    <!-- pinned -->
+    # Interlude
+    Take a break.
+
+    # Trading
+    Load a ship.
+
+
+    """
+
+  expect_book(rules, expected)
+}
+
+test "--book makes its edits around the anchors" with scenarios {
+  rules = """
+    # The sea
+    <a id="r1"></a>
+    ### Harbors
+    A **port** holds a ship, or two ships.
+    <a id="r2"></a>
+    ## Fleet
+    A **ship** leaves a **port**.
+    """
+
+  expected = """
+    # The sea
+
+    <a id="r2"></a>
+    ## Fleet
+    > Explained later: port (see Harbors). <!-- reminder -->
+
+    A **ship** leaves a __port__.
+
+    <a id="r1"></a>
+    ## Harbors
+    A **port** holds a ship, or two ships.
+
+    """
+
+  expect_book(rules.replace("\n", "\r\n"), expected.replace("\n", "\r\n"))
+}
+
+test "--book takes nothing in code for an anchor" with scenarios {
+  rules = """
+    # Welcome <!-- pinned -->
+    Read on.
+
+    # Trading
+    Load a ship.
+
+        <a name="r6"></a>
+
+    # Fleet
+    A **ship** needs wind.
+
+    ```
+    <a name="r7"></a>
+    ```
+    # Weather
+    The **wind** blows.
+
+    """
+
+  expected = """
+    # Welcome <!-- pinned -->
+    Read on.
+
+    # Weather
+    The **wind** blows.
+
+    # Fleet
+    A **ship** needs wind.
+
+    ```
+    <a name="r7"></a>
+    ```
+
+    # Trading
+    Load a ship.
+
+        <a name="r6"></a>
+
+
+    """
+
+  expect_book(rules, expected)
+}

@@ -6,7 +6,7 @@ import ./outline { Block, Level }
 // A section as it was written, without its subsections. Each line has its ending.
 pub data Passage {
   lines: List<Text>,
-  // Any lines above the heading are its pin. The opening text's heading takes no lines.
+  // Any lines above the heading are its anchors and pin. The opening text's heading takes no lines.
   heading_start: Size,
   heading_end: Size,
   level: Level?,
@@ -30,9 +30,18 @@ pub data Manuscript {
 
 // Returns the first block that moves with the section that begins at `start`.
 fn first_block(blocks: [Block], start: Int) -> Int {
+  // No anchor is left behind by its heading.
+  claim every at in 0..result { not outline.anchor_leads_to(blocks, at, start) }
+
+  // A heading takes none of the text of the section before it.
+  claim blocks[start].heading is none or every at in result..start {
+    blocks[at].is_anchor
+      or blocks[at].is_blank_line
+      or (at == start - 1 and blocks[at].has_pin and blocks[at].stands_apart)
+  }
+
   if blocks[start].heading is none { return 0 }
-  has_pin_above = outline.leads_heading(blocks, start - 1) and blocks[start - 1].has_pin
-  if has_pin_above { start - 1 } else { start }
+  min(outline.find_top(blocks, start), outline.pin_or_heading(blocks, start))
 }
 
 // Returns the block after the heading that begins at `start`.

@@ -2,6 +2,7 @@
 part comments, flow
 
 import unicode
+import ./anchors { is_anchor }
 import ./lines { split, without_ending, without_mark }
 import ./links
 import ./outline { Block, Heading, Level, Role }
@@ -439,7 +440,15 @@ fn Reader.read_block(edit self, line: Str) -> Block {
 
     role: Role = if @flow.is_in_outer_paragraph() { :paragraph_line(text) } else { :other }
     stands_apart = @is_below_blank and is_one_comment(written)
-    return Block { text: "{shown}\n", is_blank: text.is_blank(), has_pin, stands_apart, role }
+    return Block {
+      text: "{shown}\n",
+      is_blank: text.is_blank(),
+      is_blank_line: line.is_blank(),
+      is_anchor: is_anchor(line),
+      has_pin,
+      stands_apart,
+      role,
+    }
   }
 
   @flow.pass(text)

@@ -656,3 +656,31 @@ test "a book reads as if its old reminders weren't there" (parts: List<(Bool, Ne
     expect parse(reminded) fails Unclosed(_)
   }
 }
+
+const anchor = "<a id='x'></a>"
+
+test "an anchor is read with the heading that it leads to" {
+  expect parse("{anchor}\n# a\nb\n\n{anchor}\n\n{anchor}\n# c\n{anchor}").sections == [
+    Section { title: "a", anchors: "{anchor}\n", body: "b\n\n" },
+    Section { title: "c", anchors: "{anchor}\n\n{anchor}\n", body: "{anchor}\n" },
+  ]
+}
+
+test "an anchor is opening text only if it leads to no heading" {
+  top = each("", "\u{feff}", "---\na: b\n---\n", "\n<!-- c -->\n")
+  expect titles("{top}{anchor}\n\n# a") == ["a"]
+  expect titles("{top}{anchor}\n<!-- b -->\n{anchor}\n# a") == ["(opening)", "a"]
+  expect titles("{top}b\n{anchor}\n# a") == ["(opening)", "a"]
+  expect titles("{top}{anchor}") == ["(opening)"]
+}
+
+test "a pin needs a blank line above it below an anchor too" {
+  expect pins("# a\n{anchor}\n\n<!-- pinned -->\n# b") == [false, true]
+  expect pins("# a\n\n{anchor}\n<!-- pinned -->\n# b") == [true, false]
+  expect pins("{anchor}\n<!-- pinned -->\n# b") == [true, false]
+}
+
+test "a pin above an anchor is for the heading below only if that's the first" {
+  expect pins("<!-- pinned -->\n{anchor}\n# a\n# b") == [true, false]
+  expect pins("# a\n\n<!-- pinned -->\n{anchor}\n# b") == [true, false]
+}

@@ -15,6 +15,9 @@ pub data Block {
   // What it adds to its section's body.
   text: Text = "",
   is_blank: Bool = false,
+  // Whether it was written blank, unlike a line of comments or an empty code block.
+  is_blank_line: Bool = false,
+  is_anchor: Bool = false,
   has_pin: Bool = false,
   // Whether it's a comment that's alone on its lines, with a blank line directly above.
   stands_apart: Bool = false,
@@ -26,13 +29,62 @@ pub fn leads_heading(blocks: [Block], at: Int) -> Bool {
   blocks.get(at)?.stands_apart == true and blocks.get(at + 1)?.heading is not none
 }
 
-// Each heading begins a section, and so does any text that comes before them all.
+// Returns the pin directly above the heading at `start`, or else that heading.
+pub fn pin_or_heading(blocks: [Block], start: Int) -> Int {
+  has_pin_above = leads_heading(blocks, start - 1) and blocks[start - 1].has_pin
+  if has_pin_above { start - 1 } else { start }
+}
+
+// An anchor leads to a heading if all that's between is blank lines, anchors and the heading's pin.
+pub spec fn anchor_leads_to(blocks: [Block], anchor: Int, heading: Int) -> Bool {
+  0 <= anchor < heading < blocks.size
+    and blocks[heading].heading is not none
+    and blocks[anchor].is_anchor
+    and every at in anchor + 1..heading { may_stand_between(blocks, at, heading) }
+}
+
+spec fn may_stand_between(blocks: [Block], at: Int, heading: Int) -> Bool {
+  block = blocks.get(at) else return false
+  is_own_pin = at + 1 == heading and block.has_pin and block.stands_apart
+  block.is_anchor or block.is_blank_line or is_own_pin
+}
+
+// The topmost anchor that leads to the block `start`, or else that block.
+pub spec fn top_of(blocks: [Block], start: Int) -> Int {
+  range_list(0, blocks.size).find_where(at => anchor_leads_to(blocks, at, start)) else start
+}
+
+pub fn find_top(blocks: [Block], start: Int) -> Int {
+  claim result == top_of(blocks, start)
+
+  if blocks.get(start)?.heading is none { return start }
+
+  pin = pin_or_heading(blocks, start)
+  var top = start
+  for at in reverse 0..start {
+    invariant every between in at..start { may_stand_between(blocks, between, start) }
+    invariant top == start or anchor_leads_to(blocks, top, start)
+    invariant every above in at..top { not anchor_leads_to(blocks, above, start) }
+
+    if blocks[at].is_anchor {
+      top = at
+    } else if not blocks[at].is_blank_line and at != pin {
+      break
+    }
+  }
+
+  top
+}
+
+// Each heading begins a section, and so does any text that comes before them all and their anchors.
 pub spec fn begins_section(blocks: [Block], at: Int) -> Bool {
-  blocks.get(at)?.heading is not none or blocks.find_where(block => not block.is_blank) == at
+  first_heading = blocks.find_where(block => block.heading is not none) else blocks.size
+  blocks.get(at)?.heading is not none
+    or (blocks.find_where(block => not block.is_blank) == at and at < top_of(blocks, first_heading))
 }
 
 // Whether the book has just one section for each block that begins one, in the same order, and each
-// is made of the blocks from there up to the next.
+// is made of its anchors, and the blocks from there up to the next or its anchors.
 pub spec fn is_outline_of(book: Rulebook, blocks: [Block]) -> Bool {
   starts = range_list(0, blocks.size).filter(at => begins_section(blocks, at))
   levels = starts.map(start => blocks.get(start)?.heading?.level)
@@ -49,10 +101,12 @@ pub spec fn is_made_of(
   end: Int,
   is_first: Bool,
 ) -> Bool {
-  0 <= start < end <= blocks.size
+  (top, next_top) = (top_of(blocks, start), top_of(blocks, end))
+  0 <= top <= start < next_top <= end <= blocks.size
     and section.title == blocks[start].heading?.title
     and section.shown_title == blocks[start].shown_title
-    and section.body == blocks[start..end].flat_map(block => block.text.bytes)
+    and section.anchors == blocks[top..start].flat_map(block => block.text.bytes)
+    and section.body == blocks[start..next_top].flat_map(block => block.text.bytes)
     and section.is_pinned
       == (section.title is none or any at, block in blocks {
         block.has_pin and is_pin_for(blocks, at, start, end, is_first)
@@ -106,14 +160,19 @@ fn find_parents(levels: [Level?]) -> List<Size?> {
   parents
 }
 
+fn text_of(blocks: [Block]) -> Text {
+  claim result == blocks.flat_map(block => block.text.bytes)
+
+  var text = ""
+  for block in blocks { text.add(block.text) }
+  text
+}
+
 fn make_section(blocks: [Block], start: Int, end: Int, is_first: Bool, parent: Size?) -> Section {
   require 0 <= start < end <= blocks.size
   claim is_made_of(result, blocks, start, end, is_first) and result.parent == parent
 
-  own = blocks[start..end]
-  var body = ""
-  for block in own { body.add(block.text) }
-
+  own = blocks[start..find_top(blocks, end)]
   pins_start = if is_first {
     0
   } else if leads_heading(blocks, start - 1) {
@@ -127,16 +186,25 @@ fn make_section(blocks: [Block], start: Int, end: Int, is_first: Bool, parent: S
   // With no heading of its own, the opening text would join any section that was put before it.
   first = own[0]
   is_pinned = first.heading is none or blocks[pins_start..pins_end].any(block => block.has_pin)
-  Section { title: first.heading?.title, shown_title: first.shown_title, parent, is_pinned, body }
+  Section {
+    title: first.heading?.title,
+    shown_title: first.shown_title,
+    parent,
+    is_pinned,
+    anchors: text_of(blocks[find_top(blocks, start)..start]),
+    body: text_of(own),
+  }
 }
 
 pub fn find_starts(blocks: [Block]) -> List<Int> {
   claim result == range_list(0, blocks.size).filter(at => begins_section(blocks, at))
 
   first = blocks.find_where(block => not block.is_blank)
+  first_heading = blocks.find_where(block => block.heading is not none) else blocks.size
+  opening_end = find_top(blocks, first_heading)
   var starts = List<Int>()
   for at, block in blocks {
-    if block.heading is not none or first == at { starts.push(at) }
+    if block.heading is not none or (first == at and at < opening_end) { starts.push(at) }
   }
 
   starts

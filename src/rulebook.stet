@@ -8,7 +8,9 @@ pub data Section {
   // This is none for a chapter.
   parent: Size? = none,
   is_pinned: Bool = false,
-  // The text up to the next heading, so without the subsections, and without links' addresses.
+  // The text from the topmost anchor that leads to the heading, down to the heading.
+  anchors: Text = "",
+  // The text up to the next section, so without the subsections, and without links' addresses.
   body: Text = "",
 }
 
