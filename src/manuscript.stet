@@ -11,7 +11,8 @@ pub data Passage {
   heading_end: Size,
   level: Level?,
   is_underlined: Bool,
-  // Where each asterisk that the old module sees is among `lines`, or none for one in code.
+  // Where each asterisk that the old module sees is among `lines`, or none for one that mustn't
+  // change, in code or in an anchor above the heading.
   asterisks: List<Position?>,
   // Where the section begins in the file, for messages.
   line_number: Int,
@@ -93,13 +94,17 @@ fn Passage.of(
   Document { blocks, origins, .. } = document
   heading = blocks[start].heading
   (from, to) = if heading is none { (first, first) } else { (start, after_heading(blocks, start)) }
+  var asterisks = collect_asterisks(origins[first..end])
+  in_anchors = origins[first..from].sum(origin => origin.asterisks.size)
+  for at in 0..in_anchors { asterisks[at] = none }
+
   Passage {
     lines,
     heading_start: count_lines(origins[first..from]),
     heading_end: count_lines(origins[first..to]),
     level: heading?.level,
     is_underlined: heading?.is_underlined == true,
-    asterisks: collect_asterisks(origins[first..end]),
+    asterisks,
     line_number: origins[start].start + 1,
   }
 }

@@ -84,6 +84,19 @@ test "bold that both repeats a term and defines one can't move ahead" {
   expect moved_ahead("**![ship](x) oar**") fails Refusal { harm: :lost_definition("oar"), .. }
 }
 
+test "an anchor isn't renamed to let its repeated bold move ahead" {
+  expect rewritten("{definer}<a id='**ship**'></a>\n# b\n**port**") fails Refusal {
+    title: some("b"),
+    line_number: 4,
+    harm: :gained_definition("ship"),
+  }
+}
+
+test "repeated bold is found below an anchor that has asterisks" {
+  expect rewritten("{definer}<a id='*'></a>\n# **ship**\n**port**").lines()[..2]
+    == ["<a id='*'></a>", "# __ship__"]
+}
+
 test "a reminder gives a title as the new book has it" {
   (before, after) = each(("# ", " #"), ("\n", "\n==="))
   heading = "{before}[The](x) **ship** <!-- c -->yard{after}"
