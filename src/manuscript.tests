@@ -12,6 +12,50 @@ test "a section takes its own pin with it, but no other comment above its headin
   expect pieces("# a\n\n<!-- c -->\n# b\n") == ["", "# a\n\n<!-- c -->\n", "# b\n"]
 }
 
+const anchor = "<a id='x'></a>\n"
+
+test "a section begins at its topmost anchor, whatever is above that" {
+  above = each("", "\n\n", "b\n", "- b\n", "> b\n", "<!-- pinned -->\n", "{anchor}b\n")
+  between = each("", "\u{a0}\n", " \t\n{anchor}{anchor}")
+  heading = each("# c\n", "\nc\n=\n", "\n{anchor}c\n=\n", "\n<!-- pinned\n-->\nc\n=\n")
+  expect pieces("# a\n{above}{anchor}{between}{heading}")
+    == ["", "# a\n{above}", "{anchor}{between}{heading}"]
+}
+
+test "an anchor stays if anything else is between it and the heading" {
+  between = each(
+    "b\n",
+    " {anchor}",
+    "\n<!-- b -->\n",
+    "<!-- pinned -->\n",
+    "\n<!-- pinned -->\n\n",
+    "```\n```\n",
+    "\n---\n",
+  )
+  expect pieces("# a\n{anchor}{between}# c\n") == ["", "# a\n{anchor}{between}", "# c\n"]
+}
+
+test "an old reminder doesn't come between an anchor and its heading" {
+  line = "> Explained later: x (see y). <!-- reminder -->\n"
+  expect pieces("# a\n{anchor}{line}\n# b\n") == ["", "# a\n", "{anchor}\n# b\n"]
+}
+
+test "nothing in code, a comment or front matter is an anchor" {
+  hidden = each("```\n{anchor}```\n", "<!--\n{anchor}-->\n", "<!--\n-->{anchor}")
+  expect pieces("# a\n{hidden}# b\n") == ["", "# a\n{hidden}", "# b\n"]
+  expect pieces("---\na: b\n{anchor}---\n# c\n") == ["---\na: b\n{anchor}---\n", "# c\n"]
+}
+
+test "an anchor in a title doesn't lead to the next heading" {
+  title = each("{anchor}", "a\n{anchor}", "{anchor}{anchor}a\n")
+  expect pieces("{title}---\n# b\n") == ["", "{title}---\n", "# b\n"]
+}
+
+test "what's above the first heading's anchor stays first" {
+  top = each("", "\u{feff}", "\n", "---\na: b\n---\n", "<!-- pinned -->\n")
+  expect pieces("{top}{anchor}# c\n") == [top, "{anchor}# c\n"]
+}
+
 test "comments at the top are part of any opening text" {
   top = each("", "\u{feff}", "\u{feff}\u{feff}", "\u{feff}---\na: b\n---\n")
   expect pieces("{top}\n<!-- c -->\n# d\n") == ["{top}\n<!-- c -->\n", "# d\n"]
@@ -76,6 +120,7 @@ const markup: List<Text> = [
   ")",
   "\\",
   "é",
+  "\n<a id='*'></a>",
   "\n> Explained later: * <!-- reminder -->\n",
 ]
 
@@ -85,7 +130,7 @@ test "a passage has an asterisk for each that its section shows" (picks: List<u8
   for index, passage in Manuscript.of(source, document).passages {
     section = document.book.sections[index]
     title = section.shown_title else section.title else ""
-    expect passage.asterisks.size == title.count("*") + section.body.count("*")
+    expect passage.asterisks.size == (section.anchors + title + section.body).count("*")
     for asterisk in passage.asterisks {
       if asterisk is some(at) { expect passage.lines[at.line][at.byte] == '*' }
     }

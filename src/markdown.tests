@@ -639,6 +639,7 @@ table Neighbor   | text: Str {
   quote          | "> i"
   indented       | "    [j](x)"
   fenced         | "```\nk\n```"
+  anchor_line    | "<a id='l'></a>"
 }
 
 // Rule 12.

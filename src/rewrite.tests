@@ -112,10 +112,26 @@ test "a book is refused if a word would become a use of another term" {
   }
 }
 
+test "an anchor at the end of the book stays at the end of its section" {
+  book = "# b\n**ship**\n<a id='end'></a>\n\n# a\nship\n"
+  expect rewritten("# a\nship\n# b\n**ship**\n<a id='end'></a>") == book
+  expect rewritten(book) == book
+}
+
+test "a book is refused if its last anchor would take a use to another section" {
+  expect rewritten("# a\nship\n# b\n**ship**\n<a id='ship'></a>") fails Refusal {
+    title: some("a"),
+    line_number: 1,
+    harm: :uses("ship"),
+  }
+}
+
 // A section whose parts are known without reading it. Section n defines the term tn.
 data Sketch {
   level: Int,
   is_underlined: Bool,
+  // The term that each anchor above the heading is named for.
+  anchors: List<Int>,
   has_pin_above: Bool,
   has_stale_reminder: Bool,
   uses: List<Int>,
@@ -124,15 +140,17 @@ data Sketch {
   blank_lines_below: Int,
 }
 
-fn random_sketches(edit rng: random.Rng) -> List<Sketch> {
+fn random_sketches(edit rng: random.Rng, has_anchors: Bool) -> List<Sketch> {
   size = rng.between(1, 9)
   var sketches = List<Sketch>()
   for section in 0..size {
     level = rng.between(1, 4)
     use_count = rng.between(0, 6)
+    anchor_count = if has_anchors { rng.below(3) } else { 0 }
     sketch = Sketch {
       level,
       is_underlined: level <= 2 and rng.chance(0.4),
+      anchors: List.filled_by(anchor_count, _ => rng.below(size)),
       has_pin_above: section > 0 and rng.chance(0.2),
       has_stale_reminder: rng.chance(0.3),
       uses: List.filled_by(use_count, _ => rng.below(size)),
@@ -158,7 +176,10 @@ fn Sketch.title(self, section: Int, later: [Size]) -> Text {
 }
 
 fn Sketch.write(self, section: Int, later: [Size], level: Int, reminders: [Text]) -> Text {
-  var text = if @has_pin_above { "<!-- pinned -->\n" } else { "" }
+  var text = @anchors.map(term => "<a id='t{term}'></a>\n").join("\n")
+  if text != "" and (@is_underlined or @has_pin_above) { text.add("\n") }
+  if @has_pin_above { text.add("<!-- pinned -->\n") }
+
   title = @title(section, later)
   underline = if level == 1 { "===" } else { "---" }
   text.add(if @is_underlined { "{title}\n{underline}\n" } else { "{"#".repeat(level)} {title}\n" })
@@ -184,7 +205,7 @@ fn plain_book(sketches: [Sketch], order: [Size]) -> Text {
       if parents[earlier] == parents[place] { level = min(level, sketches[order[earlier]].level) }
     }
 
-    for term in [sketch.repeated else section] + sketch.uses {
+    for term in sketch.anchors + [sketch.repeated else section] + sketch.uses {
       at = order.find(term) else panic("a section was lost")
       title = sketches[term].title(term, order[at + 1..])
       if at > place { reminders.push_unique("t{term} (see {title})") }
@@ -201,7 +222,7 @@ fn plain_book(sketches: [Sketch], order: [Size]) -> Text {
 // Rules 9 to 11.
 test "the whole book is what a plain writer gives, and stays so" (seed: u64) {
   var rng = random.new(seed), source = ""
-  sketches = random_sketches(edit rng)
+  sketches = random_sketches(edit rng, has_anchors: each(false, true))
   for section, sketch in sketches {
     stale: List<Text> = if sketch.has_stale_reminder { ["**t0** (see t1)"] } else { [] }
     source.add(sketch.write(section, [], sketch.level, stale))
@@ -250,13 +271,38 @@ fn own_lines(text: Str) -> List<Text> {
     .sorted()
 }
 
+// The lines from each anchor to a heading with hashes, past anchors, blank lines and reminders.
+fn anchored_headings(text: Str) -> List<Text> {
+  lines = text.lines().filter(line => not line.contains("Explained"))
+  var found = List<Text>()
+  for at, line in lines {
+    if not line.starts_with("<a ") { continue }
+    size =
+      lines[at..].find_where(below => below != "" and not below.starts_with("<a ")) else continue
+    if lines[at + size].starts_with("#") {
+      found.push(lines[at..at + size + 1].join("\n").replace("#", ""))
+    }
+  }
+
+  found
+}
+
 test "any book that isn't refused keeps its lines and its score, and stays so" (seed: u64) {
+  has_anchors = each(false, true)
   var rng = random.new(seed), source = ""
   for part in 0..4 {
-    for _ in 0..rng.below(6) { source.add("{odd_lines[rng.below(odd_lines.size)]}\n") }
+    for line in 0..rng.below(6) {
+      if has_anchors and rng.chance(0.4) { source.add("<a id='r{part}-{line}'></a>\n") }
+      source.add("{odd_lines[rng.below(odd_lines.size)]}\n")
+    }
 
     // Each part needs the next, so that they have reason to move.
-    source.add("**t{part}** t{part + 1} t{part + 1}\n{odd_lines[rng.below(3)]}\n")
+    source.add("**t{part}** t{part + 1} t{part + 1}\n")
+    if has_anchors {
+      source.add("<a id='r{part}'></a>\n{"\n".repeat(rng.below(2))}")
+    }
+
+    source.add("{odd_lines[rng.below(3)]}\n")
   }
 
   plan = plan_for(source)
@@ -266,6 +312,7 @@ test "any book that isn't refused keeps its lines and its score, and stays so" (
   }
 
   expect own_lines(book) == own_lines(source)
+  expect anchored_headings(book).sorted() == anchored_headings(source).sorted()  // Rule 13.
   expect plan_for(book).score == plan.score
   expect rewritten(book) == book
 }
