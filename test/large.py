@@ -73,8 +73,16 @@ def check_moved(piece, printed_piece, reminders=""):
     assert printed == f"# B\n{reminders}**port**\n{printed_piece * 100_000}.\n\n{definer}"
 
 
+def check_anchored(piece):
+    """Nor may the way to the heading be read again at each anchor."""
+    first, second = f"{piece * 100_000}# A\nship\n\n", f"{piece * 100_001}# B\n**ship**\n\n"
+    assert run(first + second, "--book") == second + first
+
+
 REMINDER = "> Explained later: a (see B). <!-- reminder -->\n"
 
+check_anchored("<a id='ship'></a>\n")
+check_anchored("<a id='ship'></a>\n\n")
 check_moved("**ship** ", "__ship__ ", "> Explained later: ship (see A). <!-- reminder -->\n\n")
 check_moved(f"a\n{REMINDER}", "a\n")
 check_moved(f"<!--\n{REMINDER}", f"<!--\n{REMINDER}")
