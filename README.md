@@ -60,14 +60,15 @@ The new book begins:
 
     A **port** is a space on the coast. It shelters one ship from a storm.
 
-A section moves with all its lines, from its heading or its pin directly above that. Whatever
-precedes the first section stays first. Every byte is kept, numbers in titles included, except that:
+A section moves with all its lines, from its heading, its pin directly above that, or its anchors.
+Whatever precedes the first section stays first. Every byte is kept, numbers in titles included,
+except that:
 - An unended last line gets an ending. A section that doesn't end in a blank line gets one, if it's
   now followed by a section that wasn't written next. Added endings match the book's first.
 - A heading that's deeper than the sibling before it takes that sibling's level. Its subsections
   keep theirs.
 - Bold that repeats a term, and is now ahead of its definition, becomes `__bold__`. That isn't done
-  in code, or where a letter or a digit touches the marks from outside.
+  in code, in a heading's anchor, or where a letter or a digit touches the marks from outside.
 - Each section that needs reminders gets a line of them and a blank line, below its heading.
 - Old reminders are dropped.
 
@@ -76,6 +77,23 @@ that begins `> Explained later:` and ends `<!-- reminder -->`, outside code bloc
 front matter. The report passes over those too.
 
 `--book` takes about twice as long as the report.
+
+### Anchors
+An anchor above a heading moves with it, so `[see below](#r7)` still leads to the same rule:
+
+    <a name="r7"></a>
+    # Fleet
+    A **ship** sails.
+
+- An anchor line holds just `<a name="NAME"></a>` or `<a id="NAME"></a>`, trailing spaces and tabs
+  aside. Single quotes will do too. NAME isn't empty, and has no quote, `<` or `>`. The line isn't
+  indented, and is outside code blocks, comments and front matter. No other spelling counts.
+- Only blank lines and other anchor lines may stand between it and the heading, or the heading's pin.
+  The section begins at the topmost such anchor. Any other anchor stays in the section that it's in.
+- Leave a blank line between an anchor and a pin below it, or both belong to the section before.
+- Leave one above an underlined title too, or the anchor is part of the title.
+- An anchor's words can count as uses, in the section that it moves with. Anchors that lead to the
+  first heading aren't opening text. Both hold for the report too.
 
 ### What gets refused
 `--book` refuses whatever the report does, with the same exit codes. It also reads the new book
@@ -90,6 +108,8 @@ These are the likely causes:
 - Bold that moves ahead both repeats a term and defines one, as `**![ship](s.png) Sail**` may.
 - An indented title that's underlined would come to follow a list, and so join it.
 - Two terms share a spelling, as `**axe**` and `**ax**` share "axes", and would change places.
+- An anchor at the very end of the book uses a term, and would come to lead to another heading. Put
+  a comment or some text below it.
 
 ## Writing a rulebook
 A rulebook is Markdown, in UTF-8. NOTES.md has the finer points.
@@ -159,7 +179,8 @@ The proofs are about runs that finish. They don't rule out every panic, or limit
 - If no circular group that the command finds has more than 16 siblings, no allowed order scores
   lower. Siblings with a pin in their midst count as one group here, even if they form no circle.
   That it makes no group larger than it has to is only tested.
-- The old module is given each section's body, and makes its order from all the uses it counted.
+- The old module is given each section's anchors and body, and makes its order from all the uses it
+  counted.
 - The reminders are exactly the uses in sections that come before the term's defining section, in
   reading order. Each score is the weighted total of such uses in its order.
 - The command's last check accepts an order if it keeps the first four rules, and only then. So the
@@ -173,8 +194,10 @@ The proofs are about runs that finish. They don't rule out every panic, or limit
 - Lines that were taken for a paragraph and its underline become one heading, of that underline's
   level, and keep their pins. Telling which lines those are is only tested.
 - Each heading that's read becomes one section, in the order written, with the text that's read up
-  to the next. Its parent is the nearest heading above it whose level is a smaller number. That the
-  text that's read keeps a line's words is only tested.
+  to the next section. Its parent is the nearest heading above it whose level is a smaller number.
+  That the text that's read keeps a line's words is only tested.
+- A section's text begins at the topmost anchor that has only blank lines, anchors and the heading's
+  pin between it and the heading. Telling which lines are anchors, or blank, is only tested.
 - A section is pinned just if it's the opening text, or a pin was found for it. A pin is for the
   section that it's in, unless it stands apart directly above a heading, or is above all the
   sections. Then it's for the next. Recognizing pins and whether they stand apart, comments, fences,
@@ -191,8 +214,10 @@ The proofs are about runs that finish. They don't rule out every panic, or limit
   reader accepts good Markdown, the survey good answers from the old module, and `--book` a book
   that can be rewritten, is only tested.
 
-**The printed book** (src/bold.stet, src/draft.stet, src/main.stet). Each step is proved by itself.
-Which lines are each section's, and how the steps fit together, are only tested.
+**The printed book** (src/manuscript.stet, src/bold.stet, src/draft.stet, src/main.stet). Each step
+is proved by itself. How the steps fit together is only tested.
+- The place chosen to cut above a heading leaves none of its anchors behind, and takes only what was
+  read as anchors, blank lines and its pin. Collecting the lines between the cuts is only tested.
 - The step for repeated bold changes nothing but asterisks, into underscores.
 - Moving a section keeps its lines in order, changes none but its heading's, and adds one at most.
 - Printing gives what precedes the first section, and then each section's lines, once and in order.
@@ -218,6 +243,7 @@ Which lines are each section's, and how the steps fit together, are only tested.
 - That a book reads as if its old reminders weren't there, on generated markup.
 - Which headings, bold and joins `--book` changes, and its reminders, against a plain writer's
   books. That a second run changes nothing, on those and on generated markup.
+- That each anchor is printed above its heading, with the same lines between, on both of those.
 - The report's wording and section numbers, against a plain writer's.
 - The circular groups, against a plain search. Whole books are also compared with the best of all
   allowed orders, up to 16 tangled siblings with pins among them.
