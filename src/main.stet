@@ -126,5 +126,8 @@ fn main() -> u8 {
     return complain(:output_lost, "the output is incomplete: {e}")
   }
 
+  // Without these steps, the proof of what's printed is easily lost to an edit in the rewriting.
+  prove io.printed() == output.bytes
+  prove not options.book or any rewrite.render returned text { output.bytes == text.bytes }
   0
 }
