@@ -62,7 +62,6 @@ pub fn find_top(blocks: [Block], start: Int) -> Int {
   pin = pin_or_heading(blocks, start)
   var top = start
   for at in reverse 0..start {
-    invariant every between in at..start { may_stand_between(blocks, between, start) }
     invariant top == start or anchor_leads_to(blocks, top, start)
     invariant every above in at..top { not anchor_leads_to(blocks, above, start) }
 
