@@ -3,12 +3,13 @@
 ## Open questions about the spec
 - **Should an anchor's words count as uses?** They do, as any HTML tag's do, and now in the section
   that the anchor leads to. So `<a name="ship"></a>` uses "ship", and "name" too if that's a term.
-- **Should a pin directly below an anchor be for the heading below?** It isn't, since it has no blank
-  line above it. It pins the section before, and the anchor stays there too. Above the first
+- **Should a pin directly below an anchor be for the heading below?** It isn't, since it has no
+  blank line above it. It pins the section before, and the anchor stays there too. Above the first
   heading, the two are opening text.
-- **Should an anchor at the very end of the book be kept from leading to a heading?** It stays at the
-  end of its section. If that moves up, the anchor comes to stand above the next heading, and a later
-  run moves it with that one. `--book` refuses this only if it would change a use or a definition.
+- **Should an anchor at the very end of the book be kept from leading to a heading?** It stays at
+  the end of its section. If that moves up, the anchor comes to stand above the next heading, and a
+  later run moves it with that one. `--book` refuses this only if it would change a use or a
+  definition.
 
 ## Rules that must always hold
 1. Every section of my rulebook appears exactly once, whichever way its heading is written. A

@@ -88,8 +88,9 @@ An anchor above a heading moves with it, so `[see below](#r7)` still leads to th
 - An anchor line holds just `<a name="NAME"></a>` or `<a id="NAME"></a>`, trailing spaces and tabs
   aside. Single quotes will do too. NAME isn't empty, and has no quote, `<` or `>`. The line isn't
   indented, and is outside code blocks, comments and front matter. No other spelling counts.
-- Only blank lines and other anchor lines may stand between it and the heading, or the heading's pin.
-  The section begins at the topmost such anchor. Any other anchor stays in the section that it's in.
+- Only blank lines and other anchor lines may stand between it and the heading, or the heading's
+  pin. The section begins at the topmost such anchor. Any other anchor stays in the section that
+  it's in.
 - Leave a blank line between an anchor and a pin below it, or both belong to the section before.
 - Leave one above an underlined title too, or the anchor is part of the title.
 - An anchor's words can count as uses, in the section that it moves with. Anchors that lead to the
