@@ -172,37 +172,37 @@ A circle of 1,000 siblings takes under a second. One of 10,000, with 100 pins, t
 ## What's proved
 The proofs are about runs that finish. They don't rule out every panic, or limit the time taken.
 
-**The order,** given the uses that the old module counted (src/search.stet, src/plan.stet):
+**The order,** given the sections and pins that were read, and the uses that the old module counted
+(src/search.stet, src/plan.stet, src/survey.stet):
 - Every section appears exactly once.
 - A subsection comes after its chapter's heading, with nothing from another chapter in between.
 - A pinned section keeps its place among its siblings.
 - The new score doesn't exceed the old order's.
-- If no circular group that the command finds has more than 16 siblings, no allowed order scores
-  lower. Siblings with a pin in their midst count as one group here, even if they form no circle.
-  That it makes no group larger than it has to is only tested.
-- The old module is given each section's anchors and body, and makes its order from all the uses it
-  counted.
-- The reminders are exactly the uses in sections that come before the term's defining section, in
-  reading order. Each score is the weighted total of such uses in its order.
-- The command's last check accepts an order if it keeps the first four rules, and only then. So the
-  search's order always passes it.
+- If no circular group that the command finds has more than 16 siblings, no order that keeps the
+  chapters and pins scores lower. Siblings with a pin in their midst count as one group here, even
+  if they form no circle. That it makes no group larger than it has to is only tested.
+- The old module is given each section's anchors and text to count, and all its counts to make the
+  old order from. That it's given the titles too is only tested.
+- The report's reminders are exactly the uses in sections that come before the term's defining
+  section, in reading order. Each score is the weighted total of such uses in its order.
 
-**Reading the rulebook** (src/markdown.stet, src/outline.stet):
-- Every line is read once, except for old reminders, at most one blank line under each, and what was
-  taken for front matter. Reminders aside, that can only run from a first line of `---` to the next.
-  A line that begins with one to six hashes and a space is a heading, unless it's in that, or in
-  what was taken for a code block or a comment.
-- Lines that were taken for a paragraph and its underline become one heading, of that underline's
-  level, and keep their pins. Telling which lines those are is only tested.
-- Each heading that's read becomes one section, in the order written, with the text that's read up
-  to the next section. Its parent is the nearest heading above it whose level is a smaller number.
-  That the text that's read keeps a line's words is only tested.
+**Reading the rulebook** (src/markdown.stet, src/outline.stet). These rules start from what the
+command takes each line to be. Recognizing comments, pins, anchors, code blocks, block quotes,
+paragraphs, titles, blank lines, line endings and old reminders is only tested. So is keeping a
+line's words for counting. Nothing proves that it reads a book as a Markdown viewer does.
+- Every line is read once, except for front matter, old reminders, and at most one blank line under
+  each of those reminders. Old reminders aside, front matter can only run from a first line of `---`
+  to the next.
+- A line that begins with one to six hashes and a space is a heading, unless it's in front matter, a
+  fenced code block or a comment. That's so even in HTML, such as `<pre>`.
+- A paragraph and its underline become one heading, of that underline's level, and keep their pins.
+- Each heading becomes one section, in the order written, with the text up to the next section. Its
+  parent is the nearest heading above it whose level is a smaller number.
 - A section's text begins at the topmost anchor that has only blank lines, anchors and the heading's
-  pin between it and the heading. Telling which lines are anchors, or blank, is only tested.
-- A section is pinned just if it's the opening text, or a pin was found for it. A pin is for the
-  section that it's in, unless it stands apart directly above a heading, or is above all the
-  sections. Then it's for the next. Recognizing pins and whether they stand apart, comments, fences,
-  block quotes, line endings and titles is only tested.
+  pin between it and the heading.
+- The opening text and each section that has a pin are pinned, and no other section is. A pin is
+  for the section that it's in, unless it stands apart directly above a heading, or is above all the
+  sections. Then it's for the next. Telling whether it stands apart is only tested.
 
 **The report** (src/report.stet, src/main.stet):
 - It has one line for each section, in the new order, one for each score, and one for each reminder,
@@ -211,28 +211,28 @@ The proofs are about runs that finish. They don't rule out every panic, or limit
 - If the command exits with 0, and wasn't asked for help or the book, its output is that report, for
   the rulebook that it read, and nothing else.
 - With good arguments, it gives up only if the input can't be read, isn't UTF-8 or has no headings,
-  if the reader or the survey fails, if the book can't be rewritten, or if output is lost. That the
-  reader accepts good Markdown, the survey good answers from the old module, and `--book` a book
-  that can be rewritten, is only tested.
+  if its Markdown is refused, if the old module fails or its answer is refused, if `--book` refuses
+  the book, or if output is lost. That nothing good is refused is only tested.
 
-**The printed book** (src/manuscript.stet, src/bold.stet, src/draft.stet, src/main.stet). Each step
-is proved by itself. How the steps fit together is only tested.
-- The place chosen to cut above a heading leaves none of its anchors behind, and takes only what was
-  read as anchors, blank lines and its pin. Collecting the lines between the cuts is only tested.
-- The step for repeated bold changes nothing but asterisks, into underscores.
+**The printed book** (src/manuscript.stet, src/bold.stet, src/draft.stet, src/main.stet). Only the
+steps below are proved, each by itself. That the whole book keeps every line and anchor of yours, and
+has the right reminders, is only tested. Nothing checks where its links lead.
+- The cut above a heading leaves none of its anchors behind, and takes nothing but anchors, blank
+  lines and its pin.
+- Changing repeated bold changes nothing but asterisks, into underscores.
 - Moving a section keeps its lines in order, changes none but its heading's, and adds one at most.
 - Printing gives what precedes the first section, and then each section's lines, once and in order.
   It adds only that section's line of reminders and a blank line.
-- If `--book` exits with 0, and wasn't asked for help, its output is the rewriting of the file that
-  it read, by the plan that the report would show. If rewriting fails, nothing is printed.
+- If `--book` exits with 0, and wasn't asked for help, its output is the book that it made from your
+  file and the report's order, and nothing else. If it refuses the book, none of it is printed.
 
 **Checked on every run.** The command stops without a report or a book if one of these fails:
-- The new book reads back with the same sections, in the new order, and with the same parents, pins,
-  definitions and uses.
+- With `--book`, the new book reads back with the same titles, in the new order, and with the same
+  parents, pins, definitions and uses. Its other text, its anchors and its reminders aren't compared.
 - The old module's order has every section once, and keeps the chapters and the pins. Each use that
   it counts is between two sections of the book.
 - The graph library puts each circular group after those that it needs.
-- A comment that's found once the links are masked is at the same place in the line as written.
+- Passing over a link's address doesn't shift where a comment is found in its line.
 
 **Only tested:**
 - Finding and counting the terms, and the old order's ranking. Those are in Python.
