@@ -1072,3 +1072,40 @@ test "--book takes nothing in code for an anchor" with scenarios {
 
   expect_book(rules, expected)
 }
+
+test "an anchor's words earn no reminder, and get no book refused" with scenarios {
+  rules = """
+    <a name="top"></a>
+    # Welcome <!-- pinned -->
+    Read on.<a id="ship"></a>
+
+    <a name="play"></a>
+    # Play
+    Move a ship.
+
+    # Ships
+    A **ship** has a **name**.
+
+    <a id="ship-end"></a>
+
+    """
+
+  expected = """
+    <a name="top"></a>
+    # Welcome <!-- pinned -->
+    Read on.<a id="ship"></a>
+
+    # Ships
+    A **ship** has a **name**.
+
+    <a id="ship-end"></a>
+
+    <a name="play"></a>
+    # Play
+    Move a ship.
+
+
+    """
+
+  expect_book(rules, expected)
+}
