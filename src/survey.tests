@@ -97,20 +97,36 @@ type Phrase =
   | image(Word, Address)
   | linked_image(Word, Address)
   | comment(Word)
+  | anchor(Spot, Word)
   | lookalike(Lookalike, Word)
 
-// These aren't links, so the reader sees the word in their round brackets.
-table Lookalike | before: Str      | after: Str {
-  spaced        | "[a] ("          | ")"
-  parted        | "[a]<!-- b -->(" | ")"
-  unopened      | "a]("            | ")"
-  unclosed      | "[a]("           | "\n)"
-  escaped       | "\\[a]("         | ")"
-  two_blocks    | "[a\n\nb]("      | ")"
-  code          | "`[a]("          | ")`"
-  wrapped_code  | "``a\n[b]("      | ")``"
-  fenced        | "\n~~~\n[a]("    | ")\n~~~\n"
-  indented      | "\n\n    [a]("   | ")\n"
+// Anchors, in which no reader sees the word.
+table Spot | before: Str               | after: Str {
+  in_line  | "<a name=\""              | "\"></a>"
+  own_line | "<a id='a'></a>\n<a id='" | "'></a>\n<a id='b'></a>"
+  as_bold  | "<a id='**"               | "**'></a>"
+  as_code  | "<a id='`"                | "'></a>"
+  in_link  | "[<a id=']"               | "'></a>](ship)"
+}
+
+// These aren't links or anchors, so their words are read.
+table Lookalike | before: Str              | after: Str {
+  spaced        | "[a] ("                  | ")"
+  parted        | "[a]<!-- b -->("         | ")"
+  unopened      | "a]("                    | ")"
+  unclosed      | "[a]("                   | "\n)"
+  escaped       | "\\[a]("                 | ")"
+  two_blocks    | "[a\n\nb]("              | ")"
+  code          | "`[a]("                  | ")`"
+  wrapped_code  | "``a\n[b]("              | ")``"
+  fenced        | "\n~~~\n[a]("            | ")\n~~~\n"
+  indented      | "\n\n    [a]("           | ")\n"
+  other_tag     | "<a href='"              | "'></a>"
+  code_tag      | "`<a id='"               | "'></a>`"
+  wrapped_tag   | "``a\n<a id='"           | "'></a>\nb``"
+  fenced_tag    | "\n~~~\n<a id='"         | "'></a>\n~~~\n"
+  indented_tag  | "\n\n    <a id='"        | "'></a>\n"
+  tag_in_item   | "\n- a\n\n      <a id='" | "'></a>\n\na"
 }
 
 fn Phrase.written(self) -> Text {
@@ -121,6 +137,7 @@ fn Phrase.written(self) -> Text {
     :image(word, address) => "![{word.name}]{address}"
     :linked_image(word, address) => "[![{word.name}]{address}]{address}"
     :comment(word) => "<!-- `{word.name}` -->"
+    :anchor(spot, word) => "{spot.before}{word.name}{spot.after}"
     :lookalike(kind, word) => "{kind.before}{word.name}{kind.after}"
   }
 }
@@ -131,7 +148,7 @@ fn Phrase.seen(self) -> List<Word?> {
     :plain(word) | :link(word, _) => [word]
     :wrapped_link(first, second, _) => [first, second]
     :image(word, _) | :linked_image(word, _) | :lookalike(_, word) => [none, word, none]
-    :comment(_) => []
+    :comment(_) | :anchor(_, _) => []
   }
 }
 
@@ -149,6 +166,15 @@ test "the uses are just those that a reader sees" (phrases: List<Phrase>) {
   book = markdown.parse("# A\n{text}\n# B\n**ship**, **trade**, **trade route**, sail")
   expect Map.of(Survey.of(book).uses, use => (use.term, Int(use.count))) == expected
   expect book.sections.map(section => section.is_pinned) == [false, false]
+}
+
+test "an anchor changes no term or use, wherever it stands in a line" {
+  (before, after) = each(("# A\n", ""), ("# A\n- ", ""), ("# ", ""), ("", "\n==="))
+  text = "**Sea lane (S):** ships on a trade-route"
+  at = each(0..=text.size)
+  rest = "{after}\n# B\n**ship**, **trade route**, **name**, sea lane"
+  anchored = markdown.parse("{before}{text[..at]}<a name='ship'></a>{text[at..]}{rest}")
+  expect Survey.of(anchored).uses == Survey.of(markdown.parse("{before}{text}{rest}")).uses
 }
 
 test "putting text in a block quote changes none of its uses" (phrases: List<Phrase>) {
