@@ -104,6 +104,11 @@ test "an indented line is code, unless it continues a paragraph or a list" {
   expect body("1. b\n\n    [c](x)\n\nd\n\n    [e](x)") == "1. b\n\n    c\n\nd\n\n    [e](x)\n"
 }
 
+test "a list ends in a block quote whose marks are indented, but not in a quote that it holds" {
+  expect body(" > - a\n >\n > b\n >\n >     [c](x)").ends_with("[c](x)\n")
+  expect body("- a\n\n  > b\n\n    [c](x)").ends_with(" c\n")
+}
+
 test "a heading whose comment wraps doesn't run on into the text below it" {
   expect parse("# a <!-- b\nc -->\n\t[d](x)").sections[0].body == "\t[d](x)\n"
 }
