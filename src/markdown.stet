@@ -173,7 +173,9 @@ fn Reader.next_line(edit self) -> Str? {
 }
 
 fn Reader.track_list(edit self, line: Str) {
-  is_indented = has_indent(line, 1) or has_indent(unquote(line).text, 1)
+  // An indent before a quote's marks continues only a list that's outside the quote.
+  is_list_outermost = @flow.containers.first() is some(:item(_))
+  is_indented = (is_list_outermost and has_indent(line, 1)) or has_indent(unquote(line).text, 1)
   @is_in_list = has_list_marker(line) or (@is_in_list and is_indented)
 }
 
