@@ -1,15 +1,9 @@
 # Notes
 
 ## Open questions about the spec
-- **Should an anchor's words count as uses?** They do, as any HTML tag's do, and now in the section
-  that the anchor leads to. So `<a name="ship"></a>` uses "ship", and "name" too if that's a term.
 - **Should a pin directly below an anchor be for the heading below?** It isn't, since it has no
   blank line above it. It pins the section before, and the anchor stays there too. Above the first
   heading, the two are opening text.
-- **Should an anchor at the very end of the book be kept from leading to a heading?** It stays at
-  the end of its section. If that moves up, the anchor comes to stand above the next heading, and a
-  later run moves it with that one. `--book` refuses this only if it would change a use or a
-  definition.
 
 ## Rules that must always hold
 1. Every section of my rulebook appears exactly once, whichever way its heading is written. A
@@ -31,7 +25,7 @@
 12. A book reads as if its old reminders weren't there, except for the line numbers in messages.
 13. In the printed book, each anchor line that led to a heading stands above that same heading, with
     the same lines between.
-14. The rules for anchors don't affect the report or the book of a rulebook that has no anchor lines.
+14. The rules for anchors don't affect the report or the book of a rulebook that has no anchors.
 
 ## Other rules
 - The order to beat is that of legacy/rulebook_order.py, which respects chapters and pins.
@@ -56,6 +50,7 @@
 - Where terms begin at the same word the longest wins, so "trade route" isn't also a use of "trade".
 - A term may wrap within a paragraph, even in a block quote, but not into another block.
 - Headings and code count as text. Comments don't.
+- An anchor doesn't part the words or letters around it, even on a line of its own.
 - A link's address runs to the round bracket that closes it, past any pairs, escaped brackets and
   quoted title. Nothing in it is a comment or a pin.
 - It's ordinary text if the round bracket doesn't follow the square one directly, or isn't closed on
@@ -101,10 +96,10 @@
   already right, with its reminders in another of its own endings, is left as it is.
 - A blank line that's added below a lone CR ends in CR and not LF, or the two would be one ending.
   My own endings never change, so those two do merge if only an old reminder stood between them.
-- For repeated bold, code is a fenced block, an indented block or text in backticks. Bold is left
-  whole if either of its marks is in code or is touched, on the line as it's written.
+- For anchors and repeated bold, code is a fenced block, an indented block or text in backticks.
+- Repeated bold is left whole if either of its marks is in code or is touched, on the line as it's
+  written.
 - Italics stay nested in repeated bold: `***ship***` becomes `*__ship__*`, and `**sea *lane***`
   becomes `__sea *lane*__`.
 - `--book` refuses to gain, lose or move a definition even if nothing uses its term.
-- Repeated bold in an anchor that leads to a heading is left whole, since links need its exact name.
 - A refusal gives the line of a section's heading, and not of its anchor.

@@ -68,7 +68,7 @@ except that:
 - A heading that's deeper than the sibling before it takes that sibling's level. Its subsections
   keep theirs.
 - Bold that repeats a term, and is now ahead of its definition, becomes `__bold__`. That isn't done
-  in code, in a heading's anchor, or where a letter or a digit touches the marks from outside.
+  in code, or where a letter or a digit touches the marks from outside.
 - Each section that needs reminders gets a line of them and a blank line, below its heading.
 - Old reminders are dropped.
 
@@ -93,8 +93,12 @@ An anchor above a heading moves with it, so `[see below](#r7)` still leads to th
   it's in.
 - Leave a blank line between an anchor and a pin below it, or both belong to the section before.
 - Leave one above an underlined title too, or the anchor is part of the title.
-- An anchor's words can count as uses, in the section that it moves with. Anchors that lead to the
-  first heading aren't opening text. Both hold for the report too.
+- Anchors that lead to the first heading aren't opening text.
+- When terms are found and counted, an anchor outside code reads as nothing. It's spelled as on an
+  anchor line, but may stand anywhere in a line.
+- An anchor at the very end of the book stays with its section. If that moves up, the anchor comes to
+  lead to the next heading, and a later run moves it with that one. Put a comment or some text below
+  it to keep it in its section.
 
 ### What gets refused
 `--book` refuses whatever the report does, with the same exit codes. It also reads the new book
@@ -109,8 +113,6 @@ These are the likely causes:
 - Bold that moves ahead both repeats a term and defines one, as `**![ship](s.png) Sail**` may.
 - An indented title that's underlined would come to follow a list, and so join it.
 - Two terms share a spelling, as `**axe**` and `**ax**` share "axes", and would change places.
-- An anchor at the very end of the book uses a term, and would come to lead to another heading. Put
-  a comment or some text below it.
 
 ## Writing a rulebook
 A rulebook is Markdown, in UTF-8. NOTES.md has the finer points.
@@ -138,7 +140,7 @@ A rulebook is Markdown, in UTF-8. NOTES.md has the finer points.
   its description, apart from the words around it. The address neither uses nor defines a term.
   Titles are still printed as written.
 - Other addresses are read as ordinary text, so their words can count as uses. That goes for bare
-  addresses, reference links and HTML tags.
+  addresses, reference links and HTML tags other than anchors.
 
 ### Limits to watch for
 - Bold text with words and an image defines each piece. `**![sword](s.png) Attack**` defines both
@@ -181,8 +183,8 @@ The proofs are about runs that finish. They don't rule out every panic, or limit
 - If no circular group that the command finds has more than 16 siblings, no order that keeps the
   chapters and pins scores lower. Siblings with a pin in their midst count as one group here, even
   if they form no circle. That it makes no group larger than it has to is only tested.
-- The old module is given each section's anchors and text to count, and all its counts to make the
-  old order from. That it's given the titles too is only tested.
+- The old module is given each section's text to count, and all its counts to make the old order
+  from. That it's given the titles too is only tested.
 - The report's reminders are exactly the uses in sections that come before the term's defining
   section, in reading order. Each score is the weighted total of such uses in its order.
 
@@ -236,8 +238,9 @@ has the right reminders, is only tested. Nothing checks where its links lead.
 
 **Only tested:**
 - Finding and counting the terms, and the old order's ranking. Those are in Python.
-- That addresses don't count, and that brackets in bold hide no term. Both are tried on generated
-  rulebooks whose uses are known. Pins, comments and fences are tried on ones whose outline is known.
+- That addresses and anchors don't count, and that brackets in bold hide no term. These are tried on
+  generated rulebooks whose uses are known. Pins, comments and code blocks are tried on ones whose
+  outline is known.
 - Which comments are refused as never closed, on generated openings, contents and endings. That
   front matter changes nothing, and that a section reads the same with either kind of heading, on
   generated markup.

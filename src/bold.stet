@@ -15,7 +15,7 @@ fn begins_with_word(text: Str) -> Bool {
 }
 
 // Returns the four asterisks around this bold text, or none where underscores wouldn't show as
-// bold, or would rename a heading's anchor.
+// bold.
 fn replaceable_marks(passage: Passage, repeat: Repeat) -> List<Position>? {
   var marks = List<Position>()
   for at in [repeat.opener, repeat.opener + 1, repeat.closer, repeat.closer + 1] {

@@ -1,4 +1,5 @@
-// Reads Markdown's links and images as a reader sees them.
+// Reads Markdown's links, images and anchors as a reader sees them.
+import ./anchors { anchor_size }
 
 // This goes on each side of an image's description, to set it apart from the words around it. It's
 // an empty image, which can't be mistaken for an author's prose. The old module has it too.
@@ -9,6 +10,7 @@ const hidden: u8 = 0xff
 const hidden_image_edge: u8 = 0xfe
 const quoted_angle: u8 = 0xfd
 pub const quoted_asterisk: u8 = 0xfc
+const hidden_anchor: u8 = 0xfb
 
 const blank = ascii_set(" \t")
 
@@ -76,12 +78,15 @@ fn code_end(text: Str, from: Size, size: Size) -> Size? {
   }
 }
 
-// Code that wraps keeps its angles, so that a stray backtick can't hide a pin on a later line.
+// Code that wraps keeps its comments, so that a stray backtick can't hide a pin on a later line.
 fn quote_marks(edit code: [u8]) {
   wraps = code.has('\n')
-  for edit byte in code {
-    if byte == '<' and not wraps { byte = quoted_angle }
-    if byte == '*' { byte = quoted_asterisk }
+  for at in 0..code.size {
+    if code[at] == '<' and not (wraps and code[at..].starts_with("<!--")) {
+      code[at] = quoted_angle
+    }
+
+    if code[at] == '*' { code[at] = quoted_asterisk }
   }
 }
 
@@ -104,6 +109,8 @@ pub fn mask(text: Str, may_have_links: Bool = true) -> List<u8> {
       at += 2
     } else if rest.starts_with("<!--") {
       at += rest.find_bytes("-->") else break
+    } else if anchor_size(rest) is some(size) {
+      at += size
     } else if rest[0] == '`' {
       size = rest.skip(0, "`")
       at += size
@@ -138,6 +145,18 @@ pub fn mask(text: Str, may_have_links: Bool = true) -> List<u8> {
   masked
 }
 
+// Hides the anchors in one line of masked text too. Those in backticks no longer look like any.
+pub fn mask_anchors(line: [u8]) -> List<u8> {
+  var masked = copy line
+  for at, byte in line {
+    if byte == '<' and anchor_size(line[at..]) is some(size) {
+      masked[at..at + size].fill(hidden_anchor)
+    }
+  }
+
+  masked
+}
+
 // Returns what a reader sees of masked text.
 pub fn shown(masked: [u8]) -> Text {
   var bytes = List<u8>()
@@ -148,7 +167,7 @@ pub fn shown(masked: [u8]) -> Text {
       bytes.push('<')
     } else if byte == quoted_asterisk {
       bytes.push('*')
-    } else if byte != hidden {
+    } else if byte != hidden and byte != hidden_anchor {
       bytes.push(byte)
     }
   }

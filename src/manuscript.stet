@@ -11,8 +11,7 @@ pub data Passage {
   heading_end: Size,
   level: Level?,
   is_underlined: Bool,
-  // Where each asterisk that the old module sees is among `lines`, or none for one that mustn't
-  // change, in code or in an anchor above the heading.
+  // Where each asterisk that the old module sees is among `lines`, or none for one in code.
   asterisks: List<Position?>,
   // Where the section begins in the file, for messages.
   line_number: Int,
@@ -64,9 +63,9 @@ fn line_indexes(origins: [Origin]) -> List<Size> {
 
 fn count_lines(origins: [Origin]) -> Size { origins.sum(origin => origin.end - origin.start) }
 
-// Numbers the lines from the first of these blocks.
-fn collect_asterisks(origins: [Origin]) -> List<Position?> {
-  var asterisks = List<Position?>(), lines_above = 0
+// Numbers the lines from the top of a passage, where the first of these blocks is on `first_line`.
+fn collect_asterisks(origins: [Origin], first_line: Size) -> List<Position?> {
+  var asterisks = List<Position?>(), lines_above: Int = first_line
   for origin in origins {
     shift = lines_above - origin.start
     for asterisk in origin.asterisks {
@@ -94,17 +93,13 @@ fn Passage.of(
   Document { blocks, origins, .. } = document
   heading = blocks[start].heading
   (from, to) = if heading is none { (first, first) } else { (start, after_heading(blocks, start)) }
-  var asterisks = collect_asterisks(origins[first..end])
-  in_anchors = origins[first..from].sum(origin => origin.asterisks.size)
-  for at in 0..in_anchors { asterisks[at] = none }
-
   Passage {
     lines,
     heading_start: count_lines(origins[first..from]),
     heading_end: count_lines(origins[first..to]),
     level: heading?.level,
     is_underlined: heading?.is_underlined == true,
-    asterisks,
+    asterisks: collect_asterisks(origins[start..end], count_lines(origins[first..start])),
     line_number: origins[start].start + 1,
   }
 }

@@ -121,6 +121,7 @@ const markup: List<Text> = [
   "\\",
   "é",
   "\n<a id='*'></a>",
+  "<a id='*`'></a>",
   "\n> Explained later: * <!-- reminder -->\n",
 ]
 
@@ -130,7 +131,7 @@ test "a passage has an asterisk for each that its section shows" (picks: List<u8
   for index, passage in Manuscript.of(source, document).passages {
     section = document.book.sections[index]
     title = section.shown_title else section.title else ""
-    expect passage.asterisks.size == (section.anchors + title + section.body).count("*")
+    expect passage.asterisks.size == (title + section.body).count("*")
     for asterisk in passage.asterisks {
       if asterisk is some(at) { expect passage.lines[at.line][at.byte] == '*' }
     }

@@ -144,9 +144,21 @@ fn has_list_marker(line: Str) -> Bool {
   begins_list_item(line) or begins_list_item(unquote(line).text)
 }
 
-// A line without its comments, and whether one of those was a pin. `text` has its links as they
-// were written, and `shown` has them as a reader sees them.
-data VisibleLine { text: Text = "", shown: Text = "", has_pin: Bool = false }
+// A line without its comments, and whether one of those was a pin.
+data VisibleLine {
+  // This has its links and anchors as they were written.
+  text: Text = "",
+  // This has them as a reader sees them.
+  shown: Text = "",
+  // This keeps the anchors, in case the line turns out to be indented code.
+  shown_as_code: Text = "",
+  has_pin: Bool = false,
+}
+
+// A line of anchors alone adds nothing, not even an ending, which would look like a blank line.
+fn VisibleLine.prose(self) -> Text {
+  if @shown.is_blank() and not @shown_as_code.is_blank() { "" } else { "{@shown}\n" }
+}
 
 // Both count from 0.
 pub data Position { line: Size, byte: Size }
@@ -265,17 +277,18 @@ fn Reader.mask_links(edit self, rest: Str) {
 
 fn Reader.masked(self, rest: Str) -> [u8] { @masked_lines[@line_number].last_items(rest.size) }
 
-// Returns the asterisks in the first `size` bytes of `rest`, which ends the line just read.
-fn Reader.find_asterisks(self, rest: Str, size: Size) -> List<Position?> {
+// Returns what a reader sees of the first `size` bytes of `rest`, which ends the line just read,
+// and notes its asterisks.
+fn Reader.show(edit self, rest: Str, size: Size) -> Text {
   line = @line_number - 1
   start = @lines[line].size - rest.size
-  var asterisks = List<Position?>()
-  for at, byte in @masked(rest)[..size] {
-    if byte == '*' { asterisks.push(Position { line, byte: start + at }) }
-    if byte == links.quoted_asterisk { asterisks.push(none) }
+  masked = links.mask_anchors(@masked(rest)[..size])
+  for at, byte in masked {
+    if byte == '*' { @asterisks.push(Position { line, byte: start + at }) }
+    if byte == links.quoted_asterisk { @asterisks.push(none) }
   }
 
-  asterisks
+  links.shown(masked)
 }
 
 // Whether a comment that's open before these lines stays open until the last of them. If one closes
@@ -357,8 +370,8 @@ fn Reader.strip_comments(edit self, line: Str) -> VisibleLine {
       or (@lines.get(@line_number - 1) is some(last) and last.ends_with(rest))
 
     visible.text.add(rest[..start])
-    visible.shown.add(links.shown(@masked(rest)[..start]))
-    @asterisks.append(@find_asterisks(rest, start))
+    visible.shown.add(@show(rest, start))
+    visible.shown_as_code.add(links.shown(@masked(rest)[..start]))
     rest = rest[start..]
     if not rest.starts_with("<!--") { panic("a mask leaves each byte in its place") }
 
@@ -377,8 +390,8 @@ fn Reader.strip_comments(edit self, line: Str) -> VisibleLine {
   }
 
   visible.text.add(rest)
-  visible.shown.add(links.shown(@masked(rest)))
-  @asterisks.append(@find_asterisks(rest, rest.size))
+  visible.shown.add(@show(rest, rest.size))
+  visible.shown_as_code.add(links.shown(@masked(rest)))
   visible
 }
 
@@ -428,12 +441,14 @@ fn Reader.read_block(edit self, line: Str) -> Block {
   }
 
   start = @line_number - 1
-  VisibleLine { text, shown, has_pin } = @strip_comments(line)
+  visible = @strip_comments(line)
+  VisibleLine { text, shown, has_pin, .. } = visible
   own_lines = @lines[start..@line_number]
   written = own_lines.join(" ")
   heading = parse_heading(text) else {
     @flow.pass(written)
-    if @flow.is_in_indented_code { @asterisks = List.filled(@asterisks.size, none) }
+    body = if @flow.is_in_indented_code { "{visible.shown_as_code}\n" } else { visible.prose() }
+    if @flow.is_in_indented_code { @asterisks = List.filled(body.count("*"), none) }
 
     // A blank line ends a paragraph even in a comment, so what's above it joins no title below.
     if written.trim_end().ends_with("-->") and own_lines.any(own => own.is_blank()) {
@@ -443,7 +458,7 @@ fn Reader.read_block(edit self, line: Str) -> Block {
     role: Role = if @flow.is_in_outer_paragraph() { :paragraph_line(text) } else { :other }
     stands_apart = @is_below_blank and is_one_comment(written)
     return Block {
-      text: "{shown}\n",
+      text: body,
       is_blank: text.is_blank(),
       is_blank_line: line.is_blank(),
       is_anchor: is_anchor(line),

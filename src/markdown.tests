@@ -665,11 +665,9 @@ test "a book reads as if its old reminders weren't there" (parts: List<(Bool, Ne
 
 const anchor = "<a id='x'></a>"
 
-test "an anchor is read with the heading that it leads to" {
-  expect parse("{anchor}\n# a\nb\n\n{anchor}\n\n{anchor}\n# c\n{anchor}").sections == [
-    Section { title: "a", anchors: "{anchor}\n", body: "b\n\n" },
-    Section { title: "c", anchors: "{anchor}\n\n{anchor}\n", body: "{anchor}\n" },
-  ]
+test "an anchor reads as nothing, whether or not it leads to a heading" {
+  expect parse("{anchor}\n# a\nb\n\n{anchor}\n\n{anchor}\n# {anchor}c\n{anchor}").sections
+    == [Section { title: "a", body: "b\n\n" }, Section { title: "{anchor}c", shown_title: "c" }]
 }
 
 test "an anchor is opening text only if it leads to no heading" {

@@ -83,7 +83,7 @@ pub spec fn begins_section(blocks: [Block], at: Int) -> Bool {
 }
 
 // Whether the book has just one section for each block that begins one, in the same order, and each
-// is made of its anchors, and the blocks from there up to the next or its anchors.
+// is made of the blocks from there up to the next or its anchors.
 pub spec fn is_outline_of(book: Rulebook, blocks: [Block]) -> Bool {
   starts = range_list(0, blocks.size).filter(at => begins_section(blocks, at))
   levels = starts.map(start => blocks.get(start)?.heading?.level)
@@ -100,11 +100,10 @@ pub spec fn is_made_of(
   end: Int,
   is_first: Bool,
 ) -> Bool {
-  (top, next_top) = (top_of(blocks, start), top_of(blocks, end))
-  0 <= top <= start < next_top <= end <= blocks.size
+  next_top = top_of(blocks, end)
+  0 <= start < next_top <= end <= blocks.size
     and section.title == blocks[start].heading?.title
     and section.shown_title == blocks[start].shown_title
-    and section.anchors == blocks[top..start].flat_map(block => block.text.bytes)
     and section.body == blocks[start..next_top].flat_map(block => block.text.bytes)
     and section.is_pinned
       == (section.title is none or any at, block in blocks {
@@ -190,7 +189,6 @@ fn make_section(blocks: [Block], start: Int, end: Int, is_first: Bool, parent: S
     shown_title: first.shown_title,
     parent,
     is_pinned,
-    anchors: text_of(blocks[find_top(blocks, start)..start]),
     body: text_of(own),
   }
 }

@@ -84,12 +84,10 @@ test "bold that both repeats a term and defines one can't move ahead" {
   expect moved_ahead("**![ship](x) oar**") fails Refusal { harm: :lost_definition("oar"), .. }
 }
 
-test "an anchor isn't renamed to let its repeated bold move ahead" {
-  expect rewritten("{definer}<a id='**ship**'></a>\n# b\n**port**") fails Refusal {
-    title: some("b"),
-    line_number: 4,
-    harm: :gained_definition("ship"),
-  }
+test "an anchor isn't renamed for what looks like repeated bold" {
+  anchor = "<a id='**ship**'></a>"
+  moved = "{anchor}\n# {anchor}b\n**port** {anchor}\n"
+  expect rewritten(definer + moved) == "{moved}\n{definer}"
 }
 
 test "repeated bold is found below an anchor that has asterisks" {
@@ -118,12 +116,9 @@ test "an anchor at the end of the book stays at the end of its section" {
   expect rewritten(book) == book
 }
 
-test "a book is refused if its last anchor would take a use to another section" {
-  expect rewritten("# a\nship\n# b\n**ship**\n<a id='ship'></a>") fails Refusal {
-    title: some("a"),
-    line_number: 1,
-    harm: :uses("ship"),
-  }
+test "the book's last anchor takes no use to another section" {
+  expect rewritten("# a\nship\n# b\n**ship**\n<a id='ship'></a>")
+    == "# b\n**ship**\n<a id='ship'></a>\n\n# a\nship\n"
 }
 
 // A section whose parts are known without reading it. Section n defines the term tn.
@@ -205,7 +200,7 @@ fn plain_book(sketches: [Sketch], order: [Size]) -> Text {
       if parents[earlier] == parents[place] { level = min(level, sketches[order[earlier]].level) }
     }
 
-    for term in sketch.anchors + [sketch.repeated else section] + sketch.uses {
+    for term in [sketch.repeated else section] + sketch.uses {
       at = order.find(term) else panic("a section was lost")
       title = sketches[term].title(term, order[at + 1..])
       if at > place { reminders.push_unique("t{term} (see {title})") }

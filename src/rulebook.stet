@@ -3,14 +3,12 @@
 pub data Section {
   // This is as it was written, or none for the text before the first heading.
   title: Text?,
-  // The title as a reader sees it, if it has links or images.
+  // The title as a reader sees it, if it has links, images or anchors.
   shown_title: Text? = none,
   // This is none for a chapter.
   parent: Size? = none,
   is_pinned: Bool = false,
-  // The text from the topmost anchor that leads to the heading, down to the heading.
-  anchors: Text = "",
-  // The text up to the next section, so without the subsections, and without links' addresses.
+  // The text up to the next section, so without the subsections. It has no anchors or addresses.
   body: Text = "",
 }
 

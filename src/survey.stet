@@ -28,22 +28,19 @@ fn joins_two_sections(book: Rulebook, use: Use) -> Bool {
   use.section < book.size() and use.defined_in < book.size() and use.section != use.defined_in
 }
 
-// A reader meets the terms in a heading too. Anchors are read as any other HTML is.
+// A reader meets the terms in a heading too.
 fn full_text(section: Section) -> Text {
   title = (section.shown_title else section.title) else return section.body
-  "{section.anchors}\n{title}\n\n{section.body}"
+  "{title}\n\n{section.body}"
 }
 
 pub fn Survey.of(take book: Rulebook) -> Survey {
   claim if succeeds { result.book == old book }
 
-  // The old module sees each section's anchors and whole body, and ranks by all the uses it
-  // counted.
+  // The old module sees each section's whole body, and ranks by all the uses it counted.
   claim before Legacy.count_uses(texts) {
-    texts.size == book.size() and every index, section in book.sections {
-      texts[index].ends_with(section.body)
-        and (section.title is none or texts[index].starts_with(section.anchors))
-    }
+    texts.size == book.size()
+      and every index, section in book.sections { texts[index].ends_with(section.body) }
   }
 
   claim before Legacy.order_by_citations(_, _, ranked_by) {
