@@ -1109,3 +1109,37 @@ test "an anchor's words earn no reminder, and get no book refused" with scenario
 
   expect_book(rules, expected)
 }
+
+test "a reminder doesn't take over a title's anchor" with scenarios {
+  rules = """
+    # Welcome <!-- pinned -->
+    Buy a ship, [see here](#r7), and find a port.
+
+    # <a id="r7"></a>Fleet
+    A **ship** sails.
+
+    <a name="r8"></a>
+    Harbors
+    =======
+    A **port** is safe.
+
+    """
+
+  expected = """
+    # Welcome <!-- pinned -->
+    > Explained later: ship (see Fleet); port (see Harbors). <!-- reminder -->
+
+    Buy a ship, [see here](#r7), and find a port.
+
+    # <a id="r7"></a>Fleet
+    A **ship** sails.
+
+    <a name="r8"></a>
+    Harbors
+    =======
+    A **port** is safe.
+
+    """
+
+  expect_book(rules, expected)
+}
