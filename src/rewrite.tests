@@ -102,6 +102,31 @@ test "a reminder gives a title as the new book has it" {
     == "> Explained later: port (see [The](x) __ship__ yard). <!-- reminder -->"
 }
 
+// Parts of a title, and what a reminder has for each.
+table TitlePart | written: Str            | reminded: Str {
+  word          | "é"                     | "é"
+  space         | " "                     | " "
+  id            | "<a id=\"r7\"></a>"     | ""
+  odd_name      | "<a name='[**`'></a>"   | ""
+  in_link       | "[<a id='r7'></a>a](x)" | "[a](x)"
+  in_code       | "(`<a id='r7'></a>`)"   | "(`<a id='r7'></a>`)"
+  other_tag     | "<a href='#r7'></a>"    | "<a href='#r7'></a>"
+}
+
+test "a reminder has all of a title but its anchors" (parts: List<TitlePart>) {
+  title = parts.map(part => part.written).join("").trim()
+  heading = if title.is_empty() {
+    "#"
+  } else {
+    each("# {title}", "{title}\n=", "<a id='r8'></a>\n{title}\n=")
+  }
+
+  reminded = parts.map(part => part.reminded).join("").trim()
+  source = "ship\n\n{heading}\n**ship**\n"
+  expect rewritten(source)
+    == "> Explained later: ship (see {reminded}). <!-- reminder -->\n\n{source}"
+}
+
 test "a book is refused if a word would become a use of another term" {
   expect rewritten("# a\n**axe** ax\n# b\n**ax**\n# c\naxes") fails Refusal {
     title: some("c"),
