@@ -96,6 +96,8 @@ An anchor above a heading moves with it, so `[see below](#r7)` still leads to th
 - Anchors that lead to the first heading aren't opening text.
 - When terms are found and counted, an anchor outside code reads as nothing. It's spelled as on an
   anchor line, but may stand anywhere in a line.
+- A reminder leaves out a title's anchors, outside code, and trims what remains. Headings and the
+  report keep titles as written.
 - An anchor at the very end of the book stays with its section. If that moves up, the anchor comes to
   lead to the next heading, and a later run moves it with that one. Put a comment or some text below
   it to keep it in its section.
@@ -247,7 +249,8 @@ has the right reminders, is only tested. Nothing checks where its links lead.
 - That a book reads as if its old reminders weren't there, on generated markup.
 - Which headings, bold and joins `--book` changes, and its reminders, against a plain writer's
   books. That a second run changes nothing, on those and on generated markup.
-- That each anchor is printed above its heading, with the same lines between, on both of those.
+- That each anchor is printed above its heading, with the same lines between, on both of those. That
+  a reminder copies no anchor, on generated titles.
 - The report's wording and section numbers, against a plain writer's.
 - The circular groups, against a plain search. Whole books are also compared with the best of all
   allowed orders, up to 16 tangled siblings with pins among them.

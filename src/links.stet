@@ -157,6 +157,16 @@ pub fn mask_anchors(line: [u8]) -> List<u8> {
   masked
 }
 
+// Returns a line as it was written, but for its anchors outside code.
+pub fn without_anchors(line: Str) -> Text {
+  var kept = List<u8>()
+  for at, byte in mask_anchors(mask(line)) {
+    if byte != hidden_anchor { kept.push(line[at]) }
+  }
+
+  kept.into_text() else panic("a mask hides only whole characters")
+}
+
 // Returns what a reader sees of masked text.
 pub fn shown(masked: [u8]) -> Text {
   var bytes = List<u8>()
