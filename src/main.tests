@@ -1143,3 +1143,57 @@ test "a reminder doesn't take over a title's anchor" with scenarios {
 
   expect_book(rules, expected)
 }
+
+test "a pin holds its heading with an anchor above or below it" with scenarios {
+  rules = """
+    <a id="w"></a>
+    <!-- pinned -->
+    # Welcome
+    Buy a ship.
+
+    # Play
+    Move a ship.
+
+    <a id="rest"></a>
+    <!-- pinned -->
+    # Rest
+    Take a break.
+
+    # Ships
+    A **ship** sails.
+
+    <!-- pinned -->
+    <a id="end"></a>
+    # End
+    Bye.
+
+    """
+
+  expected = """
+    <a id="w"></a>
+    <!-- pinned -->
+    # Welcome
+    > Explained later: ship (see Ships). <!-- reminder -->
+
+    Buy a ship.
+
+    # Ships
+    A **ship** sails.
+
+    <a id="rest"></a>
+    <!-- pinned -->
+    # Rest
+    Take a break.
+
+    # Play
+    Move a ship.
+
+    <!-- pinned -->
+    <a id="end"></a>
+    # End
+    Bye.
+
+    """
+
+  expect_book(rules, expected)
+}
