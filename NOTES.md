@@ -26,6 +26,7 @@
 13. In the printed book, each anchor line that led to a heading stands above that same heading, with
     the same lines between.
 14. The rules for anchors don't affect the report or the book of a rulebook that has no anchors.
+15. Adding an anchor line directly above or below a pin never changes which section is pinned.
 
 ## Other rules
 - The order to beat is that of legacy/rulebook_order.py, which respects chapters and pins.

@@ -688,3 +688,27 @@ test "a pin above an anchor is for the heading below only if that's the first" {
   expect pins("<!-- pinned -->\n{anchor}\n# a\n# b") == [true, false]
   expect pins("# a\n\n<!-- pinned -->\n{anchor}\n# b") == [true, false]
 }
+
+// The titles are left out, since an anchor directly above an underlined one is part of it.
+fn pinned_outline(source: Str) -> List<(Bool, Bool)> {
+  parse(source).sections.map(section => (section.title is none, section.is_pinned))
+}
+
+// Rule 15.
+test "anchor lines beside a pin never change which section it holds" (
+  above: List<Neighbor>,
+  below: List<Neighbor>,
+) {
+  pin = "{each(Neighbor.pin, Neighbor.wrapped_pin).text}\n"
+  before = above.map(line => "{line.text}\n").join("") + each("", "\n")
+
+  // An underline directly below would make the anchors a title, and no anchor lines.
+  after = each("# b\n", "b\n=\n", "\n", "<!-- c -->\n")
+    + below.map(line => "{line.text}\n").join("")
+    + "# d"
+  expected = pinned_outline(before + pin + after) catch Unclosed(_) { return }
+  line = "{anchor}\n"
+  for (over, under) in [(1, 0), (0, 1), (2, 2)] {
+    expect pinned_outline("{before}{line.repeat(over)}{pin}{line.repeat(under)}{after}") == expected
+  }
+}
