@@ -1,9 +1,7 @@
 # Notes
 
 ## Open questions about the spec
-- **Should a pin directly below an anchor be for the heading below?** It isn't, since it has no
-  blank line above it. It pins the section before, and the anchor stays there too. Above the first
-  heading, the two are opening text.
+None.
 
 ## Rules that must always hold
 1. Every section of my rulebook appears exactly once, whichever way its heading is written. A
@@ -70,7 +68,7 @@
 - Front matter's `---` lines may end in spaces, and its first word may hold digits, `-` and `_`.
   Line numbers in messages count its lines.
 - Text before the first heading is section 0, and always stays first. Anchors that lead to that
-  heading aren't such text.
+  heading aren't such text. Nor are those directly above or below a pin, whatever follows them.
 - A chapter's own text stays ahead of its subsections, so using their terms there needs a reminder.
 - A rulebook is refused if it has no headings, or has a comment or code block that's never closed.
 - A code block may open on a list item's first line, or in a block quote, where it has to close too.

@@ -60,7 +60,7 @@ The new book begins:
 
     A **port** is a space on the coast. It shelters one ship from a storm.
 
-A section moves with all its lines, from its heading, its pin directly above that, or its anchors.
+A section moves with all its lines, from its heading, its pin above that, or its anchors.
 Whatever precedes the first section stays first. Every byte is kept, numbers in titles included,
 except that:
 - An unended last line gets an ending. A section that doesn't end in a blank line gets one, if it's
@@ -91,9 +91,9 @@ An anchor above a heading moves with it, so `[see below](#r7)` still leads to th
 - Only blank lines and other anchor lines may stand between it and the heading, or the heading's
   pin. The section begins at the topmost such anchor. Any other anchor stays in the section that
   it's in.
-- Leave a blank line between an anchor and a pin below it, or both belong to the section before.
-- Leave one above an underlined title too, or the anchor is part of the title.
-- Anchors that lead to the first heading aren't opening text.
+- Anchor lines may stand directly above or below a pin, and don't change which section it pins.
+- Leave a blank line above an underlined title, or the anchor is part of the title.
+- Anchors that lead to the first heading, or stand beside a pin, aren't opening text.
 - When terms are found and counted, an anchor outside code reads as nothing. It's spelled as on an
   anchor line, but may stand anywhere in a line.
 - A reminder leaves out a title's anchors, outside code, and trims what remains. Headings and the
@@ -131,8 +131,8 @@ A rulebook is Markdown, in UTF-8. NOTES.md has the finer points.
 - `<!-- pinned -->`, in a section's heading or text, keeps it in its place among its siblings. Any
   comment whose first word is "pinned" will do, in any case, as `<!--- Pinned: keep first --->` does.
 - A pin may go directly above its heading, if it's alone on its line and has a blank line directly
-  above it. Otherwise it pins the section before. In a book with no opening text, any pin above the
-  first heading pins that heading's section.
+  above it. Anchor lines on either side of it are passed over. Otherwise it pins the section before.
+  In a book with no opening text, any pin above the first heading pins that heading's section.
 - A comment may hide sections if it begins its line, holds no other `<!--` and isn't a pin. Any other
   comment that would hide a heading is refused as never closed. So is any comment that ends at the
   `-->` of a pin inside it.
@@ -205,8 +205,8 @@ line's words for counting. Nothing proves that it reads a book as a Markdown vie
 - A section's text begins at the topmost anchor that has only blank lines, anchors and the heading's
   pin between it and the heading.
 - The opening text and each section that has a pin are pinned, and no other section is. A pin is
-  for the section that it's in, unless it stands apart directly above a heading, or is above all the
-  sections. Then it's for the next. Telling whether it stands apart is only tested.
+  for the section that it's in, unless it stands apart above a heading with only anchor lines between,
+  or is above all the sections. Then it's for the next. Telling whether it stands apart is only tested.
 
 **The report** (src/report.stet, src/main.stet):
 - It has one line for each section, in the new order, one for each score, and one for each reminder,
@@ -221,8 +221,8 @@ line's words for counting. Nothing proves that it reads a book as a Markdown vie
 **The printed book** (src/manuscript.stet, src/bold.stet, src/draft.stet, src/main.stet). Only the
 steps below are proved, each by itself. That the whole book keeps every line and anchor of yours, and
 has the right reminders, is only tested. Nothing checks where its links lead.
-- The cut above a heading leaves none of its anchors behind, and takes nothing but anchors, blank
-  lines and its pin.
+- The cut above a heading leaves neither its anchors nor the pin that stands apart above it behind,
+  and takes nothing but those and blank lines.
 - Changing repeated bold changes nothing but asterisks, into underscores.
 - Moving a section keeps its lines in order, changes none but its heading's, and adds one at most.
 - Printing gives what precedes the first section, and then each section's lines, once and in order.
@@ -246,7 +246,8 @@ has the right reminders, is only tested. Nothing checks where its links lead.
 - Which comments are refused as never closed, on generated openings, contents and endings. That
   front matter changes nothing, and that a section reads the same with either kind of heading, on
   generated markup.
-- That a book reads as if its old reminders weren't there, on generated markup.
+- That a book reads as if its old reminders weren't there, and that anchor lines beside a pin don't
+  change what it pins, on generated markup.
 - Which headings, bold and joins `--book` changes, and its reminders, against a plain writer's
   books. That a second run changes nothing, on those and on generated markup.
 - That each anchor is printed above its heading, with the same lines between, on both of those. That

@@ -30,14 +30,14 @@ pub data Manuscript {
 
 // Returns the first block that moves with the section that begins at `start`.
 fn first_block(blocks: [Block], start: Int) -> Int {
-  // No anchor is left behind by its heading.
-  claim every at in 0..result { not outline.anchor_leads_to(blocks, at, start) }
+  // No anchor or pin is left behind by its heading.
+  claim every at in 0..result {
+    not outline.anchor_leads_to(blocks, at, start) and not outline.pin_leads_to(blocks, at, start)
+  }
 
   // A heading takes none of the text of the section before it.
   claim blocks[start].heading is none or every at in result..start {
-    blocks[at].is_anchor
-      or blocks[at].is_blank_line
-      or (at == start - 1 and blocks[at].has_pin and blocks[at].stands_apart)
+    blocks[at].is_anchor or blocks[at].is_blank_line or outline.pin_leads_to(blocks, at, start)
   }
 
   if blocks[start].heading is none { return 0 }

@@ -22,6 +22,12 @@ test "a section begins at its topmost anchor, whatever is above that" {
     == ["", "# a\n{above}", "{anchor}{between}{heading}"]
 }
 
+test "a pin and the anchors around it go with their heading" {
+  (over, under) = (anchor.repeat(each(0..3)), anchor.repeat(each(0..3)))
+  section = "{over}<!-- pinned -->\n{under}# b\n"
+  expect pieces("# a\n\n{section}") == ["", "# a\n\n", section]
+}
+
 test "an anchor stays if anything else is between it and the heading" {
   between = each(
     "b\n",

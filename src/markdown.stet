@@ -172,7 +172,7 @@ type Reader {
   is_in_list: Bool = false,
   // This is as it was before the block that's being read.
   flow: Flow = Flow {},
-  // Whether the line above that block is blank, old reminders aside.
+  // Whether the line above that block is blank, anchor lines and old reminders aside.
   is_below_blank: Bool = false,
   // Those of that block so far, as its origin will have them.
   asterisks: List<Position?> = [],
@@ -546,16 +546,18 @@ fn read_blocks(lines: [Str]) -> Reading {
   var reader = Reader { lines, line_number: reminders.skip(lines, top, is_at_top) }
   while reader.next_line() is some(line) {
     invariant covers(reading, lines, reader.line_number)
+    invariant reader.lines == lines
+    invariant if lines.get(reader.line_number) is some(next) { not is_reminder(next) }
 
     start = reader.line_number - 1
     block = reader.read_block(line)
     ends_heading = block.heading is not none or block.role is :underline(_)
+    is_at_top = ends_heading or (is_at_top and block.is_blank_line)
+    reader.is_below_blank = block.is_blank_line or (reader.is_below_blank and block.is_anchor)
+
     reading.blocks.push(block)
     asterisks = replace(edit reader.asterisks, [])
     reading.origins.push(Origin { start, end: reader.line_number, asterisks })
-
-    reader.is_below_blank = line.is_blank()
-    is_at_top = ends_heading or (is_at_top and reader.is_below_blank)
     reader.line_number = reminders.skip(lines, reader.line_number, is_at_top)
   }
 

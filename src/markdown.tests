@@ -678,15 +678,18 @@ test "an anchor is opening text only if it leads to no heading" {
   expect titles("{top}{anchor}") == ["(opening)"]
 }
 
-test "a pin needs a blank line above it below an anchor too" {
+test "a pin needs a blank line above it and a heading below it, past any anchors" {
+  pin = each("{anchor}\n<!-- pinned -->", "<!-- pinned -->\n{anchor}")
   expect pins("# a\n{anchor}\n\n<!-- pinned -->\n# b") == [false, true]
-  expect pins("# a\n\n{anchor}\n<!-- pinned -->\n# b") == [true, false]
-  expect pins("{anchor}\n<!-- pinned -->\n# b") == [true, false]
+  expect pins("# a\n\n{pin}\n# b") == [false, true]
+  expect pins("# a\n{pin}\n# b") == [true, false]
+  expect pins("# a\n\n{pin}\n\n# b") == [true, false]
 }
 
-test "a pin above an anchor is for the heading below only if that's the first" {
-  expect pins("<!-- pinned -->\n{anchor}\n# a\n# b") == [true, false]
-  expect pins("# a\n\n<!-- pinned -->\n{anchor}\n# b") == [true, false]
+test "a pin's anchors at the top of a book aren't opening text" {
+  top = each("", "\u{feff}", "---\na: b\n---\n", "<!-- c -->\n")
+  pin = each("{anchor}\n<!-- pinned -->", "<!-- pinned -->\n{anchor}")
+  expect pins("{top}{pin}\n{each("", "\n", "<!-- c -->\n")}# a\n# b") == [true, false]
 }
 
 // The titles are left out, since an anchor directly above an underlined one is part of it.

@@ -19,20 +19,34 @@ pub data Block {
   is_blank_line: Bool = false,
   is_anchor: Bool = false,
   has_pin: Bool = false,
-  // Whether it's a comment that's alone on its lines, with a blank line directly above.
+  // Whether it's a comment that's alone on its lines, with a blank line above it, past any anchors.
   stands_apart: Bool = false,
   role: Role = :other,
+} where not is_anchor or not (is_blank or has_pin)
+
+// Such a pin is for the heading below it, and not for the section that it's in.
+pub spec fn pin_leads_to(blocks: [Block], pin: Int, heading: Int) -> Bool {
+  0 <= pin < heading < blocks.size
+    and blocks[heading].heading is not none
+    and blocks[pin].has_pin
+    and blocks[pin].stands_apart
+    and are_anchors(blocks, pin + 1, heading)
 }
 
-// A pin in such a block is for the heading below it, and not for the section that it's in.
-pub fn leads_heading(blocks: [Block], at: Int) -> Bool {
-  blocks.get(at)?.stands_apart == true and blocks.get(at + 1)?.heading is not none
+spec fn are_anchors(blocks: [Block], from: Int, end: Int) -> Bool {
+  every at in from..end { blocks.get(at)?.is_anchor == true }
 }
 
-// Returns the pin directly above the heading at `start`, or else that heading.
+// Returns the pin that leads to the block `start`, or else that block.
 pub fn pin_or_heading(blocks: [Block], start: Int) -> Int {
-  has_pin_above = leads_heading(blocks, start - 1) and blocks[start - 1].has_pin
-  if has_pin_above { start - 1 } else { start }
+  claim result == start or pin_leads_to(blocks, result, start)
+  claim every at in 0..start {
+    if pin_leads_to(blocks, at, start) { result == at }
+  }
+
+  if blocks.get(start)?.heading is none { return start }
+  above = blocks[..start].find_last_where(block => not block.is_anchor) else return start
+  if blocks[above].has_pin and blocks[above].stands_apart { above } else { start }
 }
 
 // An anchor leads to a heading if all that's between is blank lines, anchors and the heading's pin.
@@ -45,8 +59,7 @@ pub spec fn anchor_leads_to(blocks: [Block], anchor: Int, heading: Int) -> Bool 
 
 spec fn may_stand_between(blocks: [Block], at: Int, heading: Int) -> Bool {
   block = blocks.get(at) else return false
-  is_own_pin = at + 1 == heading and block.has_pin and block.stands_apart
-  block.is_anchor or block.is_blank_line or is_own_pin
+  block.is_anchor or block.is_blank_line or pin_leads_to(blocks, at, heading)
 }
 
 // The topmost anchor that leads to the block `start`, or else that block.
@@ -75,11 +88,51 @@ pub fn find_top(blocks: [Block], start: Int) -> Int {
   top
 }
 
+// Whether this is an anchor with nothing but anchors between it and a pin.
+spec fn is_beside_pin(blocks: [Block], anchor: Int) -> Bool {
+  any pin, block in blocks {
+    block.has_pin
+      and ((pin < anchor and are_anchors(blocks, pin + 1, anchor + 1))
+        or (anchor < pin and are_anchors(blocks, anchor, pin)))
+  }
+}
+
+// An anchor beside a pin doesn't count, since as opening text it would take the first heading's
+// pin.
+spec fn is_text(blocks: [Block], at: Int) -> Bool {
+  blocks.get(at)?.is_blank == false and not is_beside_pin(blocks, at)
+}
+
+spec fn first_text(blocks: [Block]) -> Int? {
+  range_list(0, blocks.size).find_where(at => is_text(blocks, at))
+}
+
+fn find_first_text(blocks: [Block]) -> Int? {
+  claim result == first_text(blocks)
+
+  var at = 0
+  while at < blocks.size {
+    invariant every above in 0..at { not is_text(blocks, above) }
+    invariant blocks.get(at - 1)?.is_anchor != true or blocks.get(at)?.is_anchor != true
+
+    end = at + (blocks[at..].find_where(block => not block.is_anchor) else (blocks.size - at))
+    if end > at and (blocks.get(at - 1)?.has_pin == true or blocks.get(end)?.has_pin == true) {
+      at = end
+    } else if blocks[at].is_blank {
+      at += 1
+    } else {
+      return at
+    }
+  }
+
+  none
+}
+
 // Each heading begins a section, and so does any text that comes before them all and their anchors.
 pub spec fn begins_section(blocks: [Block], at: Int) -> Bool {
   first_heading = blocks.find_where(block => block.heading is not none) else blocks.size
   blocks.get(at)?.heading is not none
-    or (blocks.find_where(block => not block.is_blank) == at and at < top_of(blocks, first_heading))
+    or (first_text(blocks) == at and at < top_of(blocks, first_heading))
 }
 
 // Whether the book has just one section for each block that begins one, in the same order, and each
@@ -114,8 +167,7 @@ pub spec fn is_made_of(
 // Whether a pin in the block `at` is for the section in `start..end`.
 pub spec fn is_pin_for(blocks: [Block], at: Int, start: Int, end: Int, is_first: Bool) -> Bool {
   if is_first and at < start { return true }
-  leads = blocks.get(at)?.stands_apart == true and blocks.get(at + 1)?.heading is not none
-  if leads { start <= at + 1 < end } else { start <= at < end }
+  pin_leads_to(blocks, at, start) or (start <= at < end and not pin_leads_to(blocks, at, end))
 }
 
 // A section's parent is the nearest heading above it that has a lower level, if there is one.
@@ -171,15 +223,8 @@ fn make_section(blocks: [Block], start: Int, end: Int, is_first: Bool, parent: S
   claim is_made_of(result, blocks, start, end, is_first) and result.parent == parent
 
   own = blocks[start..find_top(blocks, end)]
-  pins_start = if is_first {
-    0
-  } else if leads_heading(blocks, start - 1) {
-    start - 1
-  } else {
-    start
-  }
-
-  pins_end = if leads_heading(blocks, end - 1) { end - 1 } else { end }
+  pins_start = if is_first { 0 } else { pin_or_heading(blocks, start) }
+  pins_end = pin_or_heading(blocks, end)
 
   // With no heading of its own, the opening text would join any section that was put before it.
   first = own[0]
@@ -196,7 +241,7 @@ fn make_section(blocks: [Block], start: Int, end: Int, is_first: Bool, parent: S
 pub fn find_starts(blocks: [Block]) -> List<Int> {
   claim result == range_list(0, blocks.size).filter(at => begins_section(blocks, at))
 
-  first = blocks.find_where(block => not block.is_blank)
+  first = find_first_text(blocks)
   first_heading = blocks.find_where(block => block.heading is not none) else blocks.size
   opening_end = find_top(blocks, first_heading)
   var starts = List<Int>()

@@ -153,6 +153,8 @@ data Sketch {
   // The term that each anchor above the heading is named for.
   anchors: List<Int>,
   has_pin_above: Bool,
+  // How many more anchors are on each side of that pin.
+  pin_anchors: (Int, Int),
   has_stale_reminder: Bool,
   uses: List<Int>,
   // An earlier section's term, which this one has in bold, in its title.
@@ -172,6 +174,7 @@ fn random_sketches(edit rng: random.Rng, has_anchors: Bool) -> List<Sketch> {
       is_underlined: level <= 2 and rng.chance(0.4),
       anchors: List.filled_by(anchor_count, _ => rng.below(size)),
       has_pin_above: section > 0 and rng.chance(0.2),
+      pin_anchors: if has_anchors { (rng.below(2), rng.below(2)) } else { (0, 0) },
       has_stale_reminder: rng.chance(0.3),
       uses: List.filled_by(use_count, _ => rng.below(size)),
       repeated: if section > 0 and rng.chance(0.4) { rng.below(section) } else { none },
@@ -198,7 +201,11 @@ fn Sketch.title(self, section: Int, later: [Size]) -> Text {
 fn Sketch.write(self, section: Int, later: [Size], level: Int, reminders: [Text]) -> Text {
   var text = @anchors.map(term => "<a id='t{term}'></a>\n").join("\n")
   if text != "" and (@is_underlined or @has_pin_above) { text.add("\n") }
-  if @has_pin_above { text.add("<!-- pinned -->\n") }
+  if @has_pin_above {
+    anchor = "<a id='p{section}'></a>\n"
+    text.add("{anchor.repeat(@pin_anchors.0)}<!-- pinned -->\n")
+    if not @is_underlined { text.add(anchor.repeat(@pin_anchors.1)) }
+  }
 
   title = @title(section, later)
   underline = if level == 1 { "===" } else { "---" }
