@@ -1197,3 +1197,67 @@ test "a pin holds its heading with an anchor above or below it" with scenarios {
 
   expect_book(rules, expected)
 }
+
+test "a <pre> block stays whole in its section" with scenarios {
+  rules = """
+    # Welcome <!-- pinned -->
+    <pre>one ship</pre>
+
+    # Map
+    <pre>
+    # # # # #
+    # ship  #
+
+    # # # # #
+    </pre>
+
+    # Costs
+    <PRE class="wide">
+    Ship   Price
+    ------------
+    Sloop  2
+    </PRE>
+
+    # Fleet
+    A **ship** sails.
+
+    """
+
+  expected = """
+    # Welcome <!-- pinned -->
+    > Explained later: ship (see Fleet). <!-- reminder -->
+
+    <pre>one ship</pre>
+
+    # Fleet
+    A **ship** sails.
+
+    # Map
+    <pre>
+    # # # # #
+    # ship  #
+
+    # # # # #
+    </pre>
+
+    # Costs
+    <PRE class="wide">
+    Ship   Price
+    ------------
+    Sloop  2
+    </PRE>
+
+
+    """
+
+  expect_book(rules, expected)
+}
+
+test "a <pre> block that's never closed is refused" with scenarios {
+  rules = "# Map\n<pre>\n# ship  #\n\n# Fleet\nA **ship** sails.\n"
+  arguments = each("", "--book")
+  with_tool(() => {
+    expect run_command(arguments, input: rules)
+      == refusal(1, "line 2: this code block is never closed")
+  })
+}
