@@ -1,5 +1,5 @@
 // Splits a rulebook in Markdown into its sections.
-part comments, flow
+part comments, flow, pre
 
 import unicode
 import ./anchors { is_anchor }
@@ -408,6 +408,8 @@ spec fn is_reading_of(block: Block, lines: [Str], start: Int, end: Int) -> Bool 
     block.heading is none
       and not block.has_pin
       and is_first_closer(lines, fence, start + 1, end - 1)
+  } else if opens_pre(line) {
+    is_pre_block(block, lines, start, end)
   } else if line.contains("<!--") {
     is_held_open(lines, start + 1, end) and every level in 1..=6 {
       if has_hashes(line, level) { block.heading?.level == level }

@@ -193,19 +193,22 @@ test "any mix of markup is read or refused, without a panic" (pieces: List<Piece
 }
 
 // Each of these may follow a heading, and only those that say so pin its section.
-table Filler     | text: Str                             | is_pin: Bool {
-  prose          | "words"                               | false
-  pin            | "<!-- pinned -->"                     | true
-  wrapped_pin    | "words <!--\nPinned\n--> words"       | true
-  second_comment | "<!-- a --><!-- pinned -->"           | true
-  indented_pin   | "    <!-- pinned -->"                 | true
-  quoted_pin     | "``<!-- pinned -->``"                 | false
-  pin_in_address | "[a](<!-- pinned -->)"                | false
-  hidden_heading | "<!--\n# a\n-->"                      | false
-  fenced         | "```\n# a <!-- pinned -->\n```"       | false
-  fenced_item    | "- ~~~\n  # a <!-- pinned -->\n  ~~~" | false
-  fence_in_fence | "````\n```\n    ````\n# a\n````"      | false
-  not_headings   | "#a\n####### a\n    # a\n\n==="       | false
+table Filler     | text: Str                                  | is_pin: Bool {
+  prose          | "words"                                    | false
+  pin            | "<!-- pinned -->"                          | true
+  wrapped_pin    | "words <!--\nPinned\n--> words"            | true
+  second_comment | "<!-- a --><!-- pinned -->"                | true
+  indented_pin   | "    <!-- pinned -->"                      | true
+  quoted_pin     | "``<!-- pinned -->``"                      | false
+  pin_in_address | "[a](<!-- pinned -->)"                     | false
+  hidden_heading | "<!--\n# a\n-->"                           | false
+  fenced         | "```\n# a <!-- pinned -->\n```"            | false
+  fenced_item    | "- ~~~\n  # a <!-- pinned -->\n  ~~~"      | false
+  fence_in_fence | "````\n```\n    ````\n# a\n````"           | false
+  diagram        | "<pre>\n# a <!-- pinned -->\n\nb\n===\n```\n</pre>" | false
+  pre_in_item    | "- a\n   <Pre id='b'><!--\n# a</PRE>\n---" | false
+  pin_after_pre  | "`\n<pre></pre><!-- pinned -->`"           | true
+  not_headings   | "#a\n####### a\n    # a\n\n==="            | false
 }
 
 // Only the first two levels can be underlined.
