@@ -1,7 +1,8 @@
 # Notes
 
 ## Open questions about the spec
-None.
+- **Should the words in a `<pre>` block's own tags count as uses?** They do, as those of any tag but
+  an anchor do. So `<pre class="wide">` uses "class", if that's a term.
 
 ## Rules that must always hold
 1. Every section of my rulebook appears exactly once, whichever way its heading is written. A
@@ -72,9 +73,10 @@ None.
   heading aren't such text. Nor are those directly above or below a pin, whatever follows them.
 - A chapter's own text stays ahead of its subsections, so using their terms there needs a reminder.
 - A rulebook is refused if it has no headings, or has a comment or code block that's never closed.
-- A code block may open on a list item's first line, or in a block quote, where it has to close too.
+- A fence may open on a list item's first line, or in a block quote, where it has to close too.
   A fence that's indented four spaces more than the opening one doesn't close it.
-- A comment or code block that opens on a line indented by four spaces or a tab, and a code block
+- What follows a block's `</pre>` on its line is ordinary text, and may hold a pin, but is no title.
+- A comment or fence that opens on a line indented by four spaces or a tab, and a fenced code block
   in a list item, count as never closed if a heading outside that block or item comes first.
 - A comment of several lines counts as never closed if another opens on a later line of it, unless
   its first line begins with `<!--`. So does one that opens in a heading and reaches the next.

@@ -123,6 +123,9 @@ A rulebook is Markdown, in UTF-8. NOTES.md has the finer points.
   outside lists, block quotes, code and comments. Its title is all of the paragraph's lines. For a
   horizontal rule, leave a blank line above the dashes. A line that begins with `|`, `</` or
   `[name]:` is no part of a title.
+- A line that begins `<pre>` or `<pre `, after three spaces at most, opens a code block, outside code,
+  comments and front matter. It runs through the next `</pre>`, even on that line. Either tag may be
+  in any case. Its text counts as code does, and one that's never closed is refused.
 - `**Bold**` text defines a term. For emphasis alone, write `__this__`.
 - When bold text has words and then ends with a part in round brackets, the term is the words before
   that part. Punctuation at the end is passed over. So `**Attack (2 actions):**` defines "Attack",
@@ -150,6 +153,7 @@ A rulebook is Markdown, in UTF-8. NOTES.md has the finer points.
 - `**Bold**` in code defines a term, though no reader sees it in bold.
 - A comment or a fence still counts when it's indented as code, so an indented `<!-- pinned -->`
   pins.
+- A `<pre>` that's left open takes in the sections up to any later `</pre>`.
 - Siblings of different levels may change places. If a `###` is put after a `##`, change its level
   when you move it, or it becomes that section's subsection. `--book` does that for you.
 - A reminder's `-->` ends any comment that it's in. Delete a section's reminder before you comment
@@ -198,7 +202,8 @@ line's words for counting. Nothing proves that it reads a book as a Markdown vie
   each of those reminders. Old reminders aside, front matter can only run from a first line of `---`
   to the next.
 - A line that begins with one to six hashes and a space is a heading, unless it's in front matter, a
-  fenced code block or a comment. That's so even in HTML, such as `<pre>`.
+  code block or a comment. That's so even in HTML other than `<pre>`.
+- A `<pre>` block is read in one piece, through the first line with a `</pre>`, and holds no heading.
 - A paragraph and its underline become one heading, of that underline's level, and keep their pins.
 - Each heading becomes one section, in the order written, with the text up to the next section. Its
   parent is the nearest heading above it whose level is a smaller number.

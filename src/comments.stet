@@ -38,6 +38,7 @@ data Skimmed {
 // Looks through the remaining lines as if no comment hid them.
 fn Reader.skim(edit self) -> Skimmed {
   var skimmed = Skimmed {}
+  last_pre_closer = @lines.find_last_where(line => after_pre(line) is not none) else -1
   while @next_line() is some(line) {
     if is_reminder(line) { continue }
     if not @flow.is_in_outer_paragraph() { skimmed.is_same_paragraph = false }
@@ -47,6 +48,8 @@ fn Reader.skim(edit self) -> Skimmed {
         skimmed.open_fence = fence
         @line_number = opened_at
       }
+    } else if opens_pre(line) and @line_number - 1 <= last_pre_closer {
+      @line_number = 1 + (find_pre_closer(@lines, @line_number - 1) else panic("it's closed"))
     } else if parse_heading(line) is not none or @flow.underline(line) is not none {
       skimmed.has_heading = true
     }

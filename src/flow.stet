@@ -124,7 +124,7 @@ fn Flow.pass(edit self, line: Str) {
   // A paragraph goes on in its list or quote even on a line that lacks the indent or the mark.
   may_go_on = @has_paragraph and opened.is_empty()
   @is_in_indented_code = has_code_indent(rest) and not may_go_on
-  is_text = is_paragraph_text(rest)
+  is_text = is_paragraph_text(rest) and not opens_pre(line)
   if is_text and may_go_on { return }
 
   @containers.truncate(depth)

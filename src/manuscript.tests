@@ -128,6 +128,8 @@ const markup: List<Text> = [
   "é",
   "\n<a id='*'></a>",
   "<a id='*`'></a>",
+  "\n<pre>",
+  "</pre>",
   "\n> Explained later: * <!-- reminder -->\n",
 ]
 

@@ -245,7 +245,7 @@ fn Reader.begin_paragraph(edit self, rest: Str) -> List<u8> {
 
       Quoted { depth, text } = unquote(next)
       if not is_prose(next) or has_list_marker(next) or depth > first.depth { break }
-      if flow.underline(next) is not none { break }
+      if opens_pre(next) or flow.underline(next) is not none { break }
       flow.pass(next)
 
       // Spaces take the place of a quote's marks, which would split a term that wraps.
@@ -345,7 +345,8 @@ fn Reader.read_long_comment(edit self, opener: Str, rest: Str) -> Text {
   comment
 }
 
-// Removes the comments from the line just read, and reads on if one of them continues past it.
+// Removes the comments from `line`, which ends the line just read, and reads on if one of them
+// continues past it.
 fn Reader.strip_comments(edit self, line: Str) -> VisibleLine {
   claim @lines == old @lines and @line_number >= old @line_number
   claim if succeeds and not line.contains("<!--") {
@@ -357,6 +358,7 @@ fn Reader.strip_comments(edit self, line: Str) -> VisibleLine {
     if succeeds and has_hashes(line, level) { has_hashes(result.text, level) }
   }
 
+  opener = @lines[@line_number - 1]
   var visible = VisibleLine {}, rest: Str = line
   @mask_links(rest)
   while @masked(rest).find_bytes("<!--") is some(start) {
@@ -379,7 +381,7 @@ fn Reader.strip_comments(edit self, line: Str) -> VisibleLine {
     opened_at = @line_number
     var comment: Text = rest.cut_text("-->").0
     if not rest.contains("-->") {
-      comment = @read_long_comment(line, rest)
+      comment = @read_long_comment(opener, rest)
       rest = @lines[@line_number - 1]
     }
 
@@ -433,6 +435,8 @@ fn Reader.read_block(edit self, line: Str) -> Block {
     @asterisks = List.filled(code.count("*"), none)
     return Block { text: "\n{code}\n", is_blank: code.is_blank() }
   }
+
+  if opens_pre(line) { return @read_pre_block(line) }
 
   if @flow.underline(line) is some(level) {
     // Nothing that was open above a heading goes on below it.

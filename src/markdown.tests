@@ -159,6 +159,36 @@ test "a code block in a block quote holds no pin, and has to close there" {
   expect titles("# a\n```\n> ```\n# b\n```") == ["a"]
 }
 
+test "only a line that begins with the tag opens a <pre> block" {
+  line = each(
+    "<pre",
+    "<pre\t>",
+    "<prefix>",
+    "    <pre>",
+    "\t<pre>",
+    "b <pre>",
+    "- <pre>",
+    "> <pre>",
+    "<!-- b --><pre>",
+    "<!--\n<pre>\n-->",
+    "b <!--\n<pre>\n-->",
+    "```\n<pre>\n```",
+    "<pre></pre><pre>",
+  )
+  expect titles("---\na: b\n<pre>\n---\n# a\n{line}\n# c\n</pre>") == ["a", "c"]
+}
+
+test "a <pre> block is no part of a title" {
+  expect titles("# a\nb\n<pre></pre>{each("", " c")}\n===") == ["a"]
+  expect titles("# a\n{each("b", "- b", "> b")}\n<pre></pre>\nc\n===") == ["a", "c"]
+}
+
+test "what follows a </pre> on its line is outside the code" {
+  expect body("<pre>[b](x)<!-- c --></pre> [d](x)<!-- e\nf -->")
+    == "\n<pre>[b](x)<!-- c --></pre>\n\n d\n"
+  expect parse("# a\n<pre>\n</pre><!-- b\n{each("# c\n-->", "<!-- c -->")}") fails :comment(3)
+}
+
 table Piece | text: Str {
   hash      | "#"
   space     | " "
@@ -184,6 +214,8 @@ table Piece | text: Str {
   round     | ")"
   quote     | "\""
   backslash | "\\"
+  pre       | "\n<pre>"
+  pre_end   | "</pre>"
 }
 
 test "any mix of markup is read or refused, without a panic" (pieces: List<Piece>) {
@@ -461,6 +493,7 @@ table Passage  | text: Str                             | has_heading: Bool {
   underlined   | "a\nb\n==="                           | true
   dashed       | "a\n-"                                | true
   rules        | "---\n- a\n---\n| a |\n---\n> a\n---" | false
+  diagram      | "<pre>\n# a\nb\n===\n</pre>"          | false
   fenced_title | "~~~\na\n===\n~~~"                    | false
 }
 
@@ -647,6 +680,7 @@ table Neighbor   | text: Str {
   quote          | "> i"
   indented       | "    [j](x)"
   fenced         | "```\nk\n```"
+  pre            | "<pre>\n# k\n</pre>"
   anchor_line    | "<a id='l'></a>"
 }
 

@@ -51,6 +51,7 @@ table Repeated  | written: Str                          | printed: Str {
   in_link       | "[**ship**](**ship**)s"               | "[__ship__](**ship**)s"
   around_images | "**![ship](*)![sea lane](x)**"        | "__![ship](*)![sea lane](x)__"
   around_code   | "`*` **`ship`**"                      | "`*` __`ship`__"
+  after_pre     | "<pre>*\n*</pre>**ship**"             | "<pre>*\n*</pre>__ship__"
   by_comments   | "<!-- **ship** -->**ship<!--\n*-->**" | "<!-- **ship** -->__ship<!--\n*-->__"
 }
 
@@ -69,6 +70,7 @@ test "repeated bold in code or in a word can't move ahead" {
     "`**ship**`",
     "`a\n**ship**`",
     "    **ship**",
+    "<pre>**ship**</pre>",
     "- a\n\n      **ship**",
     "`**`ship**",
     "flag**ship**",
@@ -261,6 +263,8 @@ test "the whole book is what a plain writer gives, and stays so" (seed: u64) {
   expect rewritten(expected) == expected
 }
 
+const diagram = "<pre>\n## t3\n> Explained later: a <!-- reminder -->\n\noar\n---\n</pre>"
+
 // Lines that are read differently according to their neighbors.
 const odd_lines: List<Text> = [
   "# a",
@@ -286,6 +290,7 @@ const odd_lines: List<Text> = [
   "<!-- pinned -->",
   "<!--\n# f\n-->",
   "</p>",
+  diagram,
   "g: h",
   "> Explained later: ship (see a). <!-- reminder -->",
 ]
@@ -340,6 +345,7 @@ test "any book that isn't refused keeps its lines and its score, and stays so" (
 
   expect own_lines(book) == own_lines(source)
   expect anchored_headings(book).sorted() == anchored_headings(source).sorted()  // Rule 13.
+  expect book.count(diagram) == source.count(diagram)                            // Rule 16.
   expect plan_for(book).score == plan.score
   expect rewritten(book) == book
 }

@@ -60,6 +60,14 @@ test "a term doesn't run on into a code block" {
   expect Survey.of(book).uses.is_empty()
 }
 
+test "all of a <pre> block's text counts, apart from the words around it" {
+  code =
+    "route <!-- ship --> [a](ship) <a id='ship'></a>\n> Explained later: ship <!-- reminder -->"
+  book =
+    markdown.parse("# A\n**trade\n<pre>{code}\n</pre>a**\n# B\n**trade route**, **ship**, trade")
+  expect Survey.of(book).uses == [Use { section: 0, term: "ship", defined_in: 1, count: 4 }]
+}
+
 type Word = trade | route | ship | sail
 
 // Any run of these is an address.

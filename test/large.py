@@ -88,6 +88,7 @@ check_moved(f"a\n{REMINDER}", "a\n")
 check_moved(f"<!--\n{REMINDER}", f"<!--\n{REMINDER}")
 check_underlined("[a](b) <!-- c\nd --> e\n", titles_in_piece=0)
 check_underlined("- a\n---\n<!-- pinned\nb --> c\n", titles_in_piece=0)
+check_underlined("<pre>\na\n===\n</pre>\n", titles_in_piece=0)
 check_underlined("a\n===\n", titles_in_piece=1)
 check_long_line("[ship](#ship)<!-- ship --> \\`` ", uses_in_piece=1)
 check_long_line('[ship](ship "', uses_in_piece=2)
