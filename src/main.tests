@@ -1261,3 +1261,34 @@ test "a <pre> block that's never closed is refused" with scenarios {
       == refusal(1, "line 2: this code block is never closed")
   })
 }
+
+test "a plural in bold doesn't swallow a term that has one more s" with scenarios {
+  rules = """
+    # Welcome <!-- pinned -->
+    One prince seeks two princesses.
+
+    # Court
+    The **princes** duel for a tower, and the winner keeps the tower.
+
+    # Towers
+    A **tower** holds the **princess**.
+
+    """
+
+  expected = """
+    # Welcome <!-- pinned -->
+    > Explained later: princes (see Court); princess (see Towers). <!-- reminder -->
+
+    One prince seeks two princesses.
+
+    # Towers
+    A **tower** holds the **princess**.
+
+    # Court
+    The **princes** duel for a tower, and the winner keeps the tower.
+
+
+    """
+
+  expect_book(rules, expected)
+}
