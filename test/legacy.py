@@ -3,8 +3,9 @@
 
 import sys
 import unittest
-from itertools import product
+from itertools import permutations, product
 from pathlib import Path
+from string import ascii_uppercase
 
 sys.dont_write_bytecode = True
 sys.path.insert(0, str(Path(__file__).resolve().parent.parent / "legacy"))
@@ -32,6 +33,13 @@ class Counting(unittest.TestCase):
             self.assertEqual(counts(f"**{one}**", many), {one: 1})
             self.assertEqual(counts(f"**{many}**", one), {many: 1})
         self.assertEqual(counts("**uses** **planes**", "us plan"), {})
+
+    def test_adding_s_makes_a_plural_just_if_the_word_does_not_end_in_s(self):
+        for stem, letter in product(["prince", "needle", "sea pa", "O"], ascii_uppercase):
+            word = stem + letter
+            for defined, used in permutations([word, word + "s"]):
+                expected = {} if letter == "S" else {defined: 1}
+                self.assertEqual(counts(f"**{defined}**", used), expected, used)
 
     def test_the_longest_term_wins(self):
         self.assertEqual(
