@@ -47,6 +47,8 @@
   as in `**C++**`, `**A-**` and `**-1 token**`.
 - A term matches whole words in any case, with spaces or hyphens between them, and in its regular
   English plural or singular. So "good" and "goods" are one term, but "trading" isn't "trade".
+- A word that ends in "s" never makes its plural by adding just "s". So "princes" and "princess" are
+  two terms.
 - A plural in bold has a singular of two letters only if it's written like "VPs" or "d6s".
 - Where terms begin at the same word the longest wins, so "trade route" isn't also a use of "trade".
 - A term may wrap within a paragraph, even in a block quote, but not into another block.

@@ -39,7 +39,7 @@ DASHES = "-–—"
 TAKES_ES = ("s", "x", "z", "ch", "sh", "o")
 
 # The stem of "VPs" or "d6s" is too short for `inflections`, but its spelling shows that it's no word.
-SHORT_PLURAL = re.compile(r"\b([A-Z]{2}|[A-Za-z]\d)s$")
+SHORT_PLURAL = re.compile(r"\b([A-Z]{2}|[A-Za-z]\d)(?<!S)s$")
 
 
 class Term(NamedTuple):
@@ -63,7 +63,8 @@ def tokenize(text):
 
 def inflections(word):
     """Guesses a word's regular English plurals and singulars. Some of them won't be words."""
-    yield word + "s"
+    if not word.endswith("s"):
+        yield word + "s"
     if word.endswith(TAKES_ES):
         yield word + "es"
     if word.endswith("y"):
