@@ -1292,3 +1292,36 @@ test "a plural in bold doesn't swallow a term that has one more s" with scenario
 
   expect_book(rules, expected)
 }
+
+test "stray asterisks hide no definition" with scenarios {
+  rules = """
+    # Welcome <!-- pinned -->
+    Gain a VP, and lose HP.
+
+    # Scoring
+    Two stars (**) give a point (**VP**).
+
+    # Wounds
+    The mark `**` costs health (**HP**).
+
+    """
+
+  expected = """
+    Contents
+      1 Welcome  [pinned]
+      2 Scoring
+      3 Wounds
+
+    Uses before definition
+      old order: 2
+      new order: 2
+
+    Reminders
+      1 Welcome
+        VP (1 use): see 2 Scoring
+        HP (1 use): see 3 Wounds
+
+    """
+
+  expect_report(rules, expected)
+}
