@@ -10,11 +10,26 @@ from string import ascii_uppercase
 sys.dont_write_bytecode = True
 sys.path.insert(0, str(Path(__file__).resolve().parent.parent / "legacy"))
 
-from rulebook_order import Use, count_uses, order_by_citations
+from rulebook_order import BOLD, Use, count_uses, order_by_citations
 
 
 def counts(definitions, text):
     return {use.term: use.count for use in count_uses([definitions, text]) if use.section == 1}
+
+
+def plain_bold(pieces):
+    """Lists the bold texts in these pieces, if there's a "**" between each and the next."""
+    found, opened = [], None
+    for at in range(1, len(pieces)):
+        before, after = pieces[at - 1][-1], pieces[at][0]
+        may_open = not after.isspace() and (after.isalnum() or not before.isalnum())
+        may_close = not before.isspace() and (before.isalnum() or not after.isalnum())
+        if may_close and opened is not None:
+            found.append("**".join(pieces[opened:at]))
+            opened = None
+        elif may_open:
+            opened = at
+    return found
 
 
 class Counting(unittest.TestCase):
@@ -92,6 +107,19 @@ class Counting(unittest.TestCase):
             self.assertEqual(counts(text, "ship"), {"ship": 1}, text)
         for text in ["flag**ship**s", "**ship:**sail"]:
             self.assertEqual(counts(text, "ship"), {"ship": 1}, text)
+
+    def test_a_closing_mark_pairs_with_the_nearest_opening_one(self):
+        for sides in product("é2( ", repeat=8):
+            pieces = "{}|{}a{}|{}b{}|{}c{}|{}".format(*sides).split("|")
+            text = "**".join(pieces)
+            self.assertEqual(BOLD.findall(text), plain_bold(pieces), text)
+
+    def test_italics_in_bold_do_not_change_which_marks_pair(self):
+        for stray, place, italics in product(["", "(**) "], ["({})", "a{}s", "{}s"], "*_"):
+            text = stray + place.format(f"**{italics}ship{italics}**")
+            self.assertEqual(counts(text, "ship"), {"ship": 1}, text)
+        for mark in ["**", "***"]:
+            self.assertEqual(counts(f"sloops{mark}, ships{mark} or", "ship"), {})
 
     def test_a_hyphen_that_does_not_break_is_a_hyphen(self):
         self.assertEqual(counts("**re-roll**", "re\u2011roll"), {"re-roll": 1})
