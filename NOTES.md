@@ -3,6 +3,8 @@
 ## Open questions about the spec
 - **Should the words in a `<pre>` block's own tags count as uses?** They do, as those of any tag but
   an anchor do. So `<pre class="wide">` uses "class", if that's a term.
+- **Should a stray `**` hide a term that begins with a sign?** It does in `(**) or (**-1 token**)`.
+  The second `**` has a letter or a digit on neither side, so it closes the first.
 
 ## Rules that must always hold
 1. Every section of my rulebook appears exactly once, whichever way its heading is written. A
@@ -37,6 +39,10 @@
 - Each early use weighs one, however far away its term is defined.
 - A use inside the defining section is never early, even above the definition.
 - Bold text defines a term, even if it was only meant as emphasis.
+- A `**` that could either open or close bold closes any that's open. Bold doesn't nest, so once a
+  pair is made, an earlier opening `**` is ordinary text.
+- In telling what's on each side of a `**`, a third asterisk is part of the mark. Italics just inside
+  it don't keep it from pairing, as in `**_ship_**s`.
 - Siblings stay as they were written unless the search finds a lower total for them. So the new
   order is never worse than the written one either.
 - A term that's in bold more than once is defined where it was first written so. The rest are uses.

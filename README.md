@@ -127,6 +127,8 @@ A rulebook is Markdown, in UTF-8. NOTES.md has the finer points.
   comments and front matter. It runs through the next `</pre>`, even on that line. Either tag may be
   in any case. Its text counts as code does, and one that's never closed is refused.
 - `**Bold**` text defines a term. For emphasis alone, write `__this__`.
+- A `**` with a letter or a digit on just one side can only open bold before that character, or close
+  bold after it. So `**Attack:**roll` needs a space. A closing `**` pairs with the nearest opening one.
 - When bold text has words and then ends with a part in round brackets, the term is the words before
   that part. Punctuation at the end is passed over. So `**Attack (2 actions):**` defines "Attack",
   and `**ship(s)**` defines "ship". The bracketed part defines nothing, but may use other terms. To

@@ -8,11 +8,17 @@ import unicodedata
 from collections import Counter, defaultdict
 from typing import NamedTuple
 
-# Asterisks that follow a word, as a footnote's do, open nothing if the next pair begins a word.
-NOT_STRAY = r"(?!(?<=[^\W_])\*\*[^*]*[\W_]\*\*[^\W_])"
+ALNUM = r"[^\W_]"
 
-# Bold text may hold italics and wrap onto another line, but not into another paragraph.
-BOLD = re.compile(NOT_STRAY + r"\*\*(?=[^\s*])((?:[^*\n]|\*(?!\*)|\n(?![^\S\n]*\n))+)(?<=\S)\*\*")
+# A mark with a letter or a digit on just one side can only open bold before that, or close it after.
+# A third asterisk counts as part of the mark, and an underscore inside the bold may come between.
+OPENER = rf"(?:\*\*(?=_?{ALNUM})|(?<!{ALNUM})(?<!{ALNUM}\*)\*\*(?=[^\s*]))"
+CLOSER = rf"(?:(?<={ALNUM})|(?<={ALNUM}_)|(?<=\S)(?!\*\*\*?{ALNUM}))\*\*"
+
+# Bold text may hold italics and wrap onto another line, but not into another paragraph. It holds no
+# mark that could open bold, so a closing one pairs with the nearest.
+IN_BOLD = r"[^*\n]|\*(?!\*)|(?<=\s)\*\*+(?=\s)|\n(?![^\S\n]*\n)"
+BOLD = re.compile(rf"(?=\*){OPENER}((?:{IN_BOLD})+){CLOSER}")
 
 # Within bold text, italics that began just outside it, and italics that end just outside it.
 CLOSES_ITALICS = re.compile(r"[^*]*[^\s*]\*(?!\w)")

@@ -101,11 +101,14 @@ class Counting(unittest.TestCase):
 
     def test_bold_text_defines_its_term_whatever_surrounds_it(self):
         strays = ["", "3** ", "3**, ", "`2**n` ", "|3**|", "2 ** 3 ", "a**.\n", "**b**, "]
+        strays += ["(**) ", "`**` "]
         places = ["{}", "({})", "“{}”", "a—{}", "a/{}s", "|{}|", "(*{}*)", "_{}_"]
         for stray, place, bold in product(strays, places, ["**ship**", "**ship:**"]):
             text = stray + place.format(bold)
-            self.assertEqual(counts(text, "ship"), {"ship": 1}, text)
-        for text in ["flag**ship**s", "**ship:**sail"]:
+            # Between a colon and a letter, a mark can only open bold.
+            self.assertEqual(counts(text, "ship"), {} if ":**s" in text else {"ship": 1}, text)
+        self.assertEqual(counts("**ship:**sail", "ship"), {})
+        for text in ["flag**ship**s", "**ship:**_sail_", "`**ship**`", "**a:****ship**"]:
             self.assertEqual(counts(text, "ship"), {"ship": 1}, text)
 
     def test_a_closing_mark_pairs_with_the_nearest_opening_one(self):
@@ -115,8 +118,8 @@ class Counting(unittest.TestCase):
             self.assertEqual(BOLD.findall(text), plain_bold(pieces), text)
 
     def test_italics_in_bold_do_not_change_which_marks_pair(self):
-        for stray, place, italics in product(["", "(**) "], ["({})", "a{}s", "{}s"], "*_"):
-            text = stray + place.format(f"**{italics}ship{italics}**")
+        for place, italics in product(["({})", "a{}s", "{}s"], "*_"):
+            text = place.format(f"**{italics}ship{italics}**")
             self.assertEqual(counts(text, "ship"), {"ship": 1}, text)
         for mark in ["**", "***"]:
             self.assertEqual(counts(f"sloops{mark}, ships{mark} or", "ship"), {})
