@@ -1325,3 +1325,36 @@ test "stray asterisks hide no definition" with scenarios {
 
   expect_report(rules, expected)
 }
+
+test "underscores hide no use of a term that begins or ends with a hyphen" with scenarios {
+  rules = """
+    # Welcome <!-- pinned -->
+    Avoid the _-1 token_ and grade __B-__.
+
+    # Wounds
+    A **-1 token** comes from a battle. Each battle earns grade **B-**.
+
+    # Battles
+    Lose a **battle** and take a **-1 token**.
+
+    """
+
+  expected = """
+    # Welcome <!-- pinned -->
+    > Explained later: -1 token (see Wounds); B- (see Wounds). <!-- reminder -->
+
+    Avoid the _-1 token_ and grade __B-__.
+
+    # Battles
+    > Explained later: -1 token (see Wounds). <!-- reminder -->
+
+    Lose a **battle** and take a __-1 token__.
+
+    # Wounds
+    A **-1 token** comes from a battle. Each battle earns grade **B-**.
+
+
+    """
+
+  expect_book(rules, expected)
+}
