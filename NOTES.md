@@ -29,6 +29,7 @@
 14. The rules for anchors don't affect the report or the book of a rulebook that has no anchors.
 15. Adding an anchor line directly above or below a pin never changes which section is pinned.
 16. A `<pre>` block is printed whole and unchanged, in its own section.
+17. Underscores for emphasis around a whole term never change its count.
 
 ## Other rules
 - The order to beat is that of legacy/rulebook_order.py, which respects chapters and pins.

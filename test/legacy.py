@@ -138,6 +138,15 @@ class Counting(unittest.TestCase):
             for defined, used in product(spellings, repeat=2):
                 self.assertEqual([*counts(f"**{defined}**", used).values()], [1], (defined, used))
 
+    def test_underscores_around_a_term_never_change_its_count(self):
+        names = ["ship", "-1 token", "1 token", "A-", "A", "-x-", "+1 card", "C++", "(VP)", "re-roll"]
+        definitions = " ".join(f"**{name}**" for name in [*names, "a ship", "ship a"])
+        sides = ["", " ", "a ", "a-", "-", "--", "- ", "*", "(", "\n", "\u2011", "a_-"]
+        for name, before, after, mark in product(names, sides, sides, ["_", "__", "___"]):
+            plain, stressed = (before + m + name + m + after[::-1] for m in ["", mark])
+            self.assertEqual(counts(definitions, stressed), counts(definitions, plain), stressed)
+        self.assertEqual([*counts("**bonus _VPs_**", "bonus VP").values()], [1])
+
     def test_other_marks_define_nothing(self):
         for text in ["2 ** ship ** 3", "**ship\n\nship**", "****", "**+**", "**ship", "__ship__"]:
             self.assertEqual(counts(text, "ship ship +"), {})
