@@ -8,6 +8,7 @@ import unicodedata
 from collections import Counter, defaultdict
 from typing import NamedTuple
 
+# A letter or a digit. \w would take in the underscore, which is a mark of emphasis.
 ALNUM = r"[^\W_]"
 
 # A mark with a letter or a digit on just one side can only open bold before that, or close it after.
@@ -26,12 +27,12 @@ OPENS_ITALICS = re.compile(r"(?<!\w)\*[^\s*][^*]*\Z")
 
 # A word, a paragraph break or a punctuation mark. The last two keep a term of several words from
 # matching across sentences. Emphasis marks and the hyphens inside words are passed over.
-TOKEN = re.compile(r"[^\W_]+|\n\s*\n|(?<!\w)-|-(?!\w)|(?<!\S)\*(?!\S)|[^\w\s*-]")
+TOKEN = re.compile(rf"{ALNUM}+|\n\s*\n|(?<!{ALNUM})-|-(?!{ALNUM})|(?<!\S)\*(?!\S)|[^\w\s*-]")
 
 # A typesetter's apostrophe and hyphens. The last is a soft hyphen, which a reader doesn't see.
 PLAIN_MARKS = str.maketrans({"’": "'", "\u2010": "-", "\u2011": "-", "\u00ad": None})
 
-HYPHEN_IN_EMPHASIS = re.compile(r"(?<=\w)\**-\**(?=\w)")
+HYPHEN_IN_EMPHASIS = re.compile(rf"(?<={ALNUM})[*_]*-[*_]*(?={ALNUM})")
 
 # The command puts this on each side of an image's description. See src/links.stet.
 IMAGE_EDGE = "![]()"
@@ -45,7 +46,7 @@ DASHES = "-–—"
 TAKES_ES = ("s", "x", "z", "ch", "sh", "o")
 
 # The stem of "VPs" or "d6s" is too short for `inflections`, but its spelling shows that it's no word.
-SHORT_PLURAL = re.compile(r"\b([A-Z]{2}|[A-Za-z]\d)(?<!S)s$")
+SHORT_PLURAL = re.compile(rf"(?<!{ALNUM})([A-Z][A-Z]|[A-Za-z]\d)(?<!S)s$")
 
 
 class Term(NamedTuple):
