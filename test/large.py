@@ -79,10 +79,18 @@ def check_anchored(piece):
     assert run(first + second, "--book") == second + first
 
 
+def check_anchored_pin():
+    """Nor the way to a pin."""
+    anchors = "<a id='ship'></a>\n" * 100_000
+    pin = f"{anchors}<!-- pinned -->\n{anchors}"
+    assert "1 A  [pinned]\n  2 B  [pinned]\n" in run(f"{pin}\n# A\n\n{pin}# B\n")
+
+
 REMINDER = "> Explained later: a (see B). <!-- reminder -->\n"
 
 check_anchored("<a id='ship'></a>\n")
 check_anchored("<a id='ship'></a>\n\n")
+check_anchored_pin()
 check_moved("**ship** ", "__ship__ ", "> Explained later: ship (see A). <!-- reminder -->\n\n")
 check_moved(f"a\n{REMINDER}", "a\n")
 check_moved(f"<!--\n{REMINDER}", f"<!--\n{REMINDER}")
@@ -92,5 +100,6 @@ check_underlined("<pre>\na\n===\n</pre>\n", titles_in_piece=0)
 check_underlined("a\n===\n", titles_in_piece=1)
 check_long_line("[ship](#ship)<!-- ship --> \\`` ", uses_in_piece=1)
 check_long_line('[ship](ship "', uses_in_piece=2)
+check_long_line("<a id='ship'></a><!-- a --><a id='ship ", uses_in_piece=1)
 check(size=2_000, chapter_size=1)
 check(size=20_000, chapter_size=100)
