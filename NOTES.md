@@ -5,6 +5,8 @@
   an anchor do. So `<pre class="wide">` uses "class", if that's a term.
 - **Should a stray `**` hide a term that begins with a sign?** It does in `(**) or (**-1 token**)`.
   The second `**` has a letter or a digit on neither side, so it closes the first.
+- **Should an anchor directly above `---` or `===` be a title?** It is, as in Markdown, and so isn't
+  an anchor line. Putting one between a pin and a rule makes a section, which can take the pin.
 
 ## Rules that must always hold
 1. Every section of my rulebook appears exactly once, whichever way its heading is written. A
@@ -42,8 +44,8 @@
 - Bold text defines a term, even if it was only meant as emphasis.
 - A `**` that could either open or close bold closes any that's open. Bold doesn't nest, so once a
   pair is made, an earlier opening `**` is ordinary text.
-- In telling what's on each side of a `**`, a third asterisk is part of the mark. Italics just inside
-  it don't keep it from pairing, as in `**_ship_**s`.
+- In telling what's on each side of a `**`, a third asterisk is part of the mark. Italics just
+  inside it don't keep it from pairing, as in `**_ship_**s`.
 - Siblings stay as they were written unless the search finds a lower total for them. So the new
   order is never worse than the written one either.
 - A term that's in bold more than once is defined where it was first written so. The rest are uses.
@@ -107,7 +109,7 @@
   already right, with its reminders in another of its own endings, is left as it is.
 - A blank line that's added below a lone CR ends in CR and not LF, or the two would be one ending.
   My own endings never change, so those two do merge if only an old reminder stood between them.
-- For anchors and repeated bold, code is a fenced block, an indented block or text in backticks.
+- For anchors and repeated bold, code is a fenced, indented or `<pre>` block, or text in backticks.
 - Repeated bold is left whole if either of its marks is in code or is touched, on the line as it's
   written.
 - Italics stay nested in repeated bold: `***ship***` becomes `*__ship__*`, and `**sea *lane***`

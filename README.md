@@ -92,15 +92,15 @@ An anchor above a heading moves with it, so `[see below](#r7)` still leads to th
   pin. The section begins at the topmost such anchor. Any other anchor stays in the section that
   it's in.
 - Anchor lines may stand directly above or below a pin, and don't change which section it pins.
-- Leave a blank line above an underlined title, or the anchor is part of the title.
+- Leave a blank line between an anchor and an underlined title, or the anchor is part of the title.
 - Anchors that lead to the first heading, or stand beside a pin, aren't opening text.
 - When terms are found and counted, an anchor outside code reads as nothing. It's spelled as on an
   anchor line, but may stand anywhere in a line.
 - A reminder leaves out a title's anchors, outside code, and trims what remains. Headings and the
   report keep titles as written.
-- An anchor at the very end of the book stays with its section. If that moves up, the anchor comes to
-  lead to the next heading, and a later run moves it with that one. Put a comment or some text below
-  it to keep it in its section.
+- An anchor at the very end of the book stays with its section. If that moves up, the anchor comes
+  to lead to the next heading, and a later run moves it with that one. Put a comment or some text
+  below it to keep it in its section.
 
 ### What gets refused
 `--book` refuses whatever the report does, with the same exit codes. It also reads the new book
@@ -123,12 +123,13 @@ A rulebook is Markdown, in UTF-8. NOTES.md has the finer points.
   outside lists, block quotes, code and comments. Its title is all of the paragraph's lines. For a
   horizontal rule, leave a blank line above the dashes. A line that begins with `|`, `</` or
   `[name]:` is no part of a title.
-- A line that begins `<pre>` or `<pre `, after three spaces at most, opens a code block, outside code,
-  comments and front matter. It runs through the next `</pre>`, even on that line. Either tag may be
-  in any case. Its text counts as code does, and one that's never closed is refused.
+- A line that begins `<pre>` or `<pre `, after three spaces at most, opens a code block, outside
+  code, comments and front matter. It runs through the next `</pre>`, even on that line. Either tag
+  may be in any case. Its text counts as code does, and one that's never closed is refused.
 - `**Bold**` text defines a term. For emphasis alone, write `__this__`.
-- A `**` with a letter or a digit on just one side can only open bold before that character, or close
-  bold after it. So `**Attack:**roll` needs a space. A closing `**` pairs with the nearest opening one.
+- A `**` with a letter or a digit on just one side can only open bold before that character, or
+  close bold after it. So `**Attack:**roll` needs a space. A closing `**` pairs with the nearest
+  opening one.
 - When bold text has words and then ends with a part in round brackets, the term is the words before
   that part. Punctuation at the end is passed over. So `**Attack (2 actions):**` defines "Attack",
   and `**ship(s)**` defines "ship". The bracketed part defines nothing, but may use other terms. To
@@ -136,8 +137,8 @@ A rulebook is Markdown, in UTF-8. NOTES.md has the finer points.
 - `<!-- pinned -->`, in a section's heading or text, keeps it in its place among its siblings. Any
   comment whose first word is "pinned" will do, in any case, as `<!--- Pinned: keep first --->` does.
 - A pin may go directly above its heading, if it's alone on its line and has a blank line directly
-  above it. Anchor lines on either side of it are passed over. Otherwise it pins the section before.
-  In a book with no opening text, any pin above the first heading pins that heading's section.
+  above it, anchor lines aside. Otherwise it pins the section before. In a book with no opening
+  text, any pin above the first heading pins that heading's section.
 - A comment may hide sections if it begins its line, holds no other `<!--` and isn't a pin. Any other
   comment that would hide a heading is refused as never closed. So is any comment that ends at the
   `-->` of a pin inside it.
@@ -205,15 +206,17 @@ line's words for counting. Nothing proves that it reads a book as a Markdown vie
   to the next.
 - A line that begins with one to six hashes and a space is a heading, unless it's in front matter, a
   code block or a comment. That's so even in HTML other than `<pre>`.
-- A `<pre>` block is read in one piece, through the first line with a `</pre>`, and holds no heading.
+- A `<pre>` block is read in one piece, through the first line with a `</pre>`, and holds no
+  heading.
 - A paragraph and its underline become one heading, of that underline's level, and keep their pins.
 - Each heading becomes one section, in the order written, with the text up to the next section. Its
   parent is the nearest heading above it whose level is a smaller number.
-- A section's text begins at the topmost anchor that has only blank lines, anchors and the heading's
-  pin between it and the heading.
-- The opening text and each section that has a pin are pinned, and no other section is. A pin is
-  for the section that it's in, unless it stands apart above a heading with only anchor lines between,
-  or is above all the sections. Then it's for the next. Telling whether it stands apart is only tested.
+- A section's text ends at the topmost anchor that has only blank lines, anchors and the next
+  heading's pin between it and that heading.
+- The opening text and each section that has a pin are pinned, and no other section is. A pin is for
+  the section that it's in, unless it stands apart above a heading with only anchor lines between,
+  or is above all the sections. Then it's for the next. Telling whether it stands apart is only
+  tested.
 
 **The report** (src/report.stet, src/main.stet):
 - It has one line for each section, in the new order, one for each score, and one for each reminder,

@@ -17,7 +17,8 @@ OPENER = rf"(?:\*\*(?=_?{ALNUM})|(?<!{ALNUM})(?<!{ALNUM}\*)\*\*(?=[^\s*]))"
 CLOSER = rf"(?:(?<={ALNUM})|(?<={ALNUM}_)|(?<=\S)(?!\*\*\*?{ALNUM}))\*\*"
 
 # Bold text may hold italics and wrap onto another line, but not into another paragraph. It holds no
-# mark that could open bold, so a closing one pairs with the nearest.
+# mark that could open bold, so a closing one pairs with the nearest. The first lookahead in BOLD
+# is only for speed.
 IN_BOLD = r"[^*\n]|\*(?!\*)|(?<=\s)\*\*+(?=\s)|\n(?![^\S\n]*\n)"
 BOLD = re.compile(rf"(?=\*){OPENER}((?:{IN_BOLD})+){CLOSER}")
 
