@@ -93,7 +93,9 @@ An anchor above a heading moves with it, so `[see below](#r7)` still leads to th
   it's in.
 - Anchor lines may stand directly above or below a pin, and don't change which section it pins.
 - Leave a blank line between an anchor and an underlined title, or the anchor is part of the title.
-- Anchors that lead to the first heading, or stand beside a pin, aren't opening text.
+  An anchor directly above `---` or `===` is a title too, and its section can take a pin above it.
+- Anchors that lead to the first heading aren't opening text. Nor are those beside a pin, whatever
+  follows them.
 - When terms are found and counted, an anchor outside code reads as nothing. It's spelled as on an
   anchor line, but may stand anywhere in a line.
 - A reminder leaves out a title's anchors, outside code, and trims what remains. Headings and the
@@ -118,7 +120,8 @@ These are the likely causes:
 
 ## Writing a rulebook
 A rulebook is Markdown, in UTF-8. NOTES.md has the finer points.
-- A heading, from `#` to `######`, begins a section. Subsections move within their parent.
+- A heading, from `#` to `######`, begins a section. Subsections move within their parent. Text
+  before the first heading is section 0, and always stays first.
 - So does a paragraph with a line of only `=` (level 1) or only `-` (level 2) directly under it,
   outside lists, block quotes, code and comments. Its title is all of the paragraph's lines. For a
   horizontal rule, leave a blank line above the dashes. A line that begins with `|`, `</` or
@@ -126,7 +129,9 @@ A rulebook is Markdown, in UTF-8. NOTES.md has the finer points.
 - A line that begins `<pre>` or `<pre `, after three spaces at most, opens a code block, outside
   code, comments and front matter. It runs through the next `</pre>`, even on that line. Either tag
   may be in any case. Its text counts as code does, and one that's never closed is refused.
-- `**Bold**` text defines a term. For emphasis alone, write `__this__`.
+- `**Bold**` text defines a term. For emphasis alone, write `__this__`. A term that's in bold
+  more than once is defined where it was first written so. Its uses are counted in any case, and in
+  headings and code, but not in comments.
 - A `**` with a letter or a digit on just one side can only open bold before that character, or
   close bold after it. So `**Attack:**roll` needs a space. A closing `**` pairs with the nearest
   opening one.
@@ -157,6 +162,8 @@ A rulebook is Markdown, in UTF-8. NOTES.md has the finer points.
 - A comment or a fence still counts when it's indented as code, so an indented `<!-- pinned -->`
   pins.
 - A `<pre>` that's left open takes in the sections up to any later `</pre>`.
+- The words in a `<pre>` block's own tags count, so `<pre class="wide">` uses "class".
+- A stray `**` hides a term that begins with a sign, as in `(**) or (**-1 token**)`.
 - Siblings of different levels may change places. If a `###` is put after a `##`, change its level
   when you move it, or it becomes that section's subsection. `--book` does that for you.
 - A reminder's `-->` ends any comment that it's in. Delete a section's reminder before you comment

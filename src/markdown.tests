@@ -622,7 +622,6 @@ test "an address changes nothing, whatever markup is on the lines after it" (
   expect as_shown(parse("{before}({address}){after}")) == as_shown(book)
 }
 
-// Rule 8.
 test "text with no links is shown as it was written" (pieces: List<Piece>) {
   text = pieces.filter(piece => piece != :address).map(piece => piece.text).join("")
   expect links.shown(links.mask(text)) == text
@@ -684,7 +683,7 @@ table Neighbor   | text: Str {
   anchor_line    | "<a id='l'></a>"
 }
 
-// Rule 12.
+// Rule 11.
 test "a book reads as if its old reminders weren't there" (parts: List<(Bool, Neighbor)>) {
   var plain = "", reminded = ""
   for (has_reminder, neighbor) in parts {
@@ -734,7 +733,7 @@ fn pinned_outline(source: Str) -> List<(Bool, Bool)> {
   parse(source).sections.map(section => (section.title is none, section.is_pinned))
 }
 
-// Rule 15.
+// Rule 13.
 test "anchor lines beside a pin never change which section it holds" (
   above: List<Neighbor>,
   below: List<Neighbor>,

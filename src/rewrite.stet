@@ -65,7 +65,7 @@ spec fn has_outline_of(book: Rulebook, plan: Plan) -> Bool {
 
 // `document` is what was read from `source`, and `plan` is for its book.
 pub fn render(source: Str, document: Document, plan: Plan) -> Text {
-  // Rule 10, for the outline. It holds because the book is read back on every call.
+  // Rule 9, for the outline. It holds because the book is read back on every call.
   claim if succeeds { has_outline_of(markdown.parse(result), plan) }
 
   book = plan.survey.book

@@ -248,7 +248,7 @@ fn plain_book(sketches: [Sketch], order: [Size]) -> Text {
   text
 }
 
-// Rules 9 to 11.
+// Rules 8 to 10.
 test "the whole book is what a plain writer gives, and stays so" (seed: u64) {
   var rng = random.new(seed), source = ""
   sketches = random_sketches(edit rng, has_anchors: each(false, true))
@@ -344,8 +344,8 @@ test "any book that isn't refused keeps its lines and its score, and stays so" (
   }
 
   expect own_lines(book) == own_lines(source)
-  expect anchored_headings(book).sorted() == anchored_headings(source).sorted()  // Rule 13.
-  expect book.count(diagram) == source.count(diagram)                            // Rule 16.
+  expect anchored_headings(book).sorted() == anchored_headings(source).sorted()  // Rule 12.
+  expect book.count(diagram) == source.count(diagram)                            // Rule 14.
   expect plan_for(book).score == plan.score
   expect rewritten(book) == book
 }
