@@ -107,6 +107,7 @@ fn expect_report(rules: Str, expected: Str) {
   with_tool(() => {
     write_file("rules.md", rules)
     expect run_command("rules.md") == CommandResult { stdout: expected }
+    expect run_command("", input: rules) == CommandResult { stdout: expected }
   })
 }
 
@@ -1357,4 +1358,264 @@ test "underscores hide no use of a term that begins or ends with a hyphen" with 
     """
 
   expect_book(rules, expected)
+}
+
+// The report and --book both refuse these rules, from a file or from standard input.
+fn expect_refusal(rules: Str, message: Str) {
+  with_tool(() => {
+    write_file("rules.md", rules)
+    expect run_command("rules.md") == refusal(1, message)
+    expect run_command("", input: rules) == refusal(1, message)
+    expect run_command("--book", input: rules) == refusal(1, message)
+  })
+}
+
+test "the opening text and a chapter's own text get reminders" with scenarios {
+  rules = """
+    Fetch a ship.
+
+    # Trading
+    Load a ship.
+
+    # The sea
+    Find a port.
+
+    ## Overview <!-- pinned -->
+    Read on.
+
+    ## Ships
+    A **ship** docks in a port.
+
+    ## Ports
+    A **port** is safe.
+
+    """
+
+  expected = """
+    Contents
+      0 (opening text)  [pinned]
+      1 The sea  [written as 2]
+        1.1 Overview  [pinned]  [written as 2.1]
+        1.2 Ports  [written as 2.3]
+        1.3 Ships  [written as 2.2]
+      2 Trading  [written as 1]
+
+    Uses before definition
+      old order: 3
+      new order: 2
+
+    Reminders
+      0 (opening text)
+        ship (1 use): see 1.3 Ships
+      1 The sea
+        port (1 use): see 1.2 Ports
+
+    """
+
+  expect_report(rules, expected)
+}
+
+test "a term is counted in its other spellings, within a sentence" with scenarios {
+  rules = """
+    # Welcome <!-- pinned -->
+    Trade on a trade-route between cities. Then trade. Routes give 1 VP, and so do raids. Trading is fun.
+
+    # Terms
+    To **trade**, follow a **trade route** to a **city** for **VPs**.
+
+    **"Raid":** take a coin.
+
+    """
+
+  expected = """
+    Contents
+      1 Welcome  [pinned]
+      2 Terms
+
+    Uses before definition
+      old order: 6
+      new order: 6
+
+    Reminders
+      1 Welcome
+        trade (2 uses): see 2 Terms
+        trade route (1 use): see 2 Terms
+        city (1 use): see 2 Terms
+        VPs (1 use): see 2 Terms
+        Raid (1 use): see 2 Terms
+
+    """
+
+  expect_report(rules, expected)
+}
+
+test "in a list item's code, an anchor's words count and an address doesn't" with scenarios {
+  rules = """
+    # Welcome <!-- pinned -->
+    1. Deal.
+
+        See [this](ship).
+
+    Then type:
+
+        [go](port) <a id="coin"></a>
+
+    - Or type:
+
+          [go](oar) <a id="map"></a>
+
+    > - Rest.
+    >
+    > Then type:
+    >
+    >     [go](wind)
+
+    # Terms
+    A **ship**, a **port**, a **coin**, an **oar**, a **map** and the **wind**.
+
+    """
+
+  expected = """
+    Contents
+      1 Welcome  [pinned]
+      2 Terms
+
+    Uses before definition
+      old order: 4
+      new order: 4
+
+    Reminders
+      1 Welcome
+        port (1 use): see 2 Terms
+        coin (1 use): see 2 Terms
+        map (1 use): see 2 Terms
+        wind (1 use): see 2 Terms
+
+    """
+
+  expect_report(rules, expected)
+}
+
+test "a comment that's left open doesn't end at an arrow in a code block" with scenarios {
+  rules = """
+    # Setup
+    Deal. <!-- check
+    ```text
+    draw --> play
+    ```
+    # Ships
+    ```text
+    A **ship** sails.
+    ```
+
+    """
+
+  expect_refusal(rules, "line 2: this comment is never closed")
+}
+
+test "the words in a <pre> tag count, and a pin may follow its block" with scenarios {
+  rules = """
+    # Map
+    <pre class="wide">
+    # ship #
+    </pre> <!-- pinned -->
+
+    # Fleet
+    A **ship** has a **class**.
+
+    """
+
+  expected = """
+    # Map
+    > Explained later: class (see Fleet); ship (see Fleet). <!-- reminder -->
+
+    <pre class="wide">
+    # ship #
+    </pre> <!-- pinned -->
+
+    # Fleet
+    A **ship** has a **class**.
+
+    """
+
+  expect_book(rules, expected)
+}
+
+test "italics stay nested in repeated bold" with scenarios {
+  rules = """
+    # Ships
+    A **ship** takes a **sea lane** from port to port to port.
+
+    # Ports
+    A **port** shelters a ***ship*** by a **sea *lane***.
+
+    """
+
+  expected = """
+    # Ports
+    > Explained later: ship (see Ships); sea lane (see Ships). <!-- reminder -->
+
+    A **port** shelters a *__ship__* by a __sea *lane*__.
+
+    # Ships
+    A **ship** takes a **sea lane** from port to port to port.
+
+
+    """
+
+  expect_book(rules, expected)
+}
+
+test "--book keeps what precedes the first heading first, and code whole" with scenarios {
+  rules = """
+    \u{feff}---
+    title: Harbor
+    ---
+    <!-- draft -->
+    # Play
+    Move a ship.
+
+    - ~~~
+      # Not a heading <!-- pinned -->
+      ~~~
+
+    # Fleet
+    A **ship** sails.
+
+    """
+
+  expected = """
+    \u{feff}---
+    title: Harbor
+    ---
+    <!-- draft -->
+    # Fleet
+    A **ship** sails.
+
+    # Play
+    Move a ship.
+
+    - ~~~
+      # Not a heading <!-- pinned -->
+      ~~~
+
+
+    """
+
+  expect_book(rules, expected)
+}
+
+test "a rulebook is refused if it has only what looks like headings" with scenarios {
+  rules = """
+    ---
+    title: Harbor
+    # draft
+    ---
+    #1 rule: a **ship** sails.
+
+        # Indented
+
+    """
+
+  expect_refusal(rules, "the rulebook has no headings that begin with # or are underlined")
 }
