@@ -4,18 +4,6 @@ part of markdown
 const tab_width = 4
 const min_rule_size = 3
 
-fn underline_level(line: Str) -> Level? {
-  claim if result is not none { not line.trim_start().starts_with("#") }
-
-  mark = try line.trim_start().get(0)
-  if has_code_indent(line) or not line.trim().bytes.all(byte => byte == mark) { return none }
-  match mark {
-    '=' => 1
-    '-' => 2
-    else => none
-  }
-}
-
 // Whether the line is a horizontal rule, such as "***" or "- - -".
 fn is_rule(line: Str) -> Bool {
   some(mark) = line.trim_start().get(0) else return false

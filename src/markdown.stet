@@ -5,16 +5,18 @@ import unicode
 import ./anchors { is_anchor }
 import ./lines { split, without_ending, without_mark }
 import ./links
+import ./markdown/fences { Fence, closes_fence, is_first_closer, opening_fence }
+import ./markdown/headings { has_hashes, parse_heading, underline_level }
+import ./markdown/prefixes {
+  Quoted, begins_list_item, digits, has_code_indent, has_indent, has_list_marker, min_code_indent,
+  unquote,
+}
 import ./outline { Block, Heading, Level, Role }
 import ./reminders { are_reminders, is_reminder }
 import ./rulebook { Rulebook }
 import ./underlines
 
-const max_heading_indent = 3
-const min_fence_size = 3
 const min_item_indent = 2
-const min_code_indent = 4
-const digits = ascii_set("0123456789")
 
 // Either of these would hide all the headings after it, and so lose their sections.
 pub type Unclosed = comment(line_number: Int) | code_block(line_number: Int)
@@ -34,114 +36,14 @@ pub Unclosed is Shown {
   }
 }
 
-// Whether the line begins with just this many hashes and a space, as nearly every heading does.
-spec fn has_hashes(line: [u8], level: Int) -> Bool {
-  line.get(level) == ' ' and every at in 0..level { line.get(at) == '#' }
-}
-
-fn parse_heading(line: Str) -> Heading? {
-  claim every level in 1..=6 {
-    if has_hashes(line, level) { result?.level == level }
-  }
-
-  claim if result is not none { line.trim_start().starts_with("#") }
-
-  text = line.trim_start()
-  indent = line[..line.size - text.size]
-  level = try Level.of(text.skip(0, "#"))
-  if indent.size > max_heading_indent or indent.has('\t') { return none }
-  if text.get(level) is some(next) and not next.is_space() { return none }
-
-  // A heading may end in hashes too, as "## Ships ##" does.
-  title = text[level..].trim()
-  (start, last_word) = title.cut_last(' ')
-  has_closing_hashes = last_word is some(word) and word.bytes.all(byte => byte == '#')
-  Heading { level, title: if has_closing_hashes { start.trim() } else { title } }
-}
-
-fn without_list_markers(line: Str) -> Str {
-  claim line.ends_with(result)
-  claim if line.starts_with("#") { result == line }
-
-  var text = line.trim_start()
-  while begins_list_item(text) { text = text[text.skip(0, digits) + 1..].trim_start() }
-  text
-}
-
-// How many block quotes a line is in, and what follows their marks.
-data Quoted { depth: Int, text: Str }
-
-fn unquote(line: Str) -> Quoted {
-  claim line.ends_with(result.text)
-  claim if line.starts_with("#") { result.text == line }
-
-  var depth = 0, text: Str = line
-  while without_list_markers(text).strip_prefix(">") is some(rest) {
-    depth += 1
-    text = rest.trim_prefix(" ")
-  }
-
-  Quoted { depth, text }
-}
-
-// `marks` is a run of backticks or tildes, and `indent` counts the bytes before it in its quote.
-data Fence { marks: Str, indent: Size, quote_depth: Int }
-
-// Returns the fence with which this line opens a code block, perhaps in a quote or a list item.
-fn opening_fence(line: Str) -> Fence? {
-  claim if result is not none { line.has('`') or line.has('~') }
-  claim if line.starts_with("#") { result is none }
-
-  quoted = unquote(line)
-  text = without_list_markers(quoted.text)
-  size = max(text.skip(0, "`"), text.skip(0, "~"))
-  if size < min_fence_size or (text[0] == '`' and text[size..].has('`')) { return none }
-  Fence { marks: text[..size], indent: quoted.text.size - text.size, quote_depth: quoted.depth }
-}
-
-fn closes_fence(line: Str, fence: Fence) -> Bool {
-  Quoted { depth, text } = unquote(line)
-  marks = text.trim()
-  shared_indent = min(fence.indent, text.size - text.trim_start().size)
-  depth == fence.quote_depth
-    and marks.starts_with(fence.marks)
-    and marks.bytes.all(byte => byte == fence.marks[0])
-    and not has_code_indent(text[shared_indent..])
-}
-
-spec fn is_first_closer(lines: [Str], fence: Fence, from: Int, at: Int) -> Bool {
-  0 <= from <= at < lines.size
-    and closes_fence(lines[at], fence)
-    and every earlier in from..at { not closes_fence(lines[earlier], fence) }
-}
-
 // Such a heading ends the block that has this margin, with all that's open there.
 fn is_heading_outside(line: Str, margin: Size) -> Bool {
   not has_indent(line, margin) and parse_heading(line) is not none
 }
 
-fn has_indent(line: Str, width: Size) -> Bool {
-  spaces = line.skip(0, " ")
-  spaces >= width or line.get(spaces) == '\t'
-}
-
-fn has_code_indent(line: Str) -> Bool { has_indent(line, min_code_indent) }
-
-fn begins_list_item(line: Str) -> Bool {
-  claim if line.starts_with("#") { not result }
-
-  marker = line.words().first() else return false
-  number_size = marker.skip(0, digits)
-  if number_size > 0 { marker[number_size..] is "." | ")" } else { marker is "-" | "*" | "+" }
-}
-
 fn is_prose(line: Str) -> Bool {
   text = unquote(line).text
   not text.is_blank() and parse_heading(text) is none and opening_fence(text) is none
-}
-
-fn has_list_marker(line: Str) -> Bool {
-  begins_list_item(line) or begins_list_item(unquote(line).text)
 }
 
 // A line without its comments, and whether one of those was a pin.
