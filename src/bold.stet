@@ -1,18 +1,9 @@
 // Keeps bold text that repeats a term from becoming its definition, by writing it with underscores.
 import ./legacy { Repeat }
 import ./manuscript { Manuscript, Passage }
-import ./markdown { Position, is_in_word }
+import ./markdown { Position }
 import ./order { Order }
-
-fn ends_in_word(text: Str) -> Bool {
-  var rest = text
-  rest.next_back() is some(char) and is_in_word(char)
-}
-
-fn begins_with_word(text: Str) -> Bool {
-  var rest = text
-  rest.next_char() is some(char) and is_in_word(char)
-}
+import ./words { begins_with_word, ends_in_word }
 
 // Returns the four asterisks around this bold text, or none where underscores wouldn't show as
 // bold.

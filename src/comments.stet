@@ -1,12 +1,10 @@
 // Tells what a comment is for: a pin, a section that's hidden on purpose, or one that's left open.
 part of markdown
 
-pub fn is_in_word(char: Char) -> Bool { unicode.is_letter(char) or unicode.is_digit(char) }
-
 // `comment` may be given with or without its "<!--".
 fn is_pin(comment: Str) -> Bool {
-  words = unicode.trim_where(comment.trim_prefix("<!--"), char => char == '-' or char.is_space())
-  (first_word, _) = unicode.split_prefix_where(words, is_in_word)
+  text = unicode.trim_where(comment.trim_prefix("<!--"), char => char == '-' or char.is_space())
+  (first_word, _) = unicode.split_prefix_where(text, is_in_word)
   first_word.equals_no_case_ascii("pinned")
 }
 
