@@ -35,7 +35,7 @@ PLAIN_MARKS = str.maketrans({"’": "'", "\u2010": "-", "\u2011": "-", "\u00ad":
 
 HYPHEN_IN_EMPHASIS = re.compile(rf"(?<={ALNUM})[*_]*-[*_]*(?={ALNUM})")
 
-# The command puts this on each side of an image's description. See src/links.stet.
+# The command puts this on each side of an image's description. See src/markdown/masks.stet.
 IMAGE_EDGE = "![]()"
 
 # These are no part of a term's name, at either end of it.

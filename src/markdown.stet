@@ -2,9 +2,9 @@
 part comments, flow, pre
 
 import unicode
-import ./anchors { is_anchor }
+import ./markdown/anchors { is_anchor }
 import ./lines { split, without_ending, without_mark }
-import ./links
+import ./markdown/links
 import ./markdown/fences { Fence, closes_fence, is_first_closer, opening_fence }
 import ./markdown/front_matter { find_front_matter }
 import ./markdown/headings { has_hashes, parse_heading, underline_level }
@@ -12,10 +12,11 @@ import ./markdown/prefixes {
   Quoted, begins_list_item, digits, has_code_indent, has_indent, has_list_marker, min_code_indent,
   unquote,
 }
+import ./markdown/masks
 import ./outline { Block, Heading, Level, Role }
 import ./reminders { are_reminders, is_reminder }
 import ./rulebook { Rulebook }
-import ./underlines
+import ./markdown/underlines
 import ./words { is_in_word }
 
 const min_item_indent = 2
@@ -133,7 +134,7 @@ fn Reader.begin_paragraph(edit self, rest: Str) -> List<u8> {
   first = unquote(line)
   is_indented = has_code_indent(line) or has_code_indent(first.text)
   is_code = rest.size == line.size and is_indented and not @is_in_list
-  if is_code or first.text.is_blank() { return links.mask(rest, may_have_links: false) }
+  if is_code or first.text.is_blank() { return masks.mask(rest, may_have_links: false) }
 
   @track_list(line)
   var paragraph: Text = rest
@@ -157,11 +158,11 @@ fn Reader.begin_paragraph(edit self, rest: Str) -> List<u8> {
     }
   }
 
-  links.mask(paragraph)
+  masks.mask(paragraph)
 }
 
 fn mask_after_comment(line: Str) -> List<u8> {
-  links.mask(line.cut_text("-->").1 else panic("a comment can end on this line"))
+  masks.mask(line.cut_text("-->").1 else panic("a comment can end on this line"))
 }
 
 // Masks the links in `rest`, which ends the line just read, unless that was done with its
@@ -186,13 +187,13 @@ fn Reader.masked(self, rest: Str) -> [u8] { @masked_lines[@line_number].last_ite
 fn Reader.show(edit self, rest: Str, size: Size) -> Text {
   line = @line_number - 1
   start = @lines[line].size - rest.size
-  masked = links.mask_anchors(@masked(rest)[..size])
+  masked = masks.mask_anchors(@masked(rest)[..size])
   for at, byte in masked {
     if byte == '*' { @asterisks.push(Position { line, byte: start + at }) }
-    if byte == links.quoted_asterisk { @asterisks.push(none) }
+    if byte == masks.quoted_asterisk { @asterisks.push(none) }
   }
 
-  links.shown(masked)
+  masks.shown(masked)
 }
 
 // Whether a comment that's open before these lines stays open until the last of them. If one closes
@@ -277,7 +278,7 @@ fn Reader.strip_comments(edit self, line: Str) -> VisibleLine {
 
     visible.text.add(rest[..start])
     visible.shown.add(@show(rest, start))
-    visible.shown_as_code.add(links.shown(@masked(rest)[..start]))
+    visible.shown_as_code.add(masks.shown(@masked(rest)[..start]))
     rest = rest[start..]
     if not rest.starts_with("<!--") { panic("a mask leaves each byte in its place") }
 
@@ -297,7 +298,7 @@ fn Reader.strip_comments(edit self, line: Str) -> VisibleLine {
 
   visible.text.add(rest)
   visible.shown.add(@show(rest, rest.size))
-  visible.shown_as_code.add(links.shown(@masked(rest)))
+  visible.shown_as_code.add(masks.shown(@masked(rest)))
   visible
 }
 

@@ -624,7 +624,7 @@ test "an address changes nothing, whatever markup is on the lines after it" (
 
 test "text with no links is shown as it was written" (pieces: List<Piece>) {
   text = pieces.filter(piece => piece != :address).map(piece => piece.text).join("")
-  expect links.shown(links.mask(text)) == text
+  expect masks.shown(masks.mask(text)) == text
 }
 
 const reminder = "> Explained later: **ship** (see `Ships ](x) [). <!-- reminder -->"

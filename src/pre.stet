@@ -60,7 +60,7 @@ fn Reader.read_pre_block(edit self, opener: Str) -> Block {
   code = @lines[start..last + 1].join("\n").trim_suffix(rest)
   @asterisks = List.filled(code.count("*"), none)
   @masked_lines = Map()
-  @masked_lines[@line_number] = links.mask(rest)
+  @masked_lines[@line_number] = masks.mask(rest)
   after = @strip_comments(rest)
   Block { text: "\n{code}\n\n{after.shown}\n", has_pin: after.has_pin }
 }

@@ -1,7 +1,7 @@
 // Writes a rulebook out in a plan's order, with its reminders, and checks that it reads back.
 import ./bold
 import ./draft
-import ./links
+import ./markdown/masks
 import ./manuscript { Manuscript, Passage }
 import ./markdown { Document, Unclosed }
 import ./meaning { Fault, Harm, Meaning, find_fault }
@@ -38,7 +38,7 @@ fn reminder_lines(plan: Plan, titles: [Text?]) -> List<Text?> {
     written = titles[places[use.defined_in]] else panic("nothing comes before the opening text")
 
     // A copy of an anchor would come first, and so take over its links.
-    title = links.without_anchors(written).trim()
+    title = masks.without_anchors(written).trim()
     pointers[places[use.section]].push(Pointer { term: use.term, title })
   }
 

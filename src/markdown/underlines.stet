@@ -1,5 +1,5 @@
 // Turns each underlined paragraph into a heading, so that the outline treats both kinds alike.
-import ./outline { Block, Heading }
+import ../outline { Block, Heading }
 
 // Whether the block `at` is in a paragraph that the block `end` underlines.
 spec fn is_underlined_by(blocks: [Block], at: Int, end: Int) -> Bool {

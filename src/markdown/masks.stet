@@ -1,5 +1,7 @@
-// Reads Markdown's links, images and anchors as a reader sees them.
+// A mask is a copy of some text in which single bytes are replaced, to hide its links' addresses
+// and its anchors, and to quote the marks in its code. Every byte keeps its place.
 import ./anchors { anchor_size }
+import ./links { address_sizes, is_escape }
 
 // This goes on each side of an image's description, to set it apart from the words around it. It's
 // an empty image, which can't be mistaken for an author's prose. The old module has it too.
@@ -11,62 +13,6 @@ const hidden_image_edge: u8 = 0xfe
 const quoted_angle: u8 = 0xfd
 pub const quoted_asterisk: u8 = 0xfc
 const hidden_anchor: u8 = 0xfb
-
-const blank = ascii_set(" \t")
-
-// If a quoted title follows a space at `at`, and ends an address, returns where that ends.
-fn end_after_title(text: Str, at: Size) -> Size? {
-  quote = try text.get(at + 1)
-  if not blank.has(text[at]) or quote is not '"' | '\'' { return none }
-
-  var last = at + 2
-  while text.get(last) is some(byte) and byte != quote and byte != '\n' {
-    last += if is_escape(text, last) { 2 } else { 1 }
-  }
-
-  if text.get(last) != quote { return none }
-  closer = text.skip(last + 1, blank)
-  if text.get(closer) == ')' { closer + 1 } else { none }
-}
-
-// A backslash makes the mark after it an ordinary character.
-fn is_escape(text: Str, at: Size) -> Bool {
-  text[at] == '\\' and text.get(at + 1) is some(mark) and "\\[]()!`\"'".bytes.has(mark)
-}
-
-// Whether the line begins with "[name]:".
-pub fn begins_with_definition(line: Str) -> Bool {
-  if not line.starts_with("[") { return false }
-
-  var end = 1
-  while line.get(end) is some(byte) and byte is not '[' | ']' {
-    end += if is_escape(line, end) { 2 } else { 1 }
-  }
-
-  line[end..].starts_with("]:") and not line[1..end].is_blank()
-}
-
-// Returns, for each byte, the size of the address that could begin there, with its round brackets.
-// It works backward, so that a line full of unclosed brackets isn't read again for each of them.
-fn address_sizes(text: Str) -> List<Size?> {
-  // Where an address ends, if it's open as each byte is reached.
-  var ends: List<Size?> = List.filled(text.size + 1, none)
-  var sizes: List<Size?> = List.filled(text.size, none)
-  for at in reverse 0..text.size {
-    match text[at] {
-      '\n' => {}
-      ')' => ends[at] = at + 1
-      '(' => if ends[at + 1] is some(end) {
-        sizes[at] = end - at
-        ends[at] = ends[end]
-      }
-      '\\' if is_escape(text, at) => ends[at] = ends[at + 2]
-      else => ends[at] = end_after_title(text, at) else ends[at + 1]
-    }
-  }
-
-  sizes
-}
 
 // Returns the end of the next run of just `size` backticks, which would close code.
 fn code_end(text: Str, from: Size, size: Size) -> Size? {
@@ -93,9 +39,9 @@ fn quote_marks(edit code: [u8]) {
 // A "[" or a "![" that hasn't been closed yet.
 data Opener { at: Size, is_image: Bool }
 
-// Hides all of each link in a paragraph or a heading, except for its text. Every other byte stays
-// where it is, so comments can be found in the result, and no address can affect them. Nor can code
-// that's on one line, since each "<" in it is masked. So is each "*" in code.
+// Hides all of each link in a paragraph or a heading, except for its text, and quotes each "<" and
+// "*" in code. Comments can then be found in the result, where neither an address nor code that's
+// on one line can affect them.
 pub fn mask(text: Str, may_have_links: Bool = true) -> List<u8> {
   var masked = copy text.bytes
   has_links = may_have_links and text.contains("](")
@@ -110,6 +56,8 @@ pub fn mask(text: Str, may_have_links: Bool = true) -> List<u8> {
     } else if rest.starts_with("<!--") {
       at += rest.find_bytes("-->") else break
     } else if anchor_size(rest) is some(size) {
+      // A backtick or a bracket in its name opens nothing. It's left for `mask_anchors` to hide,
+      // because its line may yet turn out to be indented code, which shows its anchors.
       at += size
     } else if rest[0] == '`' {
       size = rest.skip(0, "`")
