@@ -88,12 +88,7 @@ fn Reader.ends_in_title(self, flow: Flow) -> Bool {
 
 // Whether the comment from line `opened_at` to the line just read would hide any of a heading.
 fn Reader.hides_heading(self, opened_at: Size) -> Bool {
-  var inside = Reader {
-    lines: @lines[opened_at..@line_number],
-    is_in_list: @is_in_list,
-    flow: @flow,
-  }
-
+  var inside = Reader { lines: @lines[opened_at..@line_number], flow: @flow }
   inside.flow.pass(@lines[opened_at - 1])
   skimmed = inside.skim()
   skimmed.has_heading

@@ -1,25 +1,21 @@
 // Splits a rulebook in Markdown into its sections.
-part comments, flow, pre
+part comments
 
 import unicode
-import ./markdown/anchors { is_anchor }
 import ./lines { split, without_ending, without_mark }
-import ./markdown/links
+import ./markdown/anchors { is_anchor }
 import ./markdown/fences { Fence, closes_fence, is_first_closer, opening_fence }
+import ./markdown/flow { Flow, is_prose }
 import ./markdown/front_matter { find_front_matter }
 import ./markdown/headings { has_hashes, parse_heading, underline_level }
-import ./markdown/prefixes {
-  Quoted, begins_list_item, digits, has_code_indent, has_indent, has_list_marker, min_code_indent,
-  unquote,
-}
 import ./markdown/masks
-import ./outline { Block, Heading, Level, Role }
+import ./markdown/pre { after_pre, find_pre_closer, is_first_pre_closer, opens_pre }
+import ./markdown/prefixes { Quoted, has_code_indent, has_indent, has_list_marker, unquote }
+import ./markdown/underlines
+import ./outline { Block, Level, Role }
 import ./reminders { are_reminders, is_reminder }
 import ./rulebook { Rulebook }
-import ./markdown/underlines
 import ./words { is_in_word }
-
-const min_item_indent = 2
 
 // Either of these would hide all the headings after it, and so lose their sections.
 pub type Unclosed = comment(line_number: Int) | code_block(line_number: Int)
@@ -42,11 +38,6 @@ pub Unclosed is Shown {
 // Such a heading ends the block that has this margin, with all that's open there.
 fn is_heading_outside(line: Str, margin: Size) -> Bool {
   not has_indent(line, margin) and parse_heading(line) is not none
-}
-
-fn is_prose(line: Str) -> Bool {
-  text = unquote(line).text
-  not text.is_blank() and parse_heading(text) is none and opening_fence(text) is none
 }
 
 // A line without its comments, and whether one of those was a pin.
@@ -73,10 +64,8 @@ type Reader {
   line_number: Size = 0,
   // The lines of the current paragraph by their numbers, with their links masked.
   masked_lines: Map<Size, List<u8>> = Map(),
-  // In a list, an indented paragraph continues an item, and isn't code.
-  is_in_list: Bool = false,
   // This is as it was before the block that's being read.
-  flow: Flow = Flow {},
+  flow: Flow = Flow(),
   // Whether the line above that block is blank, anchor lines and old reminders aside.
   is_below_blank: Bool = false,
   // Those of that block so far, as its origin will have them.
@@ -89,19 +78,6 @@ fn Reader.next_line(edit self) -> Str? {
   line
 }
 
-fn Reader.track_list(edit self, line: Str) {
-  // An indent before a quote's marks continues only a list that's outside the quote.
-  is_list_outermost = @flow.containers.first() is some(:item(_))
-  is_indented = (is_list_outermost and has_indent(line, 1)) or has_indent(unquote(line).text, 1)
-  @is_in_list = has_list_marker(line) or (@is_in_list and is_indented)
-}
-
-// The least indent of the list item or indented block that this line is in, or 0 outside them.
-fn Reader.margin(self, line: Str) -> Size {
-  is_in_item = begins_list_item(line) or (@is_in_list and has_indent(line, min_item_indent))
-  if is_in_item { min_item_indent } else if has_code_indent(line) { min_code_indent } else { 0 }
-}
-
 // Reads on from `opener`, the line just read, to the closing fence, and returns what's between.
 fn Reader.read_code_block(edit self, opener: Str, fence: Fence) -> Text {
   claim @lines == old @lines
@@ -110,9 +86,9 @@ fn Reader.read_code_block(edit self, opener: Str, fence: Fence) -> Text {
   }
 
   opened_at = @line_number
-  @track_list(opener)
-  margin = @margin(opener)
-  var code = "", outside = Flow {}
+  @flow.note_list_marker(opener)
+  margin = @flow.margin(opener)
+  var code = "", outside = Flow()
   loop {
     line = @next_line() else fail Unclosed.code_block(opened_at)
     if closes_fence(line, fence) { return code }
@@ -132,11 +108,10 @@ fn Reader.read_code_block(edit self, opener: Str, fence: Fence) -> Text {
 fn Reader.begin_paragraph(edit self, rest: Str) -> List<u8> {
   line = @lines[@line_number - 1]
   first = unquote(line)
-  is_indented = has_code_indent(line) or has_code_indent(first.text)
-  is_code = rest.size == line.size and is_indented and not @is_in_list
+  is_code = rest.size == line.size and @flow.is_code_outside_lists(line)
   if is_code or first.text.is_blank() { return masks.mask(rest, may_have_links: false) }
 
-  @track_list(line)
+  @flow.note_list_marker(line)
   var paragraph: Text = rest
   if is_prose(line) {
     var flow = copy @flow
@@ -217,7 +192,7 @@ fn Reader.cuts_off_comment(self, opener: Str, line: Str) -> Bool {
   (inside, _) = line.cut_text("-->")
   inside.contains("<!--")
     or (parse_heading(line) is not none and parse_heading(opener) is not none)
-    or (has_code_indent(opener) and is_heading_outside(line, @margin(opener)))
+    or (has_code_indent(opener) and is_heading_outside(line, @flow.margin(opener)))
 }
 
 // Reads on to the line where a comment ends, and returns the comment without its "-->". `rest` is
@@ -230,14 +205,14 @@ fn Reader.read_long_comment(edit self, opener: Str, rest: Str) -> Text {
 
   opened_at = @line_number
   before = @lines[opened_at - 1].trim_suffix(rest)
-  var comment: Text = rest, outside = Flow {}
+  var comment: Text = rest, outside = Flow()
   loop {
     line = @next_line() else fail Unclosed.comment(opened_at)
     if @cuts_off_comment(opener, line) or outside.underline(line) is not none {
       fail Unclosed.comment(opened_at)
     }
 
-    if has_code_indent(opener) { outside.pass_if_outside(line, @margin(opener)) }
+    if has_code_indent(opener) { outside.pass_if_outside(line, @flow.margin(opener)) }
     (inside, _) = line.cut_text("-->")
     comment.add("\n{inside}")
     if line.contains("-->") { break }
@@ -302,6 +277,39 @@ fn Reader.strip_comments(edit self, line: Str) -> VisibleLine {
   visible
 }
 
+// The block runs whole to its first closing tag. Only a comment on that line can pin it, or take it
+// further.
+spec fn is_pre_block(block: Block, lines: [Str], start: Int, end: Int) -> Bool {
+  block.heading is none and block.role is :other and any last in start..end {
+    is_first_pre_closer(lines, start, last)
+      and is_held_open(lines, last + 1, end)
+      and (lines[last].contains("<!--") or (end == last + 1 and not block.has_pin))
+  }
+}
+
+// Reads the block that `opener`, the line just read, begins. The rest of its last line is ordinary
+// text, though no part of a paragraph.
+fn Reader.read_pre_block(edit self, opener: Str) -> Block {
+  claim @lines == old @lines
+  claim if succeeds {
+    is_pre_block(result, @lines, old @line_number - 1, @line_number)
+  }
+
+  start = @line_number - 1
+  last = find_pre_closer(@lines, start) else fail Unclosed.code_block(@line_number)
+  @flow.note_list_marker(opener)
+  @flow.pass(opener)
+  @line_number = last + 1
+
+  rest = after_pre(@lines[last]) else panic("that line has the closing tag")
+  code = @lines[start..last + 1].join("\n").trim_suffix(rest)
+  @asterisks = List.filled(code.count("*"), none)
+  @masked_lines = Map()
+  @masked_lines[@line_number] = masks.mask(rest)
+  after = @strip_comments(rest)
+  Block { text: "\n{code}\n\n{after.shown}\n", has_pin: after.has_pin }
+}
+
 // Whether a block may stand for the lines in `start..end`. It takes several lines only to reach the
 // end of its code block or its comment.
 spec fn is_reading_of(block: Block, lines: [Str], start: Int, end: Int) -> Bool {
@@ -345,8 +353,7 @@ fn Reader.read_block(edit self, line: Str) -> Block {
 
   if @flow.underline(line) is some(level) {
     // Nothing that was open above a heading goes on below it.
-    @flow = Flow {}
-    @is_in_list = false
+    @flow = Flow()
     @masked_lines = Map()
     return Block { role: :underline(level) }
   }

@@ -104,6 +104,11 @@ test "an indented line is code, unless it continues a paragraph or a list" {
   expect body("1. b\n\n    [c](x)\n\nd\n\n    [e](x)") == "1. b\n\n    c\n\nd\n\n    [e](x)\n"
 }
 
+test "an indented line under a list marker is code for an anchor, but not for a link" {
+  above = each("- b", "- b\n\n c", "b\n2. c", "* * *")
+  expect body("{above}\n\n      [d](x){anchor}").ends_with(" d{anchor}\n")
+}
+
 test "a list ends in a block quote whose marks are indented, but not in a quote that it holds" {
   expect body(" > - a\n >\n > b\n >\n >     [c](x)").ends_with("[c](x)\n")
   expect body("- a\n\n  > b\n\n    [c](x)").ends_with(" c\n")

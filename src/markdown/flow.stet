@@ -1,6 +1,15 @@
-// Follows Markdown's paragraphs, lists and block quotes, to tell which lines underline a heading.
-part of markdown
+// Follows Markdown's paragraphs, lists, block quotes and indented code from line to line.
+import ../outline { Level }
+import ../reminders { is_reminder }
+import ./fences { opening_fence }
+import ./headings { parse_heading, underline_level }
+import ./links
+import ./pre { opens_pre }
+import ./prefixes {
+  begins_list_item, digits, has_code_indent, has_indent, has_list_marker, min_code_indent, unquote,
+}
 
+const min_item_indent = 2
 const tab_width = 4
 const min_rule_size = 3
 
@@ -22,6 +31,11 @@ fn without_leading_comments(line: Str) -> Str {
 // Whether the text begins with a table's row, a closing HTML tag or a link's definition.
 fn begins_other_markup(text: Str) -> Bool {
   text.starts_with("|") or text.starts_with("</") or links.begins_with_definition(text)
+}
+
+pub fn is_prose(line: Str) -> Bool {
+  text = unquote(line).text
+  not text.is_blank() and parse_heading(text) is none and opening_fence(text) is none
 }
 
 // Whether a paragraph could hold this line, which is without the marks of its lists and quotes.
@@ -76,23 +90,31 @@ fn opening_container(line: Str, interrupts: Bool) -> (Container, Str)? {
   (:item(marker_end + gap), after[gap..])
 }
 
-// What's still open after the lines so far. The containers are listed from the outside in.
-type Flow {
+// What's still open after the lines so far.
+pub type Flow {
+  // The lists and quotes as Markdown has them, from the outside in. Go by these in any new rule.
   containers: List<Container> = [],
   has_paragraph: Bool = false,
-  is_in_indented_code: Bool = false,
+  // Whether the line just passed is indented code, whether or not it's in a list.
+  pub readonly is_in_indented_code: Bool = false,
+  // A looser idea of a list, which only `is_code_outside_lists` and `margin` go by. It begins at
+  // anything that looks like a marker, even in "* * *", and goes on through any indent at all. So
+  // it can't be worked out from `containers`.
+  is_under_list_marker: Bool = false,
 }
 
+pub fn Flow.new() -> Flow { Flow {} }
+
 // Only a paragraph outside every list and quote can become a heading.
-fn Flow.is_in_outer_paragraph(self) -> Bool { @has_paragraph and @containers.is_empty() }
+pub fn Flow.is_in_outer_paragraph(self) -> Bool { @has_paragraph and @containers.is_empty() }
 
 // Returns the level of the heading that this line would underline, if it came next.
-fn Flow.underline(self, line: Str) -> Level? {
+pub fn Flow.underline(self, line: Str) -> Level? {
   if @is_in_outer_paragraph() { underline_level(line) } else { none }
 }
 
 // Moves past a line. Of a code block it needs only the first.
-fn Flow.pass(edit self, line: Str) {
+pub fn Flow.pass(edit self, line: Str) {
   expanded = expand_tabs(line)
   var rest: Str = expanded, depth = 0
   for container in @containers {
@@ -121,12 +143,12 @@ fn Flow.pass(edit self, line: Str) {
 }
 
 // Follows only the paragraphs that begin outside the block that has this margin.
-fn Flow.pass_if_outside(edit self, line: Str, margin: Size) {
+pub fn Flow.pass_if_outside(edit self, line: Str, margin: Size) {
   if @has_paragraph or not has_indent(line, margin) { @pass(line) }
 }
 
 // Returns the level of the underline that ends the open paragraph, if these lines come next.
-fn Flow.underline_ahead(self, lines: [Str]) -> Level? {
+pub fn Flow.underline_ahead(self, lines: [Str]) -> Level? {
   var flow = copy self
   for line in lines {
     if not flow.is_in_outer_paragraph() { break }
@@ -135,4 +157,27 @@ fn Flow.underline_ahead(self, lines: [Str]) -> Level? {
   }
 
   none
+}
+
+// Call this with the first line of a paragraph, a heading or a fenced or <pre> block, before that
+// line is passed. `pass` leaves `is_under_list_marker` alone.
+pub fn Flow.note_list_marker(edit self, line: Str) {
+  // An indent before a quote's marks continues only a list that's outside the quote.
+  is_list_outermost = @containers.first() is some(:item(_))
+  is_indented = (is_list_outermost and has_indent(line, 1)) or has_indent(unquote(line).text, 1)
+  @is_under_list_marker = has_list_marker(line) or (@is_under_list_marker and is_indented)
+}
+
+// Whether a block that begins with this line is code as far as links go. Anchors and bold go by
+// `is_in_indented_code` instead. So in a list item's code, an anchor's words count as uses, and a
+// link's address doesn't.
+pub fn Flow.is_code_outside_lists(self, line: Str) -> Bool {
+  not @is_under_list_marker and (has_code_indent(line) or has_code_indent(unquote(line).text))
+}
+
+// The least indent of the list item or indented block that this line is in, or 0 outside them.
+pub fn Flow.margin(self, line: Str) -> Size {
+  continues_item = @is_under_list_marker and has_indent(line, min_item_indent)
+  if continues_item or begins_list_item(line) { return min_item_indent }
+  if has_code_indent(line) { min_code_indent } else { 0 }
 }
