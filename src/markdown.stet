@@ -8,6 +8,8 @@ import ./markdown/fences { Fence, closes_fence, is_first_closer, opening_fence }
 import ./markdown/flow { Flow, is_prose }
 import ./markdown/front_matter { find_front_matter }
 import ./markdown/headings { has_hashes, parse_heading, underline_level }
+import ./markdown/hidden_headings { ends_in_title, hides_heading }
+import ./markdown/margins { Margin }
 import ./markdown/masks
 import ./markdown/pre { after_pre, find_pre_closer, is_first_pre_closer, opens_pre }
 import ./markdown/prefixes { Quoted, has_code_indent, has_indent, has_list_marker, unquote }
@@ -33,11 +35,6 @@ pub Unclosed is Shown {
       :code_block(line_number) => "line {line_number}: this code block is never closed"
     }
   }
-}
-
-// Such a heading ends the block that has this margin, with all that's open there.
-fn is_heading_outside(line: Str, margin: Size) -> Bool {
-  not has_indent(line, margin) and parse_heading(line) is not none
 }
 
 // A line without its comments, and whether one of those was a pin.
@@ -78,29 +75,23 @@ fn Reader.next_line(edit self) -> Str? {
   line
 }
 
-// Reads on from `opener`, the line just read, to the closing fence, and returns what's between.
-fn Reader.read_code_block(edit self, opener: Str, fence: Fence) -> Text {
+// Reads on from `opener`, the line just read, to the closing fence.
+fn Reader.read_fenced_block(edit self, opener: Str, fence: Fence) -> Block {
   claim @lines == old @lines
   claim if succeeds {
     is_first_closer(@lines, fence, old @line_number, @line_number - 1)
   }
 
-  opened_at = @line_number
+  from = @line_number
   @flow.note_list_marker(opener)
-  margin = @flow.margin(opener)
-  var code = "", outside = Flow()
-  loop {
-    line = @next_line() else fail Unclosed.code_block(opened_at)
-    if closes_fence(line, fence) { return code }
-    quoted = unquote(line)
-    has_left_block = quoted.depth < fence.quote_depth
-      or is_heading_outside(line, margin)
-      or outside.underline(line) is not none
-    if has_left_block { fail Unclosed.code_block(opened_at) }
+  closer = fences.find_closer(@lines, from, fence, @flow.margin(opener))
+    else fail Unclosed.code_block(@line_number)
+  @line_number = closer + 1
+  @flow.pass(opener)
 
-    outside.pass_if_outside(line, margin)
-    code.add("{if fence.quote_depth > 0 { quoted.text } else { line }}\n")
-  }
+  code = fences.code_in(@lines[from..closer], fence)
+  @asterisks = List.filled(code.count("*"), none)
+  Block { text: "\n{code}\n", is_blank: code.is_blank() }
 }
 
 // Returns `rest`, which ends the line just read, and the rest of its paragraph, with links masked.
@@ -190,9 +181,7 @@ fn Reader.cuts_off_comment(self, opener: Str, line: Str) -> Bool {
   if opener.starts_with("<!--") { return false }
 
   (inside, _) = line.cut_text("-->")
-  inside.contains("<!--")
-    or (parse_heading(line) is not none and parse_heading(opener) is not none)
-    or (has_code_indent(opener) and is_heading_outside(line, @flow.margin(opener)))
+  inside.contains("<!--") or (parse_heading(line) is not none and parse_heading(opener) is not none)
 }
 
 // Reads on to the line where a comment ends, and returns the comment without its "-->". `rest` is
@@ -205,21 +194,23 @@ fn Reader.read_long_comment(edit self, opener: Str, rest: Str) -> Text {
 
   opened_at = @line_number
   before = @lines[opened_at - 1].trim_suffix(rest)
-  var comment: Text = rest, outside = Flow()
+  var comment: Text = rest
+  var margin = Margin(if has_code_indent(opener) { @flow.margin(opener) } else { 0 })
   loop {
     line = @next_line() else fail Unclosed.comment(opened_at)
-    if @cuts_off_comment(opener, line) or outside.underline(line) is not none {
+    if @cuts_off_comment(opener, line) or margin.is_heading_outside(line) {
       fail Unclosed.comment(opened_at)
     }
 
-    if has_code_indent(opener) { outside.pass_if_outside(line, @flow.margin(opener)) }
+    margin.pass(line)
     (inside, _) = line.cut_text("-->")
     comment.add("\n{inside}")
     if line.contains("-->") { break }
   }
 
-  is_left_open = @ends_in_title(outside)
-    or (not may_hide_headings(before, comment) and @hides_heading(opened_at))
+  is_left_open = ends_in_title(@lines, @line_number - 1, margin.outside)
+    or (not may_hide_headings(before, comment)
+      and hides_heading(@lines, opened_at - 1, @line_number - 1, @flow))
   if is_left_open { fail Unclosed.comment(opened_at) }
 
   comment
@@ -310,54 +301,15 @@ fn Reader.read_pre_block(edit self, opener: Str) -> Block {
   Block { text: "\n{code}\n\n{after.shown}\n", has_pin: after.has_pin }
 }
 
-// Whether a block may stand for the lines in `start..end`. It takes several lines only to reach the
-// end of its code block or its comment.
-spec fn is_reading_of(block: Block, lines: [Str], start: Int, end: Int) -> Bool {
-  if not 0 <= start < end <= lines.size { return false }
-
-  line = lines[start]
-  if block.heading is not none and block.role is not :other { return false }
-  if block.role is :underline(level) and underline_level(line) != level { return false }
-
-  if opening_fence(line) is some(fence) {
-    block.heading is none
-      and not block.has_pin
-      and is_first_closer(lines, fence, start + 1, end - 1)
-  } else if opens_pre(line) {
-    is_pre_block(block, lines, start, end)
-  } else if line.contains("<!--") {
-    is_held_open(lines, start + 1, end) and every level in 1..=6 {
-      if has_hashes(line, level) { block.heading?.level == level }
-    }
-  } else {
-    end == start + 1 and block.heading == parse_heading(line) and not block.has_pin
-  }
+fn Reader.read_underline(edit self, level: Level) -> Block {
+  // Nothing that was open above a heading goes on below it.
+  @flow = Flow()
+  @masked_lines = Map()
+  Block { role: :underline(level) }
 }
 
-// Reads the block that begins with `line`, which is the line just read.
-fn Reader.read_block(edit self, line: Str) -> Block {
-  proved require @lines.get(@line_number - 1) == line
-  claim @lines == old @lines
-  claim if succeeds {
-    is_reading_of(result, @lines, old @line_number - 1, @line_number)
-  }
-
-  if opening_fence(line) is some(fence) {
-    code = @read_code_block(line, fence)
-    @flow.pass(line)
-    @asterisks = List.filled(code.count("*"), none)
-    return Block { text: "\n{code}\n", is_blank: code.is_blank() }
-  }
-
-  if opens_pre(line) { return @read_pre_block(line) }
-
-  if @flow.underline(line) is some(level) {
-    // Nothing that was open above a heading goes on below it.
-    @flow = Flow()
-    @masked_lines = Map()
-    return Block { role: :underline(level) }
-  }
-
+// Reads `line`, the line just read, as a heading or a line of a section's text.
+fn Reader.read_text(edit self, line: Str) -> Block {
   start = @line_number - 1
   visible = @strip_comments(line)
   VisibleLine { text, shown, has_pin, .. } = visible
@@ -390,6 +342,46 @@ fn Reader.read_block(edit self, line: Str) -> Block {
   @masked_lines = Map()
   shown_title = if shown == text { none } else { parse_heading(shown)?.title }
   Block { heading, shown_title, has_pin }
+}
+
+// Whether a block may stand for the lines in `start..end`. It takes several lines only to reach the
+// end of its code block or its comment.
+spec fn is_reading_of(block: Block, lines: [Str], start: Int, end: Int) -> Bool {
+  if not 0 <= start < end <= lines.size { return false }
+
+  line = lines[start]
+  if block.heading is not none and block.role is not :other { return false }
+  if block.role is :underline(level) and underline_level(line) != level { return false }
+
+  if opening_fence(line) is some(fence) {
+    block.heading is none
+      and not block.has_pin
+      and is_first_closer(lines, fence, start + 1, end - 1)
+  } else if opens_pre(line) {
+    is_pre_block(block, lines, start, end)
+  } else if line.contains("<!--") {
+    is_held_open(lines, start + 1, end) and every level in 1..=6 {
+      if has_hashes(line, level) { block.heading?.level == level }
+    }
+  } else {
+    end == start + 1 and block.heading == parse_heading(line) and not block.has_pin
+  }
+}
+
+// Reads the block that begins with `line`, which is the line just read.
+fn Reader.read_block(edit self, line: Str) -> Block {
+  proved require @lines.get(@line_number - 1) == line
+  claim @lines == old @lines
+  claim if succeeds {
+    is_reading_of(result, @lines, old @line_number - 1, @line_number)
+  }
+
+  match @flow.block_kind(line) {
+    :fenced(fence) => @read_fenced_block(line, fence)
+    :pre => @read_pre_block(line)
+    :underline(level) => @read_underline(level)
+    :text => @read_text(line)
+  }
 }
 
 // The lines that a block was read from.

@@ -1,4 +1,5 @@
 // Code blocks between fences of backticks or tildes.
+import ./margins { Margin }
 import ./prefixes { Quoted, has_code_indent, unquote, without_list_markers }
 
 const min_fence_size = 3
@@ -32,4 +33,33 @@ pub spec fn is_first_closer(lines: [Str], fence: Fence, from: Int, at: Int) -> B
   0 <= from <= at < lines.size
     and closes_fence(lines[at], fence)
     and every earlier in from..at { not closes_fence(lines[earlier], fence) }
+}
+
+// Returns the line that closes a block whose code begins at `from`. It has to come before the end
+// of the fence's block quote, and before any heading outside its margin.
+pub fn find_closer(lines: [Str], from: Size, fence: Fence, margin_width: Size) -> Size? {
+  claim if result is some(at) { is_first_closer(lines, fence, from, at) }
+
+  var margin = Margin(margin_width)
+  for at in from..lines.size {
+    line = lines[at]
+    if closes_fence(line, fence) { return at }
+
+    has_left_quote = fence.quote_depth > 0 and unquote(line).depth < fence.quote_depth
+    if has_left_quote or margin.is_heading_outside(line) { return none }
+    margin.pass(line)
+  }
+
+  none
+}
+
+// `lines` are those between the fence and its closer.
+pub fn code_in(lines: [Str], fence: Fence) -> Text {
+  var code = ""
+  for line in lines {
+    code.add(if fence.quote_depth > 0 { unquote(line).text } else { line })
+    code.push('\n')
+  }
+
+  code
 }

@@ -1,7 +1,7 @@
 // Follows Markdown's paragraphs, lists, block quotes and indented code from line to line.
 import ../outline { Level }
 import ../reminders { is_reminder }
-import ./fences { opening_fence }
+import ./fences { Fence, opening_fence }
 import ./headings { parse_heading, underline_level }
 import ./links
 import ./pre { opens_pre }
@@ -94,7 +94,7 @@ fn opening_container(line: Str, interrupts: Bool) -> (Container, Str)? {
 pub type Flow {
   // The lists and quotes as Markdown has them, from the outside in. Go by these in any new rule.
   containers: List<Container> = [],
-  has_paragraph: Bool = false,
+  pub readonly has_paragraph: Bool = false,
   // Whether the line just passed is indented code, whether or not it's in a list.
   pub readonly is_in_indented_code: Bool = false,
   // A looser idea of a list, which only `is_code_outside_lists` and `margin` go by. It begins at
@@ -111,6 +111,16 @@ pub fn Flow.is_in_outer_paragraph(self) -> Bool { @has_paragraph and @containers
 // Returns the level of the heading that this line would underline, if it came next.
 pub fn Flow.underline(self, line: Str) -> Level? {
   if @is_in_outer_paragraph() { underline_level(line) } else { none }
+}
+
+// `text` covers headings with hashes too, since those aren't known until their comments are gone.
+pub type BlockKind = fenced(Fence) | pre | underline(Level) | text
+
+// The kind of block that this line would begin, if it came next.
+pub fn Flow.block_kind(self, line: Str) -> BlockKind {
+  if opening_fence(line) is some(fence) { return :fenced(fence) }
+  if opens_pre(line) { return :pre }
+  if @underline(line) is some(level) { :underline(level) } else { :text }
 }
 
 // Moves past a line. Of a code block it needs only the first.
@@ -140,11 +150,6 @@ pub fn Flow.pass(edit self, line: Str) {
   @containers.truncate(depth)
   @containers.append(opened)
   @has_paragraph = is_text and not has_code_indent(rest)
-}
-
-// Follows only the paragraphs that begin outside the block that has this margin.
-pub fn Flow.pass_if_outside(edit self, line: Str, margin: Size) {
-  if @has_paragraph or not has_indent(line, margin) { @pass(line) }
 }
 
 // Returns the level of the underline that ends the open paragraph, if these lines come next.
