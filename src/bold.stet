@@ -1,7 +1,7 @@
 // Keeps bold text that repeats a term from becoming its definition, by writing it with underscores.
 import ./legacy { Repeat }
+import ./lines { Position }
 import ./manuscript { Manuscript, Passage }
-import ./markdown { Position }
 import ./order { Order }
 import ./words { begins_with_word, ends_in_word }
 

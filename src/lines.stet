@@ -5,6 +5,9 @@ const byte_order_mark = "\u{feff}"
 // In Markdown, a carriage return ends a line by itself too.
 const ending_bytes = ascii_set("\r\n")
 
+// Both count from 0.
+pub data Position { line: Size, byte: Size }
+
 // Some tools add a second mark.
 pub fn without_mark(source: Str) -> Str {
   source.trim_prefix(byte_order_mark).trim_prefix(byte_order_mark)

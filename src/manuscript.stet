@@ -1,6 +1,6 @@
 // Cuts a rulebook's file into the lines that each section takes with it when it moves.
-import ./lines { ending_of, split, without_mark }
-import ./markdown { Document, Origin, Position }
+import ./lines { Position, ending_of, split, without_mark }
+import ./markdown { Document, Origin }
 import ./outline { Block, Level }
 
 // A section as it was written, without its subsections. Each line has its ending.

@@ -1,15 +1,11 @@
 // Splits a rulebook in Markdown into its sections.
-part comments
-
-import unicode
-import ./lines { split, without_ending, without_mark }
+import ./lines { Position, split, without_ending, without_mark }
 import ./markdown/anchors { is_anchor }
+import ./markdown/comments { is_held_open, is_one_comment, is_pin, may_leave_comment_open }
 import ./markdown/fences { Fence, closes_fence, is_first_closer, opening_fence }
 import ./markdown/flow { Flow, is_prose }
 import ./markdown/front_matter { find_front_matter }
 import ./markdown/headings { has_hashes, parse_heading, underline_level }
-import ./markdown/hidden_headings { ends_in_title, hides_heading }
-import ./markdown/margins { Margin }
 import ./markdown/masks
 import ./markdown/pre { after_pre, find_pre_closer, is_first_pre_closer, opens_pre }
 import ./markdown/prefixes { Quoted, has_code_indent, has_indent, has_list_marker, unquote }
@@ -17,7 +13,6 @@ import ./markdown/underlines
 import ./outline { Block, Level, Role }
 import ./reminders { are_reminders, is_reminder }
 import ./rulebook { Rulebook }
-import ./words { is_in_word }
 
 // Either of these would hide all the headings after it, and so lose their sections.
 pub type Unclosed = comment(line_number: Int) | code_block(line_number: Int)
@@ -52,9 +47,6 @@ data VisibleLine {
 fn VisibleLine.prose(self) -> Text {
   if @shown.is_blank() and not @shown_as_code.is_blank() { "" } else { "{@shown}\n" }
 }
-
-// Both count from 0.
-pub data Position { line: Size, byte: Size }
 
 type Reader {
   lines: List<Str>,
@@ -162,60 +154,6 @@ fn Reader.show(edit self, rest: Str, size: Size) -> Text {
   masks.shown(masked)
 }
 
-// Whether a comment that's open before these lines stays open until the last of them. If one closes
-// sooner, another opens on that line.
-spec fn is_held_open(lines: [Str], from: Int, end: Int) -> Bool {
-  end == from
-    or (lines.get(end - 1) is some(last)
-      and last.contains("-->")
-      and every at in from..end - 1 { may_leave_comment_open(lines, at) })
-}
-
-spec fn may_leave_comment_open(lines: [Str], at: Int) -> Bool {
-  lines.get(at) is some(line) and (line.contains("<!--") or not line.contains("-->"))
-}
-
-// Whether `line` shows that a comment on the line `opener` was left open by mistake, so that the
-// next "-->" isn't its own. A comment at the margin is judged once its end is found.
-fn Reader.cuts_off_comment(self, opener: Str, line: Str) -> Bool {
-  if opener.starts_with("<!--") { return false }
-
-  (inside, _) = line.cut_text("-->")
-  inside.contains("<!--") or (parse_heading(line) is not none and parse_heading(opener) is not none)
-}
-
-// Reads on to the line where a comment ends, and returns the comment without its "-->". `rest` is
-// its start, which ends the line just read.
-fn Reader.read_long_comment(edit self, opener: Str, rest: Str) -> Text {
-  claim @lines == old @lines and @line_number >= old @line_number
-  claim if succeeds {
-    @line_number > old @line_number and is_held_open(@lines, old @line_number, @line_number)
-  }
-
-  opened_at = @line_number
-  before = @lines[opened_at - 1].trim_suffix(rest)
-  var comment: Text = rest
-  var margin = Margin(if has_code_indent(opener) { @flow.margin(opener) } else { 0 })
-  loop {
-    line = @next_line() else fail Unclosed.comment(opened_at)
-    if @cuts_off_comment(opener, line) or margin.is_heading_outside(line) {
-      fail Unclosed.comment(opened_at)
-    }
-
-    margin.pass(line)
-    (inside, _) = line.cut_text("-->")
-    comment.add("\n{inside}")
-    if line.contains("-->") { break }
-  }
-
-  is_left_open = ends_in_title(@lines, @line_number - 1, margin.outside)
-    or (not may_hide_headings(before, comment)
-      and hides_heading(@lines, opened_at - 1, @line_number - 1, @flow))
-  if is_left_open { fail Unclosed.comment(opened_at) }
-
-  comment
-}
-
 // Removes the comments from `line`, which ends the line just read, and reads on if one of them
 // continues past it.
 fn Reader.strip_comments(edit self, line: Str) -> VisibleLine {
@@ -249,16 +187,11 @@ fn Reader.strip_comments(edit self, line: Str) -> VisibleLine {
     if not rest.starts_with("<!--") { panic("a mask leaves each byte in its place") }
 
     prove @line_number == old @line_number or may_leave_comment_open(@lines, @line_number - 1)
-    opened_at = @line_number
-    var comment: Text = rest.cut_text("-->").0
-    if not rest.contains("-->") {
-      comment = @read_long_comment(opener, rest)
-      rest = @lines[@line_number - 1]
-    }
-
-    if swallows_pin(comment) { fail Unclosed.comment(opened_at) }
-    if is_pin(comment) { visible.has_pin = true }
-    rest = rest.cut_text("-->").1 else panic("the comment ends on this line")
+    at = Position { line: @line_number - 1, byte: @lines[@line_number - 1].size - rest.size }
+    comment = comments.read(@lines, at, opener, @flow) else fail Unclosed.comment(@line_number)
+    if is_pin(comment.text) { visible.has_pin = true }
+    @line_number = comment.end.line + 1
+    rest = @lines[comment.end.line][comment.end.byte..]
     @mask_links(rest)
   }
 
