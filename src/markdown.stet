@@ -7,6 +7,7 @@ import ./markdown/flow { Flow, is_prose }
 import ./markdown/front_matter { find_front_matter }
 import ./markdown/headings { has_hashes, parse_heading, underline_level }
 import ./markdown/masks
+import ./markdown/paragraphs { Paragraph }
 import ./markdown/pre { after_pre, find_pre_closer, is_first_pre_closer, opens_pre }
 import ./markdown/prefixes { Quoted, has_code_indent, has_indent, has_list_marker, unquote }
 import ./markdown/underlines
@@ -51,12 +52,14 @@ fn VisibleLine.prose(self) -> Text {
 type Reader {
   lines: List<Str>,
   line_number: Size = 0,
-  // The lines of the current paragraph by their numbers, with their links masked.
-  masked_lines: Map<Size, List<u8>> = Map(),
+  // The latest paragraph, which was masked ahead. A line that's past it begins another.
+  paragraph: Paragraph = Paragraph.empty(),
   // This is as it was before the block that's being read.
   flow: Flow = Flow(),
   // Whether the line above that block is blank, anchor lines and old reminders aside.
   is_below_blank: Bool = false,
+  // Whether only blank lines have come since the last heading, or since the book began.
+  is_at_top: Bool = true,
   // Those of that block so far, as its origin will have them.
   asterisks: List<Position?> = [],
 }
@@ -86,59 +89,22 @@ fn Reader.read_fenced_block(edit self, opener: Str, fence: Fence) -> Block {
   Block { text: "\n{code}\n", is_blank: code.is_blank() }
 }
 
-// Returns `rest`, which ends the line just read, and the rest of its paragraph, with links masked.
-// One line wouldn't do, because a link's text may wrap, and so may code.
-fn Reader.begin_paragraph(edit self, rest: Str) -> List<u8> {
-  line = @lines[@line_number - 1]
-  first = unquote(line)
+// Begins a paragraph at `rest`, which ends the line just read, unless that line is already in one.
+fn Reader.enter_paragraph(edit self, rest: Str) {
+  at = @line_number - 1
+  if @paragraph.has(at) { return }
+
+  line = @lines[at]
   is_code = rest.size == line.size and @flow.is_code_outside_lists(line)
-  if is_code or first.text.is_blank() { return masks.mask(rest, may_have_links: false) }
-
-  @flow.note_list_marker(line)
-  var paragraph: Text = rest
-  if is_prose(line) {
-    var flow = copy @flow
-    flow.pass(rest)
-    for next in @lines[@line_number..] {
-      // All that an old reminder can do to the lines around it is to end a comment.
-      if is_reminder(next) {
-        paragraph.add("\n-->")
-        continue
-      }
-
-      Quoted { depth, text } = unquote(next)
-      if not is_prose(next) or has_list_marker(next) or depth > first.depth { break }
-      if opens_pre(next) or flow.underline(next) is not none { break }
-      flow.pass(next)
-
-      // Spaces take the place of a quote's marks, which would split a term that wraps.
-      paragraph.add("\n{" ".repeat(next.size - text.size)}{text}")
-    }
-  }
-
-  masks.mask(paragraph)
-}
-
-fn mask_after_comment(line: Str) -> List<u8> {
-  masks.mask(line.cut_text("-->").1 else panic("a comment can end on this line"))
-}
-
-// Masks the links in `rest`, which ends the line just read, unless that was done with its
-// paragraph.
-fn Reader.mask_links(edit self, rest: Str) {
-  if @masked_lines.has(@line_number) { return }
-
-  @masked_lines = Map()
-  paragraph = @begin_paragraph(rest)
-  for below, line in paragraph.split('\n').list() {
-    number = @line_number + below
-    written = @lines[number - 1]
-    was_left_out = below > 0 and is_reminder(written)
-    @masked_lines[number] = if was_left_out { mask_after_comment(written) } else { line }
+  if is_code or unquote(line).text.is_blank() {
+    @paragraph = Paragraph.of_line(at, rest, may_have_links: false)
+  } else {
+    @flow.note_list_marker(line)
+    @paragraph = Paragraph.read(@lines, at, rest, @flow)
   }
 }
 
-fn Reader.masked(self, rest: Str) -> [u8] { @masked_lines[@line_number].last_items(rest.size) }
+fn Reader.masked(self, rest: Str) -> [u8] { @paragraph.mask_of(@line_number - 1, rest) }
 
 // Returns what a reader sees of the first `size` bytes of `rest`, which ends the line just read,
 // and notes its asterisks.
@@ -169,7 +135,7 @@ fn Reader.strip_comments(edit self, line: Str) -> VisibleLine {
 
   opener = @lines[@line_number - 1]
   var visible = VisibleLine {}, rest: Str = line
-  @mask_links(rest)
+  @enter_paragraph(rest)
   while @masked(rest).find_bytes("<!--") is some(start) {
     invariant line.contains("<!--")
       or (rest == line
@@ -192,7 +158,7 @@ fn Reader.strip_comments(edit self, line: Str) -> VisibleLine {
     if is_pin(comment.text) { visible.has_pin = true }
     @line_number = comment.end.line + 1
     rest = @lines[comment.end.line][comment.end.byte..]
-    @mask_links(rest)
+    @enter_paragraph(rest)
   }
 
   visible.text.add(rest)
@@ -228,8 +194,7 @@ fn Reader.read_pre_block(edit self, opener: Str) -> Block {
   rest = after_pre(@lines[last]) else panic("that line has the closing tag")
   code = @lines[start..last + 1].join("\n").trim_suffix(rest)
   @asterisks = List.filled(code.count("*"), none)
-  @masked_lines = Map()
-  @masked_lines[@line_number] = masks.mask(rest)
+  @paragraph = Paragraph.of_line(last, rest, may_have_links: true)
   after = @strip_comments(rest)
   Block { text: "\n{code}\n\n{after.shown}\n", has_pin: after.has_pin }
 }
@@ -237,7 +202,6 @@ fn Reader.read_pre_block(edit self, opener: Str) -> Block {
 fn Reader.read_underline(edit self, level: Level) -> Block {
   // Nothing that was open above a heading goes on below it.
   @flow = Flow()
-  @masked_lines = Map()
   Block { role: :underline(level) }
 }
 
@@ -272,7 +236,6 @@ fn Reader.read_text(edit self, line: Str) -> Block {
   }
 
   @flow.pass(text)
-  @masked_lines = Map()
   shown_title = if shown == text { none } else { parse_heading(shown)?.title }
   Block { heading, shown_title, has_pin }
 }
@@ -317,6 +280,16 @@ fn Reader.read_block(edit self, line: Str) -> Block {
   }
 }
 
+// Notes what the block just read means for the next.
+fn Reader.finish(edit self, block: Block) {
+  ends_heading = block.heading is not none or block.role is :underline(_)
+  @is_at_top = ends_heading or (@is_at_top and block.is_blank_line)
+  @is_below_blank = block.is_blank_line or (@is_below_blank and block.is_anchor)
+
+  // A paragraph is masked before its comments are known, so it can run on past a heading.
+  if ends_heading { @paragraph = Paragraph.empty() }
+}
+
 // The lines that a block was read from.
 pub data Origin {
   start: Size,
@@ -349,9 +322,9 @@ fn read_blocks(lines: [Str]) -> Reading {
     result.front_matter == find_front_matter(lines) and covers(result, lines, lines.size)
   }
 
-  var reading = Reading { front_matter: find_front_matter(lines) }, is_at_top = true
+  var reading = Reading { front_matter: find_front_matter(lines) }
   top = (reading.front_matter.last() else -1) + 1
-  var reader = Reader { lines, line_number: reminders.skip(lines, top, is_at_top) }
+  var reader = Reader { lines, line_number: reminders.skip(lines, top, is_at_top: true) }
   while reader.next_line() is some(line) {
     invariant covers(reading, lines, reader.line_number)
     invariant reader.lines == lines
@@ -359,14 +332,12 @@ fn read_blocks(lines: [Str]) -> Reading {
 
     start = reader.line_number - 1
     block = reader.read_block(line)
-    ends_heading = block.heading is not none or block.role is :underline(_)
-    is_at_top = ends_heading or (is_at_top and block.is_blank_line)
-    reader.is_below_blank = block.is_blank_line or (reader.is_below_blank and block.is_anchor)
+    reader.finish(block)
 
     reading.blocks.push(block)
     asterisks = replace(edit reader.asterisks, [])
     reading.origins.push(Origin { start, end: reader.line_number, asterisks })
-    reader.line_number = reminders.skip(lines, reader.line_number, is_at_top)
+    reader.line_number = reminders.skip(lines, reader.line_number, reader.is_at_top)
   }
 
   reading
