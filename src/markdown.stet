@@ -6,12 +6,12 @@ import ./markdown/fences { Fence, closes_fence, is_first_closer, opening_fence }
 import ./markdown/flow { Flow, is_prose }
 import ./markdown/front_matter { find_front_matter }
 import ./markdown/headings { has_hashes, parse_heading, underline_level }
-import ./markdown/masks
 import ./markdown/paragraphs { Paragraph }
 import ./markdown/pre { after_pre, find_pre_closer, is_first_pre_closer, opens_pre }
 import ./markdown/prefixes { Quoted, has_code_indent, has_indent, has_list_marker, unquote }
 import ./markdown/underlines
-import ./outline { Block, Level, Role }
+import ./markdown/visible { Seen, Span, VisibleLine }
+import ./outline { Block, Heading, Level }
 import ./reminders { are_reminders, is_reminder }
 import ./rulebook { Rulebook }
 
@@ -33,22 +33,6 @@ pub Unclosed is Shown {
   }
 }
 
-// A line without its comments, and whether one of those was a pin.
-data VisibleLine {
-  // This has its links and anchors as they were written.
-  text: Text = "",
-  // This has them as a reader sees them.
-  shown: Text = "",
-  // This keeps the anchors, in case the line turns out to be indented code.
-  shown_as_code: Text = "",
-  has_pin: Bool = false,
-}
-
-// A line of anchors alone adds nothing, not even an ending, which would look like a blank line.
-fn VisibleLine.prose(self) -> Text {
-  if @shown.is_blank() and not @shown_as_code.is_blank() { "" } else { "{@shown}\n" }
-}
-
 type Reader {
   lines: List<Str>,
   line_number: Size = 0,
@@ -60,9 +44,10 @@ type Reader {
   is_below_blank: Bool = false,
   // Whether only blank lines have come since the last heading, or since the book began.
   is_at_top: Bool = true,
-  // Those of that block so far, as its origin will have them.
-  asterisks: List<Position?> = [],
 }
+
+// A block, and the asterisks that its origin will have.
+data Found { block: Block, asterisks: List<Position?> = [] }
 
 fn Reader.next_line(edit self) -> Str? {
   line = try @lines.get(@line_number)
@@ -71,7 +56,7 @@ fn Reader.next_line(edit self) -> Str? {
 }
 
 // Reads on from `opener`, the line just read, to the closing fence.
-fn Reader.read_fenced_block(edit self, opener: Str, fence: Fence) -> Block {
+fn Reader.read_fenced_block(edit self, opener: Str, fence: Fence) -> Found {
   claim @lines == old @lines
   claim if succeeds {
     is_first_closer(@lines, fence, old @line_number, @line_number - 1)
@@ -84,9 +69,8 @@ fn Reader.read_fenced_block(edit self, opener: Str, fence: Fence) -> Block {
   @line_number = closer + 1
   @flow.pass(opener)
 
-  code = fences.code_in(@lines[from..closer], fence)
-  @asterisks = List.filled(code.count("*"), none)
-  Block { text: "\n{code}\n", is_blank: code.is_blank() }
+  Seen { text, asterisks } = Seen.code(fences.code_in(@lines[from..closer], fence))
+  Found { block: Block { text: "\n{text}\n", is_blank: text.is_blank() }, asterisks }
 }
 
 // Begins a paragraph at `rest`, which ends the line just read, unless that line is already in one.
@@ -106,18 +90,9 @@ fn Reader.enter_paragraph(edit self, rest: Str) {
 
 fn Reader.masked(self, rest: Str) -> [u8] { @paragraph.mask_of(@line_number - 1, rest) }
 
-// Returns what a reader sees of the first `size` bytes of `rest`, which ends the line just read,
-// and notes its asterisks.
-fn Reader.show(edit self, rest: Str, size: Size) -> Text {
-  line = @line_number - 1
-  start = @lines[line].size - rest.size
-  masked = masks.mask_anchors(@masked(rest)[..size])
-  for at, byte in masked {
-    if byte == '*' { @asterisks.push(Position { line, byte: start + at }) }
-    if byte == masks.quoted_asterisk { @asterisks.push(none) }
-  }
-
-  masks.shown(masked)
+// Where `rest`, which ends the line just read, begins.
+fn Reader.position(self, rest: Str) -> Position {
+  Position { line: @line_number - 1, byte: @lines[@line_number - 1].size - rest.size }
 }
 
 // Removes the comments from `line`, which ends the line just read, and reads on if one of them
@@ -147,14 +122,13 @@ fn Reader.strip_comments(edit self, line: Str) -> VisibleLine {
       or (@lines.get(@line_number - 1) is some(last) and last.ends_with(rest))
 
     visible.text.add(rest[..start])
-    visible.shown.add(@show(rest, start))
-    visible.shown_as_code.add(masks.shown(@masked(rest)[..start]))
+    visible.spans.push(Span { start: @position(rest), masked: @masked(rest)[..start] })
     rest = rest[start..]
     if not rest.starts_with("<!--") { panic("a mask leaves each byte in its place") }
 
     prove @line_number == old @line_number or may_leave_comment_open(@lines, @line_number - 1)
-    at = Position { line: @line_number - 1, byte: @lines[@line_number - 1].size - rest.size }
-    comment = comments.read(@lines, at, opener, @flow) else fail Unclosed.comment(@line_number)
+    comment =
+      comments.read(@lines, @position(rest), opener, @flow) else fail Unclosed.comment(@line_number)
     if is_pin(comment.text) { visible.has_pin = true }
     @line_number = comment.end.line + 1
     rest = @lines[comment.end.line][comment.end.byte..]
@@ -162,8 +136,7 @@ fn Reader.strip_comments(edit self, line: Str) -> VisibleLine {
   }
 
   visible.text.add(rest)
-  visible.shown.add(@show(rest, rest.size))
-  visible.shown_as_code.add(masks.shown(@masked(rest)))
+  visible.spans.push(Span { start: @position(rest), masked: @masked(rest) })
   visible
 }
 
@@ -179,10 +152,10 @@ spec fn is_pre_block(block: Block, lines: [Str], start: Int, end: Int) -> Bool {
 
 // Reads the block that `opener`, the line just read, begins. The rest of its last line is ordinary
 // text, though no part of a paragraph.
-fn Reader.read_pre_block(edit self, opener: Str) -> Block {
+fn Reader.read_pre_block(edit self, opener: Str) -> Found {
   claim @lines == old @lines
   claim if succeeds {
-    is_pre_block(result, @lines, old @line_number - 1, @line_number)
+    is_pre_block(result.block, @lines, old @line_number - 1, @line_number)
   }
 
   start = @line_number - 1
@@ -192,52 +165,67 @@ fn Reader.read_pre_block(edit self, opener: Str) -> Block {
   @line_number = last + 1
 
   rest = after_pre(@lines[last]) else panic("that line has the closing tag")
-  code = @lines[start..last + 1].join("\n").trim_suffix(rest)
-  @asterisks = List.filled(code.count("*"), none)
+  code = Seen.code(@lines[start..last + 1].join("\n").trim_suffix(rest))
   @paragraph = Paragraph.of_line(last, rest, may_have_links: true)
   after = @strip_comments(rest)
-  Block { text: "\n{code}\n\n{after.shown}\n", has_pin: after.has_pin }
+  prose = after.as_prose()
+  Found {
+    block: Block { text: "\n{code.text}\n\n{prose.text}\n", has_pin: after.has_pin },
+    asterisks: code.asterisks + prose.asterisks,
+  }
 }
 
-fn Reader.read_underline(edit self, level: Level) -> Block {
+fn Reader.read_underline(edit self, level: Level) -> Found {
   // Nothing that was open above a heading goes on below it.
   @flow = Flow()
-  Block { role: :underline(level) }
+  Found { block: Block { role: :underline(level) } }
 }
 
 // Reads `line`, the line just read, as a heading or a line of a section's text.
-fn Reader.read_text(edit self, line: Str) -> Block {
+fn Reader.read_text(edit self, line: Str) -> Found {
   start = @line_number - 1
   visible = @strip_comments(line)
-  VisibleLine { text, shown, has_pin, .. } = visible
+  match parse_heading(visible.text) {
+    some(heading) => @pass_heading(visible, heading)
+    none => @pass_body_line(visible, start)
+  }
+}
+
+fn Reader.pass_heading(edit self, visible: VisibleLine, take heading: Heading) -> Found {
+  @flow.pass(visible.text)
+
+  Seen { text, asterisks } = visible.as_prose()
+  shown_title = if text == visible.text { none } else { parse_heading(text)?.title }
+  Found { block: Block { heading, shown_title, has_pin: visible.has_pin }, asterisks }
+}
+
+// `visible` is what's left of the lines from `start` to the one just read.
+fn Reader.pass_body_line(edit self, visible: VisibleLine, start: Size) -> Found {
   own_lines = @lines[start..@line_number]
   written = own_lines.join(" ")
-  heading = parse_heading(text) else {
-    @flow.pass(written)
-    body = if @flow.is_in_indented_code { "{visible.shown_as_code}\n" } else { visible.prose() }
-    if @flow.is_in_indented_code { @asterisks = List.filled(body.count("*"), none) }
-
-    // A blank line ends a paragraph even in a comment, so what's above it joins no title below.
-    if written.trim_end().ends_with("-->") and own_lines.any(own => own.is_blank()) {
-      @flow.pass("")
-    }
-
-    role: Role = if @flow.is_in_outer_paragraph() { :paragraph_line(text) } else { :other }
-    stands_apart = @is_below_blank and is_one_comment(written)
-    return Block {
-      text: body,
-      is_blank: text.is_blank(),
-      is_blank_line: line.is_blank(),
-      is_anchor: is_anchor(line),
-      has_pin,
-      stands_apart,
-      role,
-    }
+  @flow.pass(written)
+  Seen { text, asterisks } = if @flow.is_in_indented_code {
+    visible.as_code()
+  } else {
+    visible.as_prose()
   }
 
-  @flow.pass(text)
-  shown_title = if shown == text { none } else { parse_heading(shown)?.title }
-  Block { heading, shown_title, has_pin }
+  // A blank line ends a paragraph even in a comment, so what's above it joins no title below.
+  if written.trim_end().ends_with("-->") and own_lines.any(own => own.is_blank()) { @flow.pass("") }
+
+  // Such a line adds nothing, not even an ending, which would look like a blank line.
+  has_only_anchors = text.is_blank() and visible.has_anchor()
+  block = Block {
+    text: if has_only_anchors { "" } else { "{text}\n" },
+    is_blank: visible.text.is_blank(),
+    is_blank_line: own_lines[0].is_blank(),
+    is_anchor: is_anchor(own_lines[0]),
+    has_pin: visible.has_pin,
+    stands_apart: @is_below_blank and is_one_comment(written),
+    role: if @flow.is_in_outer_paragraph() { :paragraph_line(visible.text) } else { :other },
+  }
+
+  Found { block, asterisks }
 }
 
 // Whether a block may stand for the lines in `start..end`. It takes several lines only to reach the
@@ -265,11 +253,11 @@ spec fn is_reading_of(block: Block, lines: [Str], start: Int, end: Int) -> Bool 
 }
 
 // Reads the block that begins with `line`, which is the line just read.
-fn Reader.read_block(edit self, line: Str) -> Block {
+fn Reader.read_block(edit self, line: Str) -> Found {
   proved require @lines.get(@line_number - 1) == line
   claim @lines == old @lines
   claim if succeeds {
-    is_reading_of(result, @lines, old @line_number - 1, @line_number)
+    is_reading_of(result.block, @lines, old @line_number - 1, @line_number)
   }
 
   match @flow.block_kind(line) {
@@ -331,11 +319,10 @@ fn read_blocks(lines: [Str]) -> Reading {
     invariant if lines.get(reader.line_number) is some(next) { not is_reminder(next) }
 
     start = reader.line_number - 1
-    block = reader.read_block(line)
+    Found { block, asterisks } = reader.read_block(line)
     reader.finish(block)
 
     reading.blocks.push(block)
-    asterisks = replace(edit reader.asterisks, [])
     reading.origins.push(Origin { start, end: reader.line_number, asterisks })
     reader.line_number = reminders.skip(lines, reader.line_number, reader.is_at_top)
   }

@@ -1,4 +1,5 @@
 import ./rulebook { Section }
+import ./markdown/masks
 
 fn titles(source: Str) -> List<Text> {
   parse(source).sections.map(section => section.title else "(opening)")

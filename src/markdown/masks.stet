@@ -105,6 +105,8 @@ pub fn mask_anchors(line: [u8]) -> List<u8> {
   masked
 }
 
+pub fn has_anchor(masked: [u8]) -> Bool { mask_anchors(masked).has(hidden_anchor) }
+
 // Returns a line as it was written, but for its anchors outside code.
 pub fn without_anchors(line: Str) -> Text {
   var kept = List<u8>()
