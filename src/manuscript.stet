@@ -1,6 +1,7 @@
 // Cuts a rulebook's file into the lines that each section takes with it when it moves.
 import ./lines { Position, ending_of, split, without_mark }
-import ./markdown { Document, Origin }
+import ./markdown { Document }
+import ./markdown/reader { Origin }
 import ./outline { Block, Level }
 
 // A section as it was written, without its subsections. Each line has its ending.

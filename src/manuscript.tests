@@ -1,3 +1,5 @@
+import ./markdown/reader { Unclosed }
+
 fn cut(source: Str) -> Manuscript { Manuscript.of(source, markdown.read(source)) }
 
 // The preamble, and then each passage.
@@ -135,7 +137,7 @@ const markup: List<Text> = [
 
 test "a passage has an asterisk for each that its section shows" (picks: List<u8>) {
   source = picks.map(pick => markup[pick % markup.size]).join("")
-  document = markdown.read(source) catch markdown.Unclosed(_) { return }
+  document = markdown.read(source) catch Unclosed(_) { return }
   for index, passage in Manuscript.of(source, document).passages {
     section = document.book.sections[index]
     title = section.shown_title else section.title else ""

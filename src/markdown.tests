@@ -1,3 +1,5 @@
+import ./markdown/reader { Unclosed }
+import ./outline { Level }
 import ./rulebook { Section }
 import ./markdown/masks
 

@@ -1,9 +1,10 @@
 // Writes a rulebook out in a plan's order, with its reminders, and checks that it reads back.
 import ./bold
 import ./draft
-import ./markdown/masks
 import ./manuscript { Manuscript, Passage }
-import ./markdown { Document, Unclosed }
+import ./markdown { Document }
+import ./markdown/masks
+import ./markdown/reader { Unclosed }
 import ./meaning { Fault, Harm, Meaning, find_fault }
 import ./plan { Plan }
 import ./reminders { Pointer, line_for }
