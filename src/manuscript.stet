@@ -38,7 +38,7 @@ fn first_block(blocks: [Block], start: Int) -> Int {
 
   // A heading takes none of the text of the section before it.
   claim blocks[start].heading is none or every at in result..start {
-    blocks[at].is_anchor or blocks[at].is_blank_line or outline.pin_leads_to(blocks, at, start)
+    blocks[at].content is :anchor_line | :blank_line or outline.pin_leads_to(blocks, at, start)
   }
 
   if blocks[start].heading is none { return 0 }

@@ -8,21 +8,23 @@ pub data Heading { level: Level, title: Text, is_underlined: Bool = false }
 // none.
 pub type Role = paragraph_line(written: Text) | underline(Level) | other
 
+// What a block holds. A line of comments alone, or an empty code block, is `empty`: it has no text,
+// but wasn't written as a blank line.
+pub type Content = text | anchor_line | blank_line | empty
+
 // A line without its comments, or a whole code block.
 pub data Block {
   heading: Heading? = none,
   shown_title: Text? = none,
   // What it adds to its section's body.
   text: Text = "",
-  is_blank: Bool = false,
-  // Whether it was written blank, unlike a line of comments or an empty code block.
-  is_blank_line: Bool = false,
-  is_anchor: Bool = false,
+  content: Content = :text,
   has_pin: Bool = false,
-  // Whether it's a comment that's alone on its lines, with a blank line above it, past any anchors.
+  // Whether it's a comment that's alone on its lines, with a blank line above it, anchor lines
+  // aside.
   stands_apart: Bool = false,
   role: Role = :other,
-} where not is_anchor or not (is_blank or has_pin)
+} where content is not :anchor_line or not has_pin
 
 // Such a pin is for the heading below it, and not for the section that it's in.
 pub spec fn pin_leads_to(blocks: [Block], pin: Int, heading: Int) -> Bool {
@@ -30,11 +32,11 @@ pub spec fn pin_leads_to(blocks: [Block], pin: Int, heading: Int) -> Bool {
     and blocks[heading].heading is not none
     and blocks[pin].has_pin
     and blocks[pin].stands_apart
-    and are_anchors(blocks, pin + 1, heading)
+    and are_anchor_lines(blocks, pin + 1, heading)
 }
 
-spec fn are_anchors(blocks: [Block], from: Int, end: Int) -> Bool {
-  every at in from..end { blocks.get(at)?.is_anchor == true }
+spec fn are_anchor_lines(blocks: [Block], from: Int, end: Int) -> Bool {
+  every at in from..end { blocks.get(at)?.content is some(:anchor_line) }
 }
 
 // Returns the pin that leads to the block `start`, or else that block.
@@ -45,21 +47,23 @@ pub fn pin_or_heading(blocks: [Block], start: Int) -> Int {
   }
 
   if blocks.get(start)?.heading is none { return start }
-  above = blocks[..start].find_last_where(block => not block.is_anchor) else return start
+  above =
+    blocks[..start].find_last_where(block => block.content is not :anchor_line) else return start
   if blocks[above].has_pin and blocks[above].stands_apart { above } else { start }
 }
 
-// An anchor leads to a heading if all that's between is blank lines, anchors and the heading's pin.
+// An anchor line leads to a heading if all that's between is blank lines, other anchor lines and
+// the heading's pin.
 pub spec fn anchor_leads_to(blocks: [Block], anchor: Int, heading: Int) -> Bool {
   0 <= anchor < heading < blocks.size
     and blocks[heading].heading is not none
-    and blocks[anchor].is_anchor
+    and blocks[anchor].content is :anchor_line
     and every at in anchor + 1..heading { may_stand_between(blocks, at, heading) }
 }
 
 spec fn may_stand_between(blocks: [Block], at: Int, heading: Int) -> Bool {
   block = blocks.get(at) else return false
-  block.is_anchor or block.is_blank_line or pin_leads_to(blocks, at, heading)
+  block.content is :anchor_line | :blank_line or pin_leads_to(blocks, at, heading)
 }
 
 // The topmost anchor that leads to the block `start`, or else that block.
@@ -78,9 +82,9 @@ pub fn find_top(blocks: [Block], start: Int) -> Int {
     invariant top == start or anchor_leads_to(blocks, top, start)
     invariant every above in at..top { not anchor_leads_to(blocks, above, start) }
 
-    if blocks[at].is_anchor {
+    if blocks[at].content is :anchor_line {
       top = at
-    } else if not blocks[at].is_blank_line and at != pin {
+    } else if blocks[at].content is not :blank_line and at != pin {
       break
     }
   }
@@ -88,19 +92,19 @@ pub fn find_top(blocks: [Block], start: Int) -> Int {
   top
 }
 
-// Whether this is an anchor with nothing but anchors between it and a pin.
+// Whether this is an anchor line with nothing but others between it and a pin.
 spec fn is_beside_pin(blocks: [Block], anchor: Int) -> Bool {
   any pin, block in blocks {
     block.has_pin
-      and ((pin < anchor and are_anchors(blocks, pin + 1, anchor + 1))
-        or (anchor < pin and are_anchors(blocks, anchor, pin)))
+      and ((pin < anchor and are_anchor_lines(blocks, pin + 1, anchor + 1))
+        or (anchor < pin and are_anchor_lines(blocks, anchor, pin)))
   }
 }
 
 // An anchor beside a pin doesn't count, since as opening text it would take the first heading's
 // pin.
 spec fn is_text(blocks: [Block], at: Int) -> Bool {
-  blocks.get(at)?.is_blank == false and not is_beside_pin(blocks, at)
+  blocks.get(at)?.content is some(:text | :anchor_line) and not is_beside_pin(blocks, at)
 }
 
 spec fn first_text(blocks: [Block]) -> Int? {
@@ -113,12 +117,15 @@ fn find_first_text(blocks: [Block]) -> Int? {
   var at = 0
   while at < blocks.size {
     invariant every above in 0..at { not is_text(blocks, above) }
-    invariant blocks.get(at - 1)?.is_anchor != true or blocks.get(at)?.is_anchor != true
+    invariant blocks.get(at - 1)?.content is not some(:anchor_line)
+      or blocks.get(at)?.content is not some(:anchor_line)
 
-    end = at + (blocks[at..].find_where(block => not block.is_anchor) else (blocks.size - at))
+    end = at
+      + (blocks[at..].find_where(block => block.content is not :anchor_line)
+        else (blocks.size - at))
     if end > at and (blocks.get(at - 1)?.has_pin == true or blocks.get(end)?.has_pin == true) {
       at = end
-    } else if blocks[at].is_blank {
+    } else if blocks[at].content is :blank_line | :empty {
       at += 1
     } else {
       return at

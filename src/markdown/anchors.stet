@@ -17,4 +17,4 @@ pub fn anchor_size(text: [u8]) -> Size? {
 
 // Whether this is an anchor line, going by the line alone. In a code block, a comment, front matter
 // or a title, it isn't one.
-pub fn is_anchor(line: Str) -> Bool { anchor_size(line) == line.trim_end_chars(blank).size }
+pub fn is_anchor_line(line: Str) -> Bool { anchor_size(line) == line.trim_end_chars(blank).size }

@@ -1,8 +1,8 @@
 // Reads a rulebook's lines a block at a time, and passes over its old reminders.
 import ../lines { Position }
-import ../outline { Block, Heading, Level }
+import ../outline { Block, Content, Heading, Level }
 import ../reminders { are_reminders, is_reminder }
-import ./anchors { is_anchor }
+import ./anchors { is_anchor_line }
 import ./comments { is_held_open, is_one_comment, is_pin, may_leave_comment_open }
 import ./fences { Fence, is_first_closer, opening_fence }
 import ./flow { Flow }
@@ -111,8 +111,9 @@ pub fn Reader.next_block(edit self) -> (Block, Origin) {
   origin = Origin { start, end: @line_number, asterisks }
 
   ends_heading = block.heading is not none or block.role is :underline(_)
-  @is_at_top = ends_heading or (@is_at_top and block.is_blank_line)
-  @is_below_blank = block.is_blank_line or (@is_below_blank and block.is_anchor)
+  @is_at_top = ends_heading or (@is_at_top and block.content is :blank_line)
+  @is_below_blank =
+    block.content is :blank_line or (@is_below_blank and block.content is :anchor_line)
 
   // A paragraph is masked before its comments are known, so it can run on past a heading.
   if ends_heading { @paragraph = Paragraph.empty() }
@@ -152,7 +153,8 @@ fn Reader.read_fenced_block(edit self, opener: Str, fence: Fence) -> Found {
   @flow.pass(opener)
 
   Seen { text, asterisks } = Seen.code(fences.code_in(@lines[from..closer], fence))
-  Found { block: Block { text: "\n{text}\n", is_blank: text.is_blank() }, asterisks }
+  block = Block { text: "\n{text}\n", content: if text.is_blank() { :empty } else { :text } }
+  Found { block, asterisks }
 }
 
 // The block runs whole to its first closing tag. Only a comment on that line can pin it, or take it
@@ -214,6 +216,12 @@ fn Reader.pass_heading(edit self, visible: VisibleLine, take heading: Heading) -
   Found { block: Block { heading, shown_title, has_pin: visible.has_pin }, asterisks }
 }
 
+fn content_of(line: Str, visible: VisibleLine) -> Content {
+  if line.is_blank() { return :blank_line }
+  if is_anchor_line(line) { return :anchor_line }
+  if visible.text.is_blank() { :empty } else { :text }
+}
+
 // `visible` is what's left of the lines from `start` to the one just read.
 fn Reader.pass_body_line(edit self, visible: VisibleLine, start: Size) -> Found {
   own_lines = @lines[start..@line_number]
@@ -232,9 +240,7 @@ fn Reader.pass_body_line(edit self, visible: VisibleLine, start: Size) -> Found 
   has_only_anchors = text.is_blank() and visible.has_anchor()
   block = Block {
     text: if has_only_anchors { "" } else { "{text}\n" },
-    is_blank: visible.text.is_blank(),
-    is_blank_line: own_lines[0].is_blank(),
-    is_anchor: is_anchor(own_lines[0]),
+    content: content_of(own_lines[0], visible),
     has_pin: visible.has_pin,
     stands_apart: @is_below_blank and is_one_comment(written),
     role: if @flow.is_in_outer_paragraph() { :paragraph_line(visible.text) } else { :other },
