@@ -29,22 +29,6 @@ pub data Manuscript {
   endings: List<Text>,
 } where endings.size > 0
 
-// Returns the first block that moves with the section that begins at `start`.
-fn first_block(blocks: [Block], start: Int) -> Int {
-  // No anchor or pin is left behind by its heading.
-  claim every at in 0..result {
-    not outline.anchor_leads_to(blocks, at, start) and not outline.pin_leads_to(blocks, at, start)
-  }
-
-  // A heading takes none of the text of the section before it.
-  claim blocks[start].heading is none or every at in result..start {
-    blocks[at].content is :anchor_line | :blank_line or outline.pin_leads_to(blocks, at, start)
-  }
-
-  if blocks[start].heading is none { return 0 }
-  min(outline.find_top(blocks, start), outline.pin_or_heading(blocks, start))
-}
-
 // Returns the block after the heading that begins at `start`.
 fn after_heading(blocks: [Block], start: Int) -> Int {
   if blocks[start].heading?.is_underlined != true { return start + 1 }
@@ -119,7 +103,7 @@ pub fn Manuscript.of(source: Str, document: Document) -> Manuscript {
   if endings.is_empty() { endings.push("\n") }
 
   starts = outline.find_starts(blocks)
-  cuts = starts.map(start => first_block(blocks, start)) + [blocks.size]
+  cuts = starts.map(start => outline.section_top(blocks, start)) + [blocks.size]
   var preamble: Text = source.trim_suffix(text)
   for at in front_matter + line_indexes(origins[..cuts[0]]) { preamble.add(lines[at]) }
 

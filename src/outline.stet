@@ -40,7 +40,7 @@ spec fn are_anchor_lines(blocks: [Block], from: Int, end: Int) -> Bool {
 }
 
 // Returns the pin that leads to the block `start`, or else that block.
-pub fn pin_or_heading(blocks: [Block], start: Int) -> Int {
+fn pin_or_heading(blocks: [Block], start: Int) -> Int {
   claim result == start or pin_leads_to(blocks, result, start)
   claim every at in 0..start {
     if pin_leads_to(blocks, at, start) { result == at }
@@ -66,30 +66,47 @@ spec fn may_stand_between(blocks: [Block], at: Int, heading: Int) -> Bool {
   block.content is :anchor_line | :blank_line or pin_leads_to(blocks, at, heading)
 }
 
-// The topmost anchor that leads to the block `start`, or else that block.
-pub spec fn top_of(blocks: [Block], start: Int) -> Int {
+// The topmost anchor line that leads to the block `start`, or else that block. The text of the
+// section before ends there.
+pub spec fn anchor_or_heading(blocks: [Block], start: Int) -> Int {
   range_list(0, blocks.size).find_where(at => anchor_leads_to(blocks, at, start)) else start
 }
 
-pub fn find_top(blocks: [Block], start: Int) -> Int {
-  claim result == top_of(blocks, start)
+fn find_anchor_or_heading(blocks: [Block], start: Int) -> Int {
+  claim result == anchor_or_heading(blocks, start)
 
   if blocks.get(start)?.heading is none { return start }
 
   pin = pin_or_heading(blocks, start)
-  var top = start
+  var anchor = start
   for at in reverse 0..start {
-    invariant top == start or anchor_leads_to(blocks, top, start)
-    invariant every above in at..top { not anchor_leads_to(blocks, above, start) }
+    invariant anchor == start or anchor_leads_to(blocks, anchor, start)
+    invariant every above in at..anchor { not anchor_leads_to(blocks, above, start) }
 
     if blocks[at].content is :anchor_line {
-      top = at
+      anchor = at
     } else if blocks[at].content is not :blank_line and at != pin {
       break
     }
   }
 
-  top
+  anchor
+}
+
+// Returns the first block that moves with the section that begins at `start`.
+pub fn section_top(blocks: [Block], start: Int) -> Int {
+  // No anchor or pin is left behind by its heading.
+  claim every at in 0..result {
+    not anchor_leads_to(blocks, at, start) and not pin_leads_to(blocks, at, start)
+  }
+
+  // A heading takes none of the text of the section before it.
+  claim blocks[start].heading is none or every at in result..start {
+    blocks[at].content is :anchor_line | :blank_line or pin_leads_to(blocks, at, start)
+  }
+
+  if blocks[start].heading is none { return 0 }
+  min(find_anchor_or_heading(blocks, start), pin_or_heading(blocks, start))
 }
 
 // Whether this is an anchor line with nothing but others between it and a pin.
@@ -139,7 +156,7 @@ fn find_first_text(blocks: [Block]) -> Int? {
 pub spec fn begins_section(blocks: [Block], at: Int) -> Bool {
   first_heading = blocks.find_where(block => block.heading is not none) else blocks.size
   blocks.get(at)?.heading is not none
-    or (first_text(blocks) == at and at < top_of(blocks, first_heading))
+    or (first_text(blocks) == at and at < anchor_or_heading(blocks, first_heading))
 }
 
 // Whether the book has just one section for each block that begins one, in the same order, and each
@@ -160,11 +177,11 @@ pub spec fn is_made_of(
   end: Int,
   is_first: Bool,
 ) -> Bool {
-  next_top = top_of(blocks, end)
-  0 <= start < next_top <= end <= blocks.size
+  text_end = anchor_or_heading(blocks, end)
+  0 <= start < text_end <= end <= blocks.size
     and section.title == blocks[start].heading?.title
     and section.shown_title == blocks[start].shown_title
-    and section.body == blocks[start..next_top].flat_map(block => block.text.bytes)
+    and section.body == blocks[start..text_end].flat_map(block => block.text.bytes)
     and section.is_pinned
       == (section.title is none or any at, block in blocks {
         block.has_pin and is_pin_for(blocks, at, start, end, is_first)
@@ -229,7 +246,7 @@ fn make_section(blocks: [Block], start: Int, end: Int, is_first: Bool, parent: S
   require 0 <= start < end <= blocks.size
   claim is_made_of(result, blocks, start, end, is_first) and result.parent == parent
 
-  own = blocks[start..find_top(blocks, end)]
+  own = blocks[start..find_anchor_or_heading(blocks, end)]
   pins_start = if is_first { 0 } else { pin_or_heading(blocks, start) }
   pins_end = pin_or_heading(blocks, end)
 
@@ -250,7 +267,7 @@ pub fn find_starts(blocks: [Block]) -> List<Int> {
 
   first = find_first_text(blocks)
   first_heading = blocks.find_where(block => block.heading is not none) else blocks.size
-  opening_end = find_top(blocks, first_heading)
+  opening_end = find_anchor_or_heading(blocks, first_heading)
   var starts = List<Int>()
   for at, block in blocks {
     if block.heading is not none or (first == at and at < opening_end) { starts.push(at) }
