@@ -19,8 +19,10 @@ pub fn opening_fence(line: Str) -> Fence? {
   Fence { marks: text[..size], indent: quoted.text.size - text.size, quote_depth: quoted.depth }
 }
 
-pub fn closes_fence(line: Str, fence: Fence) -> Bool {
-  Quoted { depth, text } = unquote(line)
+pub fn closes_fence(line: Str, fence: Fence) -> Bool { is_closer(unquote(line), fence) }
+
+fn is_closer(quoted: Quoted, fence: Fence) -> Bool {
+  Quoted { depth, text } = quoted
   marks = text.trim()
   shared_indent = min(fence.indent, text.size - text.trim_start().size)
   depth == fence.quote_depth
@@ -43,10 +45,9 @@ pub fn find_closer(lines: [Str], from: Size, fence: Fence, margin_width: Size) -
   var margin = Margin(margin_width)
   for at in from..lines.size {
     line = lines[at]
-    if closes_fence(line, fence) { return at }
-
-    has_left_quote = fence.quote_depth > 0 and unquote(line).depth < fence.quote_depth
-    if has_left_quote or margin.is_heading_outside(line) { return none }
+    quoted = unquote(line)
+    if is_closer(quoted, fence) { return at }
+    if quoted.depth < fence.quote_depth or margin.is_heading_outside(line) { return none }
     margin.pass(line)
   }
 

@@ -105,7 +105,9 @@ pub fn mask_anchors(line: [u8]) -> List<u8> {
   masked
 }
 
-pub fn has_anchor(masked: [u8]) -> Bool { mask_anchors(masked).has(hidden_anchor) }
+pub fn has_anchor(masked: [u8]) -> Bool {
+  any at in 0..masked.size { anchor_size(masked[at..]) is not none }
+}
 
 // Returns a line as it was written, but for its anchors outside code.
 pub fn without_anchors(line: Str) -> Text {

@@ -10,7 +10,7 @@ import ./headings { has_hashes, parse_heading, underline_level }
 import ./paragraphs { Paragraph }
 import ./pre { after_pre, find_pre_closer, is_first_pre_closer, opens_pre }
 import ./prefixes { unquote }
-import ./visible { Seen, Span, VisibleLine }
+import ./visible { Seen, Span, VisibleLine, asterisks_in_code }
 
 // Either of these would hide all the headings after it, and so lose their sections.
 pub type Unclosed = comment(line_number: Int) | code_block(line_number: Int)
@@ -152,9 +152,9 @@ fn Reader.read_fenced_block(edit self, opener: Str, fence: Fence) -> Found {
   @line_number = closer + 1
   @flow.pass(opener)
 
-  Seen { text, asterisks } = Seen.code(fences.code_in(@lines[from..closer], fence))
-  block = Block { text: "\n{text}\n", content: if text.is_blank() { :empty } else { :text } }
-  Found { block, asterisks }
+  code = fences.code_in(@lines[from..closer], fence)
+  block = Block { text: "\n{code}\n", content: if code.is_blank() { :empty } else { :text } }
+  Found { block, asterisks: asterisks_in_code(code) }
 }
 
 // The block runs whole to its first closing tag. Only a comment on that line can pin it, or take it
@@ -182,14 +182,12 @@ fn Reader.read_pre_block(edit self, opener: Str) -> Found {
   @line_number = last + 1
 
   rest = after_pre(@lines[last]) else panic("that line has the closing tag")
-  code = Seen.code(@lines[start..last + 1].join("\n").trim_suffix(rest))
+  code = @lines[start..last + 1].join("\n").trim_suffix(rest)
   @paragraph = Paragraph.of_line(last, rest, may_have_links: true)
   after = @strip_comments(rest)
   prose = after.as_prose()
-  Found {
-    block: Block { text: "\n{code.text}\n\n{prose.text}\n", has_pin: after.has_pin },
-    asterisks: code.asterisks + prose.asterisks,
-  }
+  block = Block { text: "\n{code}\n\n{prose.text}\n", has_pin: after.has_pin }
+  Found { block, asterisks: asterisks_in_code(code) + prose.asterisks }
 }
 
 fn Reader.read_underline(edit self, level: Level) -> Found {

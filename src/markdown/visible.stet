@@ -5,10 +5,7 @@ import ./masks
 // Text as a reader sees it, and where each of its asterisks was written, or none for one in code.
 pub data Seen { text: Text = "", asterisks: List<Position?> = [] }
 
-pub fn Seen.code(take text: Text) -> Seen {
-  asterisks: List<Position?> = List.filled(text.count("*"), none)
-  Seen { text, asterisks }
-}
+pub fn asterisks_in_code(code: Str) -> List<Position?> { List.filled(code.count("*"), none) }
 
 // Some text between comments. Its links are masked, but not yet its anchors.
 pub data Span { start: Position, masked: List<u8> }
@@ -44,5 +41,6 @@ pub fn VisibleLine.as_prose(self) -> Seen {
 
 // Its anchors read as they were written.
 pub fn VisibleLine.as_code(self) -> Seen {
-  Seen.code(@spans.map(span => masks.shown(span.masked)).join(""))
+  text = @spans.map(span => masks.shown(span.masked)).join("")
+  Seen { asterisks: asterisks_in_code(text), text }
 }
