@@ -47,6 +47,34 @@ fn refusal(exit_code: u8, message: Str) -> CommandResult {
   CommandResult { exit_code, stderr: "fewer-forward-references: {message}\n" }
 }
 
+fn expect_report(rules: Str, expected: Str) {
+  with_tool(() => {
+    write_file("rules.md", rules)
+    expect run_command("rules.md") == CommandResult { stdout: expected }
+    expect run_command("", input: rules) == CommandResult { stdout: expected }
+  })
+}
+
+// The file is left alone, and a second run changes nothing.
+fn expect_book(rules: Str, expected: Str) {
+  with_tool(() => {
+    write_file("rules.md", rules)
+    expect run_command("--book rules.md") == CommandResult { stdout: expected }
+    expect read_file("rules.md") == rules
+    expect run_command("--book", input: expected) == CommandResult { stdout: expected }
+  })
+}
+
+// The report and --book both refuse these rules, from a file or from standard input.
+fn expect_refusal(rules: Str, message: Str) {
+  with_tool(() => {
+    write_file("rules.md", rules)
+    expect run_command("rules.md") == refusal(1, message)
+    expect run_command("", input: rules) == refusal(1, message)
+    expect run_command("--book", input: rules) == refusal(1, message)
+  })
+}
+
 test "it prints the contents, both scores and the reminders" with scenarios {
   with_tool(() => {
     expect run_command("circle.md") == CommandResult { stdout: circle_report }
@@ -68,14 +96,19 @@ test "a rulebook can't send escape codes to the terminal" with scenarios {
 }
 
 test "a rulebook that can't be used is refused" with scenarios {
+  (rules, message) = each(
+    ("", "the rulebook has no headings that begin with # or are underlined"),
+    ("# a\n<!--", "line 2: this comment is never closed"),
+    ("# a\n```", "line 2: this code block is never closed"),
+  )
+
+  expect_refusal(rules, message)
+}
+
+test "a wrong argument, a missing file or one that isn't UTF-8 is refused" with scenarios {
   with_tool(() => {
     write_file("latin1.md", [0xa3])
     expect run_command("latin1.md") == refusal(1, "the rulebook isn't UTF-8")
-    expect run_command("", input: "")
-      == refusal(1, "the rulebook has no headings that begin with # or are underlined")
-    expect run_command("", input: "# a\n<!--") == refusal(1, "line 2: this comment is never closed")
-    expect run_command("", input: "# a\n```")
-      == refusal(1, "line 2: this code block is never closed")
     expect run_command("--nonsense") is CommandResult { exit_code: 2, stdout: "", .. }
     expect run_command("x") == refusal(2, "\"x\": no such file or folder")
   })
@@ -100,14 +133,6 @@ test "nothing is printed if the old module's answer is wrong" with scenarios {
     Legacy.count_uses.answer_next([legacy.Use { section: 1, term: "x", defined_in: 1, count: 1 }])
     expect run_command("circle.md")
       == refusal(4, "the old module failed: it counted a use that isn't between two sections")
-  })
-}
-
-fn expect_report(rules: Str, expected: Str) {
-  with_tool(() => {
-    write_file("rules.md", rules)
-    expect run_command("rules.md") == CommandResult { stdout: expected }
-    expect run_command("", input: rules) == CommandResult { stdout: expected }
   })
 }
 
@@ -388,9 +413,7 @@ test "a comment that's left open doesn't end at an arrow in a later section" wit
     Draw --> play a ship.
     """
 
-  with_tool(() => {
-    expect run_command("", input: rules) == refusal(1, "line 2: this comment is never closed")
-  })
+  expect_refusal(rules, "line 2: this comment is never closed")
 }
 
 test "a pin that's left open doesn't end at a later pin" with scenarios {
@@ -406,9 +429,7 @@ test "a pin that's left open doesn't end at a later pin" with scenarios {
     Stop.
     """
 
-  with_tool(() => {
-    expect run_command("", input: rules) == refusal(1, "line 2: this comment is never closed")
-  })
+  expect_refusal(rules, "line 2: this comment is never closed")
 }
 
 test "a comment may still wrap, or hide sections on purpose" with scenarios {
@@ -546,15 +567,6 @@ test "an underlined heading may wrap, and have a pin above it" with scenarios {
     """
 
   expect_report(rules, expected)
-}
-
-fn expect_book(rules: Str, expected: Str) {
-  with_tool(() => {
-    write_file("rules.md", rules)
-    expect run_command("--book rules.md") == CommandResult { stdout: expected }
-    expect read_file("rules.md") == rules
-    expect run_command("--book", input: expected) == CommandResult { stdout: expected }
-  })
 }
 
 test "--book prints the reordered rulebook with its reminders" with scenarios {
@@ -816,11 +828,7 @@ test "--book prints nothing if a definition would move" with scenarios {
 
 test "a comment that swallows a pin is refused, with or without --book" with scenarios {
   rules = "# Welcome\nSail a ship.\n<!-- to do\n\n<!-- pinned -->\n\n# Ships\nA **ship** floats.\n"
-  arguments = each("", "--book")
-  with_tool(() => {
-    expect run_command(arguments, input: rules)
-      == refusal(1, "line 3: this comment is never closed")
-  })
+  expect_refusal(rules, "line 3: this comment is never closed")
 }
 
 test "--book gives up as the report does" with scenarios {
@@ -1256,11 +1264,7 @@ test "a <pre> block stays whole in its section" with scenarios {
 
 test "a <pre> block that's never closed is refused" with scenarios {
   rules = "# Map\n<pre>\n# ship  #\n\n# Fleet\nA **ship** sails.\n"
-  arguments = each("", "--book")
-  with_tool(() => {
-    expect run_command(arguments, input: rules)
-      == refusal(1, "line 2: this code block is never closed")
-  })
+  expect_refusal(rules, "line 2: this code block is never closed")
 }
 
 test "a plural in bold doesn't swallow a term that has one more s" with scenarios {
@@ -1358,16 +1362,6 @@ test "underscores hide no use of a term that begins or ends with a hyphen" with 
     """
 
   expect_book(rules, expected)
-}
-
-// The report and --book both refuse these rules, from a file or from standard input.
-fn expect_refusal(rules: Str, message: Str) {
-  with_tool(() => {
-    write_file("rules.md", rules)
-    expect run_command("rules.md") == refusal(1, message)
-    expect run_command("", input: rules) == refusal(1, message)
-    expect run_command("--book", input: rules) == refusal(1, message)
-  })
 }
 
 test "the opening text and a chapter's own text get reminders" with scenarios {
