@@ -1,15 +1,14 @@
 import random
 import ./model
-import ./search
-import ./survey { Survey }
+import ./search { plan_for }
 
 test "the report has each section once and in order, and every early use" (seed: u64) {
   var rng = random.new(seed)
   size = rng.between(1, 30)
   book = model.random_book(edit rng, size)
-  survey = Survey.of(book)
-  order = search.propose(survey).sections
-  report = render(Plan.checked(survey, order) else panic("the proposal broke a rule"))
+  plan = plan_for(book)
+  order = plan.order.sections
+  report = render(plan)
   [contents_part, _, reminders_part] = report.split_text("\n\n").list() else panic("three parts")
 
   titles = contents_part.lines()[1..].filter_map(line => line.words().get(1))
@@ -60,8 +59,6 @@ test "the whole report is what a plain writer gives" (seed: u64) {
   var rng = random.new(seed)
   size = rng.between(1, 30)
   book = model.random_book(edit rng, size)
-  survey = Survey.of(book)
-  plan =
-    Plan.checked(survey, search.propose(survey).sections) else panic("the proposal broke a rule")
-  expect render(plan) == plain_report(book, plan.order.sections, survey.old_order.sections)
+  plan = plan_for(book)
+  expect render(plan) == plain_report(book, plan.order.sections, plan.survey.old_order.sections)
 }

@@ -1,12 +1,9 @@
 import random
-import ./search
+import ./search { plan_for }
 
-fn plan_for(source: Str) -> Plan {
-  survey = Survey.of(markdown.parse(source))
-  Plan.checked(survey, search.propose(survey).sections) else panic("the proposal broke a rule")
+fn rewritten(source: Str) -> Text {
+  render(source, markdown.read(source), plan_for(markdown.parse(source)))
 }
-
-fn rewritten(source: Str) -> Text { render(source, markdown.read(source), plan_for(source)) }
 
 test "a book is refused if a heading would fall into a list" {
   expect rewritten("  a\n  =\nship\n# b\n- **ship**\n") fails Refusal {
@@ -258,7 +255,8 @@ test "the whole book is what a plain writer gives, and stays so" (seed: u64) {
   }
 
   ending = ["\n", "\r\n", "\r"][rng.below(3)]
-  expected = plain_book(sketches, plan_for(source).order.sections).replace("\n", ending)
+  expected =
+    plain_book(sketches, plan_for(markdown.parse(source)).order.sections).replace("\n", ending)
   expect rewritten(source.replace("\n", ending)) == expected
   expect rewritten(expected) == expected
 }
@@ -337,7 +335,7 @@ test "any book that isn't refused keeps its lines and its score, and stays so" (
     source.add("{odd_lines[rng.below(3)]}\n")
   }
 
-  plan = plan_for(source)
+  plan = plan_for(markdown.parse(source))
   book = rewritten(source) catch Refusal(_) {
     expect plan.order.sections != plan.survey.book.written_order()
     return
@@ -346,6 +344,6 @@ test "any book that isn't refused keeps its lines and its score, and stays so" (
   expect own_lines(book) == own_lines(source)
   expect anchored_headings(book).sorted() == anchored_headings(source).sorted()  // Rule 12.
   expect book.count(diagram) == source.count(diagram)                            // Rule 14.
-  expect plan_for(book).score == plan.score
+  expect plan_for(markdown.parse(book)).score == plan.score
   expect rewritten(book) == book
 }

@@ -4,7 +4,8 @@ import ./model
 import ./plan { Plan }
 import ./rulebook { Section }
 
-fn plan_for(book: Rulebook) -> Plan {
+// Proposes an order and checks it, as the command does.
+pub fn plan_for(book: Rulebook) -> Plan {
   survey = Survey.of(book)
   Plan.checked(survey, propose(survey).sections) else panic("the proposal broke a rule")
 }
