@@ -1,13 +1,10 @@
 import ./markdown/reader { Unclosed }
+import ./markdown/samples {
+  CommentText, Filler, Neighbor, Piece, anchor, body, pins, refused_line, titles,
+}
 import ./outline { Level }
 import ./rulebook { Section }
 import ./markdown/masks
-
-fn titles(source: Str) -> List<Text> {
-  parse(source).sections.map(section => section.title else "(opening)")
-}
-
-fn pins(source: Str) -> List<Bool> { parse(source).sections.map(section => section.is_pinned) }
 
 test "a section runs up to the next heading" {
   expect parse("# Sea\nWet.\n## Ships\nFast.\nBig.").sections == [
@@ -86,8 +83,6 @@ test "a comment in backticks is kept as text, even in an indented block" {
   indent = each("", "    ")
   expect body("{indent}`<!-- b -->`") == "{indent}`<!-- b -->`\n"
 }
-
-fn body(text: Str) -> Text { parse("# a\n{text}").sections[0].body }
 
 test "a link's text may wrap, but not into another block" {
   expect body("[b\nc](x)\n# d") == "b\nc\n"
@@ -197,58 +192,10 @@ test "what follows a </pre> on its line is outside the code" {
   expect parse("# a\n<pre>\n</pre><!-- b\n{each("# c\n-->", "<!-- c -->")}") fails :comment(3)
 }
 
-table Piece | text: Str {
-  hash      | "#"
-  space     | " "
-  line_end  | "\n"
-  tab       | "\t"
-  item      | "- "
-  new_quote | "\n> "
-  equals    | "\n="
-  dashes    | "\n----"
-  number    | "2. "
-  bar       | "|"
-  star      | "*"
-  pinned    | "pinned"
-  word      | "é"
-  backtick  | "`"
-  fence     | "```"
-  opener    | "<!--"
-  closer    | "-->"
-  angle     | ">"
-  bang      | "!"
-  square    | "["
-  address   | "]("
-  round     | ")"
-  quote     | "\""
-  backslash | "\\"
-  pre       | "\n<pre>"
-  pre_end   | "</pre>"
-}
-
 test "any mix of markup is read or refused, without a panic" (pieces: List<Piece>) {
   source = pieces.map(piece => piece.text).join("")
   book = parse(source) catch Unclosed(_) { return }
   expect book.size() <= source.lines().size
-}
-
-// Each of these may follow a heading, and only those that say so pin its section.
-table Filler     | text: Str                                  | is_pin: Bool {
-  prose          | "words"                                    | false
-  pin            | "<!-- pinned -->"                          | true
-  wrapped_pin    | "words <!--\nPinned\n--> words"            | true
-  second_comment | "<!-- a --><!-- pinned -->"                | true
-  indented_pin   | "    <!-- pinned -->"                      | true
-  quoted_pin     | "``<!-- pinned -->``"                      | false
-  pin_in_address | "[a](<!-- pinned -->)"                     | false
-  hidden_heading | "<!--\n# a\n-->"                           | false
-  fenced         | "```\n# a <!-- pinned -->\n```"            | false
-  fenced_item    | "- ~~~\n  # a <!-- pinned -->\n  ~~~"      | false
-  fence_in_fence | "````\n```\n    ````\n# a\n````"           | false
-  diagram        | "<pre>\n# a <!-- pinned -->\n\nb\n===\n```\n</pre>" | false
-  pre_in_item    | "- a\n   <Pre id='b'><!--\n# a</PRE>\n---" | false
-  pin_after_pre  | "`\n<pre></pre><!-- pinned -->`"           | true
-  not_headings   | "#a\n####### a\n    # a\n\n==="            | false
 }
 
 // Only the first two levels can be underlined.
@@ -390,21 +337,6 @@ test "a link may wrap in an underlined heading" {
     == [Section { title: "[a b](x) #", shown_title: "a b #" }]
 }
 
-table Wording | text: Str                      | is_pin: Bool {
-  plain       | "<!-- pinned -->"              | true
-  tight       | "<!--PINNED-->"                | true
-  remark      | "<!-- Pinned: keep first -->"  | true
-  more_words  | "<!-- pinned by Ann -->"       | true
-  long_dash   | "<!-- pinned—for now -->"      | true
-  dashes      | "<!---pinned--->"              | true
-  spaced      | "<!-- -- pinned -- -->"        | true
-  wrapped     | "<!--\npinned,\n\nfor now -->" | true
-  denied      | "<!-- not pinned -->"          | false
-  prefixed    | "<!-- unpinned -->"            | false
-  longer_word | "<!-- pinnedé -->"             | false
-  empty       | "<!---->"                      | false
-}
-
 // Where a comment stands among the last lines of a section, and whether it's for the next one.
 table Spot      | before: Str      | after: Str     | is_for_next: Bool {
   above_heading | "\n"             | ""             | true
@@ -422,13 +354,13 @@ table Spot      | before: Str      | after: Str     | is_for_next: Bool {
 }
 
 // Rule 3.
-test "each pin holds the one section that it's for" (comments: List<(Wording, Spot)?>) {
+test "each pin holds the one section that it's for" (comments: List<(CommentText, Spot)?>) {
   heading = each("# S", "S\n=", "S\nS\n--")
   var source = "# S\n", expected = List.filled(comments.size + 1, false)
   for index, comment in comments {
-    if comment is some((wording, spot)) {
-      source.add("{spot.before}{wording.text}{spot.after}\n")
-      if wording.is_pin {
+    if comment is some((sample, spot)) {
+      source.add("{spot.before}{sample.text}{spot.after}\n")
+      if sample.is_pin {
         expected[if spot.is_for_next { index + 1 } else { index }] = true
       }
 
@@ -443,12 +375,12 @@ test "each pin holds the one section that it's for" (comments: List<(Wording, Sp
 }
 
 test "a pin above the first heading holds it, unless it's part of the opening text" {
-  wording = each(Wording.all)
-  top = "{each("", "\n", "<!-- a -->")}{wording.text}{each("\n", "\n\n", "\n<!-- a -->\n")}"
-  expect pins("{top}{each("# a", "a\n===")}\n# b") == [wording.is_pin, false]
+  sample = each(CommentText.all)
+  top = "{each("", "\n", "<!-- a -->")}{sample.text}{each("\n", "\n\n", "\n<!-- a -->\n")}"
+  expect pins("{top}{each("# a", "a\n===")}\n# b") == [sample.is_pin, false]
   expect pins("{top}Welcome.\n# a") == [true, false]
-  expect pins("Welcome.\n{wording.text}\n# a") == [true, false]
-  expect pins("Welcome.\n\n{wording.text}\n# a") == [true, wording.is_pin]
+  expect pins("Welcome.\n{sample.text}\n# a") == [true, false]
+  expect pins("Welcome.\n\n{sample.text}\n# a") == [true, sample.is_pin]
 }
 
 // In Markdown, what opens in one of these places ends before the next heading.
@@ -492,7 +424,7 @@ table Opening | text: Str              | may_hide: Bool {
   reopened    | "<!-- a\n<!-- b"       | false
 }
 
-table Passage  | text: Str                             | has_heading: Bool {
+table HeldText | text: Str                             | has_heading: Bool {
   prose        | "words"                               | false
   not_headings | "#a\n    # a"                         | false
   fenced       | "```\n# a\n```"                       | false
@@ -518,12 +450,12 @@ table Ending         | text: Str                  | has_heading: Bool | has_open
 }
 
 // Rule 1.
-test "a comment hides a section only if it's plainly meant to" (passages: List<Passage>) {
+test "a comment hides a section only if it's plainly meant to" (held: List<HeldText>) {
   (opening, ending) = (each(Opening.all), each(Ending.all))
-  between = passages.map(passage => "{passage.text}\n\n").join("")
+  between = held.map(part => "{part.text}\n\n").join("")
   source = "# First\n\n{opening.text}\n\n{between}{ending.text}\n\n# Last"
 
-  hides_heading = ending.has_heading or passages.any(passage => passage.has_heading)
+  hides_heading = ending.has_heading or held.any(part => part.has_heading)
   is_suspect = ending.has_opener or not opening.may_hide
   meets_another_off_margin = ending.has_opener and not opening.text.starts_with("<!--")
   if (hides_heading and is_suspect) or meets_another_off_margin {
@@ -537,10 +469,10 @@ test "a comment hides a section only if it's plainly meant to" (passages: List<P
 
 // Rule 3.
 test "a comment that ends at a pin's end is refused, though it hides no heading" {
-  wording = each(Wording.all)
+  sample = each(CommentText.all)
   opening = each("<!-- to do", "<!-- pinned ->", "<!-- a <!-- b")
-  source = "# a\n{opening}{each(" ", "\n", "\n\n")}{wording.text}\n\n# b"
-  if wording.is_pin {
+  source = "# a\n{opening}{each(" ", "\n", "\n\n")}{sample.text}\n\n# b"
+  if sample.is_pin {
     expect parse(source) fails :comment(2)
   } else {
     expect titles(source) == ["a", "b"]
@@ -573,12 +505,6 @@ test "a comment that's left open hides no section by ending in a code block" {
   expect parse("# a\n{opening}\n{code}\n{each("# b", "b\n===")}\n{code}") fails :comment(2)
   expect parse("# a\n{opening}\n```\n# b\n{example}") fails :comment(2)
   expect titles("# a\nb <!--\n```\n-->\n# c\n{code}\n# d") == ["a", "c", "d"]
-}
-
-fn refused_line(source: Str) -> Int? {
-  _ = parse(source) catch Unclosed(unclosed) { return unclosed.line_number() }
-
-  none
 }
 
 test "front matter changes nothing, whatever it holds" (held: List<Piece>, rules: List<Piece>) {
@@ -670,27 +596,6 @@ test "an old reminder hides no front matter" {
   expect titles("{top}\na: b\n# c\n---\n# d") == ["d"]
 }
 
-// None of these leaves a comment or a code block open, but many depend on the lines around them.
-table Neighbor   | text: Str {
-  heading        | "# a"
-  prose          | "b"
-  blank          | ""
-  equals         | "==="
-  dashes         | "---"
-  pin            | "<!-- pinned -->"
-  wrapped_pin    | "<!-- pinned\n\nc -->"
-  ending_in_text | "d <!--\n\n--> e"
-  link_start     | "[f"
-  link_end       | "g](<!-- pinned -->)"
-  backtick       | "`"
-  item           | "- h"
-  quote          | "> i"
-  indented       | "    [j](x)"
-  fenced         | "```\nk\n```"
-  pre            | "<pre>\n# k\n</pre>"
-  anchor_line    | "<a id='l'></a>"
-}
-
 // Rule 11.
 test "a book reads as if its old reminders weren't there" (parts: List<(Bool, Neighbor)>) {
   var plain = "", reminded = ""
@@ -706,8 +611,6 @@ test "a book reads as if its old reminders weren't there" (parts: List<(Bool, Ne
     expect parse(reminded) fails Unclosed(_)
   }
 }
-
-const anchor = "<a id='x'></a>"
 
 test "an anchor reads as nothing, whether or not it leads to a heading" {
   expect parse("{anchor}\n# a\nb\n\n{anchor}\n\n{anchor}\n# {anchor}c\n{anchor}").sections
