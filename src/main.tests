@@ -1,4 +1,5 @@
-// These tests run the real main, with the real Python, on a simulated machine.
+// These tests run the real main, with the real Python, on a simulated machine. Those on one kind
+// of markup are with its other tests, and share the helpers here.
 import server/scenarios { CommandResult, read_file, run_command, start_command, write_file }
 import ./legacy { Legacy }
 
@@ -47,7 +48,7 @@ fn refusal(exit_code: u8, message: Str) -> CommandResult {
   CommandResult { exit_code, stderr: "fewer-forward-references: {message}\n" }
 }
 
-fn expect_report(rules: Str, expected: Str) {
+pub fn expect_report(rules: Str, expected: Str) {
   with_tool(() => {
     write_file("rules.md", rules)
     expect run_command("rules.md") == CommandResult { stdout: expected }
@@ -56,7 +57,7 @@ fn expect_report(rules: Str, expected: Str) {
 }
 
 // The file is left alone, and a second run changes nothing.
-fn expect_book(rules: Str, expected: Str) {
+pub fn expect_book(rules: Str, expected: Str) {
   with_tool(() => {
     write_file("rules.md", rules)
     expect run_command("--book rules.md") == CommandResult { stdout: expected }
@@ -66,7 +67,7 @@ fn expect_book(rules: Str, expected: Str) {
 }
 
 // The report and --book both refuse these rules, from a file or from standard input.
-fn expect_refusal(rules: Str, message: Str) {
+pub fn expect_refusal(rules: Str, message: Str) {
   with_tool(() => {
     write_file("rules.md", rules)
     expect run_command("rules.md") == refusal(1, message)
@@ -331,76 +332,6 @@ test "terms that differ only in brackets are one term" with scenarios {
   expect_report(rules, expected)
 }
 
-test "a pin above a heading holds that heading's section" with scenarios {
-  rules = """
-    <!-- pinned -->
-    # Welcome
-    Sail a ship.
-    # Ships
-    A **ship** needs a port.
-
-    <!-- pinned -->
-    # Turns
-    Go to a port.
-    # Ports
-    A **port** is safe.
-    """
-
-  expected = """
-    Contents
-      1 Welcome  [pinned]
-      2 Ports  [written as 4]
-      3 Turns  [pinned]
-      4 Ships  [written as 2]
-
-    Uses before definition
-      old order: 1
-      new order: 1
-
-    Reminders
-      1 Welcome
-        ship (1 use): see 4 Ships
-
-    """
-
-  expect_report(rules, expected)
-}
-
-test "a pin may have a remark or extra dashes" with scenarios {
-  rules = """
-    # Welcome <!-- Pinned: keep first -->
-    Sail a ship.
-    # Setup
-    Take a ship.
-    <!--- pinned --->
-    # Turns <!-- not pinned -->
-    Move a ship.
-    # Ships
-    A **ship** floats.
-    """
-
-  expected = """
-    Contents
-      1 Welcome  [pinned]
-      2 Setup  [pinned]
-      3 Ships  [written as 4]
-      4 Turns  [written as 3]
-
-    Uses before definition
-      old order: 2
-      new order: 2
-
-    Reminders
-      1 Welcome
-        ship (1 use): see 3 Ships
-      2 Setup
-        ship (1 use): see 3 Ships
-
-    """
-
-  expect_report(rules, expected)
-}
-
 test "a comment that's left open doesn't end at an arrow in a later section" with scenarios {
   rules = """
     # Setup
@@ -613,50 +544,6 @@ test "--book prints the reordered rulebook with its reminders" with scenarios {
     # Trading
 
     To **trade**, take a [ship](#ships) to a port. <!-- check -->
-
-
-    """
-
-  expect_book(rules, expected)
-}
-
-test "--book keeps each pin with its section" with scenarios {
-  rules = """
-    # Ship turns
-    <!-- pinned -->
-    ## Moving
-    Move a ship to a port.
-    # Trading
-    Sell at a port.
-
-    <!-- pinned -->
-    Ships
-    =====
-    A **ship** floats.
-    # Ports
-    A **port** is safe.
-    """
-
-  expected = """
-    # Ship turns
-    > Explained later: ship (see Ships). <!-- reminder -->
-
-    <!-- pinned -->
-    ## Moving
-    > Explained later: ship (see Ships); port (see Ports). <!-- reminder -->
-
-    Move a ship to a port.
-
-    # Ports
-    A **port** is safe.
-
-    <!-- pinned -->
-    Ships
-    =====
-    A **ship** floats.
-
-    # Trading
-    Sell at a port.
 
 
     """
@@ -966,47 +853,6 @@ test "--book leaves other anchors and other tags in their sections" with scenari
   expect_book(rules, expected)
 }
 
-test "--book keeps an anchor above its heading's pin" with scenarios {
-  rules = """
-    # Welcome <!-- pinned -->
-    Read on.
-
-    # Trading
-    Load a ship.
-
-    <a name="r5"></a>
-
-    <!-- pinned -->
-    # Interlude
-    Take a break.
-
-    # Fleet
-    A **ship** sails.
-
-    """
-
-  expected = """
-    # Welcome <!-- pinned -->
-    Read on.
-
-    # Fleet
-    A **ship** sails.
-
-    <a name="r5"></a>
-
-    <!-- pinned -->
-    # Interlude
-    Take a break.
-
-    # Trading
-    Load a ship.
-
-
-    """
-
-  expect_book(rules, expected)
-}
-
 test "--book makes its edits around the anchors" with scenarios {
   rules = """
     # The sea
@@ -1147,60 +993,6 @@ test "a reminder doesn't take over a title's anchor" with scenarios {
     Harbors
     =======
     A **port** is safe.
-
-    """
-
-  expect_book(rules, expected)
-}
-
-test "a pin holds its heading with an anchor above or below it" with scenarios {
-  rules = """
-    <a id="w"></a>
-    <!-- pinned -->
-    # Welcome
-    Buy a ship.
-
-    # Play
-    Move a ship.
-
-    <a id="rest"></a>
-    <!-- pinned -->
-    # Rest
-    Take a break.
-
-    # Ships
-    A **ship** sails.
-
-    <!-- pinned -->
-    <a id="end"></a>
-    # End
-    Bye.
-
-    """
-
-  expected = """
-    <a id="w"></a>
-    <!-- pinned -->
-    # Welcome
-    > Explained later: ship (see Ships). <!-- reminder -->
-
-    Buy a ship.
-
-    # Ships
-    A **ship** sails.
-
-    <a id="rest"></a>
-    <!-- pinned -->
-    # Rest
-    Take a break.
-
-    # Play
-    Move a ship.
-
-    <!-- pinned -->
-    <a id="end"></a>
-    # End
-    Bye.
 
     """
 

@@ -33,12 +33,6 @@ test "the opening text is a pinned section with no subsections" {
   expect titles("").is_empty()
 }
 
-test "a pin may be anywhere in its section" {
-  source = "# a <!-- pinned -->\n## b\n# c\n\n<!--PINNED-->\n\n# d <!-- not pinned -->"
-  expect pins(source) == [true, false, true, false]
-  expect titles(source) == ["a", "b", "c", "d"]
-}
-
 test "comments are left out" {
   expect parse("# a\nx<!-- 1 -->y<!-- 2\nb\n-->z\n<!--\n# c\n-->").sections
     == [Section { title: "a", body: "xyz\n\n" }]
@@ -71,12 +65,6 @@ test "code in several backticks opens no comment, and an escaped backtick opens 
   expect pins("# a\nType ``<!--`` here.\n# b <!-- pinned -->") == [false, true]
   expect pins("# a\n``b`c`` <!-- pinned --> `d`") == [true]
   expect pins("# a\n\\` <!-- pinned --> `b`\n# c\n\\\\`<!-- pinned -->`") == [true, false]
-}
-
-test "a backtick on an earlier line hides no pin" {
-  expect pins("# a\n`b\nc` <!-- pinned --> `d`") == [true]
-  expect pins("# a\n``b\nc`` <!-- pinned --> ``d\ne``") == [true]
-  expect pins("# a\n`\n<!-- pinned -->\n`b`") == [true]
 }
 
 test "a comment in backticks is kept as text, even in an indented block" {
@@ -337,52 +325,6 @@ test "a link may wrap in an underlined heading" {
     == [Section { title: "[a b](x) #", shown_title: "a b #" }]
 }
 
-// Where a comment stands among the last lines of a section, and whether it's for the next one.
-table Spot      | before: Str      | after: Str     | is_for_next: Bool {
-  above_heading | "\n"             | ""             | true
-  among_spaces  | " \t\n  "        | " "            | true
-  indented      | "\n    "         | ""             | true
-  below_text    | "a\n"            | ""             | false
-  below_comment | "\n<!-- a -->\n" | ""             | false
-  above_blank   | "\n"             | "\n"           | false
-  above_text    | "\n"             | "\na\n"        | false
-  above_comment | "\n"             | "\n<!-- a -->" | false
-  after_text    | "\na "           | ""             | false
-  before_text   | "\n"             | " a"           | false
-  by_comment    | "\n<!-- a -->"   | ""             | false
-  in_quote      | "\n> "           | ""             | false
-}
-
-// Rule 3.
-test "each pin holds the one section that it's for" (comments: List<(CommentText, Spot)?>) {
-  heading = each("# S", "S\n=", "S\nS\n--")
-  var source = "# S\n", expected = List.filled(comments.size + 1, false)
-  for index, comment in comments {
-    if comment is some((sample, spot)) {
-      source.add("{spot.before}{sample.text}{spot.after}\n")
-      if sample.is_pin {
-        expected[if spot.is_for_next { index + 1 } else { index }] = true
-      }
-
-      // Text would run on into an underlined heading.
-      if spot is :after_text | :before_text and heading != "# S" { source.add("\n") }
-    }
-
-    source.add("{heading}\n")
-  }
-
-  expect pins(source) == expected
-}
-
-test "a pin above the first heading holds it, unless it's part of the opening text" {
-  sample = each(CommentText.all)
-  top = "{each("", "\n", "<!-- a -->")}{sample.text}{each("\n", "\n\n", "\n<!-- a -->\n")}"
-  expect pins("{top}{each("# a", "a\n===")}\n# b") == [sample.is_pin, false]
-  expect pins("{top}Welcome.\n# a") == [true, false]
-  expect pins("Welcome.\n{sample.text}\n# a") == [true, false]
-  expect pins("Welcome.\n\n{sample.text}\n# a") == [true, sample.is_pin]
-}
-
 // In Markdown, what opens in one of these places ends before the next heading.
 table Place      | before: Str   | may_open_code: Bool {
   heading        | "## b "       | false
@@ -623,42 +565,4 @@ test "an anchor is opening text only if it leads to no heading" {
   expect titles("{top}{anchor}\n<!-- b -->\n{anchor}\n# a") == ["(opening)", "a"]
   expect titles("{top}b\n{anchor}\n# a") == ["(opening)", "a"]
   expect titles("{top}{anchor}") == ["(opening)"]
-}
-
-test "a pin needs a blank line above it and a heading below it, past any anchors" {
-  pin = each("{anchor}\n<!-- pinned -->", "<!-- pinned -->\n{anchor}")
-  expect pins("# a\n{anchor}\n\n<!-- pinned -->\n# b") == [false, true]
-  expect pins("# a\n\n{pin}\n# b") == [false, true]
-  expect pins("# a\n{pin}\n# b") == [true, false]
-  expect pins("# a\n\n{pin}\n\n# b") == [true, false]
-}
-
-test "a pin's anchors at the top of a book aren't opening text" {
-  top = each("", "\u{feff}", "---\na: b\n---\n", "<!-- c -->\n")
-  pin = each("{anchor}\n<!-- pinned -->", "<!-- pinned -->\n{anchor}")
-  expect pins("{top}{pin}\n{each("", "\n", "<!-- c -->\n")}# a\n# b") == [true, false]
-}
-
-// The titles are left out, since an anchor directly above an underlined one is part of it.
-fn pinned_outline(source: Str) -> List<(Bool, Bool)> {
-  parse(source).sections.map(section => (section.title is none, section.is_pinned))
-}
-
-// Rule 13.
-test "anchor lines beside a pin never change which section it holds" (
-  above: List<Neighbor>,
-  below: List<Neighbor>,
-) {
-  pin = "{each(Neighbor.pin, Neighbor.wrapped_pin).text}\n"
-  before = above.map(line => "{line.text}\n").join("") + each("", "\n")
-
-  // An underline directly below would make the anchors a title, and no anchor lines.
-  after = each("# b\n", "b\n=\n", "\n", "<!-- c -->\n")
-    + below.map(line => "{line.text}\n").join("")
-    + "# d"
-  expected = pinned_outline(before + pin + after) catch Unclosed(_) { return }
-  line = "{anchor}\n"
-  for (over, under) in [(1, 0), (0, 1), (2, 2)] {
-    expect pinned_outline("{before}{line.repeat(over)}{pin}{line.repeat(under)}{after}") == expected
-  }
 }
