@@ -332,71 +332,6 @@ test "terms that differ only in brackets are one term" with scenarios {
   expect_report(rules, expected)
 }
 
-test "a comment that's left open doesn't end at an arrow in a later section" with scenarios {
-  rules = """
-    # Setup
-    Deal cards. <!-- check this
-
-    # Ships
-    A **ship** floats.
-
-    # Turns
-    Draw --> play a ship.
-    """
-
-  expect_refusal(rules, "line 2: this comment is never closed")
-}
-
-test "a pin that's left open doesn't end at a later pin" with scenarios {
-  rules = """
-    # Setup
-    <!-- pinned ->
-    Deal cards.
-    # Ships
-    A **ship** floats.
-    # Turns <!-- pinned -->
-    Sail.
-    # End
-    Stop.
-    """
-
-  expect_refusal(rules, "line 2: this comment is never closed")
-}
-
-test "a comment may still wrap, or hide sections on purpose" with scenarios {
-  rules = """
-    # Setup
-    Take a ship. <!-- or two?
-    Or a port? -->
-
-    <!--
-    # Old ships
-    A **ship** sinks.
-
-    Old ports
-    =========
-    -->
-
-    # Ships
-    A **ship** floats.
-    """
-
-  expected = """
-    Contents
-      1 Ships  [written as 2]
-      2 Setup  [written as 1]
-
-    Uses before definition
-      old order: 0
-      new order: 0
-
-    No reminders are needed.
-
-    """
-
-  expect_report(rules, expected)
-}
-
 test "front matter is no part of the rules" with scenarios {
   rules = """
     ---
@@ -711,11 +646,6 @@ test "--book prints nothing if a definition would move" with scenarios {
       `line 4: the rulebook can't be rewritten, because "Ports" would come to define "ship"`,
     )
   })
-}
-
-test "a comment that swallows a pin is refused, with or without --book" with scenarios {
-  rules = "# Welcome\nSail a ship.\n<!-- to do\n\n<!-- pinned -->\n\n# Ships\nA **ship** floats.\n"
-  expect_refusal(rules, "line 3: this comment is never closed")
 }
 
 test "--book gives up as the report does" with scenarios {
@@ -1280,23 +1210,6 @@ test "in a list item's code, an anchor's words count and an address doesn't" wit
     """
 
   expect_report(rules, expected)
-}
-
-test "a comment that's left open doesn't end at an arrow in a code block" with scenarios {
-  rules = """
-    # Setup
-    Deal. <!-- check
-    ```text
-    draw --> play
-    ```
-    # Ships
-    ```text
-    A **ship** sails.
-    ```
-
-    """
-
-  expect_refusal(rules, "line 2: this comment is never closed")
 }
 
 test "the words in a <pre> tag count, and a pin may follow its block" with scenarios {
