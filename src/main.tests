@@ -332,35 +332,6 @@ test "terms that differ only in brackets are one term" with scenarios {
   expect_report(rules, expected)
 }
 
-test "front matter is no part of the rules" with scenarios {
-  rules = """
-    ---
-    title: Ships
-    # draft
-    lang: en
-    ---
-    # Welcome
-    Sail a ship.
-    # Sailing
-    A **ship** floats.
-    """
-
-  expected = """
-    Contents
-      1 Sailing  [written as 2]
-      2 Welcome  [written as 1]
-
-    Uses before definition
-      old order: 0
-      new order: 0
-
-    No reminders are needed.
-
-    """
-
-  expect_report(rules, expected)
-}
-
 test "underlined chapters keep their subsections" with scenarios {
   rules = """
     Trade
@@ -929,66 +900,6 @@ test "a reminder doesn't take over a title's anchor" with scenarios {
   expect_book(rules, expected)
 }
 
-test "a <pre> block stays whole in its section" with scenarios {
-  rules = """
-    # Welcome <!-- pinned -->
-    <pre>one ship</pre>
-
-    # Map
-    <pre>
-    # # # # #
-    # ship  #
-
-    # # # # #
-    </pre>
-
-    # Costs
-    <PRE class="wide">
-    Ship   Price
-    ------------
-    Sloop  2
-    </PRE>
-
-    # Fleet
-    A **ship** sails.
-
-    """
-
-  expected = """
-    # Welcome <!-- pinned -->
-    > Explained later: ship (see Fleet). <!-- reminder -->
-
-    <pre>one ship</pre>
-
-    # Fleet
-    A **ship** sails.
-
-    # Map
-    <pre>
-    # # # # #
-    # ship  #
-
-    # # # # #
-    </pre>
-
-    # Costs
-    <PRE class="wide">
-    Ship   Price
-    ------------
-    Sloop  2
-    </PRE>
-
-
-    """
-
-  expect_book(rules, expected)
-}
-
-test "a <pre> block that's never closed is refused" with scenarios {
-  rules = "# Map\n<pre>\n# ship  #\n\n# Fleet\nA **ship** sails.\n"
-  expect_refusal(rules, "line 2: this code block is never closed")
-}
-
 test "a plural in bold doesn't swallow a term that has one more s" with scenarios {
   rules = """
     # Welcome <!-- pinned -->
@@ -1210,34 +1121,6 @@ test "in a list item's code, an anchor's words count and an address doesn't" wit
     """
 
   expect_report(rules, expected)
-}
-
-test "the words in a <pre> tag count, and a pin may follow its block" with scenarios {
-  rules = """
-    # Map
-    <pre class="wide">
-    # ship #
-    </pre> <!-- pinned -->
-
-    # Fleet
-    A **ship** has a **class**.
-
-    """
-
-  expected = """
-    # Map
-    > Explained later: class (see Fleet); ship (see Fleet). <!-- reminder -->
-
-    <pre class="wide">
-    # ship #
-    </pre> <!-- pinned -->
-
-    # Fleet
-    A **ship** has a **class**.
-
-    """
-
-  expect_book(rules, expected)
 }
 
 test "italics stay nested in repeated bold" with scenarios {

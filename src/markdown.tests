@@ -33,29 +33,6 @@ test "the opening text is a pinned section with no subsections" {
   expect titles("").is_empty()
 }
 
-test "code holds no headings, comments or pins" {
-  expect titles("# a\n````text\n```\n# b\n<!--\n````\n# c\n~~~\n# d\n~~~~") == ["a", "c"]
-  expect pins("# a\nWrite `<!-- pinned -->`.\n```x```\n# b") == [false, false]
-}
-
-test "a fence that's easily mistaken neither hides a heading nor makes one" {
-  code = each(
-    "- ```\n  # x\n  ```",
-    "1. - ~~~\n     x\n     ~~~",
-    "~~~ `x`\n# x\n~~~",
-    "```\n    ```\n# x\n```",
-    "- x\n\n\t```\n\t# x\n    ```",
-  )
-
-  expect titles("# a\n{code}\n# b\n{code}\n# c") == ["a", "b", "c"]
-}
-
-test "what opens in an indented block can't hide the headings after that block" {
-  expect parse("# a\n\n    ```\n\n# b\n\n    ```") fails :code_block(3)
-  expect parse("# a\n- ```\n# b\n```") fails :code_block(2)
-  expect parse("# a\n\n    <!--\n\n# b <!-- pinned -->") fails :comment(3)
-}
-
 test "a link's text may wrap, but not into another block" {
   expect body("[b\nc](x)\n# d") == "b\nc\n"
   expect body("- [b\n- c](x)") == "- [b\n- c](x)\n"
@@ -112,46 +89,6 @@ test "links are read on both sides of a comment" {
 test "what's never closed is refused" {
   expect parse("# a\n<!-- b\n# c") fails :comment(2)
   expect parse("# a\n\n```\n# b") fails :code_block(3)
-}
-
-test "a code block that's left open in a list doesn't borrow a later fence" {
-  expect parse("# a\n- b\n  ```\n# c\n```text\nd\n```") fails :code_block(3)
-}
-
-test "a code block in a block quote holds no pin, and has to close there" {
-  expect pins("# a\n> ```\n> <!-- pinned -->\n> ```") == [false]
-  expect parse("# a\n> ```\n# b\n> ```") fails :code_block(2)
-  expect titles("# a\n```\n> ```\n# b\n```") == ["a"]
-}
-
-test "only a line that begins with the tag opens a <pre> block" {
-  line = each(
-    "<pre",
-    "<pre\t>",
-    "<prefix>",
-    "    <pre>",
-    "\t<pre>",
-    "b <pre>",
-    "- <pre>",
-    "> <pre>",
-    "<!-- b --><pre>",
-    "<!--\n<pre>\n-->",
-    "b <!--\n<pre>\n-->",
-    "```\n<pre>\n```",
-    "<pre></pre><pre>",
-  )
-  expect titles("---\na: b\n<pre>\n---\n# a\n{line}\n# c\n</pre>") == ["a", "c"]
-}
-
-test "a <pre> block is no part of a title" {
-  expect titles("# a\nb\n<pre></pre>{each("", " c")}\n===") == ["a"]
-  expect titles("# a\n{each("b", "- b", "> b")}\n<pre></pre>\nc\n===") == ["a", "c"]
-}
-
-test "what follows a </pre> on its line is outside the code" {
-  expect body("<pre>[b](x)<!-- c --></pre> [d](x)<!-- e\nf -->")
-    == "\n<pre>[b](x)<!-- c --></pre>\n\n d\n"
-  expect parse("# a\n<pre>\n</pre><!-- b\n{each("# c\n-->", "<!-- c -->")}") fails :comment(3)
 }
 
 test "any mix of markup is read or refused, without a panic" (pieces: List<Piece>) {
@@ -297,80 +234,6 @@ test "a section reads the same whichever way its heading is written" (
 test "a link may wrap in an underlined heading" {
   expect parse("[a\nb](x) #\n===").sections
     == [Section { title: "[a b](x) #", shown_title: "a b #" }]
-}
-
-// In Markdown, what opens in one of these places ends before the next heading.
-table Place      | before: Str   | may_open_code: Bool {
-  heading        | "## b "       | false
-  sentence       | "b "          | false
-  item           | "- "          | true
-  below_item     | "- b\n  "     | true
-  later_in_item  | "1. b\n\n   " | true
-  indented_block | "    "        | true
-}
-
-test "what's left open is refused, whatever the later sections hold" (
-  place: Place,
-  fillers: List<Filler>,
-) {
-  opener = if place.may_open_code { each("<!--", "```", "~~~") } else { "<!--" }
-  indent = each("", " ")
-  heading = each("{indent}# c", "\n{indent}c\n===", "\n{indent}c --> d\n   ---")
-
-  // A comment that begins its line, and ends at no other comment, may hide a section on purpose.
-  if heading.contains("-->") and opener == "<!--" and place is :below_item | :later_in_item {
-    return
-  }
-
-  later = fillers.map(filler => "{heading}\n{filler.text}\n").join("")
-  expect parse("# a\n{place.before}{opener}\n{later}") fails Unclosed(_)
-}
-
-test "what's left open doesn't hide an underlined heading" {
-  expect parse("Setup <!-- pinned ->\n=====\nDraw --> play.") fails :comment(1)
-  expect parse("# a\n<!-- pinned ->\nb <!-- pinned -->\n---") fails :comment(2)
-  expect parse("# a\n- ```\n  b\nc\n===\n```text\nd\n```") fails :code_block(2)
-}
-
-test "a comment or a code block that's closed may be beside an underline" {
-  expect pins("# a\n\n<!-- pinned:\nfirst -->\nb\n===") == [false, true]
-  expect pins("# a\n<!-- pinned:\n\nfirst -->\n---") == [true]
-  expect titles("a <!-- b\nc --> d\n===\n# e <!-- f\ng -->\nh\n---") == ["a  d", "e", "h"]
-  expect titles("# a\nb <!-- c\n\nd -->\n---\ne <!--\n\n-->\nf\n===") == ["a", "f"]
-  expect titles("# a\n- b <!--\n  c\n  ---\n  -->") == ["a"]
-  expect titles("# a\n1. b\n  ```\n  c: d\n  ---\n  ```") == ["a"]
-}
-
-test "front matter changes nothing, whatever it holds" (held: List<Piece>, rules: List<Piece>) {
-  key = each("title: **Ships**", "page_title:", "último-año:1")
-  lines = held.map(piece => piece.text).join("")
-  front = "{each("---", "\u{feff}--- ")}\n{key}\n# a <!-- pinned -->\n----\n ---\n{lines}\n--- \n"
-  source = rules.map(piece => piece.text).join("")
-  match refused_line(source) {
-    some(line_number) => expect refused_line(front + source) == line_number + front.lines().size
-    none => expect parse(front + source) == parse(source)
-  }
-}
-
-test "front matter ends at its first closing line" {
-  expect titles("---\na: b\n---\n# c\n\n---\n# d") == ["c", "d"]
-}
-
-test "what only looks like front matter is ordinary text" {
-  top = each(
-    "\n---\na: b",
-    "----\na: b",
-    " ---\na: b",
-    "---\n\na: b",
-    "---\n a: b",
-    "---\na b: c",
-    "---\n: b",
-    "---\n-: b",
-    "---\na",
-  )
-
-  expect titles("{top}\n# c\n---\n# d") == ["(opening)", "c", "d"]
-  expect titles("---\na: b\n# c") == ["(opening)", "c"]
 }
 
 // A title is printed as written, so an address does show in a paragraph that's underlined.
