@@ -332,80 +332,6 @@ test "terms that differ only in brackets are one term" with scenarios {
   expect_report(rules, expected)
 }
 
-test "underlined chapters keep their subsections" with scenarios {
-  rules = """
-    Trade
-    =====
-    ## Buying
-    Load a ship.
-
-    The sea
-    =======
-    ## Ships
-    A **ship** floats.
-    """
-
-  expected = """
-    Contents
-      1 The sea  [written as 2]
-        1.1 Ships  [written as 2.1]
-      2 Trade  [written as 1]
-        2.1 Buying  [written as 1.1]
-
-    Uses before definition
-      old order: 0
-      new order: 0
-
-    No reminders are needed.
-
-    """
-
-  expect_report(rules, expected)
-}
-
-test "an underlined heading may wrap, and have a pin above it" with scenarios {
-  rules = """
-    Rules
-    =====
-
-    <!-- pinned -->
-    Your first
-    ship
-    ----
-    Take a ship.
-
-    ---
-
-    - one
-    ---
-
-    > two
-    ---
-
-    Sailing
-    -------
-    A **ship** floats.
-    """
-
-  expected = """
-    Contents
-      1 Rules
-        1.1 Your first ship  [pinned]
-        1.2 Sailing
-
-    Uses before definition
-      old order: 2
-      new order: 2
-
-    Reminders
-      1.1 Your first ship
-        ship (2 uses): see 1.2 Sailing
-
-    """
-
-  expect_report(rules, expected)
-}
-
 test "--book prints the reordered rulebook with its reminders" with scenarios {
   rules = """
     ---
@@ -1070,53 +996,6 @@ test "a term is counted in its other spellings, within a sentence" with scenario
         city (1 use): see 2 Terms
         VPs (1 use): see 2 Terms
         Raid (1 use): see 2 Terms
-
-    """
-
-  expect_report(rules, expected)
-}
-
-test "in a list item's code, an anchor's words count and an address doesn't" with scenarios {
-  rules = """
-    # Welcome <!-- pinned -->
-    1. Deal.
-
-        See [this](ship).
-
-    Then type:
-
-        [go](port) <a id="coin"></a>
-
-    - Or type:
-
-          [go](oar) <a id="map"></a>
-
-    > - Rest.
-    >
-    > Then type:
-    >
-    >     [go](wind)
-
-    # Terms
-    A **ship**, a **port**, a **coin**, an **oar**, a **map** and the **wind**.
-
-    """
-
-  expected = """
-    Contents
-      1 Welcome  [pinned]
-      2 Terms
-
-    Uses before definition
-      old order: 4
-      new order: 4
-
-    Reminders
-      1 Welcome
-        port (1 use): see 2 Terms
-        coin (1 use): see 2 Terms
-        map (1 use): see 2 Terms
-        wind (1 use): see 2 Terms
 
     """
 

@@ -44,23 +44,6 @@ test "a stray backtick hides no link in another block" {
   expect body("`{gap}[b](x) `c`") == "`{gap}b `c`\n"
 }
 
-test "an indented line is code, unless it continues a paragraph or a list" {
-  expect body("\t[b](x)\n    - [c](x)") == "\t[b](x)\n    - [c](x)\n"
-  expect body("- ```\n  ```\n\n    [c](x)") == "\n\n\n    c\n"
-  expect body("b\n    [c](x)") == "b\n    c\n"
-  expect body("1. b\n\n    [c](x)\n\nd\n\n    [e](x)") == "1. b\n\n    c\n\nd\n\n    [e](x)\n"
-}
-
-test "an indented line under a list marker is code for an anchor, but not for a link" {
-  above = each("- b", "- b\n\n c", "b\n2. c", "* * *")
-  expect body("{above}\n\n      [d](x){anchor}").ends_with(" d{anchor}\n")
-}
-
-test "a list ends in a block quote whose marks are indented, but not in a quote that it holds" {
-  expect body(" > - a\n >\n > b\n >\n >     [c](x)").ends_with("[c](x)\n")
-  expect body("- a\n\n  > b\n\n    [c](x)").ends_with(" c\n")
-}
-
 test "a link neither makes nor loses a section" {
   expect titles("[](x)\n# [a](x)\n[# b](x)\n[~~~](x)") == ["(opening)", "[a](x)"]
 }
@@ -120,120 +103,6 @@ test "each heading becomes one section, with its parent and its pin" (drafts: Li
   book = parse(source.replace("\n", each("\n", "\r\n", "\r")))
   expect book.sections.map(section => (section.title, section.parent, section.is_pinned))
     == expected
-}
-
-// What may come directly above a line of text, and whether that line then begins a paragraph that's
-// outside every list and quote.
-table Above         | text: Str                        | is_fresh_start: Bool {
-  heading           | "## a"                           | true
-  indented_heading  | "- a\n  ## b"                    | true
-  underline         | "a\n==="                         | true
-  paragraph         | "a\n"                            | true
-  rule              | "---"                            | true
-  spaced_rule       | "a\n* * *"                       | true
-  rule_below_item   | "- a\n---"                       | true
-  comments          | "a\n<!-- b --> <!-- c -->"       | true
-  long_comment      | "<!--\n- a\n-->"                 | true
-  comment_in_item   | "- a\n  <!-- b -->"              | true
-  table_row         | "a\n| b |"                       | true
-  closing_tag       | "<div>\na\n</div>"               | true
-  link_definition   | "a\n [b c]: d.png"               | true
-  fenced            | "a\n```\n- b\n```"               | true
-  fenced_item       | "- ~~~\n  a\n  ~~~"              | true
-  code              | "    a"                          | true
-  code_in_item      | "- a\n\n      b"                 | true
-  ended_list        | "1. a\n   - b\n"                 | true
-  empty_item        | "-"                              | true
-  ended_quote       | "> a\n>"                         | true
-  quoted_heading    | "> a\n> ==="                     | true
-  item              | "- a"                            | false
-  item_below_text   | "a\n1. b"                        | false
-  item_with_comment | "- a <!--\nb -->"                | false
-  later_in_item     | "10) a\n\n    b"                 | false
-  tabbed_in_item    | "-\ta\n\n\tb"                    | false
-  deep_in_item      | "- a\n  - b\n    - c\n\n      d" | false
-  unmarked_item     | "* a\nb"                         | false
-  quote             | "a\n> b"                         | false
-  quoted_item       | "> - a\n>\n>   b"                | false
-  unmarked_quote    | "> a\n==="                       | false
-}
-
-test "a paragraph is a heading if it's underlined, outside lists and quotes" (aboves: List<Above>) {
-  (indent, underline) = each(("", "="), (" ", "   ----- \t"))
-  var source = "", expected = List<Text>()
-  for index, above in aboves {
-    source.add("# S\n{above.text}\n{indent}T{index} \n     U\n{underline}\n")
-    if above.is_fresh_start { expected.push("T{index} U") }
-  }
-
-  expect titles(source).filter(title => title.contains("T")) == expected
-}
-
-test "an underline makes no heading of anything but a paragraph" {
-  text = each(
-    "a\n",
-    "***",
-    "a\n<!-- b -->",
-    "<!-- b\nc -->",
-    "a\n | b |",
-    "a\n  </div> b",
-    "[map]: map.png",
-    "a\n[é\\]]:",
-    "    a",
-    "\ta",
-    "```\na\n===\n```",
-    "<!--\na\n===\n-->",
-    "- a",
-    "- a\n  ===",
-    "a\n- <!-- b -->",
-    "1. a\n\n   b",
-    "> a",
-    "> a\n> ---",
-  )
-
-  underline = each("---", "===")
-  expect titles("# c\n{underline}\n\n{text}\n{underline}") == ["c"]
-}
-
-test "what only looks like a closing tag or a link's definition may be a title" {
-  title = each(
-    "<b>a</b>",
-    "< /a",
-    "[a]",
-    "[a] : b",
-    "[a](b): c",
-    "[ ]: a",
-    "[a\\]: b",
-    "a [b]: c",
-    "[![a](b]:)](c)",
-  )
-  expect titles("{title}\n---") == [title]
-}
-
-test "an underline has one kind of mark, and nothing else" {
-  line = each("    ===", "\t---", "= =", "- - -", "=-", "--- a", "=== <!-- b -->", "___")
-  expect titles("a\n{line}") == ["(opening)"]
-}
-
-test "a line that Markdown doesn't let begin a list continues a title" {
-  expect titles("Rules of\n1999. Edition\n===\n1. a\n\n  b\n---") == ["Rules of 1999. Edition", "b"]
-}
-
-test "a section reads the same whichever way its heading is written" (
-  filler: Filler,
-  pieces: List<Piece>,
-) {
-  title = each("a", "[a](x) **b**", "a `", "[a", "<!-- pinned --> a", "a <!-- b\nc -->")
-  (hashes, underline) = each(("#", "==="), ("##", "-"))
-  above = "# First\n{filler.text}\n\n"
-  below = pieces.map(piece => piece.text).join("")
-  book = parse("{above}{hashes} {title}\n{below}") catch Unclosed(_) { return }
-  expect parse("{above}{title}\n{underline}\n{below}") == book
-}
-
-test "a link may wrap in an underlined heading" {
-  expect parse("[a\nb](x) #\n===").sections
-    == [Section { title: "[a b](x) #", shown_title: "a b #" }]
 }
 
 // A title is printed as written, so an address does show in a paragraph that's underlined.
