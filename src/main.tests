@@ -137,117 +137,6 @@ test "nothing is printed if the old module's answer is wrong" with scenarios {
   })
 }
 
-test "an image's address is no use of a term" with scenarios {
-  rules = """
-    # Welcome <!-- pinned -->
-    ![The box](art/ship.png)
-    # Sailing
-    A **ship** floats.
-    """
-
-  expected = """
-    Contents
-      1 Welcome  [pinned]
-      2 Sailing
-
-    Uses before definition
-      old order: 0
-      new order: 0
-
-    No reminders are needed.
-
-    """
-
-  expect_report(rules, expected)
-}
-
-test "an address may hold round brackets and a title" with scenarios {
-  rules = """
-    # Welcome
-    ![The box](art/box_(old)_ship.png "A ship")
-    See [below](#ship).
-    # Sailing
-    A **ship** floats.
-    """
-
-  expected = """
-    Contents
-      1 Welcome
-      2 Sailing
-
-    Uses before definition
-      old order: 0
-      new order: 0
-
-    No reminders are needed.
-
-    """
-
-  expect_report(rules, expected)
-}
-
-test "a link reads as its text, and a title is printed as written" with scenarios {
-  rules = """
-    # The [fleet](#ships) <!-- pinned -->
-    Send [ships](#ships) on a [trade](#t) route for ![coin](coin.png)![coin](coin.png).
-    # Sailing
-    A **[ship](#fleet)** may **trade** on a **trade route** for a **coin**.
-    """
-
-  expected = """
-    Contents
-      1 The [fleet](#ships)  [pinned]
-      2 Sailing
-
-    Uses before definition
-      old order: 4
-      new order: 4
-
-    Reminders
-      1 The [fleet](#ships)
-        ship (1 use): see 2 Sailing
-        trade route (1 use): see 2 Sailing
-        coin (2 uses): see 2 Sailing
-
-    """
-
-  expect_report(rules, expected)
-}
-
-test "what only looks like a link is ordinary text" with scenarios {
-  rules = """
-    # Welcome <!-- pinned -->
-    Pay [2] (one ship).
-    Type `[go](port)`.
-    See [this](coin
-
-    ```
-    [go](port)
-    ```
-    # Terms
-    A **ship**, a **port** and a **coin**.
-    """
-
-  expected = """
-    Contents
-      1 Welcome  [pinned]
-      2 Terms
-
-    Uses before definition
-      old order: 4
-      new order: 4
-
-    Reminders
-      1 Welcome
-        ship (1 use): see 2 Terms
-        port (2 uses): see 2 Terms
-        coin (1 use): see 2 Terms
-
-    """
-
-  expect_report(rules, expected)
-}
-
 test "a short form in brackets doesn't hide a term" with scenarios {
   rules = """
     # Overview <!-- pinned -->

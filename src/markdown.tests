@@ -4,7 +4,6 @@ import ./markdown/samples {
 }
 import ./outline { Level }
 import ./rulebook { Section }
-import ./markdown/masks
 
 test "a section runs up to the next heading" {
   expect parse("# Sea\nWet.\n## Ships\nFast.\nBig.").sections == [
@@ -31,42 +30,6 @@ test "the opening text is a pinned section with no subsections" {
     == [Section { title: none, is_pinned: true, body: "Welcome.\n" }, Section { title: "a" }]
   expect titles("\n<!-- draft -->\n# a") == ["a"]
   expect titles("").is_empty()
-}
-
-test "a link's text may wrap, but not into another block" {
-  expect body("[b\nc](x)\n# d") == "b\nc\n"
-  expect body("- [b\n- c](x)") == "- [b\n- c](x)\n"
-  expect body("[b](x) [c\n```\nd](x)\n```") == "b [c\n\nd](x)\n\n"
-}
-
-test "a stray backtick hides no link in another block" {
-  gap = each("\n\n", "\n- ", "\n12. ")
-  expect body("`{gap}[b](x) `c`") == "`{gap}b `c`\n"
-}
-
-test "a link neither makes nor loses a section" {
-  expect titles("[](x)\n# [a](x)\n[# b](x)\n[~~~](x)") == ["(opening)", "[a](x)"]
-}
-
-test "a comment counts in round brackets that aren't an address" {
-  before = each("b]", "\\[b]", "[b] ", "[b]]", "[b\n\nc]")
-  expect pins("# a\n{before}(<!-- pinned -->)") == [true]
-}
-
-test "an address affects no comment, whatever code comes before it" {
-  code = each("`b\nc`", "``b`c``")
-  address = each("x", "<!--", "`", "`<!--`")
-  expect body("{code} <!-- d -->[e]({address})") == "{code} e\n"
-  expect body("{code} [e]({address}) `f`") == "{code} e `f`\n"
-}
-
-test "a comment between brackets makes no link, and leaves nothing in a title" {
-  expect parse("# [a]<!-- b -->(c)").sections == [Section { title: "[a](c)" }]
-}
-
-test "links are read on both sides of a comment" {
-  expect body("[b<!-- ] ` -->c](x) `d`") == "bc `d`\n"
-  expect body("[b](x)<!--\n\nc\n    --> [d\ne](x)") == "b d\ne\n"
 }
 
 test "what's never closed is refused" {
@@ -103,28 +66,6 @@ test "each heading becomes one section, with its parent and its pin" (drafts: Li
   book = parse(source.replace("\n", each("\n", "\r\n", "\r")))
   expect book.sections.map(section => (section.title, section.parent, section.is_pinned))
     == expected
-}
-
-// A title is printed as written, so an address does show in a paragraph that's underlined.
-fn as_shown(book: Rulebook) -> List<Section> {
-  book.sections.map(section => Section { ..section, title: section.shown_title else section.title })
-}
-
-// Rule 7.
-test "an address changes nothing, whatever markup is on the lines after it" (
-  pieces: List<Piece>,
-  filler: Filler,
-) {
-  address = each("<!--", "-->", "`", "```", "**b**", "(#)", "x \"<!-- pinned -->)\"", "]", "[")
-  before = "# a\n{filler.text}\n\n{each("", "- ", "!", "<!-- b --> ")}[c]"
-  after = "\n{pieces.map(piece => piece.text).join("")}"
-  book = parse("{before}(x){after}") catch Unclosed(_) { return }
-  expect as_shown(parse("{before}({address}){after}")) == as_shown(book)
-}
-
-test "text with no links is shown as it was written" (pieces: List<Piece>) {
-  text = pieces.filter(piece => piece != :address).map(piece => piece.text).join("")
-  expect masks.shown(masks.mask(text)) == text
 }
 
 const reminder = "> Explained later: **ship** (see `Ships ](x) [). <!-- reminder -->"

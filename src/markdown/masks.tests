@@ -1,3 +1,5 @@
+import ./samples { Piece }
+
 fn visible_text(text: Str) -> Text { shown(mask(text)) }
 
 test "a link reads as its text alone" {
@@ -31,4 +33,9 @@ test "other brackets and addresses are left alone" {
   )
 
   expect visible_text(text) == text
+}
+
+test "text with no links is shown as it was written" (pieces: List<Piece>) {
+  text = pieces.filter(piece => piece != :address).map(piece => piece.text).join("")
+  expect shown(mask(text)) == text
 }
