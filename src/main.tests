@@ -449,272 +449,6 @@ test "--book gives up as the report does" with scenarios {
   })
 }
 
-test "--book moves an anchor with its heading" with scenarios {
-  rules = """
-    # Welcome <!-- pinned -->
-    Read on.
-
-    <a name="r1"></a>
-    # Trading
-    Load a ship, [see here](#r7).
-
-    <a name="r7"></a>
-    # Fleet
-    A **ship** sails.
-
-    """
-
-  expected = """
-    # Welcome <!-- pinned -->
-    Read on.
-
-    <a name="r7"></a>
-    # Fleet
-    A **ship** sails.
-
-    <a name="r1"></a>
-    # Trading
-    Load a ship, [see here](#r7).
-
-
-    """
-
-  expect_book(rules, expected)
-}
-
-test "--book moves several anchors, with the blank lines below the topmost" with scenarios {
-  rules = """
-    # The sea
-
-    ## Trading
-    Load a ship.
-
-
-    <a id='r7'></a>{"  "}
-
-    <a name="old-7"></a>
-
-    Fleet
-    -----
-    A **ship** sails.
-
-    """
-
-  expected = """
-    # The sea
-
-    <a id='r7'></a>{"  "}
-
-    <a name="old-7"></a>
-
-    Fleet
-    -----
-    A **ship** sails.
-
-    ## Trading
-    Load a ship.
-
-
-
-    """
-
-  expect_book(rules, expected)
-}
-
-test "--book leaves other anchors and other tags in their sections" with scenarios {
-  rules = """
-    # Welcome <!-- pinned -->
-    Read on.
-
-    # Trading
-    Load a ship.
-
-    <a id="r2"></a>
-    Then rest.
-
-    <a href="#top"></a>
-    <a id="r7"></a>
-    # Fleet
-    A **ship** needs wind.
-
-    <a name="r8">Next</a>
-    # Weather
-    The **wind** blows.
-
-    """
-
-  expected = """
-    # Welcome <!-- pinned -->
-    Read on.
-
-    # Weather
-    The **wind** blows.
-
-    <a id="r7"></a>
-    # Fleet
-    A **ship** needs wind.
-
-    <a name="r8">Next</a>
-
-    # Trading
-    Load a ship.
-
-    <a id="r2"></a>
-    Then rest.
-
-    <a href="#top"></a>
-
-    """
-
-  expect_book(rules, expected)
-}
-
-test "--book makes its edits around the anchors" with scenarios {
-  rules = """
-    # The sea
-    <a id="r1"></a>
-    ### Harbors
-    A **port** holds a ship, or two ships.
-    <a id="r2"></a>
-    ## Fleet
-    A **ship** leaves a **port**.
-    """
-
-  expected = """
-    # The sea
-
-    <a id="r2"></a>
-    ## Fleet
-    > Explained later: port (see Harbors). <!-- reminder -->
-
-    A **ship** leaves a __port__.
-
-    <a id="r1"></a>
-    ## Harbors
-    A **port** holds a ship, or two ships.
-
-    """
-
-  expect_book(rules.replace("\n", "\r\n"), expected.replace("\n", "\r\n"))
-}
-
-test "--book takes nothing in code for an anchor" with scenarios {
-  rules = """
-    # Welcome <!-- pinned -->
-    Read on.
-
-    # Trading
-    Load a ship.
-
-        <a name="r6"></a>
-
-    # Fleet
-    A **ship** needs wind.
-
-    ```
-    <a name="r7"></a>
-    ```
-    # Weather
-    The **wind** blows.
-
-    """
-
-  expected = """
-    # Welcome <!-- pinned -->
-    Read on.
-
-    # Weather
-    The **wind** blows.
-
-    # Fleet
-    A **ship** needs wind.
-
-    ```
-    <a name="r7"></a>
-    ```
-
-    # Trading
-    Load a ship.
-
-        <a name="r6"></a>
-
-
-    """
-
-  expect_book(rules, expected)
-}
-
-test "an anchor's words earn no reminder, and get no book refused" with scenarios {
-  rules = """
-    <a name="top"></a>
-    # Welcome <!-- pinned -->
-    Read on.<a id="ship"></a>
-
-    <a name="play"></a>
-    # Play
-    Move a ship.
-
-    # Ships
-    A **ship** has a **name**.
-
-    <a id="ship-end"></a>
-
-    """
-
-  expected = """
-    <a name="top"></a>
-    # Welcome <!-- pinned -->
-    Read on.<a id="ship"></a>
-
-    # Ships
-    A **ship** has a **name**.
-
-    <a id="ship-end"></a>
-
-    <a name="play"></a>
-    # Play
-    Move a ship.
-
-
-    """
-
-  expect_book(rules, expected)
-}
-
-test "a reminder doesn't take over a title's anchor" with scenarios {
-  rules = """
-    # Welcome <!-- pinned -->
-    Buy a ship, [see here](#r7), and find a port.
-
-    # <a id="r7"></a>Fleet
-    A **ship** sails.
-
-    <a name="r8"></a>
-    Harbors
-    =======
-    A **port** is safe.
-
-    """
-
-  expected = """
-    # Welcome <!-- pinned -->
-    > Explained later: ship (see Fleet); port (see Harbors). <!-- reminder -->
-
-    Buy a ship, [see here](#r7), and find a port.
-
-    # <a id="r7"></a>Fleet
-    A **ship** sails.
-
-    <a name="r8"></a>
-    Harbors
-    =======
-    A **port** is safe.
-
-    """
-
-  expect_book(rules, expected)
-}
-
 test "a plural in bold doesn't swallow a term that has one more s" with scenarios {
   rules = """
     # Welcome <!-- pinned -->

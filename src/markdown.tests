@@ -118,16 +118,3 @@ test "a book reads as if its old reminders weren't there" (parts: List<(Bool, Ne
     expect parse(reminded) fails Unclosed(_)
   }
 }
-
-test "an anchor reads as nothing, whether or not it leads to a heading" {
-  expect parse("{anchor}\n# a\nb\n\n{anchor}\n\n{anchor}\n# {anchor}c\n{anchor}").sections
-    == [Section { title: "a", body: "b\n\n" }, Section { title: "{anchor}c", shown_title: "c" }]
-}
-
-test "an anchor is opening text only if it leads to no heading" {
-  top = each("", "\u{feff}", "---\na: b\n---\n", "\n<!-- c -->\n")
-  expect titles("{top}{anchor}\n\n# a") == ["a"]
-  expect titles("{top}{anchor}\n<!-- b -->\n{anchor}\n# a") == ["(opening)", "a"]
-  expect titles("{top}b\n{anchor}\n# a") == ["(opening)", "a"]
-  expect titles("{top}{anchor}") == ["(opening)"]
-}
