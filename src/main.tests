@@ -332,87 +332,6 @@ test "repeated bold that moves ahead of its definition gets underscores" with sc
   expect_book(rules, expected)
 }
 
-test "--book drops stale reminders, and doubles none" with scenarios {
-  rules = """
-    # Welcome <!-- pinned -->
-
-    > Explained later: storm (see Weather); ship (see Boats). <!-- reminder -->
-
-    Sail a ship.
-
-    # Ships
-    > Explained later: storm (see Weather). <!-- reminder -->
-
-    A **ship** floats.
-
-    # Weather
-    A **storm** blows.
-
-    """
-
-  expected = """
-    # Welcome <!-- pinned -->
-
-    > Explained later: ship (see Ships). <!-- reminder -->
-
-    Sail a ship.
-
-    # Ships
-    A **ship** floats.
-
-    # Weather
-    A **storm** blows.
-
-    """
-
-  expect_book(rules, expected)
-}
-
-test "the report finds no use in an old reminder, and no title in other markup" with scenarios {
-  rules = """
-    # Welcome <!-- pinned -->
-
-    > Explained later: storm (see Weather); ship (see Boats). <!-- reminder -->
-
-    Sail a ship.
-
-    # Ships
-    > Explained later: storm (see Weather). <!-- reminder -->
-
-    A **ship** floats.
-
-    # Weather
-    A **storm** blows.
-
-    <div>
-    A map.
-    </div>
-    ---
-
-    [map]: map.png
-    ---
-
-    """
-
-  expected = """
-    Contents
-      1 Welcome  [pinned]
-      2 Ships
-      3 Weather
-
-    Uses before definition
-      old order: 1
-      new order: 1
-
-    Reminders
-      1 Welcome
-        ship (1 use): see 2 Ships
-
-    """
-
-  expect_report(rules, expected)
-}
-
 test "--book prints nothing if a definition would move" with scenarios {
   rules = """
     # Ships

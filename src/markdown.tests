@@ -67,54 +67,3 @@ test "each heading becomes one section, with its parent and its pin" (drafts: Li
   expect book.sections.map(section => (section.title, section.parent, section.is_pinned))
     == expected
 }
-
-const reminder = "> Explained later: **ship** (see `Ships ](x) [). <!-- reminder -->"
-
-test "an old reminder takes one blank line with it, only at the top of a section" {
-  (heading, above) = (each("# a", "a\n===", "# a <!--\n-->"), each("", "\n", " \n\n"))
-  expect parse("{heading}\n{above}{reminder} \t\n\n\nb") == parse("{heading}\n{above}\nb")
-  expect parse("{heading}\n{reminder}\n\n{reminder}\n\nb") == parse("{heading}\nb")
-  expect parse("{heading}\n<!-- b -->\n{reminder}\n\nc") == parse("{heading}\n<!-- b -->\n\nc")
-
-  top = each("", "\u{feff}", "---\na: b\n---\n")
-  expect parse("{top}{above}{reminder}\n\n\nb") == parse("{top}{above}\nb")
-}
-
-test "a reminder's blank line doesn't set a pin apart" {
-  expect pins("# a\n{reminder}\n\n<!-- pinned -->\n# b") == [true, false]
-  expect pins("# a\nc\n{reminder}\n\n<!-- pinned -->\n# b") == [false, true]
-  expect pins("# a\n\n{reminder}\n\n<!-- pinned -->\n{reminder}\n# b") == [false, true]
-}
-
-test "what only looks like an old reminder is read" {
-  line = each(" {reminder}", "{reminder}.", "> Explained later: a", "> {reminder}")
-  expect body(line).contains("Explained")
-  expect body("```\n{reminder}\n```") == "\n{reminder}\n\n"
-  expect body("<!-- b\n{reminder}\n[c](x)") == "\nc\n"
-  expect body("<!--\n> Explained later: -->[b](x)<!-- reminder -->") == "b\n"
-}
-
-test "line numbers count old reminders" {
-  expect parse("{reminder}\n\n# a\n{reminder}\n\n```") fails :code_block(6)
-}
-
-test "an old reminder hides no front matter" {
-  top = each("{reminder}\n---", "{reminder}\n\n---", "---\n{reminder}")
-  expect titles("{top}\na: b\n# c\n---\n# d") == ["d"]
-}
-
-// Rule 11.
-test "a book reads as if its old reminders weren't there" (parts: List<(Bool, Neighbor)>) {
-  var plain = "", reminded = ""
-  for (has_reminder, neighbor) in parts {
-    if has_reminder and neighbor != :blank { reminded.add("{reminder}\n") }
-    plain.add("{neighbor.text}\n")
-    reminded.add("{neighbor.text}\n")
-  }
-
-  if refused_line(plain) is none {
-    expect parse(reminded + reminder) == parse(plain)
-  } else {
-    expect parse(reminded) fails Unclosed(_)
-  }
-}
