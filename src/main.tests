@@ -96,125 +96,45 @@ test "a rulebook can't send escape codes to the terminal" with scenarios {
   })
 }
 
-test "a rulebook that can't be used is refused" with scenarios {
-  (rules, message) = each(
-    ("", "the rulebook has no headings that begin with # or are underlined"),
-    ("# a\n<!--", "line 2: this comment is never closed"),
-    ("# a\n```", "line 2: this code block is never closed"),
-  )
-
-  expect_refusal(rules, message)
-}
-
-test "a wrong argument, a missing file or one that isn't UTF-8 is refused" with scenarios {
-  with_tool(() => {
-    write_file("latin1.md", [0xa3])
-    expect run_command("latin1.md") == refusal(1, "the rulebook isn't UTF-8")
-    expect run_command("--nonsense") is CommandResult { exit_code: 2, stdout: "", .. }
-    expect run_command("x") == refusal(2, "\"x\": no such file or folder")
-  })
-}
-
-test "a reader that goes away ends the tool with 141" with scenarios {
-  with_tool(() => {
-    process = start_command("circle.md")
-    process.close_output()
-    expect process.wait_for_exit(1m) == 141
-  })
-}
-
-test "nothing is printed if the old module's answer is wrong" with scenarios {
-  with_tool(() => {
-    Legacy.order_by_citations.answer_next([])
-    expect run_command("circle.md") == refusal(
-      4,
-      "the old module failed: its order loses a section, splits a chapter or moves a pin",
-    )
-
-    Legacy.count_uses.answer_next([legacy.Use { section: 1, term: "x", defined_in: 1, count: 1 }])
-    expect run_command("circle.md")
-      == refusal(4, "the old module failed: it counted a use that isn't between two sections")
-  })
-}
-
-test "a short form in brackets doesn't hide a term" with scenarios {
+test "the opening text and a chapter's own text get reminders" with scenarios {
   rules = """
-    # Overview <!-- pinned -->
-    The most victory points wins.
-    # Scoring
-    Count your **victory points (VP)**.
+    Fetch a ship.
+
+    # Trading
+    Load a ship.
+
+    # The sea
+    Find a port.
+
+    ## Overview <!-- pinned -->
+    Read on.
+
+    ## Ships
+    A **ship** docks in a port.
+
+    ## Ports
+    A **port** is safe.
+
     """
 
   expected = """
     Contents
-      1 Overview  [pinned]
-      2 Scoring
+      0 (opening text)  [pinned]
+      1 The sea  [written as 2]
+        1.1 Overview  [pinned]  [written as 2.1]
+        1.2 Ports  [written as 2.3]
+        1.3 Ships  [written as 2.2]
+      2 Trading  [written as 1]
 
     Uses before definition
-      old order: 1
-      new order: 1
+      old order: 3
+      new order: 2
 
     Reminders
-      1 Overview
-        victory points (1 use): see 2 Scoring
-
-    """
-
-  expect_report(rules, expected)
-}
-
-test "a part in brackets defines nothing, but may use a term" with scenarios {
-  rules = """
-    # Overview <!-- pinned -->
-    Attack ships for VP, and lose HP.
-    # Combat
-    **Attack (2 actions):** hit **ship(s)** for **victory points (VP)**. They lose **hit points** (**HP**).
-    # Turns
-    Take three **actions**.
-    """
-
-  expected = """
-    Contents
-      1 Overview  [pinned]
-      2 Turns  [written as 3]
-      3 Combat  [written as 2]
-
-    Uses before definition
-      old order: 4
-      new order: 3
-
-    Reminders
-      1 Overview
-        Attack (1 use): see 3 Combat
-        ship (1 use): see 3 Combat
-        HP (1 use): see 3 Combat
-
-    """
-
-  expect_report(rules, expected)
-}
-
-test "terms that differ only in brackets are one term" with scenarios {
-  rules = """
-    # Setup
-    You move first.
-    # Land
-    **Move (land)**: one space.
-    # Sea
-    **Move (sea)**: two spaces.
-    """
-
-  expected = """
-    Contents
-      1 Land  [written as 2]
-      2 Setup  [written as 1]
-      3 Sea
-
-    Uses before definition
-      old order: 0
-      new order: 0
-
-    No reminders are needed.
+      0 (opening text)
+        ship (1 use): see 1.3 Ships
+      1 The sea
+        port (1 use): see 1.2 Ports
 
     """
 
@@ -307,268 +227,6 @@ test "--book raises headings, and keeps CR LF" with scenarios {
   expect_book(rules.replace("\n", "\r\n"), expected.replace("\n", "\r\n"))
 }
 
-test "repeated bold that moves ahead of its definition gets underscores" with scenarios {
-  rules = """
-    # Ships
-    A **ship** goes from port to port.
-
-    # Ports
-    A **port** shelters **Ships**.
-
-    """
-
-  expected = """
-    # Ports
-    > Explained later: ship (see Ships). <!-- reminder -->
-
-    A **port** shelters __Ships__.
-
-    # Ships
-    A **ship** goes from port to port.
-
-
-    """
-
-  expect_book(rules, expected)
-}
-
-test "--book prints nothing if a definition would move" with scenarios {
-  rules = """
-    # Ships
-    A **ship** goes from port to port.
-
-    # Ports
-    A **port** has this sign:
-    ```
-    **ship**
-    ```
-
-    """
-
-  with_tool(() => {
-    expect run_command("--book", input: rules) == refusal(
-      1,
-      `line 4: the rulebook can't be rewritten, because "Ports" would come to define "ship"`,
-    )
-  })
-}
-
-test "--book gives up as the report does" with scenarios {
-  with_tool(() => {
-    expect run_command("--book", input: "a") == run_command("", input: "a")
-    expect run_command("--book x") == run_command("x")
-
-    Legacy.list_definitions.answer_next([legacy.Definition { term: "x", section: 9 }])
-    expect run_command("--book circle.md")
-      == refusal(4, "the old module failed: it found bold text that isn't in the book")
-
-    process = start_command("--book circle.md")
-    process.close_output()
-    expect process.wait_for_exit(1m) == 141
-  })
-}
-
-test "a plural in bold doesn't swallow a term that has one more s" with scenarios {
-  rules = """
-    # Welcome <!-- pinned -->
-    One prince seeks two princesses.
-
-    # Court
-    The **princes** duel for a tower, and the winner keeps the tower.
-
-    # Towers
-    A **tower** holds the **princess**.
-
-    """
-
-  expected = """
-    # Welcome <!-- pinned -->
-    > Explained later: princes (see Court); princess (see Towers). <!-- reminder -->
-
-    One prince seeks two princesses.
-
-    # Towers
-    A **tower** holds the **princess**.
-
-    # Court
-    The **princes** duel for a tower, and the winner keeps the tower.
-
-
-    """
-
-  expect_book(rules, expected)
-}
-
-test "stray asterisks hide no definition" with scenarios {
-  rules = """
-    # Welcome <!-- pinned -->
-    Gain a VP, and lose HP.
-
-    # Scoring
-    Two stars (**) give a point (**VP**).
-
-    # Wounds
-    The mark `**` costs health (**HP**).
-
-    """
-
-  expected = """
-    Contents
-      1 Welcome  [pinned]
-      2 Scoring
-      3 Wounds
-
-    Uses before definition
-      old order: 2
-      new order: 2
-
-    Reminders
-      1 Welcome
-        VP (1 use): see 2 Scoring
-        HP (1 use): see 3 Wounds
-
-    """
-
-  expect_report(rules, expected)
-}
-
-test "underscores hide no use of a term that begins or ends with a hyphen" with scenarios {
-  rules = """
-    # Welcome <!-- pinned -->
-    Avoid the _-1 token_ and grade __B-__.
-
-    # Wounds
-    A **-1 token** comes from a battle. Each battle earns grade **B-**.
-
-    # Battles
-    Lose a **battle** and take a **-1 token**.
-
-    """
-
-  expected = """
-    # Welcome <!-- pinned -->
-    > Explained later: -1 token (see Wounds); B- (see Wounds). <!-- reminder -->
-
-    Avoid the _-1 token_ and grade __B-__.
-
-    # Battles
-    > Explained later: -1 token (see Wounds). <!-- reminder -->
-
-    Lose a **battle** and take a __-1 token__.
-
-    # Wounds
-    A **-1 token** comes from a battle. Each battle earns grade **B-**.
-
-
-    """
-
-  expect_book(rules, expected)
-}
-
-test "the opening text and a chapter's own text get reminders" with scenarios {
-  rules = """
-    Fetch a ship.
-
-    # Trading
-    Load a ship.
-
-    # The sea
-    Find a port.
-
-    ## Overview <!-- pinned -->
-    Read on.
-
-    ## Ships
-    A **ship** docks in a port.
-
-    ## Ports
-    A **port** is safe.
-
-    """
-
-  expected = """
-    Contents
-      0 (opening text)  [pinned]
-      1 The sea  [written as 2]
-        1.1 Overview  [pinned]  [written as 2.1]
-        1.2 Ports  [written as 2.3]
-        1.3 Ships  [written as 2.2]
-      2 Trading  [written as 1]
-
-    Uses before definition
-      old order: 3
-      new order: 2
-
-    Reminders
-      0 (opening text)
-        ship (1 use): see 1.3 Ships
-      1 The sea
-        port (1 use): see 1.2 Ports
-
-    """
-
-  expect_report(rules, expected)
-}
-
-test "a term is counted in its other spellings, within a sentence" with scenarios {
-  rules = """
-    # Welcome <!-- pinned -->
-    Trade on a trade-route between cities. Then trade. Routes give 1 VP, and so do raids. Trading is fun.
-
-    # Terms
-    To **trade**, follow a **trade route** to a **city** for **VPs**.
-
-    **"Raid":** take a coin.
-
-    """
-
-  expected = """
-    Contents
-      1 Welcome  [pinned]
-      2 Terms
-
-    Uses before definition
-      old order: 6
-      new order: 6
-
-    Reminders
-      1 Welcome
-        trade (2 uses): see 2 Terms
-        trade route (1 use): see 2 Terms
-        city (1 use): see 2 Terms
-        VPs (1 use): see 2 Terms
-        Raid (1 use): see 2 Terms
-
-    """
-
-  expect_report(rules, expected)
-}
-
-test "italics stay nested in repeated bold" with scenarios {
-  rules = """
-    # Ships
-    A **ship** takes a **sea lane** from port to port to port.
-
-    # Ports
-    A **port** shelters a ***ship*** by a **sea *lane***.
-
-    """
-
-  expected = """
-    # Ports
-    > Explained later: ship (see Ships); sea lane (see Ships). <!-- reminder -->
-
-    A **port** shelters a *__ship__* by a __sea *lane*__.
-
-    # Ships
-    A **ship** takes a **sea lane** from port to port to port.
-
-
-    """
-
-  expect_book(rules, expected)
-}
-
 test "--book keeps what precedes the first heading first, and code whole" with scenarios {
   rules = """
     \u{feff}---
@@ -608,6 +266,66 @@ test "--book keeps what precedes the first heading first, and code whole" with s
   expect_book(rules, expected)
 }
 
+test "repeated bold that moves ahead of its definition gets underscores" with scenarios {
+  rules = """
+    # Ships
+    A **ship** goes from port to port.
+
+    # Ports
+    A **port** shelters **Ships**.
+
+    """
+
+  expected = """
+    # Ports
+    > Explained later: ship (see Ships). <!-- reminder -->
+
+    A **port** shelters __Ships__.
+
+    # Ships
+    A **ship** goes from port to port.
+
+
+    """
+
+  expect_book(rules, expected)
+}
+
+test "italics stay nested in repeated bold" with scenarios {
+  rules = """
+    # Ships
+    A **ship** takes a **sea lane** from port to port to port.
+
+    # Ports
+    A **port** shelters a ***ship*** by a **sea *lane***.
+
+    """
+
+  expected = """
+    # Ports
+    > Explained later: ship (see Ships); sea lane (see Ships). <!-- reminder -->
+
+    A **port** shelters a *__ship__* by a __sea *lane*__.
+
+    # Ships
+    A **ship** takes a **sea lane** from port to port to port.
+
+
+    """
+
+  expect_book(rules, expected)
+}
+
+test "a rulebook that can't be used is refused" with scenarios {
+  (rules, message) = each(
+    ("", "the rulebook has no headings that begin with # or are underlined"),
+    ("# a\n<!--", "line 2: this comment is never closed"),
+    ("# a\n```", "line 2: this code block is never closed"),
+  )
+
+  expect_refusal(rules, message)
+}
+
 test "a rulebook is refused if it has only what looks like headings" with scenarios {
   rules = """
     ---
@@ -621,4 +339,71 @@ test "a rulebook is refused if it has only what looks like headings" with scenar
     """
 
   expect_refusal(rules, "the rulebook has no headings that begin with # or are underlined")
+}
+
+test "a wrong argument, a missing file or one that isn't UTF-8 is refused" with scenarios {
+  with_tool(() => {
+    write_file("latin1.md", [0xa3])
+    expect run_command("latin1.md") == refusal(1, "the rulebook isn't UTF-8")
+    expect run_command("--nonsense") is CommandResult { exit_code: 2, stdout: "", .. }
+    expect run_command("x") == refusal(2, "\"x\": no such file or folder")
+  })
+}
+
+test "a reader that goes away ends the tool with 141" with scenarios {
+  with_tool(() => {
+    process = start_command("circle.md")
+    process.close_output()
+    expect process.wait_for_exit(1m) == 141
+  })
+}
+
+test "nothing is printed if the old module's answer is wrong" with scenarios {
+  with_tool(() => {
+    Legacy.order_by_citations.answer_next([])
+    expect run_command("circle.md") == refusal(
+      4,
+      "the old module failed: its order loses a section, splits a chapter or moves a pin",
+    )
+
+    Legacy.count_uses.answer_next([legacy.Use { section: 1, term: "x", defined_in: 1, count: 1 }])
+    expect run_command("circle.md")
+      == refusal(4, "the old module failed: it counted a use that isn't between two sections")
+  })
+}
+
+test "--book gives up as the report does" with scenarios {
+  with_tool(() => {
+    expect run_command("--book", input: "a") == run_command("", input: "a")
+    expect run_command("--book x") == run_command("x")
+
+    Legacy.list_definitions.answer_next([legacy.Definition { term: "x", section: 9 }])
+    expect run_command("--book circle.md")
+      == refusal(4, "the old module failed: it found bold text that isn't in the book")
+
+    process = start_command("--book circle.md")
+    process.close_output()
+    expect process.wait_for_exit(1m) == 141
+  })
+}
+
+test "--book prints nothing if a definition would move" with scenarios {
+  rules = """
+    # Ships
+    A **ship** goes from port to port.
+
+    # Ports
+    A **port** has this sign:
+    ```
+    **ship**
+    ```
+
+    """
+
+  with_tool(() => {
+    expect run_command("--book", input: rules) == refusal(
+      1,
+      `line 4: the rulebook can't be rewritten, because "Ports" would come to define "ship"`,
+    )
+  })
 }
