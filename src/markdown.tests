@@ -1,7 +1,5 @@
 import ./markdown/reader { Unclosed }
-import ./markdown/samples {
-  CommentText, Filler, Neighbor, Piece, anchor, body, pins, refused_line, titles,
-}
+import ./markdown/samples { Filler, Piece, body, titles }
 import ./outline { Level }
 import ./rulebook { Section }
 

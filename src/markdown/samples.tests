@@ -19,7 +19,7 @@ pub fn refused_line(source: Str) -> Int? {
 
 pub const anchor = "<a id='x'></a>"
 
-// Any run of these is worth reading, though few are good Markdown.
+// A generated run of these is markup of any kind, good or bad.
 pub table Piece | text: Str {
   hash          | "#"
   space         | " "
