@@ -6,6 +6,7 @@ import random
 import re
 import subprocess
 from collections import Counter
+from typing import NamedTuple
 
 
 def run(book, *options):
@@ -13,43 +14,66 @@ def run(book, *options):
     return subprocess.check_output(command, input=book, text=True, timeout=60)
 
 
-def check(size, chapter_size):
-    rng = random.Random(size)
-    pins = set(rng.sample(range(size), 20))
-    uses = [rng.choices(range(size), k=10) for _ in range(size)]
-    book = "".join(
-        f"{'##' if n % chapter_size else '#'} S{n} {'<!-- pinned -->' * (n in pins)}\n"
-        f"**t{n}** {' '.join(f't{term}' for term in uses[n])}\n"
-        for n in range(size)
-    )
-    report = subprocess.check_output([os.environ["PROGRAM"]], input=book, text=True)
-    contents, scores, reminders = report.split("\n\n")
+class Report(NamedTuple):
+    numbers: dict  # the parts of each section's new number, in the new order
+    old_score: int
+    new_score: int
+    reminders: Counter  # of uses, by section and term
 
+
+def read_report(text):
+    contents, scores, reminders = text.split("\n\n")
     numbers = {int(n): number.split(".") for number, n in re.findall(r"(\S+) S(\d+)", contents)}
-    assert sorted(numbers) == list(range(size)) and len(contents.splitlines()) == size + 1
-    for n, number in numbers.items():
-        chapter, subsection = divmod(n, chapter_size)
-        assert number[0] == numbers[n - subsection][0]
-        assert n not in pins or int(number[-1]) == (subsection or chapter + 1)
+    assert len(contents.splitlines()) == len(numbers) + 1
 
-    place = {n: at for at, n in enumerate(numbers)}
-    early = Counter((n, term) for n in range(size) for term in uses[n] if place[n] < place[term])
     listed = Counter()
     for n, lines in re.findall(r"^  \S+ S(\d+)\n((?:    .*\n)+)", reminders, re.MULTILINE):
         for term, count in re.findall(r"t(\d+) \((\d+) use", lines):
             listed[int(n), int(term)] += int(count)
-    assert listed == early
 
     old_score, new_score = map(int, re.findall(r"\d+", scores))
-    assert early.total() == new_score < old_score
+    return Report(numbers, old_score, new_score, listed)
 
-    printed = re.split(r"^(?=#)", run(book, "--book"), flags=re.MULTILINE)[1:]
-    written = re.split(r"^(?=#)", book, flags=re.MULTILINE)[1:]
+
+def check_contents(report, size, chapter_size, pins):
+    assert sorted(report.numbers) == list(range(size))
+    for n, number in report.numbers.items():
+        chapter, subsection = divmod(n, chapter_size)
+        assert number[0] == report.numbers[n - subsection][0]
+        assert n not in pins or int(number[-1]) == (subsection or chapter + 1)
+
+
+def check_reminders(report, uses):
+    place = {n: at for at, n in enumerate(report.numbers)}
+    early = Counter((n, term) for n in place for term in uses[n] if place[n] < place[term])
+    assert report.reminders == early
+    assert early.total() == report.new_score < report.old_score
+
+
+def check_printed_book(book, written, report):
+    printed = re.split(r"^(?=#)", book, flags=re.MULTILINE)[1:]
     reminded = []
-    for n, section in zip(numbers, printed, strict=True):
+    for n, section in zip(report.numbers, printed, strict=True):
         assert re.sub(r"^(> .*)?\n", "", section, flags=re.MULTILINE) == written[n]
         reminded += [(n, int(term)) for term in re.findall(r"t(\d+) \(see S\1\)", section)]
-    assert reminded == list(listed)
+    assert reminded == list(report.reminders)
+
+
+def check_tangled(size, chapter_size):
+    """Section n defines the term tn, and uses ten at random."""
+    rng = random.Random(size)
+    pins = set(rng.sample(range(size), 20))
+    uses = [rng.choices(range(size), k=10) for _ in range(size)]
+    sections = [
+        f"{'##' if n % chapter_size else '#'} S{n} {'<!-- pinned -->' * (n in pins)}\n"
+        f"**t{n}** {' '.join(f't{term}' for term in uses[n])}\n"
+        for n in range(size)
+    ]
+    book = "".join(sections)
+    report = read_report(run(book))
+    check_contents(report, size, chapter_size, pins)
+    check_reminders(report, uses)
+    check_printed_book(run(book, "--book"), sections, report)
 
 
 def check_long_line(piece, uses_in_piece):
@@ -86,11 +110,18 @@ def check_anchored_pin():
     assert "1 A  [pinned]\n  2 B  [pinned]\n" in run(f"{pin}\n# A\n\n{pin}# B\n")
 
 
+def check_hidden(piece):
+    """Nor may the rest of a comment be searched again at each code block that it leaves open."""
+    assert "1 A\n  2 B\n" in run(f"# A\na <!--\n{piece * 200_000}-->\n# B\n")
+
+
 REMINDER = "> Explained later: a (see B). <!-- reminder -->\n"
 
 check_anchored("<a id='ship'></a>\n")
 check_anchored("<a id='ship'></a>\n\n")
 check_anchored_pin()
+check_hidden("<pre>\n")
+check_hidden("```a\n")
 check_moved("**ship** ", "__ship__ ", "> Explained later: ship (see A). <!-- reminder -->\n\n")
 check_moved(f"a\n{REMINDER}", "a\n")
 check_moved(f"<!--\n{REMINDER}", f"<!--\n{REMINDER}")
@@ -101,5 +132,5 @@ check_underlined("a\n===\n", titles_in_piece=1)
 check_long_line("[ship](#ship)<!-- ship --> \\`` ", uses_in_piece=1)
 check_long_line('[ship](ship "', uses_in_piece=2)
 check_long_line("<a id='ship'></a><!-- a --><a id='ship ", uses_in_piece=1)
-check(size=2_000, chapter_size=1)
-check(size=20_000, chapter_size=100)
+check_tangled(size=2_000, chapter_size=1)
+check_tangled(size=20_000, chapter_size=100)
