@@ -11,24 +11,56 @@ from typing import NamedTuple
 # A letter or a digit. \w would take in the underscore, which is a mark of emphasis.
 ALNUM = r"[^\W_]"
 
+
+def either(*patterns):
+    return f"(?:{'|'.join(patterns)})"
+
+
+MARK = r"\*\*"
+
 # A mark with a letter or a digit on just one side can only open bold before that, or close it after.
 # A third asterisk counts as part of the mark, and an underscore inside the bold may come between.
-OPENER = rf"(?:\*\*(?=_?{ALNUM})|(?<!{ALNUM})(?<!{ALNUM}\*)\*\*(?=[^\s*]))"
-CLOSER = rf"(?:(?<={ALNUM})|(?<={ALNUM}_)|(?<=\S)(?!\*\*\*?{ALNUM}))\*\*"
+NO_WORD_BEFORE_MARK = rf"(?<!{ALNUM})(?<!{ALNUM}\*)"
+OPENER = either(
+    rf"{MARK}(?=_?{ALNUM})",  # before a word, even one in italics
+    rf"{NO_WORD_BEFORE_MARK}{MARK}(?=[^\s*])",  # before a sign
+)
 
-# Bold text may hold italics and wrap onto another line, but not into another paragraph. It holds no
-# mark that could open bold, so a closing one pairs with the nearest. The first lookahead in BOLD
-# is only for speed.
-IN_BOLD = r"[^*\n]|\*(?!\*)|(?<=\s)\*\*+(?=\s)|\n(?![^\S\n]*\n)"
-BOLD = re.compile(rf"(?=\*){OPENER}((?:{IN_BOLD})+){CLOSER}")
+NO_WORD_AFTER_MARK = rf"(?!{MARK}\*?{ALNUM})"
+MAY_CLOSE_HERE = either(
+    rf"(?<={ALNUM})",  # after a word
+    rf"(?<={ALNUM}_)",  # after a word in italics
+    rf"(?<=\S){NO_WORD_AFTER_MARK}",  # after a sign
+)
+CLOSER = MAY_CLOSE_HERE + MARK
+
+# Bold text holds no mark that could open bold, so a closing one pairs with the nearest.
+IN_BOLD = either(
+    r"[^*\n]",
+    r"\*(?!\*)",  # a mark of italics
+    r"(?<=\s)\*\*+(?=\s)",  # asterisks between spaces
+    r"\n(?![^\S\n]*\n)",  # a line's end, but not a paragraph's
+)
+
+# The first lookahead is only for speed.
+BOLD = re.compile(rf"(?=\*){OPENER}({IN_BOLD}+){CLOSER}")
 
 # Within bold text, italics that began just outside it, and italics that end just outside it.
 CLOSES_ITALICS = re.compile(r"[^*]*[^\s*]\*(?!\w)")
 OPENS_ITALICS = re.compile(r"(?<!\w)\*[^\s*][^*]*\Z")
 
-# A word, a paragraph break or a punctuation mark. The last two keep a term of several words from
-# matching across sentences. Emphasis marks and the hyphens inside words are passed over.
-TOKEN = re.compile(rf"{ALNUM}+|\n\s*\n|(?<!{ALNUM})-|-(?!{ALNUM})|(?<!\S)\*(?!\S)|[^\w\s*-]")
+# Each token but a word keeps a term of several words from matching across it. What's no token is
+# passed over: spaces, marks of emphasis, and hyphens between words.
+TOKEN = re.compile(
+    either(
+        rf"{ALNUM}+",  # a word
+        r"\n\s*\n",  # a paragraph break
+        rf"(?<!{ALNUM})-",  # a hyphen with no word before it
+        rf"-(?!{ALNUM})",  # or with none after it
+        r"(?<!\S)\*(?!\S)",  # an asterisk by itself, such as a list's marker
+        r"[^\w\s*-]",  # any other sign
+    )
+)
 
 # A typesetter's apostrophe and hyphens. The last is a soft hyphen, which a reader doesn't see.
 PLAIN_MARKS = str.maketrans({"’": "'", "\u2010": "-", "\u2011": "-", "\u00ad": None})
