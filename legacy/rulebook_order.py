@@ -78,8 +78,11 @@ DASHES = "-–—"
 
 TAKES_ES = ("s", "x", "z", "ch", "sh", "o")
 
-# The stem of "VPs" or "d6s" is too short for `inflections`, but its spelling shows that it's no word.
-SHORT_PLURAL = re.compile(rf"(?<!{ALNUM})([A-Z][A-Z]|[A-Za-z]\d)(?<!S)s$")
+# A shorter singular is likelier to be another word, as "us" is to "uses".
+MIN_STEM_SIZE = 3
+
+# But the spelling of "VPs" or "d6s" shows that its stem is no word.
+SHORT_FORM = re.compile(rf"(?<!{ALNUM})([A-Z][A-Z]|[A-Za-z]\d)s$")
 
 
 class Term(NamedTuple):
@@ -101,21 +104,27 @@ def tokenize(text):
     return TOKEN.findall(HYPHEN_IN_EMPHASIS.sub("-", plain))
 
 
-def inflections(word):
-    """Guesses a word's regular English plurals and singulars. Some of them won't be words."""
+def plurals(word):
+    """Yields a word's regular English plurals. Singulars are found by these rules too."""
     if not word.endswith("s"):
         yield word + "s"
     if word.endswith(TAKES_ES):
         yield word + "es"
     if word.endswith("y"):
         yield word[:-1] + "ies"
-    if word.endswith("ies"):
-        yield word[:-3] + "y"
-    # A stem of two letters is likelier to be another word, as "us" is to "uses".
-    if word.endswith("es") and word[:-2].endswith(TAKES_ES) and len(word) > 4:
-        yield word[:-2]
-    if word.endswith("s") and not word.endswith("ss") and len(word) > 3:
-        yield word[:-1]
+
+
+def singulars(word, name):
+    """Lists what `word` is a plural of. It's the last token of `name`, which still has its case."""
+    if not word.endswith("s"):
+        return []
+    guesses = [(word.removesuffix("ies") + "y", word)]
+    for stem in (word.removesuffix("es"), word.removesuffix("s")):
+        if len(stem) >= MIN_STEM_SIZE:
+            guesses.append((stem, word))
+    if short := SHORT_FORM.search(name):
+        guesses.append((short[1].casefold(), short[0].casefold()))
+    return [singular for singular, plural in guesses if plural in plurals(singular)]
 
 
 def without_ending(text):
@@ -175,8 +184,8 @@ class Glossary:
         tokens = tuple(tokenize(term.name))
         if tokens in self.terms or not any(token.isalnum() for token in tokens):
             return self.terms.get(tokens)
-        short_singulars = map(str.casefold, SHORT_PLURAL.findall(term.name))
-        for last in [tokens[-1], *inflections(tokens[-1]), *short_singulars]:
+        word = tokens[-1]
+        for last in [word, *plurals(word), *singulars(word, term.name)]:
             spelling = (*tokens[:-1], last)
             self.terms.setdefault(spelling, term)
             self.lengths[spelling[0]].add(len(spelling))
