@@ -127,7 +127,7 @@ def singulars(word, name):
     return [singular for singular, plural in guesses if plural in plurals(singular)]
 
 
-def without_ending(text):
+def without_final_punctuation(text):
     """Drops the punctuation at the end, except for one hyphen that's joined on, as in "A-"."""
     size = len(text.rstrip(PUNCTUATION + DASHES))
     has_hyphen = text.startswith("-", size) and not text.startswith("--", size)
@@ -136,7 +136,7 @@ def without_ending(text):
 
 def without_remark(text):
     """Drops a part in round brackets from the end of the text, if there are words before it."""
-    text = without_ending(text)
+    text = without_final_punctuation(text)
     if not text.endswith(")"):
         return text
     depth = 0
@@ -153,7 +153,7 @@ def names_in(bold):
     # The last remark goes before the text is split, since it may hold an image.
     *others, last = without_remark(text).split("\n")
     names = [*map(without_remark, others), last]
-    return [without_ending(name).lstrip(PUNCTUATION) for name in names]
+    return [without_final_punctuation(name).lstrip(PUNCTUATION) for name in names]
 
 
 def marks_of(bold):
@@ -175,15 +175,19 @@ class Glossary:
         self.repeated = defaultdict(set)  # for bold text that repeats terms, where they're defined
         for section, text in enumerate(texts):
             for bold in BOLD.findall(text):
-                for name in names_in(bold):
-                    if known := self.define(Term(name, section)):
-                        self.repeated[bold].add(known.defined_in)
+                self.read_bold(bold, section)
 
-    def define(self, term):
-        """Adds a term if it's new. Otherwise returns the one that already has its spelling."""
-        tokens = tuple(tokenize(term.name))
-        if tokens in self.terms or not any(token.isalnum() for token in tokens):
-            return self.terms.get(tokens)
+    def read_bold(self, bold, section):
+        """Each name in bold text either repeats a term or, if it has a word, defines one."""
+        for name in names_in(bold):
+            tokens = tuple(tokenize(name))
+            if known := self.terms.get(tokens):
+                self.repeated[bold].add(known.defined_in)
+            elif any(token.isalnum() for token in tokens):
+                self.define(Term(name, section), tokens)
+
+    def define(self, term, tokens):
+        """Adds a term, under each of its spellings that no earlier term has."""
         word = tokens[-1]
         for last in [word, *plurals(word), *singulars(word, term.name)]:
             spelling = (*tokens[:-1], last)
