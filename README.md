@@ -1,161 +1,196 @@
 # Fewer Forward References
 
-Finds an order for a rulebook's sections in which fewer terms appear before they're explained. It
-prints a table of contents, the old and new scores, and the reminders that are still needed. With
-`--book`, it prints the reordered rulebook instead. It doesn't change your file.
+A game's rules tend to be circular: trading mentions ships, ships mention ports, and ports mention
+trading. This command reads a rulebook in Markdown, and finds an order for its sections in which
+fewer terms are used before they're explained. It prints a report on that order, or the reordered
+book itself. It doesn't change your file.
 
-    stet build                      # needs Python 3.11 or later, and a C compiler
-    tmp/main examples/harbor.md     # with no file, it reads standard input
+## Running it
+Write each term in **bold** where you explain it, and put `<!-- pinned -->` in any section that has
+to keep its place. This rulebook, examples/ships.md, defines "ship" and pins its first section:
 
-That prints:
+    # Welcome <!-- pinned -->
+    Each player takes a ship.
+
+    # Trading
+    Load a ship with wool, and sell it abroad.
+
+    # Ships
+    A **ship** sails one space a turn.
+
+Build the command, which needs Stet, a C compiler and Python 3.11 or later. Then give it the file:
+
+    stet build
+    tmp/main examples/ships.md
+
+It prints this report:
 
     Contents
       1 Welcome  [pinned]
-      2 The sea  [written as 3]
-        2.1 Ports  [written as 3.2]
-        2.2 Ships  [written as 3.1]
-        2.3 Weather  [written as 3.3]
-      3 Taking turns  [written as 4]
-      4 Commerce  [written as 2]
-        4.1 Cargo  [written as 2.2]
-        4.2 Trading  [written as 2.1]
+      2 Ships  [written as 3]
+      3 Trading  [written as 2]
 
     Uses before definition
-      old order: 8
-      new order: 5
+      old order: 1
+      new order: 1
 
     Reminders
       1 Welcome
-        trade (1 use): see 4.2 Trading
-      2.1 Ports
-        ship (1 use): see 2.2 Ships
-        storm (1 use): see 2.3 Weather
-      2.2 Ships
-        turn (1 use): see 3 Taking turns
-        storm (1 use): see 2.3 Weather
+        ship (1 use): see 2 Ships
 
-A score is the weighted total of the reminders: each weighs as much as its number of uses.
+Ships now comes before Trading. Welcome can't move, so its reader needs a reminder of where ships
+are explained. Each score counts the uses of terms that come before their defining sections. The
+"old order" isn't the one that you wrote. It's the one that the authors' old Python module gives, by
+putting the most cited sections first. In a more tangled book, examples/harbor.md, the old order
+scores 8 and the new one 5.
 
-It exits with 1 if the rulebook can't be used, 2 for a wrong argument or a file that can't be read,
-3 if output was lost (141 for a closed pipe), and 4 if the old module fails. Keep the folder
-main.foreign beside the program, or it exits with 2.
+To print the reordered rulebook instead, add `--book`:
 
-## Printing the reordered rulebook
-    tmp/main --book examples/harbor.md > reordered.md
+    tmp/main --book examples/ships.md > reordered.md
 
 **Never redirect onto the input file.** With `--book rules.md > rules.md`, the shell empties
 rules.md before the command can read it, and your rulebook is lost.
 
-The new book begins:
+The file reordered.md now holds the book, with its reminder:
 
     # Welcome <!-- pinned -->
-    > Explained later: trade (see Trading). <!-- reminder -->
+    > Explained later: ship (see Ships). <!-- reminder -->
 
-    Be the first merchant to earn twenty **coins** by trade.
+    Each player takes a ship.
 
-    # The sea
+    # Ships
+    A **ship** sails one space a turn.
 
-    ## Ports
-    > Explained later: ship (see Ships); storm (see Weather). <!-- reminder -->
+    # Trading
+    Load a ship with wool, and sell it abroad.
 
-    A **port** is a space on the coast. It shelters one ship from a storm.
+You can keep editing that book, and run the command on it again to bring its reminders up to date.
+If your book has front matter or HTML, read the [limits](#limits) first.
 
-A section moves with all its lines, from its heading, its pin above that, or its anchors.
-Whatever precedes the first section stays first. Every byte is kept, numbers in titles included,
-except that:
-- An unended last line gets an ending. A section that doesn't end in a blank line gets one, if it's
-  now followed by a section that wasn't written next. Added endings match the book's first.
-- A heading that's deeper than the sibling before it takes that sibling's level. Its subsections
-  keep theirs.
-- Bold that repeats a term, and is now ahead of its definition, becomes `__bold__`. That isn't done
-  in code, or where a letter or a digit touches the marks from outside.
-- Each section that needs reminders gets a line of them and a blank line, below its heading.
-- Old reminders are dropped.
+## What's proved, and what's only tested
+The proofs are about runs that finish. They don't rule out every panic, or limit the time taken.
 
-So you can keep editing the new book, and run the command on it again. An old reminder is a line
-that begins `> Explained later:` and ends `<!-- reminder -->`, outside code blocks, comments and
-front matter. The report passes over those too.
+**The order is proved,** given the sections and pins that were read and the uses that were counted:
+- Every section appears exactly once, and each subsection stays within its chapter.
+- A pinned section keeps its place among its siblings, which are the sections with the same parent.
+- The reminders are exactly the uses that come before their terms' sections, in reading order. Each
+  score is the total of such uses, and the new one never exceeds the old.
+- If no circular group that the command finds has more than 16 siblings, no order that keeps the
+  chapters and pins scores lower. Siblings with a pin in their midst count as one group. That it
+  makes no group larger than it has to is only tested, and so is the search of larger groups.
 
-`--book` takes about twice as long as the report.
+**The report is proved** to have one line for each section, score and reminder, and to be all that a
+successful run prints, unless you ask for help or the book. Each line's words and numbers are only
+tested.
+
+**Reading is partly proved.** Given what the command takes each line to be, every line is read once,
+apart from front matter and old reminders with their blank lines. Each heading becomes one section,
+with its text, its parent and its pins. Recognizing the markup, such as comments, pins, anchors and
+code, is only tested. Nothing proves that it reads a book as a Markdown viewer does, or that it
+refuses no good book.
+
+**The printed book is checked on every run.** It has to read back with the same titles, in the new
+order, and with the same parents, pins, definitions and uses, or none of it is printed. Single steps
+are proved, such as that changing repeated bold changes only asterisks. That the whole book keeps
+every line and anchor of yours, has the right reminders, and stays the same on a second run is only
+tested. Nothing checks where its links lead.
+
+**Finding and counting terms is only tested,** and so is the old order's ranking, because those are
+in Python. Every run checks that the old order has each section once, and keeps the chapters and pins.
+
+## The finer rules
+NOTES.md has the rules that must always hold, and the rare cases that this page leaves out.
+
+### The command
+A rulebook has to be in UTF-8, and to have a heading. If you name no file, it's read from standard
+input. Keep the folder main.foreign beside the program.
+
+| Exit code | Reason |
+|-|-|
+| 1 | The rulebook can't be used, or can't be rewritten. |
+| 2 | An argument is wrong, the file can't be read, or main.foreign is missing. |
+| 3 | Output was lost. A closed pipe gives 141 instead. |
+| 4 | The old module failed. |
+
+### Terms
+- Bold text defines a term, so write `__this__` for emphasis alone. A term that's in bold more than
+  once is defined where it was first written so, and the rest are uses.
+- A term matches whole words in any case, with a regular English plural or singular of its last
+  word. So "good" and "goods" are one term, but "trading" isn't "trade".
+- Headings and code count as text, but comments don't. A link, `[text](address)`, reads as its text
+  alone. An image reads as its description, apart from the words around it.
+- A last part in round brackets is no part of a term, and nor is final punctuation. So
+  `**Attack (2 actions):**` defines "Attack", and may use "actions". To define a short form too,
+  write `**victory points** (**VP**)`.
+- A `**` with a letter or a digit on just one side can only open bold before that character, or
+  close bold after it. So `**Attack:**roll` needs a space. A closing `**` pairs with the nearest
+  opening one.
+
+### Sections
+- A heading, from `#` to `######`, begins a section, and subsections move within their parent. Text
+  before the first heading is section 0, the opening text, which always stays first.
+- A paragraph is a heading too if a line of `=` (level 1) or `-` (level 2) is directly under it,
+  outside lists and block quotes. For a horizontal rule, leave a blank line above the dashes.
+- Nothing in a code block, a comment or front matter is a heading. Other HTML doesn't hide one.
+- The report gives titles as they were written, with their links and anchors.
+
+### Pins
+- A pin may be in a section's heading or its text. Any comment whose first word is "pinned" will do,
+  in any case, as `<!--- Pinned: keep first --->` does.
+- It holds a place among siblings, so a pinned 2.3 may become 4.3 unless its chapter is pinned too.
+- A pin may go directly above its heading, if it's alone on its line and has a blank line directly
+  above it, anchor lines aside. Otherwise it pins the section before. In a book with no opening
+  text, any pin above the first heading pins that heading's section.
+
+### Comments, code and front matter
+- A rulebook is refused if a comment or a code block is never closed.
+- A comment may hide sections if it begins its line, holds no other `<!--` and isn't a pin. Any other
+  comment that would hide a heading counts as never closed. So does any that has a pin inside it.
+- A line that begins `<pre>` or `<pre `, after three spaces at most, opens a code block, outside
+  code, comments and front matter. It runs through the next `</pre>`, even on that line. Either tag
+  may be in any case.
+- Front matter is passed over. It runs from a first line of `---` through the next `---` line, if
+  there is one and the second line begins with a word and a colon.
 
 ### Anchors
-An anchor above a heading moves with it, so `[see below](#r7)` still leads to the same rule:
+- An anchor is `<a name="NAME"></a>` or `<a id="NAME"></a>`, with double or single quotes. NAME isn't
+  empty, and has no quote, `<` or `>`. Outside code, an anchor reads as nothing wherever it stands.
+- An anchor line holds just one, with no indent, outside code blocks, comments and front matter.
+  Spaces and tabs may follow it.
+- An anchor line moves with the heading below it, so that links still lead to the same rule, if only
+  blank lines, other anchor lines and that heading's pin are between them. Any other anchor stays in
+  the section that it's in.
+- Anchor lines that lead to the first heading aren't opening text, and nor are any beside a pin.
+- Leave a blank line between an anchor and an underlined title, or it's part of the title. An anchor
+  directly above `---` or `===` is a title by itself, and its section can take a pin above it.
 
-    <a name="r7"></a>
-    # Fleet
-    A **ship** sails.
+### What `--book` changes
+A section moves with all its lines, and whatever precedes the first section stays first. Every byte
+is kept, even the numbers in titles, except for these changes:
+- Old reminders are dropped. Those are the lines that begin `> Explained later:` and end
+  `<!-- reminder -->`, outside code blocks, comments and front matter. The report passes over them.
+- Each section that needs reminders gets a line of them and a blank line, below its heading. A
+  reminder leaves out a title's anchors, outside code, and trims what remains.
+- Bold that repeats a term, and is now ahead of its definition, becomes `__bold__`. That isn't done
+  in code, or where a letter or a digit touches the marks from outside.
+- A heading that's deeper than the sibling before it takes that sibling's level, and its subsections
+  keep theirs. Do the same if you move sections by hand, or it becomes that sibling's subsection.
+- An unended last line gets an ending. A section that doesn't end in a blank line gets one, if it's
+  now followed by a section that wasn't written next. Added endings match the book's first.
 
-- An anchor line holds just `<a name="NAME"></a>` or `<a id="NAME"></a>`, trailing spaces and tabs
-  aside. Single quotes will do too. NAME isn't empty, and has no quote, `<` or `>`. The line isn't
-  indented, and is outside code blocks, comments and front matter. No other spelling counts.
-- Only blank lines and other anchor lines may stand between it and the heading, or the heading's
-  pin. The section begins at the topmost such anchor. Any other anchor stays in the section that
-  it's in.
-- Anchor lines may stand directly above or below a pin, and don't change which section it pins.
-- Leave a blank line between an anchor and an underlined title, or the anchor is part of the title.
-  An anchor directly above `---` or `===` is a title too, and its section can take a pin above it.
-- Anchors that lead to the first heading aren't opening text. Nor are those beside a pin, whatever
-  follows them.
-- When terms are found and counted, an anchor outside code reads as nothing. It's spelled as on an
-  anchor line, but may stand anywhere in a line.
-- A reminder leaves out a title's anchors, outside code, and trims what remains. Headings and the
-  report keep titles as written.
-- An anchor at the very end of the book stays with its section. If that moves up, the anchor comes
-  to lead to the next heading, and a later run moves it with that one. Put a comment or some text
-  below it to keep it in its section.
-
-### What gets refused
-`--book` refuses whatever the report does, with the same exit codes. It also reads the new book
-back. If that has different sections, parents, pins, definitions or uses, it prints nothing, exits
-with 1, and names a section at fault:
+### What `--book` refuses
+It refuses whatever the report does. If the new book doesn't read back the same, it names a section:
 
     line 4: the rulebook can't be rewritten, because "Ports" would come to define "ship"
 
 These are the likely causes:
-- Repeated bold that can't be changed would move ahead of its definition: `**ship**s`, or `**ship**`
-  in code. Reword it, or pin its section.
+- Repeated bold that can't be changed, such as `**ship**s`, would move ahead of its definition.
+  Reword it, or pin its section.
 - Bold that moves ahead both repeats a term and defines one, as `**![ship](s.png) Sail**` may.
 - An indented title that's underlined would come to follow a list, and so join it.
 - Two terms share a spelling, as `**axe**` and `**ax**` share "axes", and would change places.
 
-## Writing a rulebook
-A rulebook is Markdown, in UTF-8. NOTES.md has the finer points.
-- A heading, from `#` to `######`, begins a section. Subsections move within their parent. Text
-  before the first heading is section 0, and always stays first.
-- So does a paragraph with a line of only `=` (level 1) or only `-` (level 2) directly under it,
-  outside lists, block quotes, code and comments. Its title is all of the paragraph's lines. For a
-  horizontal rule, leave a blank line above the dashes. A line that begins with `|`, `</` or
-  `[name]:` is no part of a title.
-- A line that begins `<pre>` or `<pre `, after three spaces at most, opens a code block, outside
-  code, comments and front matter. It runs through the next `</pre>`, even on that line. Either tag
-  may be in any case. Its text counts as code does, and one that's never closed is refused.
-- `**Bold**` text defines a term. For emphasis alone, write `__this__`. A term that's in bold
-  more than once is defined where it was first written so. Its uses are counted in any case, and in
-  headings and code, but not in comments.
-- A `**` with a letter or a digit on just one side can only open bold before that character, or
-  close bold after it. So `**Attack:**roll` needs a space. A closing `**` pairs with the nearest
-  opening one.
-- When bold text has words and then ends with a part in round brackets, the term is the words before
-  that part. Punctuation at the end is passed over. So `**Attack (2 actions):**` defines "Attack",
-  and `**ship(s)**` defines "ship". The bracketed part defines nothing, but may use other terms. To
-  define a short form too, write `**victory points** (**VP**)`.
-- `<!-- pinned -->`, in a section's heading or text, keeps it in its place among its siblings. Any
-  comment whose first word is "pinned" will do, in any case, as `<!--- Pinned: keep first --->` does.
-- A pin may go directly above its heading, if it's alone on its line and has a blank line directly
-  above it, anchor lines aside. Otherwise it pins the section before. In a book with no opening
-  text, any pin above the first heading pins that heading's section.
-- A comment may hide sections if it begins its line, holds no other `<!--` and isn't a pin. Any other
-  comment that would hide a heading is refused as never closed. So is any comment that ends at the
-  `-->` of a pin inside it.
-- Front matter is passed over, with any headings in it. It runs from a first line of `---` through
-  the next `---` line, if there is one and the second line begins with a word and a colon.
-- A link, `[text](address)`, reads as its text alone. An image, `![description](address)`, reads as
-  its description, apart from the words around it. The address neither uses nor defines a term.
-  Titles are still printed as written.
-- Other addresses are read as ordinary text, so their words can count as uses. That goes for bare
-  addresses, reference links and HTML tags other than anchors.
-
-### Limits to watch for
+## Limits
 - Bold text with words and an image defines each piece. `**![sword](s.png) Attack**` defines both
   "sword" and "Attack", so every other "sword" is a use.
 - `**Bold**` in code defines a term, though no reader sees it in bold.
@@ -174,104 +209,22 @@ A rulebook is Markdown, in UTF-8. NOTES.md has the finer points.
   Chinese or Hindi, where it doesn't know where words end.
 - A comment that begins its line and is left open still hides the sections up to an arrow, as in
   `a --> b`, if no other comment comes first. It looks just like one that's meant to.
+- An anchor at the very end of the book stays with its section. If that moves up, the anchor comes
+  to lead to the next heading, and a later run moves it with that one. Put a comment or some text
+  below it to keep it in its section.
 
 ## How it works
-The old Python module, legacy/rulebook_order.py, still counts the uses, and gives the old order,
-with the most cited sections first. It runs in a sandbox.
+The old module, legacy/rulebook_order.py, runs in a sandbox, counts the uses and gives the old order.
+The command then orders the chapters, and each section's subsections, separately. It splits such
+siblings into circular groups, and puts each group after those that it needs. A group of up to 16 is
+searched exactly. A larger one is improved by moving one section at a time, which may miss the best
+order. With a pin in the middle, all the unpinned siblings count as one group. Even then, if some
+order needs no reminders, it finds one.
 
-The command orders the chapters, and each section's subsections, separately. It splits such siblings
-into circular groups, and puts each group after those that it needs. A group of up to 16 is searched
-exactly. A larger one is improved by reinsertion, moving one section at a time, which may miss the
-best order. A pin in the middle makes the groups compete for the places before it, so there all the
-unpinned siblings count as one group. Even then, if some order needs no reminders, it finds one.
+A circle of 1,000 siblings takes under a second, and one of 10,000 with 100 pins takes over a minute.
+`--book` takes about twice as long as the report.
 
-A circle of 1,000 siblings takes under a second. One of 10,000, with 100 pins, takes over a minute.
-
-## What's proved
-The proofs are about runs that finish. They don't rule out every panic, or limit the time taken.
-
-**The order,** given the sections and pins that were read, and the uses that the old module counted
-(src/search.stet, src/plan.stet, src/survey.stet):
-- Every section appears exactly once.
-- A subsection comes after its chapter's heading, with nothing from another chapter in between.
-- A pinned section keeps its place among its siblings.
-- The new score doesn't exceed the old order's.
-- If no circular group that the command finds has more than 16 siblings, no order that keeps the
-  chapters and pins scores lower. Siblings with a pin in their midst count as one group here, even
-  if they form no circle. That it makes no group larger than it has to is only tested.
-- The old module is given each section's text to count, and all its counts to make the old order
-  from. That it's given the titles too is only tested.
-- The report's reminders are exactly the uses in sections that come before the term's defining
-  section, in reading order. Each score is the weighted total of such uses in its order.
-
-**Reading the rulebook** (src/markdown.stet, src/outline.stet). These rules start from what the
-command takes each line to be. Recognizing comments, pins, anchors, code blocks, block quotes,
-paragraphs, titles, blank lines, line endings and old reminders is only tested. So is keeping a
-line's words for counting. Nothing proves that it reads a book as a Markdown viewer does.
-- Every line is read once, except for front matter, old reminders, and at most one blank line under
-  each of those reminders. Old reminders aside, front matter can only run from a first line of `---`
-  to the next.
-- A line that begins with one to six hashes and a space is a heading, unless it's in front matter, a
-  code block or a comment. That's so even in HTML other than `<pre>`.
-- A `<pre>` block is read in one piece, through the first line with a `</pre>`, and holds no
-  heading.
-- A paragraph and its underline become one heading, of that underline's level, and keep their pins.
-- Each heading becomes one section, in the order written, with the text up to the next section. Its
-  parent is the nearest heading above it whose level is a smaller number.
-- A section's text ends at the topmost anchor that has only blank lines, anchors and the next
-  heading's pin between it and that heading.
-- The opening text and each section that has a pin are pinned, and no other section is. A pin is for
-  the section that it's in, unless it stands apart above a heading with only anchor lines between,
-  or is above all the sections. Then it's for the next. Telling whether it stands apart is only
-  tested.
-
-**The report** (src/report.stet, src/main.stet):
-- It has one line for each section, in the new order, one for each score, and one for each reminder,
-  under its section. No title or term can add a line. The words and numbers within a line are only
-  tested.
-- If the command exits with 0, and wasn't asked for help or the book, its output is that report, for
-  the rulebook that it read, and nothing else.
-- With good arguments, it gives up only if the input can't be read, isn't UTF-8 or has no headings,
-  if its Markdown is refused, if the old module fails or its answer is refused, if `--book` refuses
-  the book, or if output is lost. That nothing good is refused is only tested.
-
-**The printed book** (src/manuscript.stet, src/bold.stet, src/draft.stet, src/main.stet). Only the
-steps below are proved, each by itself. That the whole book keeps every line and anchor of yours, and
-has the right reminders, is only tested. Nothing checks where its links lead.
-- The cut above a heading leaves neither its anchors nor the pin that stands apart above it behind,
-  and takes nothing but those and blank lines.
-- Changing repeated bold changes nothing but asterisks, into underscores.
-- Moving a section keeps its lines in order, changes none but its heading's, and adds one at most.
-- Printing gives what precedes the first section, and then each section's lines, once and in order.
-  It adds only that section's line of reminders and a blank line.
-- If `--book` exits with 0, and wasn't asked for help, its output is the book that it made from your
-  file and the report's order, and nothing else. If it refuses the book, none of it is printed.
-
-**Checked on every run.** The command stops without a report or a book if one of these fails:
-- With `--book`, the new book reads back with the same titles, in the new order, and with the same
-  parents, pins, definitions and uses. Its other text, its anchors and its reminders aren't compared.
-- The old module's order has every section once, and keeps the chapters and the pins. Each use that
-  it counts is between two sections of the book.
-- The graph library puts each circular group after those that it needs.
-- Passing over a link's address doesn't shift where a comment is found in its line.
-
-**Only tested:**
-- Finding and counting the terms, and the old order's ranking. Those are in Python.
-- That addresses and anchors don't count, and that brackets in bold hide no term. These are tried on
-  generated rulebooks whose uses are known. Pins, comments and code blocks are tried on ones whose
-  outline is known.
-- Which comments are refused as never closed, on generated openings, contents and endings. That
-  front matter changes nothing, and that a section reads the same with either kind of heading, on
-  generated markup.
-- That a book reads as if its old reminders weren't there, and that anchor lines beside a pin don't
-  change what it pins, on generated markup.
-- Which headings, bold and joins `--book` changes, and its reminders, against a plain writer's
-  books. That a second run changes nothing, on those and on generated markup.
-- That each anchor is printed above its heading, with the same lines between, on both of those. That
-  a reminder copies no anchor, on generated titles.
-- The report's wording and section numbers, against a plain writer's.
-- The circular groups, against a plain search. Whole books are also compared with the best of all
-  allowed orders, up to 16 tangled siblings with pins among them.
-- That an order with no reminders is found if there is one, beyond 16 siblings too.
-- That reinsertion stops only when no move helps, and that the new order is the written one unless
-  it scores lower.
+To follow the code, begin at src/main.stet. It reads a book with markdown.stet, counts with
+survey.stet, orders with search.stet, checks with plan.stet, and prints with report.stet or
+rewrite.stet. `stet prove --list-claims` lists all that's proved, and `stet test --scripts` runs the
+tests.
