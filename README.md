@@ -191,27 +191,56 @@ These are the likely causes:
 - Two terms share a spelling, as `**axe**` and `**ax**` share "axes", and would change places.
 
 ## Limits
-- Bold text with words and an image defines each piece. `**![sword](s.png) Attack**` defines both
-  "sword" and "Attack", so every other "sword" is a use.
-- `**Bold**` in code defines a term, though no reader sees it in bold.
-- A comment or a fence still counts when it's indented as code, so an indented `<!-- pinned -->`
-  pins.
-- A `<pre>` that's left open takes in the sections up to any later `</pre>`.
-- The words in a `<pre>` block's own tags count, so `<pre class="wide">` uses "class".
-- A stray `**` hides a term that begins with a sign, as in `(**) or (**-1 token**)`.
-- Siblings of different levels may change places. If a `###` is put after a `##`, change its level
-  when you move it, or it becomes that section's subsection. `--book` does that for you.
-- A reminder's `-->` ends any comment that it's in. Delete a section's reminder before you comment
-  the section out.
-- A term matches only as whole words, with a regular English plural or singular of its last word. So
-  "points of interest" isn't a use of `**point of interest**`, nor "dice" of `**die**`, nor "setup"
-  of `**1. Setup**`. `victory&nbsp;points` is missed too, and so are terms in scripts such as
-  Chinese or Hindi, where it doesn't know where words end.
-- A comment that begins its line and is left open still hides the sections up to an arrow, as in
-  `a --> b`, if no other comment comes first. It looks just like one that's meant to.
-- An anchor at the very end of the book stays with its section. If that moves up, the anchor comes
-  to lead to the next heading, and a later run moves it with that one. Put a comment or some text
-  below it to keep it in its section.
+The command gives no warning of any of these.
+
+### Where `--book` damages a book
+- Other kinds of front matter are read as rules, and can be torn apart. That goes for any between
+  `+++` lines, and any whose second line is blank or a comment such as `# draft`.
+- HTML around a section is split, so `</details>` can be printed before its `<details>`.
+- A heading on a line of its own in a list item begins a section, and takes the rest of the list.
+- A table with no `|` at the start of its rows, and `---` directly under it, is moved as a title.
+- A `\newpage` above a heading stays behind, and a reminder parts a heading from a `{: #id}` below it.
+- An anchor above a heading stays behind if it's spelled another way, as `<a name="b"/>` is, or if a
+  comment comes between them.
+- An anchor directly below a chapter's heading leaves with the first subsection, if the chapter has
+  no text. One at the end of the book comes to lead to another heading, if its section moves up. Put
+  a comment or some text below either to keep it in its section.
+- A link can change its target when two equal headings, or two definitions of `[1]:`, change places.
+  The link `[**ship**]` loses its definition if it becomes `[__ship__]`.
+
+### Sections that go missing from the report
+- Front matter that ends in `...` takes in the sections up to any later `---`.
+- A `<pre>` that's left open takes in those up to any later `</pre>`.
+- A comment that begins its line and is left open hides those up to an arrow, as in `a --> b`, if no
+  other comment comes first.
+
+### Reminders and pins
+- A reminder copies a title's `{#id}`, footnote marks and images, and prints its tabs as U+FFFD.
+- A term can be printed with half of its quotes or markup, as `**Operation "Torch"**` is.
+- A reminder that an editor has wrapped onto two lines is kept, and a new one is added.
+- A reminder's `-->` ends any comment that it's in, so delete it before you comment its section out.
+- A comment or a fence still counts when it's indented as code, so an indented pin pins.
+
+### Terms that you didn't mean
+- Bold in code defines a term, and `**![sword](s.png) Attack**` defines both "sword" and "Attack".
+- A sentence in bold is one long term, which hides the uses inside it.
+- Numbers, escapes, symbols and other markup in bold are part of the term. So "ship" is no use of
+  `**1. Ship**`, `**Ship\!**`, `**⚓ Ship**`, `**Ship[^1]**`, `**[ship][1]**` or `**<u>ship</u>**`.
+
+### Uses that are missed
+- Only a regular plural of the last word matches, so "dice" and "points of interest" are missed.
+- A term is missed if `&nbsp;`, `<br>`, a backslash or a backtick comes between its words, if its
+  line breaks after a hyphen, or if a superscript follows it, as in "ship¹".
+- Terms are missed in scripts such as Chinese and Hindi, and Turkish "işçi" is no use of `**İşçi**`.
+- A stray `**` hides a definition that begins with a sign, as in `(**) or (**-1 token**)`.
+
+### Uses that aren't real
+- The words in bare addresses, reference links and HTML tags other than anchors all count. So
+  `<img src="ship.png">` uses "ship", and `<pre class="wide">` uses "class".
+- Part of a word can count. "Haven't" uses "haven", "2.5 coins" uses "5 coins", and `&times;` uses
+  "time".
+- A guessed singular can be another word, so "new" is a use of `**News**`.
+- A term can match across a horizontal rule of `***` or `___`.
 
 ## How it works
 The old module, legacy/rulebook_order.py, runs in a sandbox, counts the uses and gives the old order.
