@@ -77,7 +77,8 @@ The proofs are about runs that finish. They don't rule out every panic, or limit
   score is the total of such uses, and the new one never exceeds the old.
 - If no circular group that the command finds has more than 16 siblings, no order that keeps the
   chapters and pins scores lower. Siblings with a pin in their midst count as one group. That it
-  makes no group larger than it has to is only tested, and so is the search of larger groups.
+  makes no group larger than it has to is only tested, and so is the search of larger groups. That
+  each group follows those that it needs is checked on every run.
 
 **The report is proved** to have one line for each section, score and reminder, and to be all that a
 successful run prints, unless you ask for help or the book. Each line's words and numbers are only
@@ -86,8 +87,8 @@ tested.
 **Reading is partly proved.** Given what the command takes each line to be, every line is read once,
 apart from front matter and old reminders with their blank lines. Each heading becomes one section,
 with its text, its parent and its pins. Recognizing the markup, such as comments, pins, anchors and
-code, is only tested. Nothing proves that it reads a book as a Markdown viewer does, or that it
-refuses no good book.
+code, is only tested, and so is keeping a line's words for counting. Nothing proves that it reads a
+book as a Markdown viewer does, or that it refuses no good book.
 
 **The printed book is checked on every run.** It has to read back with the same titles, in the new
 order, and with the same parents, pins, definitions and uses, or none of it is printed. Single steps
@@ -129,8 +130,8 @@ input. Keep the folder main.foreign beside the program.
 ### Sections
 - A heading, from `#` to `######`, begins a section, and subsections move within their parent. Text
   before the first heading is section 0, the opening text, which always stays first.
-- A paragraph is a heading too if a line of `=` (level 1) or `-` (level 2) is directly under it,
-  outside lists and block quotes. For a horizontal rule, leave a blank line above the dashes.
+- A paragraph is a heading too if a line of only `=` (level 1) or only `-` (level 2) is directly
+  under it, outside lists and block quotes. For a horizontal rule, leave a blank line above it.
 - Nothing in a code block, a comment or front matter is a heading. Other HTML doesn't hide one.
 - The report gives titles as they were written, with their links and anchors.
 

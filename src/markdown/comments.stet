@@ -68,7 +68,7 @@ fn Comment.is_left_open(self, lines: [Str], opener: Str, flow: Flow) -> Bool {
   if @swallows_pin() { return true }
   if @end.line == @start.line { return false }
 
-  // Only a comment at the left margin may hold others, as one that hides a section does.
+  // A comment at the left margin may hold another "<!--", so long as it hides no heading.
   (not opener.starts_with("<!--") and @meets_later_comment())
     or @joins_headings(lines, opener)
     or (has_code_indent(opener) and @leaves_block(lines, flow.margin(opener)))

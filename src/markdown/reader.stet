@@ -234,7 +234,7 @@ fn Reader.pass_body_line(edit self, visible: VisibleLine, start: Size) -> Found 
   // A blank line ends a paragraph even in a comment, so what's above it joins no title below.
   if written.trim_end().ends_with("-->") and own_lines.any(own => own.is_blank()) { @flow.pass("") }
 
-  // Such a line adds nothing, not even an ending, which would look like a blank line.
+  // A line of anchors adds nothing, not even an ending, which would look like a blank line.
   has_only_anchors = text.is_blank() and visible.has_anchor()
   block = Block {
     text: if has_only_anchors { "" } else { "{text}\n" },
